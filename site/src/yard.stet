@@ -1,0 +1,77 @@
+// The chalk drawing: thirteen spots, and the paths between them.
+
+pub type Zone = middle | ring | side | corner
+
+// x runs east and y runs south, from the middle.
+pub table Spot | zone: Zone | x: Int | y: Int | label: Str {
+  tree         | :corner    | -2     | -2     | "the tree"
+  swings       | :corner    | 2      | -2     | "the swings"
+  sandpit      | :corner    | 2      | 2      | "the sandpit"
+  bench        | :corner    | -2     | 2      | "the bench"
+  north        | :side      | 0      | -2     | "the top path"
+  east         | :side      | 2      | 0      | "the right path"
+  south        | :side      | 0      | 2      | "the bottom path"
+  west         | :side      | -2     | 0      | "the left path"
+  ring_north   | :ring      | 0      | -1     | "the top of the ring"
+  ring_east    | :ring      | 1      | 0      | "the right of the ring"
+  ring_south   | :ring      | 0      | 1      | "the bottom of the ring"
+  ring_west    | :ring      | -1     | 0      | "the left of the ring"
+  middle       | :middle    | 0      | 0      | "the middle"
+}
+
+pub const corners: [Spot; 4] = [:tree, :swings, :sandpit, :bench]
+
+// Each path is one step long, and can be run either way.
+pub const paths: List<(Spot, Spot)> = [
+  // The square.
+  (:tree, :north), (:north, :swings), (:swings, :east), (:east, :sandpit),
+  (:sandpit, :south), (:south, :bench), (:bench, :west), (:west, :tree),
+  // The diamond, which leads past a corner to the one beyond it.
+  (:north, :east), (:east, :south), (:south, :west), (:west, :north),
+  // The cross.
+  (:north, :ring_north), (:east, :ring_east), (:south, :ring_south), (:west, :ring_west),
+  (:ring_north, :middle), (:ring_east, :middle), (:ring_south, :middle), (:ring_west, :middle),
+]
+
+const spot_count = 13
+const distances = measure_distances()
+
+pub fn Spot.is_corner(self) -> Bool { @zone == :corner }
+
+pub fn Spot.is_in_ring(self) -> Bool { @zone is :middle | :ring }
+
+// The fewest steps from one spot to another.
+pub fn distance(from: Spot, to: Spot) -> Int { distances[Int(from)][Int(to)] }
+
+// The spots that a runner steps on, ending with `to`. No corner is ever on the way to another spot,
+// so a child who holds one blocks nobody.
+pub fn route(from: Spot, to: Spot) -> List<Spot> {
+  var steps = List<Spot>(), here = from
+  for left in reverse 0..distance(from, to) {
+    next = Spot.all.first_where(spot => distance(here, spot) == 1 and distance(spot, to) == left)
+    here = next else panic("a shortest way always has a next step")
+    steps.push(here)
+  }
+
+  steps
+}
+
+// This is the Floyd-Warshall algorithm.
+fn measure_distances() -> [[u8; spot_count]; spot_count] {
+  var steps = [[u8(spot_count); spot_count]; spot_count]
+  for spot in 0..spot_count { steps[spot][spot] = 0 }
+  for (a, b) in paths {
+    steps[Int(a)][Int(b)] = 1
+    steps[Int(b)][Int(a)] = 1
+  }
+
+  for via in 0..spot_count {
+    for a in 0..spot_count {
+      for b in 0..spot_count {
+        steps[a][b] = min(steps[a][b], steps[a][via] + steps[via][b])
+      }
+    }
+  }
+
+  steps
+}

@@ -1,0 +1,16 @@
+expect distance(:tree, :swings) == 2
+expect distance(:tree, :sandpit) == 3
+expect corners.all(corner => distance(:middle, corner) == 3)
+expect corners.map(corner => distance(:ring_north, corner)) == [2, 2, 3, 3]
+expect route(:middle, :swings) == [:ring_north, :north, :swings]
+
+test "a route follows the chalk, and passes through no corner" (from: Spot, to: Spot) {
+  var here = from
+  for step in route(from, to) {
+    expect paths.has((here, step)) or paths.has((step, here))
+    expect step == to or not step.is_corner()
+    here = step
+  }
+
+  expect here == to
+}
