@@ -1,0 +1,213 @@
+// Where everyone stands, what they've promised and what they've scored. Only this file can change a
+// Board, so the claims here hold for every board in the program.
+import ./children { Child, child_count }
+import ./yard { Spot, distance }
+
+pub const near_swap_points = 10
+pub const far_swap_points = 16
+pub const trick_points = 5
+pub const waiting_points = 1
+pub const bell_points = 5
+
+pub type Roll = Int where 1 <= it <= 3
+pub type Rounds = Int where 1 <= it <= 99
+
+// One child's half of an agreed swap: to run from the corner `home` to the partner's, `goal`.
+pub data Promise { partner: Child, home: Spot, goal: Spot }
+
+// What a move does to the mover's own promise.
+pub type Deed =
+  | unbound
+  | running(partner: Child)
+  | swapped(partner: Child, points: Int)
+  | broke(partner: Child, taken: Int)
+
+// `foiled` is the pair whose swap ended because the mover took one of its corners.
+pub data Outcome { deed: Deed, foiled: (Child, Child)?, has_waited: Bool }
+
+pub type Board {
+  spots: [Spot; child_count],
+  promises: [Promise?; child_count] = [none; child_count],
+  earned: [Int; child_count] = [0; child_count],
+  pub readonly turn: Size = 0,
+  pub readonly rounds: Rounds,
+  // The die that the mover has just thrown. Later throws aren't known to the board.
+  pub roll: Roll,
+}
+  // A corner never holds two children.
+  claim every a: Child {
+    every b: Child {
+      a == b or @spots[Int(a)] != @spots[Int(b)] or @spots[Int(a)].zone != :corner
+    }
+  }
+  // Every promise has its mirror image in another child's.
+  claim every child: Child {
+    if @promises[Int(child)] is some(promise) {
+      promise.partner != child
+        and promise.goal.zone == :corner
+        and promise.goal != promise.home
+        and @promises[Int(promise.partner)]
+          == Promise { partner: child, home: promise.goal, goal: promise.home }
+    }
+  }
+  claim every child: Child { @earned[Int(child)] >= 0 }
+
+// The other four take the corners in turn order, clockwise from the tree.
+pub fn Board.new(in_middle: Child, rounds: Rounds, roll: Roll) -> Board {
+  claim result.spot(in_middle) == :middle
+  claim every child: Child { child == in_middle or result.spot(child).is_corner() }
+
+  var spots = [Spot.middle; child_count]
+  for seat in 0..child_count {
+    if seat < Int(in_middle) { spots[seat] = yard.corners[seat] }
+    if seat > Int(in_middle) { spots[seat] = yard.corners[seat - 1] }
+  }
+
+  Board { spots, rounds, roll }
+}
+
+pub fn Board.spot(self, child: Child) -> Spot { @spots[Int(child)] }
+pub fn Board.promise(self, child: Child) -> Promise? { @promises[Int(child)] }
+pub fn Board.mover(self) -> Child { Child.all[@turn % child_count] }
+pub fn Board.is_over(self) -> Bool { @turn >= @rounds * child_count }
+pub fn Board.round(self) -> Int { min(@turn / child_count + 1, @rounds) }
+
+pub fn Board.score(self, child: Child) -> Int {
+  @earned[Int(child)] + if @is_over() and @spot(child).is_corner() { bell_points } else { 0 }
+}
+
+pub fn Board.is_free_corner(self, spot: Spot) -> Bool { spot.is_corner() and not @spots.has(spot) }
+
+pub fn swap_points(from: Spot, to: Spot) -> Int {
+  if from.x == to.x or from.y == to.y { near_swap_points } else { far_swap_points }
+}
+
+fn Board.is_free_to_swap(self, child: Child) -> Bool {
+  @spot(child).is_corner() and @promise(child) is none
+}
+
+// Whoever asks needs a second turn in which to arrive, so the last round is too late.
+pub fn Board.can_agree(self, partner: Child) -> Bool {
+  @round() < @rounds
+    and partner != @mover()
+    and @is_free_to_swap(@mover())
+    and @is_free_to_swap(partner)
+}
+
+// The mover and `partner` each promise to run to the other's corner.
+pub fn Board.agree(edit self, partner: Child) {
+  require @can_agree(partner)
+  claim @promise(@mover()) == Promise { partner, home: @spot(@mover()), goal: @spot(partner) }
+  claim @spots == old @spots and @earned == old @earned and @turn == old @turn
+
+  mover = @mover()
+  (here, there) = (@spot(mover), @spot(partner))
+  @promises[Int(mover)] = Promise { partner, home: here, goal: there }
+  @promises[Int(partner)] = Promise { partner: mover, home: there, goal: here }
+}
+
+// Nobody may guard a corner: with none free, the child who's left out has to head for the ring.
+pub fn Board.must_retreat(self) -> Bool {
+  not @spot(@mover()).is_corner() and not yard.corners.any(corner => @is_free_corner(corner))
+}
+
+// Staying put counts as a move, to the spot that the mover is on.
+pub fn Board.can_move(self, to: Spot) -> Bool {
+  from = @spot(@mover())
+  if @is_over() or distance(from, to) > @roll { return false }
+  if to.is_corner() { return to == from or @is_free_corner(to) }
+  to.is_in_ring() or not @must_retreat()
+}
+
+pub fn Board.moves(self) -> List<Spot> { Spot.all.filter(to => @can_move(to)) }
+
+// What would come of a move. The page shows this before the move is made.
+pub fn Board.outcome(self, to: Spot) -> Outcome {
+  Outcome { deed: @deed(to), foiled: @foiled_by(to), has_waited: to == :middle and @must_retreat() }
+}
+
+fn Board.deed(self, to: Spot) -> Deed {
+  Promise { partner, home, goal } = @promise(@mover()) else return :unbound
+  if to == goal and @spot(partner) == home { return :swapped(partner, swap_points(home, goal)) }
+  if to == goal or distance(to, goal) < distance(@spot(@mover()), goal) { return :running(partner) }
+
+  is_trick = to.is_corner() and not @spot(partner).is_corner()
+  :broke(partner, if is_trick { min(trick_points, @earned[Int(partner)]) } else { 0 })
+}
+
+fn Board.foiled_by(self, to: Spot) -> (Child, Child)? {
+  for child in Child.all {
+    promise = @promise(child) else continue
+    if promise.goal == to and child != @mover() and promise.partner != @mover() {
+      return (child, promise.partner)
+    }
+  }
+
+  none
+}
+
+// Moves the mover, and passes the turn on.
+pub fn Board.move(edit self, to: Spot) -> Outcome {
+  require @can_move(to)
+  spec runner = old @mover()
+  claim result == old @outcome(to)
+  claim @turn == old @turn + 1
+  claim every child: Child {
+    @spot(child) == if child == runner { to } else { (old self).spot(child) }
+  }
+
+  // A swap is completed just when each of the pair stands in the corner that the other came from.
+  claim (result.deed is :swapped(_, _))
+    == ((old self).promise(runner) is some(promise)
+      and @spot(runner) == promise.goal
+      and @spot(promise.partner) == promise.home)
+
+  // It pays both of them alike, and can't be paid again.
+  claim if result.deed is :swapped(partner, points) {
+    points > 0 and @promise(runner) is none and @promise(partner) is none and every child: Child {
+      @earned[Int(child)]
+        == (old @earned)[Int(child)] + if child == runner or child == partner { points } else { 0 }
+    }
+  }
+
+  // No other move makes any points, but for the one for waiting in the middle.
+  claim if result.deed is not :swapped(_, _) {
+    @earned.sum() == old @earned.sum() + if result.has_waited { waiting_points } else { 0 }
+  }
+
+  // Nobody loses points except to a partner who breaks a promise to them.
+  claim every child: Child {
+    if @earned[Int(child)] < (old @earned)[Int(child)] {
+      result.deed is :broke(_, _) and (old self).promise(child)?.partner == runner
+    }
+  }
+
+  mover = @mover()
+  outcome = @outcome(to)
+  @spots[Int(mover)] = to
+  if outcome.has_waited { @earned[Int(mover)] += waiting_points }
+  if outcome.foiled is some((child, _)) { @release(child) }
+  match outcome.deed {
+    :unbound | :running(_) => {}
+    :swapped(partner, points) => {
+      @earned[Int(mover)] += points
+      @earned[Int(partner)] += points
+      @release(mover)
+    }
+    :broke(partner, taken) => {
+      @earned[Int(mover)] += taken
+      @earned[Int(partner)] -= taken
+      @release(mover)
+    }
+  }
+
+  @turn += 1
+  outcome
+}
+
+// Ends a child's promise, and the partner's with it.
+fn Board.release(edit self, child: Child) {
+  promise = @promise(child) else return
+  @promises[Int(child)] = none
+  @promises[Int(promise.partner)] = none
+}

@@ -1,0 +1,105 @@
+// Ada is at the tree, Bo at the swings, Cleo at the sandpit and Dev at the bench.
+fn start(rounds: Rounds = 12) -> Board { Board(:effie, rounds, 3) }
+
+fn Board.play(edit self, moves: [Spot]) {
+  for to in moves { _ = @move(to) }
+}
+
+fn Board.scores(self) -> List<Int> { Child.all.map(child => @score(child)) }
+
+// Ada and Bo have changed places for ten points each, and it's Ada's turn again.
+fn after_a_swap() -> Board {
+  var board = start()
+  board.agree(:bo)
+  board.play([:north, :tree, :sandpit, :bench, :ring_south])
+  board.play([:swings, :tree, :sandpit, :bench, :ring_south])
+  board
+}
+
+test "a swap pays nothing until the second runner arrives" {
+  var board = start()
+  board.agree(:bo)
+  expect board.move(:north).deed == :running(:bo)
+  expect board.move(:tree).deed == :running(:ada)
+  board.play([:sandpit, :bench, :ring_south])
+  expect board.scores() == [0, 0, 0, 0, 0]
+  expect board.move(:swings).deed == :swapped(:bo, 10)
+  expect board.scores() == [10, 10, 0, 0, 0]
+}
+
+test "a swap across the yard pays more, and the first to arrive may wait there" {
+  var board = start()
+  board.agree(:cleo)
+  board.play([:east, :swings, :south, :bench, :ring_south])
+  board.play([:sandpit, :swings, :west, :bench, :ring_south])
+  expect board.move(:sandpit).deed == :running(:cleo)
+  board.play([:swings, :tree])
+  expect board.scores() == [16, 0, 16, 0, 0]
+}
+
+test "a partner's corner can't be entered until the partner has left" {
+  var board = start()
+  board.agree(:bo)
+  expect not board.can_move(:swings)
+}
+
+test "the die limits a move" {
+  expect Board(:effie, 12, 1).moves() == [:tree, :north, :west]
+}
+
+test "staying home while your partner runs takes five of their points" {
+  var board = after_a_swap()
+  board.agree(:bo)
+  board.play([:north])
+  expect board.move(:tree).deed == :broke(:ada, 5)
+  expect board.scores() == [5, 15, 0, 0, 0]
+  expect board.promise(:ada) is none
+}
+
+test "so does doubling back" {
+  var board = after_a_swap()
+  board.agree(:bo)
+  board.play([:north, :north, :sandpit, :bench, :ring_south])
+  expect board.move(:swings).deed == :broke(:bo, 5)
+}
+
+test "a broken promise takes nothing from a partner who is safe, or who has nothing" {
+  var safe = after_a_swap()
+  safe.agree(:bo)
+  expect safe.move(:swings).deed == :broke(:bo, 0)
+
+  var poor = start()
+  poor.agree(:bo)
+  poor.play([:north])
+  expect poor.move(:swings).deed == :broke(:ada, 0)
+}
+
+test "running the wrong way breaks a promise" {
+  var board = start()
+  board.agree(:bo)
+  expect board.move(:west).deed == :broke(:bo, 0)
+}
+
+test "leaving first exposes your corner, and losing it ends the swap" {
+  var board = Board(:bo, 12, 3)
+  board.agree(:cleo)
+  board.play([:north])
+  expect board.move(:tree) == Outcome { deed: :unbound, foiled: (:cleo, :ada), has_waited: false }
+  expect board.move(:swings).deed == :unbound
+  board.play([:sandpit, :bench])
+  expect board.moves() == [:ring_north, :ring_east, :ring_south, :ring_west, :middle]
+}
+
+test "only the child who is left out is paid for waiting in the middle" {
+  var board = start()
+  board.play([:tree, :swings, :sandpit, :bench, :middle, :middle])
+  expect board.scores() == [0, 0, 0, 0, 1]
+}
+
+test "the last round has no offers, and the bell pays for each corner" {
+  var board = start(rounds: 1)
+  expect not board.can_agree(:bo)
+  board.play([:tree, :swings, :east, :bench, :ring_north])
+  expect board.is_over() and board.moves().is_empty()
+  expect board.scores() == [5, 5, 0, 5, 0]
+}
