@@ -1,0 +1,83 @@
+// The public record of who has kept and broken promises, and the trust that follows from it.
+import ./board { Deed }
+import ./children { Child, child_count }
+
+pub const first_trust = 75
+pub const trust_needed = 50
+
+pub const cost_of_breaking_with_me = 35
+pub const cost_of_breaking_with_others = 10
+pub const gain_from_swapping_with_me = 10
+pub const gain_from_swapping_with_others = 5
+
+// Nobody is ever quite sure of another child, either way.
+pub type Trust = Int where 5 <= it <= 95
+
+pub type Tally {
+  breaks: [[Size; child_count]; child_count] = [[0; child_count]; child_count],
+  swaps: [[Size; child_count]; child_count] = [[0; child_count]; child_count],
+}
+
+pub fn Tally.new() -> Tally { Tally {} }
+
+pub fn Tally.broken(self, breaker: Child, victim: Child) -> Int {
+  @breaks[Int(breaker)][Int(victim)]
+}
+
+pub fn Tally.swapped(self, a: Child, b: Child) -> Int { @swaps[Int(a)][Int(b)] }
+pub fn Tally.broken_by(self, child: Child) -> Int { @breaks[Int(child)].sum() }
+pub fn Tally.swaps_by(self, child: Child) -> Int { @swaps[Int(child)].sum() }
+
+pub fn Tally.record(edit self, mover: Child, deed: Deed) {
+  // A broken promise gets just one mark, against the child who broke it, and no mark is rubbed out.
+  claim every a: Child {
+    every b: Child {
+      is_new = a == mover and deed is :broke(victim, _) and victim == b
+      @broken(a, b) == (old self).broken(a, b) + if is_new { 1 } else { 0 }
+    }
+  }
+
+  match deed {
+    :unbound | :running(_) => {}
+    :broke(partner, _) => @breaks[Int(mover)][Int(partner)] += 1
+    :swapped(partner, _) => {
+      @swaps[Int(mover)][Int(partner)] += 1
+      @swaps[Int(partner)][Int(mover)] += 1
+    }
+  }
+}
+
+// How likely `judge` thinks it is, in percent, that `other` will keep a promise. Every child is
+// judged by this one formula. Goodwill is capped before the marks are taken off, so that a long
+// friendship can't be saved up to pay for tricks.
+pub fn Tally.trust(self, judge: Child, other: Child) -> Trust {
+  (swaps, breaks) = (@swapped(other, judge), @broken(other, judge))
+  goodwill =
+    swaps * gain_from_swapping_with_me + (@swaps_by(other) - swaps) * gain_from_swapping_with_others
+  grudge =
+    breaks * cost_of_breaking_with_me + (@broken_by(other) - breaks) * cost_of_breaking_with_others
+  max(5, min(95, first_trust + goodwill) - grudge)
+}
+
+pub fn Tally.trusts(self, judge: Child, other: Child) -> Bool {
+  @trust(judge, other) >= trust_needed
+}
+
+// Who a child is makes no difference: the same record earns the same trust, from any judge.
+pub proof fn trust_goes_by_the_record(
+  tally: Tally,
+  judge: Child,
+  a: Child,
+  other_judge: Child,
+  b: Child,
+) {
+  require tally.broken_by(a) == tally.broken_by(b) and tally.swaps_by(a) == tally.swaps_by(b)
+  require tally.broken(a, judge) == tally.broken(b, other_judge)
+  require tally.swapped(a, judge) == tally.swapped(b, other_judge)
+  claim tally.trust(judge, a) == tally.trust(other_judge, b)
+}
+
+pub proof fn a_clean_record_is_trusted(tally: Tally, judge: Child, other: Child) {
+  require tally.broken_by(other) == 0
+  claim tally.trusts(judge, other)
+}
