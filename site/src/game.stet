@@ -1,0 +1,89 @@
+// A game is a board and a tally, the offer that's in the air, and the story so far. It doesn't know
+// which children are people, so nothing that's given a Game can know that either.
+import ./board { Board, Outcome, Roll, Rounds }
+import ./children { Child }
+import ./tally { Tally }
+import ./yard { Spot }
+
+// A move comes with the next child's throw, so that no throw exists before it's needed.
+pub type Action = ask(Child) | accept | refuse(Reason) | move(to: Spot, next_roll: Roll)
+
+// A computer child says why it refuses, and a person doesn't have to.
+pub type Reason = unsaid | distrust | danger | no_gain
+
+pub type Event =
+  | asked(asker: Child, partner: Child)
+  | accepted(asker: Child, partner: Child)
+  | refused(asker: Child, partner: Child, reason: Reason)
+  | moved(child: Child, from: Spot, to: Spot, outcome: Outcome)
+
+pub type Game {
+  pub readonly board: Board,
+  pub readonly tally: Tally = Tally(),
+  // The child whom the mover has asked, and who hasn't answered yet.
+  pub readonly asked: Child? = none,
+  // Those who have said no during this turn, and can't be asked again until the next.
+  pub readonly refusers: List<Child> = [],
+  pub readonly events: List<Event> = [],
+}
+  claim if @asked is some(partner) { @board.can_agree(partner) }
+
+pub fn Game.new(in_middle: Child, rounds: Rounds, roll: Roll) -> Game {
+  Game { board: Board(in_middle, rounds, roll) }
+}
+
+// The child whom everyone is waiting for.
+pub fn Game.actor(self) -> Child { @asked else @board.mover() }
+
+pub fn Game.allows(self, action: Action) -> Bool {
+  match action {
+    :ask(partner) => @asked is none and @board.can_agree(partner) and not @refusers.has(partner)
+    :accept | :refuse(_) => @asked is not none
+    :move(to, _) => @asked is none and @board.can_move(to)
+  }
+}
+
+// Returns false, and changes nothing, if the rules don't allow the action.
+pub fn Game.play(edit self, action: Action) -> Bool {
+  claim result == old @allows(action)
+  claim result or identical(self, old self)
+
+  // Nobody gets a mark except by their own move, and against the child whom they'd promised.
+  claim every a: Child {
+    every b: Child {
+      @tally.broken(a, b) == (old @tally).broken(a, b)
+        or (action is :move(_, _)
+          and a == (old @board).mover()
+          and (old @board).promise(a)?.partner == b)
+    }
+  }
+
+  if not @allows(action) { return false }
+  mover = @board.mover()
+  match action {
+    :ask(partner) => {
+      @asked = partner
+      @events.push(:asked(mover, partner))
+    }
+    :accept => {
+      partner = @asked.take() else panic("an answer follows an offer")
+      @board.agree(partner)
+      @events.push(:accepted(mover, partner))
+    }
+    :refuse(reason) => {
+      partner = @asked.take() else panic("an answer follows an offer")
+      @refusers.push(partner)
+      @events.push(:refused(mover, partner, reason))
+    }
+    :move(to, next_roll) => {
+      from = @board.spot(mover)
+      outcome = @board.move(to)
+      @board.roll = next_roll
+      @tally.record(mover, outcome.deed)
+      @refusers.clear()
+      @events.push(:moved(mover, from, to, outcome))
+    }
+  }
+
+  true
+}

@@ -1,0 +1,71 @@
+import ./board
+import ./yard
+
+test "nobody moves or asks again while an offer waits for its answer" {
+  var game = Game(:effie, 12, 2)
+  expect not game.play(:accept)
+  expect game.play(:ask(:bo)) and game.actor() == :bo
+  expect not game.play(:ask(:dev)) and not game.play(:move(:north, 1))
+  expect game.play(:accept) and game.actor() == :ada
+  expect not game.play(:ask(:dev))
+  expect game.play(:move(:north, 1)) and game.board.roll == 1
+}
+
+test "a refusal costs no mark, and stands until the turn is over" {
+  var game = Game(:effie, 12, 2)
+  expect game.play(:ask(:cleo)) and game.play(:refuse(:unsaid))
+  expect game.tally == Tally()
+  expect not game.allows(:ask(:cleo)) and game.allows(:ask(:dev))
+  expect game.play(:move(:tree, 1)) and game.allows(:ask(:cleo))
+}
+
+test "the child in the middle can't be asked" {
+  expect not Game(:effie, 12, 2).allows(:ask(:effie))
+}
+
+// A choice mostly follows any promise, since runners who wander would hardly ever finish a swap.
+fn pick_action(game: Game, choice: u8, roll: Roll) -> Action {
+  if game.asked is not none {
+    return if choice % 4 == 3 { :refuse(:unsaid) } else { :accept }
+  }
+
+  partner = Child.all[choice % 5]
+  if game.allows(:ask(partner)) { return :ask(partner) }
+
+  var moves = game.board.moves()
+  expect not moves.is_empty()
+  if choice % 4 != 3 {
+    match game.board.promise(game.board.mover()) {
+      some(promise) => moves.sort_by(to => yard.distance(to, promise.goal))
+      none => moves.sort_by(to => not to.is_corner())
+    }
+
+    moves.truncate(1)
+  }
+
+  :move(moves[Int(choice / 4) % moves.size], roll)
+}
+
+test "there is always a move, and the scores add up to what the story says" (
+  steps: [(u8, Roll); 80],
+) {
+  var game = Game(:cleo, 99, 2)
+  for (choice, roll) in steps { expect game.play(pick_action(game, choice, roll)) }
+
+  var scores = [0; 5]
+  for event in game.events {
+    :moved(child, _, _, outcome) = event else continue
+    if outcome.has_waited { scores[Int(child)] += 1 }
+    if outcome.deed is :swapped(partner, points) {
+      scores[Int(child)] += points
+      scores[Int(partner)] += points
+    }
+
+    if outcome.deed is :broke(partner, taken) {
+      scores[Int(child)] += taken
+      scores[Int(partner)] -= taken
+    }
+  }
+
+  expect Child.all.map(child => game.board.score(child)) == scores
+}
