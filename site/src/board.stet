@@ -4,10 +4,13 @@ import ./children { Child, child_count }
 import ./yard { Spot, distance }
 
 pub const near_swap_points = 10
-pub const far_swap_points = 16
+pub const far_swap_points = 15
 pub const trick_points = 5
-pub const waiting_points = 1
+pub const waiting_points = 2
 pub const bell_points = 5
+
+// In matches between computer children, starting in the middle cost a little more than this.
+pub const head_start_points = 10
 
 pub type Roll = Int where 1 <= it <= 3
 pub type Rounds = Int where 1 <= it <= 99
@@ -28,7 +31,7 @@ pub data Outcome { deed: Deed, foiled: (Child, Child)?, has_waited: Bool }
 pub type Board {
   spots: [Spot; child_count],
   promises: [Promise?; child_count] = [none; child_count],
-  earned: [Int; child_count] = [0; child_count],
+  earned: [Int; child_count],
   pub readonly turn: Size = 0,
   pub readonly rounds: Rounds,
   // The die that the mover has just thrown. Later throws aren't known to the board.
@@ -63,7 +66,9 @@ pub fn Board.new(in_middle: Child, rounds: Rounds, roll: Roll) -> Board {
     if seat > Int(in_middle) { spots[seat] = yard.corners[seat - 1] }
   }
 
-  Board { spots, rounds, roll }
+  var earned = [0; child_count]
+  earned[Int(in_middle)] = head_start_points
+  Board { spots, earned, rounds, roll }
 }
 
 pub fn Board.spot(self, child: Child) -> Spot { @spots[Int(child)] }
@@ -82,19 +87,17 @@ pub fn swap_points(from: Spot, to: Spot) -> Int {
   if from.x == to.x or from.y == to.y { near_swap_points } else { far_swap_points }
 }
 
-fn Board.is_free_to_swap(self, child: Child) -> Bool {
+pub fn Board.is_sitting(self, child: Child) -> Bool {
   @spot(child).is_corner() and @promise(child) is none
 }
 
 // Whoever asks needs a second turn in which to arrive, so the last round is too late.
 pub fn Board.can_agree(self, partner: Child) -> Bool {
-  @round() < @rounds
-    and partner != @mover()
-    and @is_free_to_swap(@mover())
-    and @is_free_to_swap(partner)
+  @round() < @rounds and partner != @mover() and @is_sitting(@mover()) and @is_sitting(partner)
 }
 
 // The mover and `partner` each promise to run to the other's corner.
+// allow(slow-guard): The check looks at only five children.
 pub fn Board.agree(edit self, partner: Child) {
   require @can_agree(partner)
   claim @promise(@mover()) == Promise { partner, home: @spot(@mover()), goal: @spot(partner) }
@@ -111,19 +114,25 @@ pub fn Board.must_retreat(self) -> Bool {
   not @spot(@mover()).is_corner() and not yard.corners.any(corner => @is_free_corner(corner))
 }
 
-// Staying put counts as a move, to the spot that the mover is on.
+// Staying put counts as a move, to the spot that the mover is on. Only a promise lets a child leave
+// a corner, or else the neighbors could spoil every swap at no risk to themselves.
 pub fn Board.can_move(self, to: Spot) -> Bool {
   from = @spot(@mover())
   if @is_over() or distance(from, to) > @roll { return false }
+  if @is_sitting(@mover()) { return to == from }
   if to.is_corner() { return to == from or @is_free_corner(to) }
-  to.is_in_ring() or not @must_retreat()
+  to.is_in_ring() or distance(to, :middle) < distance(from, :middle) or not @must_retreat()
 }
 
 pub fn Board.moves(self) -> List<Spot> { Spot.all.filter(to => @can_move(to)) }
 
 // What would come of a move. The page shows this before the move is made.
 pub fn Board.outcome(self, to: Spot) -> Outcome {
-  Outcome { deed: @deed(to), foiled: @foiled_by(to), has_waited: to == :middle and @must_retreat() }
+  Outcome {
+    deed: @deed(to),
+    foiled: @foiled_by(to),
+    has_waited: to == :middle and @promise(@mover()) is none,
+  }
 }
 
 fn Board.deed(self, to: Spot) -> Deed {
@@ -147,6 +156,7 @@ fn Board.foiled_by(self, to: Spot) -> (Child, Child)? {
 }
 
 // Moves the mover, and passes the turn on.
+// allow(slow-guard): The check looks at only five children.
 pub fn Board.move(edit self, to: Spot) -> Outcome {
   require @can_move(to)
   spec runner = old @mover()
@@ -170,7 +180,7 @@ pub fn Board.move(edit self, to: Spot) -> Outcome {
     }
   }
 
-  // No other move makes any points, but for the one for waiting in the middle.
+  // No other move makes any points, but for those for waiting in the middle.
   claim if result.deed is not :swapped(_, _) {
     @earned.sum() == old @earned.sum() + if result.has_waited { waiting_points } else { 0 }
   }

@@ -1,4 +1,5 @@
-// Ada is at the tree, Bo at the swings, Cleo at the sandpit and Dev at the bench.
+// Ada is at the tree, Bo at the swings, Cleo at the sandpit and Dev at the bench. Effie is in the
+// middle, with ten points.
 fn start(rounds: Rounds = 12) -> Board { Board(:effie, rounds, 3) }
 
 fn Board.play(edit self, moves: [Spot]) {
@@ -22,9 +23,9 @@ test "a swap pays nothing until the second runner arrives" {
   expect board.move(:north).deed == :running(:bo)
   expect board.move(:tree).deed == :running(:ada)
   board.play([:sandpit, :bench, :ring_south])
-  expect board.scores() == [0, 0, 0, 0, 0]
+  expect board.scores() == [0, 0, 0, 0, 10]
   expect board.move(:swings).deed == :swapped(:bo, 10)
-  expect board.scores() == [10, 10, 0, 0, 0]
+  expect board.scores() == [10, 10, 0, 0, 10]
 }
 
 test "a swap across the yard pays more, and the first to arrive may wait there" {
@@ -34,7 +35,7 @@ test "a swap across the yard pays more, and the first to arrive may wait there" 
   board.play([:sandpit, :swings, :west, :bench, :ring_south])
   expect board.move(:sandpit).deed == :running(:cleo)
   board.play([:swings, :tree])
-  expect board.scores() == [16, 0, 16, 0, 0]
+  expect board.scores() == [15, 0, 15, 0, 10]
 }
 
 test "a partner's corner can't be entered until the partner has left" {
@@ -43,8 +44,11 @@ test "a partner's corner can't be entered until the partner has left" {
   expect not board.can_move(:swings)
 }
 
-test "the die limits a move" {
-  expect Board(:effie, 12, 1).moves() == [:tree, :north, :west]
+test "only a promise lets a child leave a corner, and the die limits how far" {
+  var board = Board(:effie, 12, 1)
+  expect board.moves() == [:tree]
+  board.agree(:bo)
+  expect board.moves() == [:tree, :north, :west]
 }
 
 test "staying home while your partner runs takes five of their points" {
@@ -52,7 +56,7 @@ test "staying home while your partner runs takes five of their points" {
   board.agree(:bo)
   board.play([:north])
   expect board.move(:tree).deed == :broke(:ada, 5)
-  expect board.scores() == [5, 15, 0, 0, 0]
+  expect board.scores() == [5, 15, 0, 0, 10]
   expect board.promise(:ada) is none
 }
 
@@ -82,24 +86,32 @@ test "running the wrong way breaks a promise" {
 
 test "leaving first exposes your corner, and losing it ends the swap" {
   var board = Board(:bo, 12, 3)
+  board.play([:tree, :ring_north, :swings, :sandpit, :bench])
   board.agree(:cleo)
   board.play([:north])
   expect board.move(:tree) == Outcome { deed: :unbound, foiled: (:cleo, :ada), has_waited: false }
   expect board.move(:swings).deed == :unbound
   board.play([:sandpit, :bench])
-  expect board.moves() == [:ring_north, :ring_east, :ring_south, :ring_west, :middle]
+
+  // Ada is left out, and may not stay to guard the corners.
+  expect board.moves() == [
+    :lane_north, :lane_east, :lane_south, :lane_west, :ring_north, :ring_east, :ring_west, :middle,
+  ]
 }
 
-test "only the child who is left out is paid for waiting in the middle" {
+test "waiting in the middle pays, unless you break a promise to go there" {
   var board = start()
-  board.play([:tree, :swings, :sandpit, :bench, :middle, :middle])
-  expect board.scores() == [0, 0, 0, 0, 1]
+  board.play([:tree, :swings, :sandpit, :bench, :middle])
+  expect board.scores() == [0, 0, 0, 0, 12]
+  board.agree(:bo)
+  board.play([:north, :tree, :sandpit, :bench, :middle, :middle])
+  expect board.scores() == [0, 0, 0, 0, 14]
 }
 
 test "the last round has no offers, and the bell pays for each corner" {
   var board = start(rounds: 1)
   expect not board.can_agree(:bo)
-  board.play([:tree, :swings, :east, :bench, :ring_north])
+  board.play([:tree, :swings, :sandpit, :bench, :ring_north])
   expect board.is_over() and board.moves().is_empty()
-  expect board.scores() == [5, 5, 0, 5, 0]
+  expect board.scores() == [5, 5, 5, 5, 10]
 }

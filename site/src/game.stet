@@ -5,8 +5,7 @@ import ./children { Child }
 import ./tally { Tally }
 import ./yard { Spot }
 
-// A move comes with the next child's throw, so that no throw exists before it's needed.
-pub type Action = ask(Child) | accept | refuse(Reason) | move(to: Spot, next_roll: Roll)
+pub type Action = ask(Child) | accept | refuse(Reason) | move(Spot)
 
 // A computer child says why it refuses, and a person doesn't have to.
 pub type Reason = unsaid | distrust | danger | no_gain
@@ -39,12 +38,14 @@ pub fn Game.allows(self, action: Action) -> Bool {
   match action {
     :ask(partner) => @asked is none and @board.can_agree(partner) and not @refusers.has(partner)
     :accept | :refuse(_) => @asked is not none
-    :move(to, _) => @asked is none and @board.can_move(to)
+    :move(to) => @asked is none and @board.can_move(to)
   }
 }
 
-// Returns false, and changes nothing, if the rules don't allow the action.
-pub fn Game.play(edit self, action: Action) -> Bool {
+// Returns false, and changes nothing, if the rules don't allow the action. The next child's throw
+// is passed in, and only kept if the turn passes, so that a Game never holds a throw that's to
+// come.
+pub fn Game.play(edit self, action: Action, next_roll: Roll) -> Bool {
   claim result == old @allows(action)
   claim result or identical(self, old self)
 
@@ -52,7 +53,7 @@ pub fn Game.play(edit self, action: Action) -> Bool {
   claim every a: Child {
     every b: Child {
       @tally.broken(a, b) == (old @tally).broken(a, b)
-        or (action is :move(_, _)
+        or (action is :move(_)
           and a == (old @board).mover()
           and (old @board).promise(a)?.partner == b)
     }
@@ -75,7 +76,7 @@ pub fn Game.play(edit self, action: Action) -> Bool {
       @refusers.push(partner)
       @events.push(:refused(mover, partner, reason))
     }
-    :move(to, next_roll) => {
+    :move(to) => {
       from = @board.spot(mover)
       outcome = @board.move(to)
       @board.roll = next_roll

@@ -3,20 +3,20 @@ import ./yard
 
 test "nobody moves or asks again while an offer waits for its answer" {
   var game = Game(:effie, 12, 2)
-  expect not game.play(:accept)
-  expect game.play(:ask(:bo)) and game.actor() == :bo
-  expect not game.play(:ask(:dev)) and not game.play(:move(:north, 1))
-  expect game.play(:accept) and game.actor() == :ada
-  expect not game.play(:ask(:dev))
-  expect game.play(:move(:north, 1)) and game.board.roll == 1
+  expect not game.play(:accept, 1)
+  expect game.play(:ask(:bo), 1) and game.actor() == :bo
+  expect not game.play(:ask(:dev), 1) and not game.play(:move(:north), 1)
+  expect game.play(:accept, 1) and game.actor() == :ada
+  expect not game.play(:ask(:dev), 1)
+  expect game.play(:move(:north), 1) and game.board.roll == 1
 }
 
 test "a refusal costs no mark, and stands until the turn is over" {
   var game = Game(:effie, 12, 2)
-  expect game.play(:ask(:cleo)) and game.play(:refuse(:unsaid))
+  expect game.play(:ask(:cleo), 1) and game.play(:refuse(:unsaid), 1)
   expect game.tally == Tally()
   expect not game.allows(:ask(:cleo)) and game.allows(:ask(:dev))
-  expect game.play(:move(:tree, 1)) and game.allows(:ask(:cleo))
+  expect game.play(:move(:tree), 1) and game.allows(:ask(:cleo))
 }
 
 test "the child in the middle can't be asked" {
@@ -24,7 +24,7 @@ test "the child in the middle can't be asked" {
 }
 
 // A choice mostly follows any promise, since runners who wander would hardly ever finish a swap.
-fn pick_action(game: Game, choice: u8, roll: Roll) -> Action {
+fn pick_action(game: Game, choice: u8) -> Action {
   if game.asked is not none {
     return if choice % 4 == 3 { :refuse(:unsaid) } else { :accept }
   }
@@ -43,19 +43,19 @@ fn pick_action(game: Game, choice: u8, roll: Roll) -> Action {
     moves.truncate(1)
   }
 
-  :move(moves[Int(choice / 4) % moves.size], roll)
+  :move(moves[Int(choice / 4) % moves.size])
 }
 
 test "there is always a move, and the scores add up to what the story says" (
   steps: [(u8, Roll); 80],
 ) {
   var game = Game(:cleo, 99, 2)
-  for (choice, roll) in steps { expect game.play(pick_action(game, choice, roll)) }
+  for (choice, roll) in steps { expect game.play(pick_action(game, choice), roll) }
 
-  var scores = [0; 5]
+  var scores = [0, 0, 10, 0, 0]
   for event in game.events {
     :moved(child, _, _, outcome) = event else continue
-    if outcome.has_waited { scores[Int(child)] += 1 }
+    if outcome.has_waited { scores[Int(child)] += 2 }
     if outcome.deed is :swapped(partner, points) {
       scores[Int(child)] += points
       scores[Int(partner)] += points

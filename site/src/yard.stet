@@ -1,17 +1,21 @@
-// The chalk drawing: thirteen spots, and the paths between them.
+// The chalk drawing: seventeen spots, and the paths between them.
 
-pub type Zone = middle | ring | side | corner
+pub type Zone = middle | ring | lane | side | corner
 
 // x runs east and y runs south, from the middle.
 pub table Spot | zone: Zone | x: Int | y: Int | label: Str {
-  tree         | :corner    | -2     | -2     | "the tree"
-  swings       | :corner    | 2      | -2     | "the swings"
-  sandpit      | :corner    | 2      | 2      | "the sandpit"
-  bench        | :corner    | -2     | 2      | "the bench"
-  north        | :side      | 0      | -2     | "the top path"
-  east         | :side      | 2      | 0      | "the right path"
-  south        | :side      | 0      | 2      | "the bottom path"
-  west         | :side      | -2     | 0      | "the left path"
+  tree         | :corner    | -3     | -3     | "the tree"
+  swings       | :corner    | 3      | -3     | "the swings"
+  sandpit      | :corner    | 3      | 3      | "the sandpit"
+  bench        | :corner    | -3     | 3      | "the bench"
+  north        | :side      | 0      | -3     | "the top side"
+  east         | :side      | 3      | 0      | "the right side"
+  south        | :side      | 0      | 3      | "the bottom side"
+  west         | :side      | -3     | 0      | "the left side"
+  lane_north   | :lane      | 0      | -2     | "the top lane"
+  lane_east    | :lane      | 2      | 0      | "the right lane"
+  lane_south   | :lane      | 0      | 2      | "the bottom lane"
+  lane_west    | :lane      | -2     | 0      | "the left lane"
   ring_north   | :ring      | 0      | -1     | "the top of the ring"
   ring_east    | :ring      | 1      | 0      | "the right of the ring"
   ring_south   | :ring      | 0      | 1      | "the bottom of the ring"
@@ -29,11 +33,13 @@ pub const paths: List<(Spot, Spot)> = [
   // The diamond, which leads past a corner to the one beyond it.
   (:north, :east), (:east, :south), (:south, :west), (:west, :north),
   // The cross.
-  (:north, :ring_north), (:east, :ring_east), (:south, :ring_south), (:west, :ring_west),
-  (:ring_north, :middle), (:ring_east, :middle), (:ring_south, :middle), (:ring_west, :middle),
+  (:north, :lane_north), (:lane_north, :ring_north), (:ring_north, :middle),
+  (:east, :lane_east), (:lane_east, :ring_east), (:ring_east, :middle),
+  (:south, :lane_south), (:lane_south, :ring_south), (:ring_south, :middle),
+  (:west, :lane_west), (:lane_west, :ring_west), (:ring_west, :middle),
 ]
 
-const spot_count = 13
+const spot_count = 17
 const distances = measure_distances()
 
 pub fn Spot.is_corner(self) -> Bool { @zone == :corner }

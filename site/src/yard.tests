@@ -1,8 +1,8 @@
 expect distance(:tree, :swings) == 2
 expect distance(:tree, :sandpit) == 3
-expect corners.all(corner => distance(:middle, corner) == 3)
-expect corners.map(corner => distance(:ring_north, corner)) == [2, 2, 3, 3]
-expect route(:middle, :swings) == [:ring_north, :north, :swings]
+expect corners.all(corner => distance(:middle, corner) == 4)
+expect corners.map(corner => distance(:ring_north, corner)) == [3, 3, 4, 4]
+expect route(:middle, :swings) == [:ring_north, :lane_north, :north, :swings]
 
 test "a route follows the chalk, and passes through no corner" (from: Spot, to: Spot) {
   var here = from

@@ -1,0 +1,89 @@
+import random
+
+// Ada is to move, at the tree. Bo is at the swings, Cleo at the sandpit and Dev at the bench.
+fn start(rounds: Int = 15) -> Board { Board(:effie, rounds, 3) }
+
+fn play(edit board: Board, moves: [Spot]) {
+  for to in moves { _ = board.move(to) }
+}
+
+fn is_about(a: F64, b: F64) -> Bool { (a - b).abs() < 0.0001 }
+
+test "the chance of a swap counts the throws by which the middle child gets there first" {
+  var board = start()
+  play(edit board, [:tree, :swings, :sandpit, :bench, :ring_north])
+
+  // Effie has one throw and needs a three. Ada and Bo are both home before she has another.
+  expect is_about(forecast.swap_chance(board, :bo), 2.0 / 3.0)
+  expect is_about(forecast.swap_chance(start(), :bo), 1.0)
+}
+
+test "the same offer is accepted from a clean record, and refused after a broken promise" {
+  var tally = Tally()
+  expect objection(start(), tally, :bo) is none
+  tally.record(:ada, :broke(:bo, 0))
+  expect objection(start(), tally, :bo) == :distrust
+  expect objection(start(), tally, :dev) is none
+}
+
+test "a trusted offer is refused if the board says that it can't work" {
+  var board = start()
+  board.agree(:bo)
+  play(edit board, [:north, :tree, :sandpit, :bench, :south, :swings, :tree])
+
+  // Effie is one step from both Cleo's corner and Dev's.
+  expect objection(board, Tally(), :dev) == :danger
+}
+
+test "the middle child pounces on a corner that's in reach" {
+  var board = start()
+  play(edit board, [:tree, :swings, :sandpit, :bench, :ring_north])
+  board.agree(:bo)
+  play(edit board, [:north, :tree, :sandpit, :bench])
+  expect best_move(board, Tally()).0 == :swings
+}
+
+// Ada and Dev have ten points each from one swap, and Ada has just left the bench to swap back.
+// Effie is near enough to the bench to take it with a three.
+fn tempting_dev(rounds: Int) -> Board {
+  var board = start(rounds: rounds)
+  board.agree(:dev)
+  play(edit board, [:west, :swings, :sandpit, :tree, :ring_west])
+  play(edit board, [:bench, :swings, :sandpit, :tree, :ring_west])
+  board.agree(:dev)
+  play(edit board, [:west, :swings, :sandpit])
+  board
+}
+
+test "sly Dev keeps his word while his name is worth something, and breaks it near the bell" {
+  expect best_move(tempting_dev(15), Tally()).0 == :bench
+  expect best_move(tempting_dev(4), Tally()).0 == :tree
+}
+
+test "a child doesn't ask someone who has cheated it" {
+  var game = Game(:effie, 15, 2)
+  actions: List<Action> = [
+    :ask(:bo), :accept, :move(:north), :move(:swings), :move(:sandpit), :move(:bench),
+    :move(:middle),
+    :move(:tree), :move(:swings), :move(:sandpit), :move(:bench), :move(:middle),
+    :ask(:dev), :refuse(:unsaid), :ask(:cleo), :refuse(:unsaid),
+  ]
+  for action in actions { expect game.play(action, 2) }
+
+  expect game.allows(:ask(:bo)) and decide(game) == :move(:tree)
+}
+
+fn play_out(seed: Int) -> Game {
+  var dice = random.new(seed)
+  var game = Game(Child.all[seed % 5], 15, 1 + dice.below(3))
+  while not game.board.is_over() { expect game.play(decide(game), 1 + dice.below(3)) }
+
+  game
+}
+
+test "five computer children play by the rules, and mostly but not always keep their word" {
+  games = List.filled_by(20, play_out)
+  swaps = games.sum(game => Child.all.sum(child => game.tally.swaps_by(child))) / 2
+  breaks = games.sum(game => Child.all.sum(child => game.tally.broken_by(child)))
+  expect swaps > breaks >= 20
+}
