@@ -1,5 +1,6 @@
-import ./board { Board }
+import ./lobby { Lobby }
 import ./playground { Playground }
+import ./session
 
 view Page() {
   <div class="page light">
@@ -7,7 +8,10 @@ view Page() {
       <h1>"Five Children, " <span>"Four Corners"</span></h1>
     </header>
     <main>
-      <Playground board={Board(:effie, 15, 1)}/>
+      <Playground game={session.game}/>
+      <div class="panels" tabindex="-1">
+        if not session.has_begun { <Lobby/> }
+      </div>
     </main>
   </div>
 }

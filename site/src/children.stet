@@ -1,12 +1,12 @@
 // The five children, in the order of their turns. The numbers are the fixed character that a child
 // has when the page plays it: how much it prizes a good name, how much it prizes a safe corner, and
 // how much it minds the others' scoring. None of them depends on whom it's dealing with.
-pub table Child | label: Str | nature: Str | honor: F64 | caution: F64 | rivalry: F64 {
-  ada           | "Ada"      | "steady"    | 1.0        | 1.0          | 0.5
-  bo            | "Bo"       | "loyal"     | 1.8        | 0.9          | 0.2
-  cleo          | "Cleo"     | "daring"    | 0.8        | 0.7          | 0.5
-  dev           | "Dev"      | "sly"       | 0.55       | 0.9          | 0.8
-  effie         | "Effie"    | "wary"      | 0.7        | 1.4          | 0.6
+pub table Child | label: Str | honor: F64 | caution: F64 | rivalry: F64 {
+  ada           | "Ada"      | 1.0        | 1.0          | 0.5
+  bo            | "Bo"       | 1.8        | 0.9          | 0.2
+  cleo          | "Cleo"     | 0.8        | 0.7          | 0.5
+  dev           | "Dev"      | 0.55       | 0.9          | 0.8
+  effie         | "Effie"    | 0.7        | 1.4          | 0.6
 }
 
 pub const child_count = 5

@@ -1,4 +1,5 @@
 // Where things are drawn, in a picture that's 1,000 units square with the middle at its origin.
+import ./board { Board }
 import ./children { Child }
 import ./yard { Spot }
 
@@ -8,6 +9,15 @@ const shoulder_room = 62.0
 pub data Point { x: F64, y: F64 }
 
 pub fn point(spot: Spot) -> Point { Point { x: F64(spot.x) * step, y: F64(spot.y) * step } }
+
+// Where each child is seen. `stride` is how far the mover has got, if a move is being shown.
+pub fn shown_spots(board: Board, stride: Spot?) -> List<Spot> {
+  Child.all.map(child => if child == board.mover() and stride is some(spot) {
+    spot
+  } else {
+    board.spot(child)
+  })
+}
 
 // Children who share a spot stand side by side. `spots` is in the order of the children.
 pub fn standing_point(spots: [Spot], child: Child) -> Point {

@@ -1,0 +1,56 @@
+// A match as the page runs it: who is a person, what the dice will show, and what has been done.
+import ./board { Roll, Rounds }
+import ./children { Child, child_count }
+import ./game { Action, Game }
+import ./mind
+
+pub data Setup { people: List<Child> = [:ada], in_middle: Child = :effie, rounds: Rounds = 15 }
+
+pub fn Setup.is_person(self, child: Child) -> Bool { @people.has(child) }
+
+// There's a throw for each turn. They stay here, out of the children's sight, until they're due.
+pub data Contest { setup: Setup, throws: List<Roll>, actions: List<Action> = [] }
+  where throws.size == setup.rounds * child_count
+
+pub fn Contest.game(self) -> Game {
+  var game = Game(@setup.in_middle, @setup.rounds, @throws[0])
+  for action in @actions {
+    _ = game.play(action, @throws[(game.board.turn + 1) % @throws.size])
+  }
+
+  game
+}
+
+// Whether the page has to wait for a person. It doesn't if all that they can do is stay put.
+pub fn needs_person(setup: Setup, game: Game) -> Bool {
+  if game.board.is_over() or not setup.is_person(game.actor()) { return false }
+  can_ask = Child.all.any(child => game.allows(:ask(child)))
+  game.asked is not none or can_ask or not game.board.is_sitting(game.board.mover())
+}
+
+// What the page does by itself, or none if it has to wait.
+pub fn automatic_action(setup: Setup, game: Game) -> Action? {
+  claim if not game.board.is_over() and not setup.is_person(game.actor()) { result is not none }
+
+  // The page never answers, promises or runs for a person.
+  claim if setup.is_person(game.actor()) and result is some(action) {
+    game.board.is_sitting(game.actor()) and action == :move(game.board.spot(game.actor()))
+  }
+
+  if game.board.is_over() or needs_person(setup, game) { return none }
+  if setup.is_person(game.actor()) { return :move(game.board.spot(game.actor())) }
+  mind.decide(game)
+}
+
+// A computer child asks, answers and moves just the same, whichever of the others are people.
+pub proof fn people_and_computers_are_treated_alike(one: Setup, other: Setup, game: Game) {
+  require not one.is_person(game.actor()) and not other.is_person(game.actor())
+  claim automatic_action(one, game) == automatic_action(other, game)
+}
+
+// Two games with the same board and tally get the same answer, however else they differ.
+pub proof fn answers_go_by_board_and_tally(setup: Setup, one: Game, other: Game, asked: Child) {
+  require one.asked == asked and other.asked == asked
+  require identical(one.board, other.board) and identical(one.tally, other.tally)
+  claim automatic_action(setup, one) == automatic_action(setup, other)
+}

@@ -1,0 +1,64 @@
+// The page's state: the match that's being played, and the timing of its turns.
+import ./board { Roll }
+import ./children { Child, child_count }
+import ./contest { Contest, Setup, automatic_action, needs_person }
+import ./game { Action, Game }
+import ./yard { Spot }
+
+const step_time = 260ms
+const thinking_time = 500ms
+
+// The controls stay away for this long after an action, so that the second half of a double click
+// can't play the next person's turn.
+const settling_time = 400ms
+
+// The choices for the next match.
+pub var setup = Setup {}
+var contest: Contest? = none
+
+// The spot that the mover is running to, while a move is being shown. The move counts once it ends.
+pub var stride: Spot? = none
+
+pub live has_begun = @contest is not none
+pub live game = @contest?.game() else Game(@setup.in_middle, @setup.rounds, 1)
+pub live awaits_person = @has_begun and not perform.running and needs_person(@setup, @game)
+
+pub fn choose(setup: Setup) { @setup = setup }
+
+pub fn begin() {
+  throws: List<Roll> = List.filled_by(@setup.rounds * child_count, _ => 1 + Random.below(3))
+  @contest = Contest { setup: @setup, throws }
+}
+
+pub fn leave() {
+  perform.stop()
+  @stride = none
+  @contest = none
+}
+
+pub fn play(action: Action) {
+  if @awaits_person and @game.allows(action) { perform(action) }
+}
+
+action perform(action: Action) {
+  skip if running
+
+  if action is :move(to) {
+    for spot in yard.route(@game.board.spot(@game.board.mover()), to) {
+      @stride = spot
+      await sleep(step_time)
+    }
+  }
+
+  @stride = none
+  if edit @contest is some(contest) { contest.actions.push(action) }
+  await sleep(settling_time)
+}
+
+task play_computer_children {
+  run while @has_begun and not perform.running
+
+  action = automatic_action(@setup, @game) else return
+  await sleep(thinking_time)
+  perform(action)
+}
