@@ -22,7 +22,7 @@
 .child-dev { --shirt: #62d9a0; --skin: #c88d5c; --hair: #291c14; }
 .child-effie { --shirt: #c2a3ff; --skin: #f8d3b4; --hair: #efbf4c; }
 
-body { background: var(--paper); color: var(--ink); }
+html, body { background: var(--paper); color: var(--ink); }
 
 /* The playground is as large as the window's height allows, and the panels take the rest. */
 .page {

@@ -1,6 +1,8 @@
+import widgets/tooltips
 import ./lobby { Lobby }
 import ./playground { Playground }
 import ./session
+import ./turn { Turn }
 
 view Page() {
   <div class="page light">
@@ -10,8 +12,9 @@ view Page() {
     <main>
       <Playground game={session.game}/>
       <div class="panels" tabindex="-1">
-        if not session.has_begun { <Lobby/> }
+        if not session.has_begun { <Lobby/> } else { <Turn game={session.game}/> }
       </div>
     </main>
+    <tooltips.Tooltips/>
   </div>
 }

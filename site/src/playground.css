@@ -4,3 +4,41 @@
 @media (prefers-reduced-motion: no-preference) { .player { transition: transform 0.26s linear; } }
 .tag { fill: var(--shirt); }
 .name { fill: var(--ink); font-size: 21px; font-weight: 700; text-anchor: middle; }
+.spotlight { fill: var(--shirt); opacity: 0.3; }
+
+.promise { fill: none; stroke: var(--shirt); stroke-width: 8; stroke-linecap: round; stroke-dasharray: 1 16; }
+
+.target {
+  --tone: #fff3b8;
+  position: absolute;
+  width: 9.5%;
+  height: 9.5%;
+  min-height: 0;
+  padding: 0;
+  border: 0.55cqw solid var(--tone);
+  border-radius: 50%;
+  background: color-mix(in srgb, var(--tone) 18%, transparent);
+  box-shadow: 0 0 2cqw color-mix(in srgb, var(--tone) 55%, transparent);
+  translate: -50% -50%;
+  cursor: pointer;
+}
+.target.corner { width: 13%; height: 13%; background: none; }
+.target.good { --tone: var(--chalk-good); }
+.target.bad { --tone: var(--chalk-bad); }
+.target:is(:hover, :focus-visible) { background: color-mix(in srgb, var(--tone) 50%, transparent); }
+.target:focus-visible { outline: 3px solid #fff; outline-offset: 2px; }
+.target span {
+  position: absolute;
+  top: -1.6cqw;
+  left: 68%;
+  padding: 0 0.4em;
+  border-radius: 1em;
+  background: var(--tone);
+  color: var(--ink);
+  font-size: max(2.3cqw, 0.7rem);
+  font-weight: 700;
+  white-space: nowrap;
+}
+
+@media (prefers-reduced-motion: no-preference) { .promise polyline { animation: march 0.7s linear infinite; } }
+@keyframes march { to { stroke-dashoffset: -17; } }

@@ -1,34 +1,82 @@
 // The picture of the match.
-import ./board { Board }
+import ./advice { Advice, advise }
+import ./board { Board, Promise }
 import ./children { Child }
 import ./figure { Figure }
 import ./game { Game }
 import ./layout
 import ./scenery { Scenery }
 import ./session
+import ./yard { Spot }
 
 pub view Playground(game: Game) {
+  live board = game.board
+  live spots = layout.shown_spots(@board, session.stride)
+
   <div class="playground">
     // The scenery has a picture to itself, so that its filter isn't redrawn when a child moves.
     <svg viewBox="-500 -500 1000 1000" aria-hidden="true"><Scenery/></svg>
     <svg class="cast" viewBox="-500 -500 1000 1000" role="group" aria-label="The playground">
-      for child in Child.all { <Player board={game.board} child={child}/> }
+      for child in Child.all {
+        promise = @board.promise(child) else continue
+        <PromiseTrail child={child} from={@spots[Int(child)]} promise={promise}/>
+      }
+      for child in Child.all {
+        <Player board={@board} child={child} place={layout.standing_point(@spots, child)}/>
+      }
     </svg>
+    if session.awaits_person and not @board.is_sitting(@board.mover()) {
+      for to in @board.moves() { <Target move={advise(@board, to)}/> }
+    }
   </div>
 }
 
-view Player(board: Board, child: Child) {
-  live place = layout.standing_point(layout.shown_spots(board, session.stride), child)
-  live is_running = child == board.mover() and session.stride is not none
+view Player(board: Board, child: Child, place: layout.Point) {
+  live is_mover = session.has_begun and not board.is_over() and child == board.mover()
+  live is_running = @is_mover and session.stride is not none
 
   <g
     class="player child-{child.name}"
     role="img"
     aria-label="{child.label} is at {board.spot(child).label}"
-    style.transform="translate({@place.x}px, {@place.y + 22.0}px)"
+    style.transform="translate({place.x}px, {place.y + 22.0}px)"
   >
+    if @is_mover { <circle class="spotlight" cy="-42" r="82"/> }
     <Figure child={child} mood={:calm} is_running={@is_running}/>
     <rect class="tag" x="-31" y="8" width="62" height="27" rx="13"/>
     <text class="name" y="29">{child.label}</text>
   </g>
+}
+
+// A trail along the way that a child has promised to run, and a ring round the corner at its end.
+view PromiseTrail(child: Child, from: Spot, promise: Promise) {
+  live points = ([from] + yard.route(from, promise.goal)).map(layout.point)
+  live end = layout.point(promise.goal)
+
+  // Each child's trail is set a little to one side, so that partners' trails don't hide each other.
+  live shift = if Int(promise.goal) < Int(promise.home) { 13 } else { -13 }
+
+  <g class="promise child-{child.name}">
+    <polyline
+      points={@points.map(point => "{point.x},{point.y}").join(" ")}
+      transform="translate({@shift} {@shift})"
+    />
+    <circle cx={@end.x} cy={@end.y} r="73"/>
+  </g>
+}
+
+view Target(move: Advice) {
+  live place = layout.point(move.to)
+
+  <button
+    class="plain target {move.tone.name}"
+    class.corner={move.to.is_corner()}
+    style.left="{layout.percent(@place.x)}%"
+    style.top="{layout.percent(@place.y)}%"
+    aria-label="{move.title}. {move.effect}"
+    data-tip="{move.title}. {move.effect}"
+    on.click={session.play(:move(move.to))}
+  >
+    if not move.badge.is_empty() { <span>{move.badge}</span> }
+  </button>
 }

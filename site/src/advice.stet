@@ -1,0 +1,71 @@
+// What the page tells a person about each move, before it's made.
+import ./board { Board, waiting_points }
+import ./forecast
+import ./yard { Spot }
+
+pub type Tone = neutral | good | bad
+
+// `badge` is the little that fits on the spot itself.
+pub data Advice { key to: Spot, title: Text, effect: Text, badge: Text, tone: Tone }
+
+pub fn advise(board: Board, to: Spot) -> Advice {
+  outcome = board.outcome(to)
+  (effect, badge, tone): (Text, Text, Tone) = match outcome.deed {
+    :swapped(partner, points) =>
+      ("Completes the swap: {points} points each for you and {partner.label}.", "+{points}", :good)
+    :running(partner) => ("Keeps your promise to {partner.label}.", "✓", :good)
+    :broke(partner, 0) => ("Breaks your promise to {partner.label}, for no points.", "✗", :bad)
+    :broke(partner, taken) =>
+      ("Breaks your promise, and takes {taken} of {partner.label}’s points.", "✗ +{taken}", :bad)
+    :unbound if outcome.has_waited =>
+      ("Earns {waiting_points} points for waiting.", "+{waiting_points}", :neutral)
+    :unbound if to.is_corner() => ("The corner is yours.", "★", :neutral)
+    :unbound => (nearest_corner(board, to), "", :neutral)
+  }
+
+  title = if to == board.spot(board.mover()) { "Stay at {to.label}" } else { "Run to {to.label}" }
+  spoils = if outcome.foiled is some((a, b)) {
+    " Spoils {a.label} and {b.label}’s swap."
+  } else {
+    ""
+  }
+
+  Advice { to, title, effect: effect + spoils, badge, tone }
+}
+
+fn nearest_corner(board: Board, from: Spot) -> Text {
+  free = yard.corners.filter(corner => board.is_free_corner(corner))
+  wanted = yard.corners.filter(corner => free.is_empty() or free.has(corner))
+  steps = wanted.map(corner => yard.distance(from, corner)).min() else panic("there are corners")
+  nearest =
+    wanted.filter(corner => yard.distance(from, corner) == steps).map(corner => corner.label)
+  "{steps.with_noun("step", "steps")} from {nearest.join(" and ")}."
+}
+
+// The few moves that deserve a button. The rest are chosen on the playground.
+pub fn main_moves(board: Board) -> List<Spot> {
+  honest = forecast.honest_move(board)
+  first = if board.must_retreat() {
+    board.moves().min_by(to => yard.distance(to, :middle)) else honest
+  } else {
+    honest
+  }
+
+  [first]
+    + board.moves().filter(to => to != first and (to.is_corner() or board.outcome(to).has_waited))
+}
+
+// A chance is never rounded up to a certainty, or down to none.
+pub fn odds(chance: F64) -> Text {
+  percent = if chance > 0.99999 {
+    100
+  } else if chance == 0.0 {
+    0
+  } else {
+    (chance * 100.0).round().to_int_clamped(1, 99)
+  }
+
+  "{percent}% likely if you both run"
+}
+
+expect odds(0.998).starts_with("99%") and odds(0.002).starts_with("1%")

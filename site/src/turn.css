@@ -1,0 +1,34 @@
+/* The panel keeps its height from turn to turn, so that the tally below it stays still. */
+.turn { min-height: 14.4rem; outline: none; }
+.turn.yours { box-shadow: 0 0 0 3px var(--shirt); }
+header { --portrait: 3rem; display: flex; align-items: center; gap: 0.7rem; }
+hgroup { flex: 1; gap: 0; }
+h2 { font-size: 1.25rem; }
+.round, .hint, .promises { color: #675f52; font-size: 0.9rem; }
+.promises { --portrait: 1.7rem; display: grid; gap: 0.4rem; }
+.promises p { display: flex; align-items: center; gap: 0.5rem; }
+
+.die { width: 2.7rem; flex: none; fill: #fff; stroke: var(--ink); stroke-width: 2; }
+.die path { stroke-width: 7; stroke-linecap: round; }
+
+.options { display: grid; grid-template-columns: 1fr 1fr; gap: 0.45rem; }
+.option {
+  --portrait: 2.3rem;
+  justify-content: start;
+  gap: 0.55rem;
+  height: auto;
+  min-height: 4.2rem;
+  padding: 0.35rem 0.65rem;
+  border: 2px solid #dfd2b0;
+  background: var(--paper);
+  text-align: start;
+  white-space: normal;
+}
+.option:hover { border-color: currentColor; }
+.option span { display: grid; line-height: 1.25; }
+.option small { color: #574f44; font-weight: 400; }
+.option.good { border-color: #9bd3b1; background: #e7f7ec; color: var(--good); }
+.option.bad { border-color: #f0b3a9; background: #fdece8; color: var(--bad); }
+
+@media (prefers-reduced-motion: no-preference) { .die { animation: tumble 0.35s ease-out; } }
+@keyframes tumble { from { transform: rotate(-180deg) scale(0.5); } }

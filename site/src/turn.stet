@@ -1,0 +1,153 @@
+// The panel that says whose turn it is, and gives a person their choices.
+import ./advice { advise }
+import ./board { Board, Roll, swap_points }
+import ./children { Child }
+import ./figure { Portrait }
+import ./forecast
+import ./game { Game }
+import ./session
+
+pub view Turn(game: Game) {
+  live mover = game.board.mover()
+
+  <section
+    class="panel turn child-{game.actor().name}"
+    class.yours={session.awaits_person}
+    aria-label="This turn"
+    tabindex="-1"
+  >
+    <header>
+      <Portrait child={game.actor()}/>
+      <hgroup>
+        <h2>
+          if game.asked is some(asked) {
+            "{asked.label}, will you swap with {@mover.label}?"
+          } else {
+            "{@mover.label}’s turn"
+          }
+        </h2>
+        <p class="round">"Round {game.board.round()} of {game.board.rounds}"</p>
+      </hgroup>
+      <Die key={game.board.turn} thrower={@mover} roll={game.board.roll}/>
+    </header>
+    if not session.awaits_person {
+      <Promises board={game.board}/>
+    } else if game.asked is some(asked) {
+      <Answers game={game} asked={asked}/>
+    } else if game.board.is_sitting(@mover) {
+      <Offers game={game}/>
+    } else {
+      <Moves board={game.board}/>
+    }
+  </section>
+}
+
+table pips(roll: Roll) -> Str {
+  1    => "M0 0h0"
+  2    => "M-7 7h0M7-7h0"
+  else => "M-9 9h0M0 0h0M9-9h0"
+}
+
+view Die(thrower: Child, roll: Roll) {
+  <svg class="die" viewBox="-20 -20 40 40" role="img" aria-label="{thrower.label} threw {roll}">
+    <rect x="-18" y="-18" width="36" height="36" rx="8"/>
+    <path d={pips(roll)}/>
+  </svg>
+}
+
+view Promises(board: Board) {
+  <div class="promises">
+    if Child.all.all(child => board.promise(child) is none) { <p>"No swap is under way."</p> }
+    for child in Child.all {
+      promise = board.promise(child) else continue
+      <p>
+        <Portrait child={child}/>
+        if board.spot(child) == promise.goal {
+          "{child.label} has arrived, and is waiting for {promise.partner.label}."
+        } else {
+          "{child.label} has promised {promise.partner.label} to run to {promise.goal.label}."
+        }
+      </p>
+    }
+  </div>
+}
+
+fn terms(board: Board, partner: Child) -> Text {
+  points = swap_points(board.spot(board.mover()), board.spot(partner))
+  "{points} points each, {advice.odds(forecast.swap_chance(board, partner))}."
+}
+
+view Offers(game: Game) {
+  live me = game.board.mover()
+  live here = game.board.spot(@me)
+
+  <div class="options">
+    for partner in Child.all {
+      if not game.allows(:ask(partner)) { continue }
+      <Option
+        title="Ask {partner.label} to swap"
+        effect={terms(game.board, partner)}
+        on.click={session.play(:ask(partner))}
+      >
+        <Portrait
+          child={partner}
+          mood={if game.tally.trusts(partner, @me) { :calm } else { :cross }}
+        />
+      </Option>
+    }
+    <Option
+      title="Stay at {@here.label}"
+      effect="Safe, but it earns nothing."
+      on.click={session.play(:move(@here))}
+    />
+  </div>
+}
+
+view Answers(game: Game, asked: Child) {
+  live asker = game.board.mover()
+  live swaps = game.tally.swaps_by(@asker).with_noun("swap", "swaps")
+  live breaks = game.tally.broken_by(@asker).with_noun("promise", "promises")
+
+  <p class="hint">
+    "{@asker.label} moves first, and so far has finished {@swaps} and broken {@breaks}."
+  </p>
+  <div class="options">
+    <Option
+      class="good"
+      title="Accept"
+      effect={terms(game.board, asked)}
+      on.click={session.play(:accept)}
+    />
+    <Option
+      title="Refuse"
+      effect="Saying no never goes on the tally."
+      on.click={session.play(:refuse(:unsaid))}
+    />
+  </div>
+}
+
+view Moves(board: Board) {
+  <p class="hint">
+    if board.must_retreat() {
+      "Every corner is taken, so head for the yellow ring and wait. "
+    }
+    "Go up to {board.roll.with_noun("step", "steps")}, to any spot that’s lit."
+  </p>
+  <div class="options">
+    for move in advice.main_moves(board).map(to => advise(board, to)) {
+      <Option
+        class={move.tone.name}
+        title={move.title}
+        effect={move.effect}
+        on.click={session.play(:move(move.to))}
+      />
+    }
+  </div>
+}
+
+view Option(title: Str, effect: Str, children: view(), ...button) {
+  <button class="option" aria-label={title} aria-description={effect} ...>
+    children()
+    <span><strong>{title}</strong><small>{effect}</small></span>
+  </button>
+}
