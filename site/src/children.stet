@@ -1,3 +1,5 @@
+import json { Json }
+
 // The five children, in the order of their turns. The numbers are the fixed character that a child
 // has when the page plays it: how much it prizes a good name, how much it prizes a safe corner, and
 // how much it minds the others' scoring. None of them depends on whom it's dealing with.
@@ -8,6 +10,8 @@ pub table Child | label: Str | honor: F64 | caution: F64 | rivalry: F64 {
   dev           | "Dev"      | 0.55       | 0.9          | 0.8
   effie         | "Effie"    | 0.7        | 1.4          | 0.6
 }
+
+pub Child is Json
 
 pub const child_count = 5
 

@@ -1,15 +1,20 @@
 // A match as the page runs it: who is a person, what the dice will show, and what has been done.
+import json { Json }
 import ./board { Roll, Rounds }
 import ./children { Child, child_count }
 import ./game { Action, Game }
 import ./mind
 
-pub data Setup { people: List<Child> = [:ada], in_middle: Child = :effie, rounds: Rounds = 15 }
+pub data Setup is Json {
+  people: List<Child> = [:ada],
+  in_middle: Child = :effie,
+  rounds: Rounds = 15,
+}
 
 pub fn Setup.is_person(self, child: Child) -> Bool { @people.has(child) }
 
 // There's a throw for each turn. They stay here, out of the children's sight, until they're due.
-pub data Contest { setup: Setup, throws: List<Roll>, actions: List<Action> = [] }
+pub data Contest is Json { setup: Setup, throws: List<Roll>, actions: List<Action> = [] }
   where throws.size == setup.rounds * child_count
 
 pub fn Contest.game(self) -> Game {

@@ -1,14 +1,17 @@
 // A game is a board and a tally, the offer that's in the air, and the story so far. It doesn't know
 // which children are people, so nothing that's given a Game can know that either.
+import json { Json }
 import ./board { Board, Outcome, Roll, Rounds }
 import ./children { Child }
 import ./tally { Tally }
 import ./yard { Spot }
 
 pub type Action = ask(Child) | accept | refuse(Reason) | move(Spot)
+pub Action is Json
 
 // A computer child says why it refuses, and a person doesn't have to.
 pub type Reason = unsaid | distrust | danger | no_gain
+pub Reason is Json
 
 pub type Event =
   | asked(asker: Child, partner: Child)

@@ -1,4 +1,9 @@
+import json
 import test_tabs { BrowserTab, css, open_tab, wait }
+import ./contest { Contest, Setup }
+import ./game { Action }
+import ./board { Roll }
+import ./yard { Spot }
 import ./children { Child }
 
 // Opens a match in which every child is a person, so that a test decides all that happens.
@@ -8,6 +13,33 @@ pub fn five_people() -> BrowserTab {
   tab.click("Start the match")
   tab
 }
+
+// Opens a match that's under way, in which every throw is a three. Effie began in the middle.
+pub fn resume(actions: [Action], people: [Child] = Child.all, rounds: Int = 15) -> BrowserTab {
+  contest = Contest {
+    setup: Setup { people, rounds },
+    throws: List.filled(rounds * 5, Roll(3)),
+    actions,
+  }
+
+  tab = open_tab("/")
+  tab.store(:tab, "match", json.encode(contest))
+  tab.reload()
+  tab
+}
+
+pub fn deal(partner: Child) -> List<Action> { [:ask(partner), :accept] }
+pub fn moves(spots: [Spot]) -> List<Action> { spots.map(to => Action.move(to)) }
+
+// In two rounds Ada and Bo change places, while Effie waits in the middle and then creeps south.
+pub fn one_swap() -> List<Action> {
+  deal(:bo) + moves([
+    :north, :tree, :sandpit, :bench, :middle, :swings, :tree, :sandpit, :bench, :ring_south,
+  ])
+}
+
+// In the third round Ada sets out to swap back, and Bo stays at the tree.
+pub fn one_swap_and_a_trick() -> List<Action> { one_swap() + deal(:bo) + moves([:north, :tree]) }
 
 // Presses one of the turn's buttons, and waits until it has played out.
 pub fn choose(tab: BrowserTab, title: Str) {

@@ -33,7 +33,7 @@ pub view Lobby() {
         "Starts in the middle"
         <select
           value={@setup.in_middle}
-          on.change={session.choose(Setup { ..@setup, in_middle: value })}
+          on.change={session.change_setup(Setup { ..@setup, in_middle: value })}
         >
           for child in Child.all { <option value={child.name}>{child.label}</option> }
         </select>
@@ -42,7 +42,7 @@ pub view Lobby() {
         for rounds in lengths {
           <button
             aria-pressed={@setup.rounds == rounds}
-            on.click={session.choose(Setup { ..@setup, rounds })}
+            on.click={session.change_setup(Setup { ..@setup, rounds })}
           >
             "{rounds} rounds"
           </button>
@@ -61,7 +61,7 @@ view Seat(child: Child) {
   fn seat(is_for_person: Bool) {
     var people = session.setup.people.filter(other => other != child)
     if is_for_person { people.push(child) }
-    session.choose(Setup { ..session.setup, people })
+    session.change_setup(Setup { ..session.setup, people })
   }
 
   <li>

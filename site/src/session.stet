@@ -1,4 +1,5 @@
 // The page's state: the match that's being played, and the timing of its turns.
+import storage
 import ./board { Roll }
 import ./children { Child, child_count }
 import ./contest { Contest, Setup, automatic_action, needs_person }
@@ -12,9 +13,14 @@ const thinking_time = 500ms
 // can't play the next person's turn.
 const settling_time = 400ms
 
-// The choices for the next match.
-pub var setup = Setup {}
-var contest: Contest? = none
+// Each tab keeps its own match, so that a reload loses nothing and two tabs can't disturb each
+// other.
+live saved = storage.slot<Contest?>("match", none, area: :tab, shows_notice: false)
+
+var contest: Contest? = @saved.value
+
+// The choices for this match, or for the next if none has begun.
+pub var setup = @saved.value?.setup else Setup {}
 
 // The spot that the mover is running to, while a move is being shown. The move counts once it ends.
 pub var stride: Spot? = none
@@ -23,7 +29,7 @@ pub live has_begun = @contest is not none
 pub live game = @contest?.game() else Game(@setup.in_middle, @setup.rounds, 1)
 pub live awaits_person = @has_begun and not perform.running and needs_person(@setup, @game)
 
-pub fn choose(setup: Setup) { @setup = setup }
+pub fn change_setup(setup: Setup) { @setup = setup }
 
 pub fn begin() {
   throws: List<Roll> = List.filled_by(@setup.rounds * child_count, _ => 1 + Random.below(3))
@@ -53,6 +59,12 @@ action perform(action: Action) {
   @stride = none
   if edit @contest is some(contest) { contest.actions.push(action) }
   await sleep(settling_time)
+}
+
+task save {
+  restart on @contest
+
+  @saved.set(@contest)
 }
 
 task play_computer_children {

@@ -1,5 +1,9 @@
 import test_tabs { css, role, wait }
-import ./helpers { choose, effects, five_people, heading, options }
+import ./game { Action }
+import ./helpers {
+  choose, deal, effects, five_people, heading, moves, one_swap, one_swap_and_a_trick, options,
+  resume,
+}
 
 with test_tabs
 
@@ -47,4 +51,33 @@ test "a second click, just after the first, finds nothing to press" {
   expect options(tab).is_empty()
   wait(1s)
   expect heading(tab) == "Bo’s turn" and options(tab).size == 4
+}
+
+test "the odds allow for the child who is lying in wait" {
+  // Effie needs a three to reach the sandpit or the bench, and has one throw before Cleo arrives.
+  tab = resume(one_swap() + moves([:swings, :tree]))
+  expect effects(tab)[2] == "10 points each, 67% likely if you both run."
+  choose(tab, "Ask Dev to swap")
+  expect effects(tab)[0] == "10 points each, 67% likely if you both run."
+}
+
+test "the second runner is told what honesty and a trick would each bring" {
+  tab = resume(one_swap() + deal(:bo) + moves([:north]))
+  expect options(tab) == ["Run to the swings", "Stay at the tree"]
+  expect effects(tab)
+    == ["Keeps your promise to Ada.", "Breaks your promise, and takes 5 of Ada’s points."]
+}
+
+test "the child in the middle may wait there for points, or creep to the edge of the ring" {
+  tab = resume(moves([:tree, :swings, :sandpit, :bench]))
+  expect options(tab) == ["Stay at the middle"] and effects(tab) == ["Earns 2 points for waiting."]
+  expect tab.count(css(".target")) == 5
+  expect tab.is_visible("Run to the top of the ring. 3 steps from the tree and the swings.")
+}
+
+test "a person who is asked is shown the asker's record" {
+  tab = resume(
+    one_swap_and_a_trick() + moves([:sandpit, :bench, :middle, :swings]) + [Action.ask(:dev)]
+  )
+  expect tab.is_visible("Bo moves first, and so far has finished 1 swap and broken 1 promise.")
 }

@@ -1,4 +1,5 @@
 // The chalk drawing: seventeen spots, and the paths between them.
+import json { Json }
 
 pub type Zone = middle | ring | lane | side | corner
 
@@ -22,6 +23,8 @@ pub table Spot | zone: Zone | x: Int | y: Int | label: Str {
   ring_west    | :ring      | -1     | 0      | "the left of the ring"
   middle       | :middle    | 0      | 0      | "the middle"
 }
+
+pub Spot is Json
 
 pub const corners: [Spot; 4] = [:tree, :swings, :sandpit, :bench]
 
