@@ -42,6 +42,7 @@ main { display: grid; grid-template-columns: minmax(0, var(--yard)) minmax(25rem
 .panels { display: grid; grid-template-columns: minmax(0, 1fr); gap: 0.7rem; outline: none; }
 .panel { display: grid; gap: 0.55rem; align-content: start; padding: 0.8rem 1rem; border-radius: 1.25rem; background: #fffdf7; box-shadow: 0 0 0 1px #e6dabb; }
 .panel :is(h2, h3, p) { margin: 0; }
+.history { display: grid; grid-template-columns: auto minmax(0, 1fr); gap: 0.7rem; }
 
 @media (width < 54rem) {
   .page { max-width: 40rem; padding: 0.5rem 0.5rem 1rem; }

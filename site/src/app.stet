@@ -1,4 +1,6 @@
 import widgets/tooltips
+import ./chalkboard { Chalkboard }
+import ./friendships { Friendships }
 import ./lobby { Lobby }
 import ./playground { Playground }
 import ./session
@@ -12,7 +14,15 @@ view Page() {
     <main>
       <Playground game={session.game}/>
       <div class="panels" tabindex="-1">
-        if not session.has_begun { <Lobby/> } else { <Turn game={session.game}/> }
+        if not session.has_begun {
+          <Lobby/>
+        } else {
+          <Turn game={session.game}/>
+          <Chalkboard game={session.game}/>
+          <div class="history">
+            <Friendships tally={session.game.tally}/>
+          </div>
+        }
       </div>
     </main>
     <tooltips.Tooltips/>

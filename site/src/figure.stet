@@ -45,10 +45,17 @@ pub view Figure(child: Child, mood: Mood, is_running: Bool = false) {
 
 // A small face, to go beside a name.
 pub view Portrait(child: Child, mood: Mood = Mood.calm) {
-  <svg class="portrait child-{child.name}" viewBox="-46 -48 92 92" aria-hidden="true">
+  <svg class="portrait" viewBox="-46 -48 92 92" aria-hidden="true">
+    <Badge child={child} mood={mood}/>
+  </svg>
+}
+
+// A face on a disc of the child's color, centered on the origin.
+pub view Badge(child: Child, mood: Mood = Mood.calm) {
+  <g class="child-{child.name}">
     <circle class="shirt" cy="-2" r="45"/>
     <Head child={child} mood={mood}/>
-  </svg>
+  </g>
 }
 
 view Head(child: Child, mood: Mood) {

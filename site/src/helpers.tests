@@ -50,3 +50,4 @@ pub fn choose(tab: BrowserTab, title: Str) {
 pub fn options(tab: BrowserTab) -> List<Text> { tab.texts(css(".option strong")) }
 pub fn effects(tab: BrowserTab) -> List<Text> { tab.texts(css(".option small")) }
 pub fn heading(tab: BrowserTab) -> Text { tab.texts(css(".turn h2")).join("") }
+pub fn scores(tab: BrowserTab) -> List<Text> { tab.texts(css(".chalkboard .points")) }

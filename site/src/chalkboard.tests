@@ -1,0 +1,40 @@
+import test_tabs { css, role, wait }
+import ./helpers { choose, deal, moves, one_swap, one_swap_and_a_trick, resume, scores }
+
+with test_tabs
+
+test "a swap's points appear only once the second runner has arrived" {
+  tab = resume(deal(:bo) + moves([:north, :tree, :sandpit, :bench, :middle]))
+  tab.click("Run to the swings")
+  wait(100ms)
+  expect scores(tab) == ["0", "0", "0", "0", "12"]
+  wait(1s)
+  expect scores(tab) == ["10", "10", "0", "0", "12"]
+}
+
+test "a trick moves points, and is marked in the trickster's row and the victim's column" {
+  tab = resume(one_swap() + deal(:bo) + moves([:north]))
+  expect tab.count(css(".marks")) == 0 and tab.is_visible(role(:img, "Ada and Bo: allies"))
+  choose(tab, "Stay at the tree")
+  expect scores(tab) == ["5", "15", "0", "0", "12"]
+  expect tab.count(css(".marks path")) == 1
+  expect tab.attribute(css("tbody tr:nth-child(2) > :nth-child(3) .marks"), "aria-label")
+    == "Bo has broken 1 promise to Ada"
+
+  // Ada's trust in Bo is 75 + 10 - 35, and that of those who watched is 75 + 5 - 10.
+  expect tab.texts(css("tbody tr:nth-child(2) .trust")) == ["50%", "70%", "70%", "70%"]
+  expect tab.texts(css("tbody tr:nth-child(1) .trust")) == ["85%", "80%", "80%", "80%"]
+  expect tab.count(css(".bond")) == 1 and tab.is_visible(role(:img, "Ada and Bo: shaky"))
+  expect tab.count(css(".memory.soured")) == 0
+}
+
+test "a second broken promise ends a friendship" {
+  tab = resume(
+    one_swap_and_a_trick()
+      + moves([:sandpit, :bench, :middle, :swings])
+      + deal(:ada)
+      + moves([:tree])
+  )
+  expect tab.count(css(".marks path")) == 2 and tab.texts(css(".memory.soured")) == ["15%"]
+  expect tab.is_visible(role(:img, "Ada and Bo: fallen out"))
+}
