@@ -4,6 +4,7 @@ import ./friendships { Friendships }
 import ./lobby { Lobby }
 import ./playground { Playground }
 import ./session
+import ./story { Story }
 import ./turn { Turn }
 
 view Page() {
@@ -21,6 +22,7 @@ view Page() {
           <Chalkboard game={session.game}/>
           <div class="history">
             <Friendships tally={session.game.tally}/>
+            <Story events={session.game.events}/>
           </div>
         }
       </div>

@@ -42,3 +42,32 @@
 
 @media (prefers-reduced-motion: no-preference) { .promise polyline { animation: march 0.7s linear infinite; } }
 @keyframes march { to { stroke-dashoffset: -17; } }
+
+.bubble {
+  position: absolute;
+  margin: 0;
+  padding: 0.25em 0.6em;
+  border: 0.4cqw solid var(--shirt);
+  border-radius: 1em;
+  background: #fff;
+  color: var(--ink);
+  font-size: 2.7cqw;
+  font-weight: 700;
+  line-height: 1.3;
+  white-space: nowrap;
+  pointer-events: none;
+  translate: -50% calc(-100% - 10.2cqw);
+}
+.bubble::after {
+  content: "";
+  position: absolute;
+  top: 100%;
+  left: calc(50% - 0.5em);
+  border: 0.5em solid transparent;
+  border-top-color: var(--shirt);
+}
+.bubble.under { translate: -50% 7.5cqw; }
+.bubble.under::after { top: -1em; rotate: 180deg; }
+
+@media (prefers-reduced-motion: no-preference) { .bubble { animation: pop 0.2s ease-out; } }
+@keyframes pop { from { scale: 0.5; opacity: 0; } }

@@ -2,9 +2,10 @@
 import ./advice { Advice, advise }
 import ./board { Board, Promise }
 import ./children { Child }
-import ./figure { Figure }
+import ./figure { Figure, Mood }
 import ./game { Game }
 import ./layout
+import ./narration { Remark }
 import ./scenery { Scenery }
 import ./session
 import ./yard { Spot }
@@ -22,16 +23,22 @@ pub view Playground(game: Game) {
         <PromiseTrail child={child} from={@spots[Int(child)]} promise={promise}/>
       }
       for child in Child.all {
-        <Player board={@board} child={child} place={layout.standing_point(@spots, child)}/>
+        <Player
+          board={@board}
+          child={child}
+          mood={mood_of(child, @board, session.remarks)}
+          place={layout.standing_point(@spots, child)}
+        />
       }
     </svg>
+    <Bubbles key={game.events.size} remarks={session.remarks} spots={@spots}/>
     if session.awaits_person and not @board.is_sitting(@board.mover()) {
       for to in @board.moves() { <Target move={advise(@board, to)}/> }
     }
   </div>
 }
 
-view Player(board: Board, child: Child, place: layout.Point) {
+view Player(board: Board, child: Child, mood: Mood, place: layout.Point) {
   live is_mover = session.has_begun and not board.is_over() and child == board.mover()
   live is_running = @is_mover and session.stride is not none
 
@@ -42,7 +49,7 @@ view Player(board: Board, child: Child, place: layout.Point) {
     style.transform="translate({place.x}px, {place.y + 22.0}px)"
   >
     if @is_mover { <circle class="spotlight" cy="-42" r="82"/> }
-    <Figure child={child} mood={:calm} is_running={@is_running}/>
+    <Figure child={child} mood={mood} is_running={@is_running}/>
     <rect class="tag" x="-31" y="8" width="62" height="27" rx="13"/>
     <text class="name" y="29">{child.label}</text>
   </g>
@@ -79,4 +86,32 @@ view Target(move: Advice) {
   >
     if not move.badge.is_empty() { <span>{move.badge}</span> }
   </button>
+}
+
+view Bubbles(remarks: [Remark], spots: [Spot]) {
+  for i, remark in remarks {
+    if remark.words.is_empty() { continue }
+    place = layout.standing_point(spots, remark.child)
+    first = layout.standing_point(spots, remarks[0].child)
+
+    // A reply goes under its speaker if it would cover the words that it answers.
+    <p
+      class="bubble child-{remark.child.name}"
+      class.under={i > 0 and (place.x - first.x).abs() < 300.0 and place.y == first.y}
+      style.left="{layout.percent(place.x)}%"
+      style.top="{layout.percent(place.y)}%"
+    >
+      {remark.words}
+    </p>
+  }
+}
+
+// A child who has nothing to react to looks worried while out on a promise.
+fn mood_of(child: Child, board: Board, remarks: [Remark]) -> Mood {
+  if remarks.first_where(remark => remark.child == child) is some(remark) { return remark.mood }
+  if board.promise(child) is not none and not board.spot(child).is_corner() {
+    :worried
+  } else {
+    :calm
+  }
 }

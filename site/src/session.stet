@@ -4,10 +4,12 @@ import ./board { Roll }
 import ./children { Child, child_count }
 import ./contest { Contest, Setup, automatic_action, needs_person }
 import ./game { Action, Game }
+import ./narration
 import ./yard { Spot }
 
 const step_time = 260ms
-const thinking_time = 500ms
+const thinking_time = 250ms
+const reading_time = 1s
 
 // The controls stay away for this long after an action, so that the second half of a double click
 // can't play the next person's turn.
@@ -27,6 +29,7 @@ pub var stride: Spot? = none
 
 pub live has_begun = @contest is not none
 pub live game = @contest?.game() else Game(@setup.in_middle, @setup.rounds, 1)
+pub live remarks = @game.events.last().map(narration.remarks) else []
 pub live awaits_person = @has_begun and not perform.running and needs_person(@setup, @game)
 
 pub fn change_setup(setup: Setup) { @setup = setup }
@@ -71,6 +74,6 @@ task play_computer_children {
   run while @has_begun and not perform.running
 
   action = automatic_action(@setup, @game) else return
-  await sleep(thinking_time)
+  await sleep(if @remarks.is_empty() { thinking_time } else { reading_time })
   perform(action)
 }

@@ -1,0 +1,99 @@
+// Each event in words: what the story records, and what the children shout.
+import ./advice { Tone }
+import ./board { Outcome, waiting_points }
+import ./children { Child }
+import ./figure { Mood }
+import ./game { Event, Reason }
+import ./yard { Spot }
+
+pub data Line { text: Text, tone: Tone = :neutral }
+
+// A child may just pull a face, with no words.
+pub data Remark { key child: Child, mood: Mood, words: Text = "" }
+
+table refusal_note(reason: Reason) -> Str {
+  :unsaid   => ""
+  :distrust => ": too many broken promises"
+  :danger   => ": it’s too risky"
+  :no_gain  => ": there’s nothing to gain"
+}
+
+table refusal_words(reason: Reason) -> Str {
+  :unsaid   => "No, thanks."
+  :distrust => "No way. I remember!"
+  :danger   => "We’d never make it!"
+  :no_gain  => "What’s in it for me?"
+}
+
+// It's none for an event that isn't worth a line, such as a child's staying in a corner.
+pub fn line(event: Event) -> Line? {
+  match event {
+    :asked(_, _) => none
+    :accepted(asker, partner) => Line { text: "{partner.label} accepted {asker.label}’s offer." }
+    :refused(asker, partner, reason) => Line {
+      text: "{partner.label} refused {asker.label}{refusal_note(reason)}.",
+    }
+    :moved(child, from, to, outcome) => move_line(child, from, to, outcome)
+  }
+}
+
+fn move_line(child: Child, from: Spot, to: Spot, outcome: Outcome) -> Line? {
+  verb = if from == to { "stayed at" } else if to.is_corner() { "reached" } else { "ran to" }
+  move = "{child.label} {verb} {to.label}"
+  var line = match outcome.deed {
+    :swapped(partner, points) => Line {
+      text: "{child.label} and {partner.label} swapped, for {points} points each.",
+      tone: :good,
+    }
+    :broke(partner, taken) => {
+      loot = if taken > 0 { " and taking {taken.with_noun("point", "points")}" } else { "" }
+      Line { text: "{move}, breaking a promise to {partner.label}{loot}.", tone: :bad }
+    }
+    :running(_) => Line { text: "{move}, as promised." }
+    :unbound if outcome.has_waited => Line { text: "{move}, for {waiting_points} points." }
+    :unbound if from == to => return none
+    :unbound => Line { text: "{move}." }
+  }
+
+  if outcome.foiled is some((a, b)) { line.text += " That spoiled {a.label} and {b.label}’s swap!" }
+  line
+}
+
+pub fn remarks(event: Event) -> List<Remark> {
+  match event {
+    :asked(asker, partner) => [
+      Remark { child: asker, mood: :glad, words: "{partner.label}, swap with me?" },
+    ]
+    :accepted(asker, partner) => [
+      Remark { child: partner, mood: :glad, words: "Deal, {asker.label}. Promise!" },
+    ]
+    :refused(asker, partner, reason) => [
+      Remark {
+        child: partner,
+        mood: if reason == :distrust { :cross } else { :calm },
+        words: refusal_words(reason),
+      },
+      Remark { child: asker, mood: :worried },
+    ]
+    :moved(child, from, to, outcome) => move_remarks(child, from != to and to.is_corner(), outcome)
+  }
+}
+
+fn move_remarks(child: Child, has_taken_corner: Bool, outcome: Outcome) -> List<Remark> {
+  match outcome.deed {
+    :swapped(partner, points) => [
+      Remark { child, mood: :glad, words: "Made it! +{points}" },
+      Remark { child: partner, mood: :glad, words: "Hooray! +{points}" },
+    ]
+    :broke(partner, 0) => [
+      Remark { child, mood: :sly, words: "Changed my mind!" },
+      Remark { child: partner, mood: :cross, words: "You promised!" },
+    ]
+    :broke(partner, taken) => [
+      Remark { child, mood: :sly, words: "Fooled you! +{taken}" },
+      Remark { child: partner, mood: :cross, words: "You promised! −{taken}" },
+    ]
+    :unbound if has_taken_corner => [Remark { child, mood: :glad, words: "My corner!" }]
+    :unbound | :running(_) => []
+  }
+}
