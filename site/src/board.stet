@@ -115,12 +115,22 @@ pub fn Board.must_retreat(self) -> Bool {
 }
 
 // Staying put counts as a move, to the spot that the mover is on. Only a promise lets a child leave
-// a corner, or else the neighbors could spoil every swap at no risk to themselves.
+// a corner, and it opens just that swap's two corners, or else the neighbors could spoil every
+// swap.
 pub fn Board.can_move(self, to: Spot) -> Bool {
   from = @spot(@mover())
   if @is_over() or distance(from, to) > @roll { return false }
   if @is_sitting(@mover()) { return to == from }
-  if to.is_corner() { return to == from or @is_free_corner(to) }
+  if to.is_corner() {
+    is_open = if @promise(@mover()) is some(promise) {
+      to == promise.goal or to == promise.home
+    } else {
+      true
+    }
+
+    return to == from or (is_open and @is_free_corner(to))
+  }
+
   to.is_in_ring() or distance(to, :middle) < distance(from, :middle) or not @must_retreat()
 }
 

@@ -78,6 +78,14 @@ test "a broken promise takes nothing from a partner who is safe, or who has noth
   expect poor.move(:swings).deed == :broke(:ada, 0)
 }
 
+test "a promise is no excuse to raid another swap's corner" {
+  var board = start()
+  board.agree(:dev)
+  board.play([:west])
+  board.agree(:cleo)
+  expect board.is_free_corner(:tree) and not board.can_move(:tree)
+}
+
 test "running the wrong way breaks a promise" {
   var board = start()
   board.agree(:bo)
