@@ -3,6 +3,7 @@ import ./chalkboard { Chalkboard }
 import ./friendships { Friendships }
 import ./lobby { Lobby }
 import ./playground { Playground }
+import ./results { Results }
 import ./session
 import ./story { Story }
 import ./turn { Turn }
@@ -18,7 +19,11 @@ view Page() {
         if not session.has_begun {
           <Lobby/>
         } else {
-          <Turn game={session.game}/>
+          if session.game.board.is_over() {
+            <Results game={session.game}/>
+          } else {
+            <Turn game={session.game}/>
+          }
           <Chalkboard game={session.game}/>
           <div class="history">
             <Friendships tally={session.game.tally}/>

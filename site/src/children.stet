@@ -16,3 +16,10 @@ pub Child is Json
 pub const child_count = 5
 
 pub fn Child.others(self) -> List<Child> { Child.all.filter(child => child != self) }
+
+// Lists children as a sentence would, as in "Ada, Bo and Cleo".
+pub fn names(children: [Child]) -> Text {
+  last = children.last() else return "nobody"
+  if children.size == 1 { return last.label }
+  "{children[..children.size - 1].map(child => child.label).join(", ")} and {last.label}"
+}

@@ -6,6 +6,7 @@ import ./figure { Figure, Mood }
 import ./game { Game }
 import ./layout
 import ./narration { Remark }
+import ./results { Podium }
 import ./scenery { Scenery }
 import ./session
 import ./yard { Spot }
@@ -35,6 +36,7 @@ pub view Playground(game: Game) {
     if session.awaits_person and not @board.is_sitting(@board.mover()) {
       for to in @board.moves() { <Target move={advise(@board, to)}/> }
     }
+    if @board.is_over() { <Podium board={@board}/> }
   </div>
 }
 

@@ -39,6 +39,11 @@ pub fn begin() {
   @contest = Contest { setup: @setup, throws }
 }
 
+pub fn begin_again(in_middle: Child) {
+  @setup.in_middle = in_middle
+  begin()
+}
+
 pub fn leave() {
   perform.stop()
   @stride = none
