@@ -34,7 +34,7 @@ html, body { background: var(--paper); color: var(--ink); }
 }
 
 .masthead { display: flex; flex-wrap: wrap; align-items: center; justify-content: space-between; min-height: 4rem; }
-.masthead h1 { margin: 0; font-size: clamp(1.3rem, 3vw, 1.8rem); font-weight: 800; }
+.masthead h1 { margin: 0; font-size: clamp(1rem, 4.2vw, 1.8rem); font-weight: 800; }
 .masthead h1 span { color: var(--primary-text); }
 
 main { display: grid; grid-template-columns: minmax(0, var(--yard)) minmax(25rem, 1fr); gap: 1rem; align-items: start; }
@@ -45,6 +45,7 @@ main { display: grid; grid-template-columns: minmax(0, var(--yard)) minmax(25rem
 .history { display: grid; grid-template-columns: auto minmax(0, 1fr); gap: 0.7rem; }
 
 @media (width < 54rem) {
-  .page { max-width: 40rem; padding: 0.5rem 0.5rem 1rem; }
+  .page { max-width: 40rem; padding: 0 0.5rem 1rem; }
+  .masthead { min-height: 3rem; }
   main { grid-template-columns: minmax(0, 1fr); gap: 0.6rem; }
 }

@@ -6,12 +6,14 @@ import ./playground { Playground }
 import ./results { Results }
 import ./session
 import ./story { Story }
+import ./toolbar { Toolbar }
 import ./turn { Turn }
 
 view Page() {
   <div class="page light">
     <header class="masthead">
       <h1>"Five Children, " <span>"Four Corners"</span></h1>
+      <Toolbar/>
     </header>
     <main>
       <Playground game={session.game}/>

@@ -9,7 +9,8 @@ pub const trick_points = 5
 pub const waiting_points = 2
 pub const bell_points = 5
 
-// In matches between computer children, starting in the middle cost a little more than this.
+// In matches between computer children, this made up about half of what starting in the middle
+// cost.
 pub const head_start_points = 10
 
 pub type Roll = Int where 1 <= it <= 3

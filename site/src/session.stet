@@ -1,5 +1,6 @@
 // The page's state: the match that's being played, and the timing of its turns.
 import storage
+import widgets/dialog
 import ./board { Roll }
 import ./children { Child, child_count }
 import ./contest { Contest, Setup, automatic_action, needs_person }
@@ -8,8 +9,8 @@ import ./narration
 import ./yard { Spot }
 
 const step_time = 260ms
-const thinking_time = 250ms
-const reading_time = 1s
+const thinking_time = 600ms
+const reading_time = 1.5s
 
 // The controls stay away for this long after an action, so that the second half of a double click
 // can't play the next person's turn.
@@ -27,6 +28,10 @@ pub var setup = @saved.value?.setup else Setup {}
 // The spot that the mover is running to, while a move is being shown. The move counts once it ends.
 pub var stride: Spot? = none
 
+pub var is_paused = false
+pub var is_fast = false
+pub var is_help_open = false
+
 pub live has_begun = @contest is not none
 pub live game = @contest?.game() else Game(@setup.in_middle, @setup.rounds, 1)
 pub live remarks = @game.events.last().map(narration.remarks) else []
@@ -34,7 +39,12 @@ pub live awaits_person = @has_begun and not perform.running and needs_person(@se
 
 pub fn change_setup(setup: Setup) { @setup = setup }
 
+pub fn toggle_pause() { @is_paused = not @is_paused }
+pub fn toggle_speed() { @is_fast = not @is_fast }
+pub fn show_help(is_open: Bool) { @is_help_open = is_open }
+
 pub fn begin() {
+  @is_paused = false
   throws: List<Roll> = List.filled_by(@setup.rounds * child_count, _ => 1 + Random.below(3))
   @contest = Contest { setup: @setup, throws }
 }
@@ -48,6 +58,19 @@ pub fn leave() {
   perform.stop()
   @stride = none
   @contest = none
+}
+
+pub action ask_to_leave() {
+  skip if running
+
+  if await dialog.confirm(
+    "Leave this match?",
+    detail: "Its points and its tally will be rubbed out.",
+    accept: "Leave it",
+    decline: "Keep playing",
+  ) {
+    leave()
+  }
 }
 
 pub fn play(action: Action) {
@@ -66,7 +89,7 @@ action perform(action: Action) {
 
   @stride = none
   if edit @contest is some(contest) { contest.actions.push(action) }
-  await sleep(settling_time)
+  if needs_person(@setup, @game) { await sleep(settling_time) }
 }
 
 task save {
@@ -76,9 +99,12 @@ task save {
 }
 
 task play_computer_children {
-  run while @has_begun and not perform.running
+  run while @has_begun
+    and not (perform.running or @is_paused or @is_help_open or ask_to_leave.running)
+  restart on @game.events.size
 
   action = automatic_action(@setup, @game) else return
-  await sleep(if @remarks.is_empty() { thinking_time } else { reading_time })
+  delay = if @remarks.is_empty() { thinking_time } else { reading_time }
+  await sleep(if @is_fast { delay / 5 } else { delay })
   perform(action)
 }

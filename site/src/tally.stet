@@ -11,7 +11,10 @@ pub const gain_from_swapping_with_me = 10
 pub const gain_from_swapping_with_others = 5
 
 // Nobody is ever quite sure of another child, either way.
-pub type Trust = Int where 5 <= it <= 95
+const least_trust = 5
+pub const most_trust = 95
+
+pub type Trust = Int where least_trust <= it <= most_trust
 
 pub type Tally {
   breaks: [[Size; child_count]; child_count] = [[0; child_count]; child_count],
@@ -56,7 +59,7 @@ pub fn Tally.trust(self, judge: Child, other: Child) -> Trust {
     swaps * gain_from_swapping_with_me + (@swaps_by(other) - swaps) * gain_from_swapping_with_others
   grudge =
     breaks * cost_of_breaking_with_me + (@broken_by(other) - breaks) * cost_of_breaking_with_others
-  max(5, min(95, first_trust + goodwill) - grudge)
+  max(least_trust, min(most_trust, first_trust + goodwill) - grudge)
 }
 
 pub fn Tally.trusts(self, judge: Child, other: Child) -> Bool {

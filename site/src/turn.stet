@@ -31,6 +31,9 @@ pub view Turn(game: Game) {
       <Die key={game.board.turn} thrower={@mover} roll={game.board.roll}/>
     </header>
     if not session.awaits_person {
+      if session.is_paused {
+        <button class="primary" on.click={session.toggle_pause()}>"Carry on"</button>
+      }
       <Promises board={game.board}/>
     } else if game.asked is some(asked) {
       <Answers game={game} asked={asked}/>

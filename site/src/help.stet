@@ -1,0 +1,50 @@
+// The rules, in the players' words. The figures come from the code that applies them.
+import widgets/dialog
+import ./board
+import ./tally
+
+pub view Help(on.close) {
+  <dialog.Dialog class="help" aria-label="How to play" on.close={on.close()}>
+    <h2 tabindex="-1" autofocus>"How to play"</h2>
+    <p>
+      "Have the most points when the bell rings. On your turn the die shows 1, 2 or 3, and you may go "
+      "up to that many steps along the chalk. A corner holds one child, and any other spot holds a crowd."
+    </p>
+    <div class="topics">
+      <Topic title="Offer a swap">
+        "You can only leave a corner by agreeing a swap with another child who has one. You may ask each of them "
+        "once a turn, until the last round. If one says yes, you’ve both promised, and you move first."
+      </Topic>
+      <Topic title="Both have to arrive">
+        "Once each of you is in the other’s corner, you get {board.near_swap_points} points apiece, or "
+        "{board.far_swap_points} for opposite corners. Until then, only those two corners are open to you."
+      </Topic>
+      <Topic title="Keep your word, or don’t">
+        "End each turn nearer to your partner’s corner, or in it. Anything else breaks the promise, and is chalked up. "
+        "Break it safe in a corner while your partner is out on the chalk, and you take up to {board.trick_points} of their points."
+      </Topic>
+      <Topic title="Stuck in the middle">
+        "Run into any empty corner, and it’s yours. That spoils its swap, with no blame. While none is empty, head for the "
+        "yellow ring: its edge is 3 steps from a corner, but its very middle pays {board.waiting_points} points a turn."
+      </Topic>
+      <Topic title="Everyone remembers">
+        "Trust starts at {tally.first_trust}%. A swap adds {tally.gain_from_swapping_with_me} with your partner and "
+        "{tally.gain_from_swapping_with_others} with the rest, up to {tally.most_trust}. From that, each broken promise takes "
+        "{tally.cost_of_breaking_with_me} with its victim and {tally.cost_of_breaking_with_others} with the rest. "
+        "Computer children can’t tell who is a person."
+      </Topic>
+      <Topic title="First and last">
+        "Whoever starts in the middle starts with {board.head_start_points} points. At the bell, a corner is worth {board.bell_points}, "
+        "and an unfinished swap is worth nothing. A good name is soon no use either, so watch your friends near the end."
+      </Topic>
+    </div>
+    <p class="muted">
+      "An offer’s odds suppose that every promise is kept, that anyone left out runs for the nearest empty corner, and that no other swap begins."
+    </p>
+    <button class="primary" on.click={on.close()}>"Got it"</button>
+  </dialog.Dialog>
+}
+
+view Topic(title: Str, children: view()) {
+  <div><h3>{title}</h3><p>children()</p></div>
+}
