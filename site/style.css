@@ -22,6 +22,8 @@
 .child-dev { --shirt: #62d9a0; --skin: #c88d5c; --hair: #291c14; }
 .child-effie { --shirt: #c2a3ff; --skin: #f8d3b4; --hair: #efbf4c; }
 
+/* The panels grow with the playground on a large screen. */
+html { font-size: clamp(100%, min(2vh, 1.15vw), 160%); }
 html, body { background: var(--paper); color: var(--ink); }
 
 /* The playground is as large as the window's height allows, and the panels take the rest. */
@@ -37,9 +39,9 @@ html, body { background: var(--paper); color: var(--ink); }
 .masthead h1 { margin: 0; font-size: clamp(1rem, 4.2vw, 1.8rem); font-weight: 800; }
 .masthead h1 span { color: var(--primary-text); }
 
-main { display: grid; grid-template-columns: minmax(0, var(--yard)) minmax(25rem, 1fr); gap: 1rem; align-items: start; }
+main { display: grid; grid-template-columns: minmax(0, var(--yard)) minmax(25rem, 1fr); gap: 1rem; }
 
-.panels { display: grid; grid-template-columns: minmax(0, 1fr); gap: 0.7rem; outline: none; }
+.panels { display: grid; grid-template-rows: auto auto 1fr; grid-template-columns: minmax(0, 1fr); gap: 0.7rem; outline: none; }
 .panel { display: grid; gap: 0.55rem; align-content: start; padding: 0.8rem 1rem; border-radius: 1.25rem; background: #fffdf7; box-shadow: 0 0 0 1px #e6dabb; }
 .panel :is(h2, h3, p) { margin: 0; }
 .history { display: grid; grid-template-columns: auto minmax(0, 1fr); gap: 0.7rem; }

@@ -25,6 +25,7 @@ fn vertex(child: Child) -> Point {
 pub view Friendships(tally: Tally) {
   <section class="panel friendships">
     <svg viewBox="-185 -192 370 352" role="group" aria-label="Friendships">
+      <polygon points={Child.all.map(child => "{vertex(child).x},{vertex(child).y}").join(" ")}/>
       for a in Child.all {
         for b in Child.all[Int(a) + 1..] {
           kind = bond(tally, a, b) else continue

@@ -4,7 +4,7 @@ import ./children { Child }
 import ./yard { Spot }
 
 const step = 112.0
-const shoulder_room = 62.0
+const shoulder_room = 84.0
 
 pub data Point { x: F64, y: F64 }
 
@@ -34,5 +34,5 @@ pub fn percent(coordinate: F64) -> F64 { 50.0 + coordinate / 10.0 }
 test "two children on one spot stand either side of it" {
   spots: [Spot; 5] = [:north, :tree, :north, :bench, :middle]
   expect Child.all.map(child => standing_point(spots, child).x)
-    == [-31.0, -336.0, 31.0, -336.0, 0.0]
+    == [-42.0, -336.0, 42.0, -336.0, 0.0]
 }

@@ -1,4 +1,4 @@
-.lobby { gap: 1rem; padding: clamp(0.9rem, 2vw, 1.5rem); }
+.lobby { grid-row: 1 / -1; align-content: space-between; gap: 1rem; padding: clamp(0.9rem, 2vw, 1.5rem); }
 h2 { font-size: 1.45rem; }
 ul { display: grid; gap: 0.7rem; margin: 0; padding: 0; }
 li { --portrait: 3.2rem; display: flex; align-items: center; gap: 0.7rem; }

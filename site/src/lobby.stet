@@ -21,7 +21,7 @@ pub view Lobby() {
   <section class="panel lobby" aria-label="New match">
     <h2>"“Swap with me. I promise I’ll run.”"</h2>
     <p>
-      "Trade corners with a friend, and you both score. But whoever leaves first leaves a corner "
+      "Trade corners with a friend, and you both score. But whoever runs first leaves a corner "
       "open to the child in the middle, and a friend who stays home can pocket the runner’s "
       "points. Every broken promise is chalked up for all to see."
     </p>

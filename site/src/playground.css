@@ -1,9 +1,9 @@
-.playground { position: relative; aspect-ratio: 1; container-type: inline-size; user-select: none; }
+.playground { position: relative; align-self: start; aspect-ratio: 1; container-type: inline-size; user-select: none; }
 .playground > svg { position: absolute; inset: 0; width: 100%; height: 100%; border-radius: 1.25rem; }
 .cast { will-change: transform; }
 @media (prefers-reduced-motion: no-preference) { .player { transition: transform 0.26s linear; } }
 .tag { fill: var(--shirt); }
-.name { fill: var(--ink); font-size: 21px; font-weight: 700; text-anchor: middle; }
+.name { fill: var(--ink); font-size: 20px; font-weight: 700; text-anchor: middle; }
 .spotlight { fill: var(--shirt); opacity: 0.3; }
 
 .promise { fill: none; stroke: var(--shirt); stroke-width: 8; stroke-linecap: round; stroke-dasharray: 1 16; }
@@ -51,7 +51,7 @@
   border-radius: 1em;
   background: #fff;
   color: var(--ink);
-  font-size: 2.7cqw;
+  font-size: 2.6cqw;
   font-weight: 700;
   line-height: 1.3;
   white-space: nowrap;

@@ -52,8 +52,8 @@ view Player(board: Board, child: Child, mood: Mood, place: layout.Point) {
   >
     if @is_mover { <circle class="spotlight" cy="-42" r="82"/> }
     <Figure child={child} mood={mood} is_running={@is_running}/>
-    <rect class="tag" x="-31" y="8" width="62" height="27" rx="13"/>
-    <text class="name" y="29">{child.label}</text>
+    <rect class="tag" x="-45" y="8" width="90" height="28" rx="14"/>
+    <text class="name" y="29">"{child.label} {board.score(child)}"</text>
   </g>
 }
 

@@ -5,7 +5,7 @@ dl div { display: block; padding: 0.4rem 0.6rem; border-radius: var(--radius); b
 dt, dd { margin: 0; font-size: 0.85rem; }
 .holders { font-size: 1rem; font-weight: 700; }
 
-.podium { position: absolute; inset: 0; width: 100%; height: 100%; border-radius: 1.25rem; background: #232c38ee; animation: appear 0.6s 1.2s backwards; }
+.podium { position: absolute; inset: 0; width: 100%; height: 100%; border-radius: 1.25rem; background: radial-gradient(circle at 50% 40%, #6d7c92, #333c49 75%); animation: appear 0.6s 1.2s backwards; }
 rect { fill: var(--shirt); }
 text { fill: var(--ink); font-size: 36px; font-weight: 700; text-anchor: middle; }
 .score { font-size: 70px; }

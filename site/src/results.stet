@@ -70,7 +70,7 @@ pub view Podium(board: Board) {
           <Figure child={child} mood={if place == 1 { :glad } else { :calm }}/>
         </g>
         if place == 1 {
-          <path class="crown" d="M-36-222l-8-52l26 22l18-34l18 34l26-22l-8 52z"/>
+          <path class="crown" d="M-36-186l-8-52l26 22l18-34l18 34l26-22l-8 52z"/>
         }
       </g>
     }

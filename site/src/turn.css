@@ -5,8 +5,13 @@ header { --portrait: 3rem; display: flex; align-items: center; gap: 0.7rem; }
 hgroup { flex: 1; gap: 0; }
 h2 { font-size: 1.25rem; }
 .round, .hint, .promises { color: #675f52; font-size: 0.9rem; }
-.promises { --portrait: 1.7rem; display: grid; gap: 0.4rem; }
-.promises p { display: flex; align-items: center; gap: 0.5rem; }
+.round { display: flex; align-items: center; gap: 0.6rem; white-space: nowrap; }
+.round progress { width: 6rem; height: 0.4rem; }
+.promises { text-align: center; }
+
+.lineup { --portrait: 2.5rem; display: grid; grid-template-columns: repeat(5, 1fr); margin: 0; padding: 0; }
+.lineup li { display: grid; justify-items: center; margin: 0; padding: 0.4rem 0; border-radius: var(--radius); line-height: 1.25; }
+.lineup [aria-current="true"] { background: color-mix(in srgb, var(--shirt) 30%, transparent); }
 
 .die { width: 2.7rem; flex: none; fill: #fff; stroke: var(--ink); stroke-width: 2; }
 .die path { stroke-width: 7; stroke-linecap: round; }
@@ -30,5 +35,6 @@ h2 { font-size: 1.25rem; }
 .option.good { border-color: #9bd3b1; background: #e7f7ec; color: var(--good); }
 .option.bad { border-color: #f0b3a9; background: #fdece8; color: var(--bad); }
 
+@media (width < 30rem) { .option :global(svg) { display: none; } }
 @media (prefers-reduced-motion: no-preference) { .die { animation: tumble 0.35s ease-out; } }
 @keyframes tumble { from { transform: rotate(-180deg) scale(0.5); } }

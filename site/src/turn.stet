@@ -1,7 +1,7 @@
 // The panel that says whose turn it is, and gives a person their choices.
 import ./advice { advise }
 import ./board { Board, Roll, swap_points }
-import ./children { Child }
+import ./children { Child, child_count }
 import ./figure { Portrait }
 import ./forecast
 import ./game { Game }
@@ -26,13 +26,25 @@ pub view Turn(game: Game) {
             "{@mover.label}’s turn"
           }
         </h2>
-        <p class="round">"Round {game.board.round()} of {game.board.rounds}"</p>
+        <p class="round">
+          <span>"Round {game.board.round()} of {game.board.rounds}"</span>
+          <progress
+            aria-hidden="true"
+            value={game.board.turn}
+            max={game.board.rounds * child_count}
+          ></progress>
+        </p>
       </hgroup>
       <Die key={game.board.turn} thrower={@mover} roll={game.board.roll}/>
     </header>
+    <p class="sr-only" role="status">
+      if session.awaits_person { "Over to you, {game.actor().label}." }
+    </p>
     if not session.awaits_person {
       if session.is_paused {
         <button class="primary" on.click={session.toggle_pause()}>"Carry on"</button>
+      } else {
+        <Lineup mover={@mover}/>
       }
       <Promises board={game.board}/>
     } else if game.asked is some(asked) {
@@ -58,19 +70,30 @@ view Die(thrower: Child, roll: Roll) {
   </svg>
 }
 
+view Lineup(mover: Child) {
+  <ol class="lineup" aria-label="Order of turns">
+    for child in Child.all {
+      <li class="child-{child.name}" aria-current={child == mover}>
+        <Portrait child={child}/>
+        <strong>{child.label}</strong>
+        <small>
+          if session.setup.is_person(child) { "person" } else { "computer" }
+        </small>
+      </li>
+    }
+  </ol>
+}
+
 view Promises(board: Board) {
   <div class="promises">
     if Child.all.all(child => board.promise(child) is none) { <p>"No swap is under way."</p> }
     for child in Child.all {
       promise = board.promise(child) else continue
-      <p>
-        <Portrait child={child}/>
-        if board.spot(child) == promise.goal {
-          "{child.label} has arrived, and is waiting for {promise.partner.label}."
-        } else {
-          "{child.label} has promised {promise.partner.label} to run to {promise.goal.label}."
-        }
-      </p>
+      if Int(child) < Int(promise.partner) {
+        <p>
+          "{child.label} and {promise.partner.label} have promised to swap, for {swap_points(promise.home, promise.goal)} points each."
+        </p>
+      }
     }
   </div>
 }

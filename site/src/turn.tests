@@ -81,3 +81,13 @@ test "a person who is asked is shown the asker's record" {
   )
   expect tab.is_visible("Bo moves first, and so far has finished 1 swap and broken 1 promise.")
 }
+
+test "while a computer child thinks, the panel shows the order of turns and the swaps under way" {
+  tab = resume(deal(:cleo) + moves([:east]), people: [:ada, :dev])
+  expect tab.texts(css(".lineup [aria-current=true] strong")) == ["Bo"]
+  expect tab.texts(css(".lineup small")) == ["person", "computer", "computer", "person", "computer"]
+  expect tab.texts(css(".promises p"))
+    == ["Ada and Cleo have promised to swap, for 15 points each."]
+  expect tab.texts(css(".player .name")) == ["Ada 0", "Bo 0", "Cleo 0", "Dev 0", "Effie 10"]
+  expect options(tab).is_empty() and tab.count(css(".target")) == 0
+}
