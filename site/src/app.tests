@@ -33,6 +33,7 @@ test "with nobody seated, the page plays all five" {
 test "the page waits for a person for as long as it takes" {
   tab = open_tab("/")
   tab.click("Start the match")
+  wait(1s)
   before = tab.screen()
   wait(10m)
   expect tab.screen() == before and tab.is_visible(role(:img, "Ada is at the tree"))

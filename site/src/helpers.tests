@@ -11,6 +11,7 @@ pub fn five_people() -> BrowserTab {
   tab = open_tab("/")
   for child in Child.all { tab.click("Person plays {child.label}") }
   tab.click("Start the match")
+  wait(1s)
   tab
 }
 

@@ -21,6 +21,11 @@ test "the bell pays for corners, and the podium and the awards follow" {
   expect tab.is_visible(role(:img, "Bo is at the middle")) and heading(tab) == "Ada’s turn"
   expect scores(tab) == ["0", "10", "0", "0", "0"] and tab.count(css(".marks")) == 0
   expect tab.is_visible("Round 1 of 4")
+
+  // An offer's button appears where that one was, so it waits until a double click is over.
+  expect tab.count(css(".option")) == 0
+  wait(1s)
+  expect tab.count(css(".option")) == 4
 }
 
 test "a tie is shared, and an award that nobody earned isn't given" {

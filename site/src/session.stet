@@ -35,7 +35,9 @@ pub var is_help_open = false
 pub live has_begun = @contest is not none
 pub live game = @contest?.game() else Game(@setup.in_middle, @setup.rounds, 1)
 pub live remarks = @game.events.last().map(narration.remarks) else []
-pub live awaits_person = @has_begun and not perform.running and needs_person(@setup, @game)
+
+pub live awaits_person =
+  @has_begun and not (perform.running or settle.running) and needs_person(@setup, @game)
 
 pub fn change_setup(setup: Setup) { @setup = setup }
 
@@ -47,6 +49,7 @@ pub fn begin() {
   @is_paused = false
   throws: List<Roll> = List.filled_by(@setup.rounds * child_count, _ => 1 + Random.below(3))
   @contest = Contest { setup: @setup, throws }
+  settle()
 }
 
 pub fn begin_again(in_middle: Child) {
@@ -89,7 +92,13 @@ action perform(action: Action) {
 
   @stride = none
   if edit @contest is some(contest) { contest.actions.push(action) }
-  if needs_person(@setup, @game) { await sleep(settling_time) }
+  settle()
+}
+
+action settle() {
+  restart if running
+
+  await sleep(settling_time)
 }
 
 task save {
