@@ -183,7 +183,12 @@ pub fn Board.move(edit self, to: Spot) -> Outcome {
       and @spot(runner) == promise.goal
       and @spot(promise.partner) == promise.home)
 
-  // It pays both of them alike, and can't be paid again.
+  // A move can end a promise, but never makes one or changes its corners.
+  claim every child: Child {
+    @promise(child) is none or @promise(child) == (old self).promise(child)
+  }
+
+  // A swap pays both of them alike, and can't be paid again.
   claim if result.deed is :swapped(partner, points) {
     points > 0 and @promise(runner) is none and @promise(partner) is none and every child: Child {
       @earned[Int(child)]

@@ -52,6 +52,12 @@ pub fn Game.play(edit self, action: Action, next_roll: Roll) -> Bool {
   claim result == old @allows(action)
   claim result or identical(self, old self)
 
+  // Every broken promise is chalked up.
+  claim if result and action is :move(to) and (old @board).outcome(to).deed is :broke(victim, _) {
+    @tally.broken((old @board).mover(), victim)
+      == (old @tally).broken((old @board).mover(), victim) + 1
+  }
+
   // Nobody gets a mark except by their own move, and against the child whom they'd promised.
   claim every a: Child {
     every b: Child {

@@ -17,6 +17,10 @@ const ambush_per_friendship = 0.5
 pub fn decide(game: Game) -> Action {
   require not game.board.is_over()
 
+  // No swap is offered or accepted without trust.
+  claim if result is :ask(partner) { game.tally.trusts(game.actor(), partner) }
+  claim if result == :accept { game.tally.trusts(game.actor(), game.board.mover()) }
+
   if game.asked is some(me) {
     return if objection(game.board, game.tally, me) is some(reason) {
       :refuse(reason)

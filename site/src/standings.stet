@@ -13,7 +13,7 @@ pub fn winners(board: Board) -> List<Child> {
     result.has(child) == every other: Child { board.score(other) <= board.score(child) }
   }
 
-  Child.all.filter(child => place(board, child) == 1)
+  Child.all.filter(child => not Child.all.any(other => board.score(other) > board.score(child)))
 }
 
 pub data Award { key title: Text, holders: List<Child>, feat: Text }

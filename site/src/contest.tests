@@ -1,0 +1,37 @@
+import ./forecast
+import ./yard
+
+fn allowed_actions(game: Game) -> List<Action> {
+  answers: List<Action> = [:accept, :accept, :refuse(:unsaid)]
+  offers = Child.all.map(child => Action.ask(child))
+  (answers + offers + yard.Spot.all.map(to => Action.move(to))).filter(
+    action => game.allows(action)
+  )
+}
+
+test "however erratically people play, the page acts legally and no promise has to be broken" (
+  people: [Bool; 5],
+  in_middle: Child,
+  steps: [(u8, Roll); 60],
+) {
+  setup = Setup { people: Child.all.filter(child => people[Int(child)]), in_middle, rounds: 8 }
+  var game = Game(in_middle, setup.rounds, 1)
+  for (choice, roll) in steps {
+    if game.board.is_over() { break }
+    expect game.board.outcome(forecast.honest_move(game.board)).deed is not :broke(_, _)
+
+    choices = allowed_actions(game)
+    action = automatic_action(setup, game) else choices[Int(choice) % choices.size]
+    expect game.play(action, roll)
+  }
+}
+
+test "each turn gets its own throw, however many offers it has" {
+  var contest = Contest { setup: Setup { rounds: 2 }, throws: [1, 2, 3, 1, 1, 1, 1, 1, 1, 1] }
+  contest.actions = [:ask(:bo), :refuse(:unsaid), :ask(:dev), :accept]
+  expect contest.game().board.roll == 1
+  contest.actions.push(:move(:west))
+  expect contest.game().board.roll == 2
+  contest.actions.push(:move(:swings))
+  expect contest.game().board.roll == 3
+}
