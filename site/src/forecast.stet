@@ -42,12 +42,13 @@ fn chance_of_arriving(take board: Board, runner: Child) -> F64 {
   if outcome.deed is :swapped(partner, _) and (runner == mover or runner == partner) { return 1.0 }
   if board.promise(runner) is none or board.is_over() { return 0.0 }
 
-  if board.is_sitting(board.mover()) { return chance_of_arriving(board, runner) }
-
-  var total = 0.0
+  // Throws that lead to the same move are followed only once.
+  var chances = Map<Spot, F64>(), total = 0.0
   for roll in rolls {
     board.roll = roll
-    total += chance_of_arriving(board, runner)
+    to = honest_move(board)
+    if not chances.has(to) { chances[to] = chance_of_arriving(board, runner) }
+    total += chances[to]
   }
 
   total / 3.0
