@@ -38,3 +38,9 @@ test "a second broken promise ends a friendship" {
   expect tab.count(css(".marks path")) == 2 and tab.texts(css(".memory.soured")) == ["15%"]
   expect tab.is_visible(role(:img, "Ada and Bo: fallen out"))
 }
+
+test "a friendship's line joins the two friends" {
+  // Ada is at the top of a pentagon whose radius is 140, and Bo is 72 degrees round from her.
+  line = resume(one_swap()).attribute(css(".bond"), "d") else ""
+  expect line.starts_with("M0 -140L133.1") and line.contains(" -43.2")
+}

@@ -1,3 +1,4 @@
+import json
 import test_tabs { css, open_tab, role, wait }
 import ./helpers { choose, deal, five_people, heading, resume }
 
@@ -34,4 +35,10 @@ test "a match can be played with no room to save it" {
   tab.set_storage_full(true)
   choose(tab, "Stay at the tree")
   expect heading(tab) == "Bo’s turn"
+}
+
+test "a match's throws use every face of the die" {
+  saved_text = five_people().stored(:tab, "match") else ""
+  throws = json.decode<Contest>(saved_text).throws
+  expect [1, 2, 3].all(face => throws.count(roll => roll == face) >= 10)
 }

@@ -29,6 +29,8 @@ test "a run that's abandoned leaves nothing behind in the next match" {
   tab.click("Pause")
   tab.click("New match")
   tab.click("Leave it")
+  wait(300ms)
+  expect tab.is_visible(role(:img, "Ada is at the tree"))
   tab.click("Start the match")
   wait(10s)
   expect tab.is_visible(role(:img, "Ada is at the tree")) and heading(tab) == "Ada’s turn"

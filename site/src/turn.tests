@@ -91,3 +91,20 @@ test "while a computer child thinks, the panel shows the order of turns and the 
   expect tab.texts(css(".player .name")) == ["Ada 0", "Bo 0", "Cleo 0", "Dev 0", "Effie 10"]
   expect options(tab).is_empty() and tab.count(css(".target")) == 0
 }
+
+test "the die has as many pips as were thrown" {
+  tab = resume([])
+  expect (tab.attribute(css(".die path"), "d") else "").bytes.count(byte => byte == 'M') == 3
+}
+
+test "a child who doesn't trust you frowns on the button that asks them" {
+  tab = resume(deal(:bo) + moves([:tree, :swings, :sandpit, :bench, :middle]))
+  expect tab.count(css(".option .mouth-cross")) == 1
+  expect tab.count(css(".option .child-bo .mouth-cross")) == 1
+}
+
+test "a lit spot lies over the spot that it names" {
+  tab = resume(deal(:bo))
+  style = tab.attribute("Run to the right side. Keeps your promise to Bo.", "style") else ""
+  expect style.contains("left: 83.6%") and style.contains("top: 50%")
+}
