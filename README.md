@@ -31,7 +31,7 @@ These are only tested.
 - That there's always a legal move, and always one that keeps a promise.
 - That the computer children's search ends, and that its choices are legal and sensible.
 - The odds on an offer, and all that the page draws and says, including that a runner isn't drawn passing through a corner.
-- The page's handlers: pausing, reloading, leaving in mid-run and double clicks.
+- That the page gives the proved rules the right seats and actions, through pausing, reloading, leaving in mid-run and double clicks.
 
 ## Choices that the brief left open
 

@@ -35,14 +35,34 @@ html, body { background: var(--paper); color: var(--ink); }
   padding: 0 1.25rem 1.25rem;
 }
 
-.masthead { display: flex; flex-wrap: wrap; align-items: center; justify-content: space-between; min-height: 4rem; }
+.masthead {
+  display: flex;
+  flex-wrap: wrap;
+  align-items: center;
+  justify-content: space-between;
+  min-height: 4rem;
+}
 .masthead h1 { margin: 0; font-size: clamp(1rem, 4.2vw, 1.8rem); font-weight: 800; }
 .masthead h1 span { color: var(--primary-text); }
 
 main { display: grid; grid-template-columns: minmax(0, var(--yard)) minmax(25rem, 1fr); gap: 1rem; }
 
-.panels { display: grid; grid-template-rows: auto auto 1fr; grid-template-columns: minmax(0, 1fr); gap: 0.7rem; outline: none; }
-.panel { display: grid; gap: 0.55rem; align-content: start; padding: 0.8rem 1rem; border-radius: 1.25rem; background: #fffdf7; box-shadow: 0 0 0 1px #e6dabb; }
+.panels {
+  display: grid;
+  grid-template-rows: auto auto 1fr;
+  grid-template-columns: minmax(0, 1fr);
+  gap: 0.7rem;
+  outline: none;
+}
+.panel {
+  display: grid;
+  gap: 0.55rem;
+  align-content: start;
+  padding: 0.8rem 1rem;
+  border-radius: 1.25rem;
+  background: #fffdf7;
+  box-shadow: 0 0 0 1px #e6dabb;
+}
 .panel :is(h2, h3, p) { margin: 0; }
 .history { display: grid; grid-template-columns: auto minmax(0, 1fr); gap: 0.7rem; }
 

@@ -13,12 +13,24 @@
 }
 .chalkboard :global(div) { border: 0; }
 .chalkboard :global(table) { color: inherit; }
-.chalkboard :global(:is(th, td)) { height: 2rem; padding: 0 0.15rem; background: none; text-align: center; }
+.chalkboard :global(:is(th, td)) {
+  height: 2rem;
+  padding: 0 0.15rem;
+  background: none;
+  text-align: center;
+}
 .chalkboard :global(th:first-child) { text-align: start; }
 
 .who { --portrait: 1.6rem; display: flex; align-items: center; gap: 0.4rem; font-weight: 700; }
 .points { color: #ffe08a; font-size: 1.2rem; }
-.memory { display: inline-flex; flex-wrap: wrap; align-items: center; justify-content: center; gap: 0 0.15rem; vertical-align: middle; }
+.memory {
+  display: inline-flex;
+  flex-wrap: wrap;
+  align-items: center;
+  justify-content: center;
+  gap: 0 0.15rem;
+  vertical-align: middle;
+}
 .trust { color: var(--muted-foreground); font-size: 0.8rem; }
 .soured .trust { color: var(--chalk-bad); font-weight: 700; }
 .marks { height: 1.2rem; stroke: var(--chalk-bad); stroke-width: 2.6; stroke-linecap: round; }

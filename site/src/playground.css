@@ -1,12 +1,30 @@
-.playground { position: relative; align-self: start; aspect-ratio: 1; container-type: inline-size; user-select: none; }
-.playground > svg { position: absolute; inset: 0; width: 100%; height: 100%; border-radius: 1.25rem; }
+.playground {
+  position: relative;
+  align-self: start;
+  aspect-ratio: 1;
+  container-type: inline-size;
+  user-select: none;
+}
+.playground > svg {
+  position: absolute;
+  inset: 0;
+  width: 100%;
+  height: 100%;
+  border-radius: 1.25rem;
+}
 .cast { will-change: transform; }
 @media (prefers-reduced-motion: no-preference) { .player { transition: transform 0.26s linear; } }
 .tag { fill: var(--shirt); }
 .name { fill: var(--ink); font-size: 20px; font-weight: 700; text-anchor: middle; }
 .spotlight { fill: var(--shirt); opacity: 0.3; }
 
-.promise { fill: none; stroke: var(--shirt); stroke-width: 8; stroke-linecap: round; stroke-dasharray: 1 16; }
+.promise {
+  fill: none;
+  stroke: var(--shirt);
+  stroke-width: 8;
+  stroke-linecap: round;
+  stroke-dasharray: 1 16;
+}
 
 .target {
   --tone: #fff3b8;
@@ -40,7 +58,9 @@
   white-space: nowrap;
 }
 
-@media (prefers-reduced-motion: no-preference) { .promise polyline { animation: march 0.7s linear infinite; } }
+@media (prefers-reduced-motion: no-preference) {
+  .promise polyline { animation: march 0.7s linear infinite; }
+}
 @keyframes march { to { stroke-dashoffset: -17; } }
 
 .bubble {

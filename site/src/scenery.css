@@ -4,7 +4,13 @@
 .outline { fill: none; stroke-linecap: round; stroke-linejoin: round; }
 .apples { stroke: #ee5d4f; stroke-width: 11; stroke-linecap: round; }
 
-.chalk { fill: none; stroke: #e4e6e6; stroke-width: 5; stroke-linecap: round; stroke-linejoin: round; }
+.chalk {
+  fill: none;
+  stroke: #e4e6e6;
+  stroke-width: 5;
+  stroke-linecap: round;
+  stroke-linejoin: round;
+}
 .path { opacity: 0.7; }
 .ring { fill: #ffe08a12; stroke: #ffe08a; stroke-dasharray: 20 18; opacity: 0.7; }
 .spot { fill: var(--asphalt); }

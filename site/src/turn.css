@@ -9,8 +9,21 @@ h2 { font-size: 1.25rem; }
 .round progress { width: 6rem; height: 0.4rem; }
 .promises { text-align: center; }
 
-.lineup { --portrait: 2.5rem; display: grid; grid-template-columns: repeat(5, 1fr); margin: 0; padding: 0; }
-.lineup li { display: grid; justify-items: center; margin: 0; padding: 0.4rem 0; border-radius: var(--radius); line-height: 1.25; }
+.lineup {
+  --portrait: 2.5rem;
+  display: grid;
+  grid-template-columns: repeat(5, 1fr);
+  margin: 0;
+  padding: 0;
+}
+.lineup li {
+  display: grid;
+  justify-items: center;
+  margin: 0;
+  padding: 0.4rem 0;
+  border-radius: var(--radius);
+  line-height: 1.25;
+}
 .lineup [aria-current="true"] { background: color-mix(in srgb, var(--shirt) 30%, transparent); }
 
 .die { width: 2.7rem; flex: none; fill: #fff; stroke: var(--ink); stroke-width: 2; }
