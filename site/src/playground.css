@@ -43,6 +43,11 @@
 .target.corner { width: 13%; height: 13%; background: none; }
 .target.good { --tone: var(--chalk-good); }
 .target.bad { --tone: var(--chalk-bad); }
+
+/* A runner may have a dozen moves, so the lesser ones show only their badges. */
+.target.quiet:not(:hover, :focus-visible) { border-color: transparent; background: none; box-shadow: none; }
+.target.quiet span { top: 50%; left: 50%; translate: -50% -50%; }
+
 .target:is(:hover, :focus-visible) { background: color-mix(in srgb, var(--tone) 50%, transparent); }
 .target:focus-visible { outline: 3px solid #fff; outline-offset: 2px; }
 .target span {

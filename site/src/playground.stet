@@ -34,7 +34,10 @@ pub view Playground(game: Game) {
     </svg>
     <Bubbles key={game.events.size} remarks={session.remarks} spots={@spots}/>
     if session.awaits_person and not @board.is_sitting(@board.mover()) {
-      for to in @board.moves() { <Target move={advise(@board, to)}/> }
+      main_moves = advice.main_moves(@board)
+      for to in @board.moves() {
+        <Target move={advise(@board, to)} is_main={main_moves.has(to)}/>
+      }
     }
     if @board.is_over() { <Podium board={@board}/> }
   </div>
@@ -74,11 +77,12 @@ view PromiseTrail(child: Child, from: Spot, promise: Promise) {
   </g>
 }
 
-view Target(move: Advice) {
+view Target(move: Advice, is_main: Bool) {
   live place = layout.point(move.to)
 
   <button
     class="plain target {move.tone.name}"
+    class.quiet={not is_main and not move.badge.is_empty()}
     class.corner={move.to.is_corner()}
     style.left="{layout.percent(@place.x)}%"
     style.top="{layout.percent(@place.y)}%"
