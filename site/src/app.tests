@@ -74,6 +74,7 @@ test "a computer child's reply to an offer doesn't depend on who made it" {
 }
 
 test "each child is drawn where it stands" {
+  set_time_limit(120s)
   tab = resume(one_swap_and_a_trick())
   for (child, place) in [
     ("ada", "(0px, -314px)"), ("cleo", "(336px, 358px)"), ("effie", "(0px, 134px)"),

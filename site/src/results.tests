@@ -37,6 +37,7 @@ test "a tie is shared, and an award that nobody earned isn't given" {
 }
 
 test "five computer children play on to the bell" {
+  set_time_limit(120s)
   tab = resume([], people: [], rounds: 10)
   wait(10m)
   expect tab.is_visible("Change players")

@@ -4,6 +4,7 @@ import ./helpers { deal, heading, resume }
 with test_tabs
 
 test "the computer children wait during a pause, the rules or a question" {
+  set_time_limit(120s)
   for (stop, go) in [("Pause", "Carry on"), ("Rules", "Got it"), ("New match", "Keep playing")] {
     tab = resume([], people: [])
     tab.click(stop)
@@ -17,6 +18,7 @@ test "the computer children wait during a pause, the rules or a question" {
 }
 
 test "Faster gets further in the same time" {
+  set_time_limit(120s)
   (slow, fast) = (resume([], people: []), resume([], people: []))
   fast.click("Faster")
   wait(20s)

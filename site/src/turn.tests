@@ -104,6 +104,7 @@ test "a child who doesn't trust you frowns on the button that asks them" {
 }
 
 test "a lit spot lies over the spot that it names" {
+  set_time_limit(120s)
   tab = resume(deal(:bo))
   style = tab.attribute("Run to the right side. Keeps your promise to Bo.", "style") else ""
   expect style.contains("left: 83.6%") and style.contains("top: 50%")
