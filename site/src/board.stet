@@ -1,6 +1,7 @@
 // Where everyone stands, what they've promised and what they've scored. Only this file can change a
 // Board, so the claims here hold for every board in the program.
 import ./children { Child, child_count }
+import ./rulebook
 import ./yard { Spot, distance }
 
 pub const near_swap_points = 10
@@ -52,6 +53,14 @@ pub type Board {
         and promise.goal != promise.home
         and @promises[Int(promise.partner)]
           == Promise { partner: child, home: promise.goal, goal: promise.home }
+    }
+  }
+  // A swap's corners are its own: no other child stands in one, or has promised to run to one.
+  claim every child: Child {
+    every other: Child {
+      if @promises[Int(child)] is some(promise) and other != child and other != promise.partner {
+        @spots[Int(other)] != promise.goal and @promises[Int(other)]?.goal != promise.goal
+      }
     }
   }
   claim every child: Child { @earned[Int(child)] >= 0 }
@@ -139,6 +148,18 @@ pub fn Board.moves(self) -> List<Spot> { Spot.all.filter(to => @can_move(to)) }
 
 // What would come of a move. The page shows this before the move is made.
 pub fn Board.outcome(self, to: Spot) -> Outcome {
+  claim (result.deed == :unbound) == (@promise(@mover()) is none)
+  claim (result.deed is :swapped(_, _)) == rulebook.completes_swap(self, to)
+  claim (result.deed is :broke(_, _)) == rulebook.breaks_promise(self, to)
+  claim if result.deed is :running(partner) | :swapped(partner, _) | :broke(partner, _) {
+    rulebook.is_partner(self, partner)
+  }
+
+  claim every child: Child {
+    (result.foiled is some((a, b)) and (child == a or child == b))
+      == rulebook.spoils_swap(self, to, child)
+  }
+
   Outcome {
     deed: @deed(to),
     foiled: @foiled_by(to),
@@ -183,9 +204,13 @@ pub fn Board.move(edit self, to: Spot) -> Outcome {
       and @spot(runner) == promise.goal
       and @spot(promise.partner) == promise.home)
 
-  // A move can end a promise, but never makes one or changes its corners.
+  // A move ends just the promises that it should, and never makes one or changes its corners.
   claim every child: Child {
-    @promise(child) is none or @promise(child) == (old self).promise(child)
+    if rulebook.ends_promise(old self, to, child) {
+      @promise(child) is none
+    } else {
+      @promise(child) == (old self).promise(child)
+    }
   }
 
   // A swap pays both of them alike, and can't be paid again.
@@ -210,7 +235,6 @@ pub fn Board.move(edit self, to: Spot) -> Outcome {
 
   mover = @mover()
   outcome = @outcome(to)
-  @spots[Int(mover)] = to
   if outcome.has_waited { @earned[Int(mover)] += waiting_points }
   if outcome.foiled is some((child, _)) { @release(child) }
   match outcome.deed {
@@ -227,6 +251,7 @@ pub fn Board.move(edit self, to: Spot) -> Outcome {
     }
   }
 
+  @spots[Int(mover)] = to
   @turn += 1
   outcome
 }
