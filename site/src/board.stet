@@ -63,12 +63,22 @@ pub type Board {
       }
     }
   }
-  claim every child: Child { @earned[Int(child)] >= 0 }
+  // Nobody is ever in debt, or has more than a far swap on every turn would have paid.
+  claim every child: Child {
+    0 <= @earned[Int(child)] <= head_start_points + @turn * far_swap_points
+  }
+  claim @turn <= @rounds * child_count
 
 // The other four take the corners in turn order, clockwise from the tree.
 pub fn Board.new(in_middle: Child, rounds: Rounds, roll: Roll) -> Board {
   claim result.spot(in_middle) == :middle
   claim every child: Child { child == in_middle or result.spot(child).is_corner() }
+  claim every child: Child {
+    result.score(child) == if child == in_middle { head_start_points } else { 0 }
+  }
+
+  claim every child: Child { result.promise(child) is none }
+  claim result.turn == 0 and result.rounds == rounds and result.roll == roll
 
   var spots = [Spot.middle; child_count]
   for seat in 0..child_count {
@@ -88,6 +98,8 @@ pub fn Board.is_over(self) -> Bool { @turn >= @rounds * child_count }
 pub fn Board.round(self) -> Int { min(@turn / child_count + 1, @rounds) }
 
 pub fn Board.score(self, child: Child) -> Int {
+  claim never panics
+
   @earned[Int(child)] + if @is_over() and @spot(child).is_corner() { bell_points } else { 0 }
 }
 
@@ -111,7 +123,8 @@ pub fn Board.can_agree(self, partner: Child) -> Bool {
 pub fn Board.agree(edit self, partner: Child) {
   require @can_agree(partner)
   claim @promise(@mover()) == Promise { partner, home: @spot(@mover()), goal: @spot(partner) }
-  claim @spots == old @spots and @earned == old @earned and @turn == old @turn
+  claim identical(self, Board { ..old self, promises: @promises })
+  claim every child: Child { @score(child) == (old self).score(child) }
 
   mover = @mover()
   (here, there) = (@spot(mover), @spot(partner))
@@ -159,6 +172,10 @@ pub fn Board.outcome(self, to: Spot) -> Outcome {
     (result.foiled is some((a, b)) and (child == a or child == b))
       == rulebook.spoils_swap(self, to, child)
   }
+
+  claim result.has_waited == rulebook.is_waiting(self, to)
+  claim if result.deed is :swapped(_, points) { points == rulebook.swap_pay(self, to) }
+  claim if not @is_over() and result.deed is :broke(_, taken) { taken == rulebook.loot(self, to) }
 
   Outcome {
     deed: @deed(to),
@@ -213,6 +230,23 @@ pub fn Board.move(edit self, to: Spot) -> Outcome {
     }
   }
 
+  // The score that the page shows, and the winners are chosen by, changes just as the rules say.
+  claim every child: Child {
+    @score(child) == (old self).score(child) + rulebook.gain(old self, to, child)
+  }
+
+  // Until both have arrived, a pair gains nothing between them but the bell's points for corners.
+  claim every child: Child {
+    if (old self).promise(child) is some(Promise { partner, home, goal })
+        and (@spot(child) != goal or @spot(partner) != home) {
+      corners_held = [child, partner].count(one => @spot(one).zone == :corner)
+      @score(child) + @score(partner)
+        == (old self).score(child)
+          + (old self).score(partner)
+          + if @is_over() { corners_held * bell_points } else { 0 }
+    }
+  }
+
   // A swap pays both of them alike, and can't be paid again.
   claim if result.deed is :swapped(partner, points) {
     points > 0 and @promise(runner) is none and @promise(partner) is none and every child: Child {
@@ -235,22 +269,22 @@ pub fn Board.move(edit self, to: Spot) -> Outcome {
 
   mover = @mover()
   outcome = @outcome(to)
-  if outcome.has_waited { @earned[Int(mover)] += waiting_points }
   if outcome.foiled is some((child, _)) { @release(child) }
   match outcome.deed {
     :unbound | :running(_) => {}
     :swapped(partner, points) => {
+      @release(mover)
       @earned[Int(mover)] += points
       @earned[Int(partner)] += points
-      @release(mover)
     }
     :broke(partner, taken) => {
+      @release(mover)
       @earned[Int(mover)] += taken
       @earned[Int(partner)] -= taken
-      @release(mover)
     }
   }
 
+  if outcome.has_waited { @earned[Int(mover)] += waiting_points }
   @spots[Int(mover)] = to
   @turn += 1
   outcome

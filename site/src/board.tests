@@ -123,3 +123,12 @@ test "the last round has no offers, and the bell pays for each corner" {
   expect board.is_over() and board.moves().is_empty()
   expect board.scores() == [5, 5, 5, 5, 10]
 }
+
+test "an unfinished swap is worth nothing at the bell, even to the runner who has arrived" {
+  var board = start(rounds: 2)
+  board.agree(:cleo)
+  board.play([:north, :swings, :tree, :bench, :ring_south])
+  board.play([:east, :swings, :tree, :bench, :ring_south])
+  expect board.is_over() and board.promise(:cleo)?.goal == board.spot(:cleo)
+  expect board.scores() == [0, 5, 5, 5, 10]
+}

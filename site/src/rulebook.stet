@@ -1,8 +1,10 @@
 // The rules as the Rules dialog gives them, for claims to hold the code to. Nothing here runs. It
 // looks only at what the players can see, and calls none of the code that judges a move, so that
 // one slip can't change both.
-import ./board { Board }
-import ./children { Child }
+import ./board {
+  Board, bell_points, far_swap_points, near_swap_points, trick_points, waiting_points,
+}
+import ./children { Child, child_count }
 import ./yard { Spot, distance }
 
 // Whether the mover has promised to swap with this child.
@@ -39,4 +41,51 @@ pub spec fn ends_promise(board: Board, to: Spot, child: Child) -> Bool {
   } else {
     spoils_swap(board, to, child)
   }
+}
+
+// Only a child who has no promise to keep is paid for ending a turn in the very middle.
+pub spec fn is_waiting(board: Board, to: Spot) -> Bool {
+  to == :middle and board.promise(board.mover()) is none
+}
+
+// What the mover and the partner each get for their swap. Neighboring corners are two steps apart.
+pub spec fn swap_pay(board: Board, to: Spot) -> Int {
+  promise = board.promise(board.mover()) else return 0
+  if not completes_swap(board, to) { return 0 }
+  if distance(promise.home, promise.goal) == 2 { near_swap_points } else { far_swap_points }
+}
+
+// What the mover takes, by breaking a promise safe in a corner while the partner is out on the
+// chalk.
+pub spec fn loot(board: Board, to: Spot) -> Int {
+  promise = board.promise(board.mover()) else return 0
+  is_trick = to.zone == :corner and board.spot(promise.partner).zone != :corner
+  if breaks_promise(board, to) and is_trick {
+    min(trick_points, board.score(promise.partner))
+  } else {
+    0
+  }
+}
+
+pub spec fn spot_after(board: Board, to: Spot, child: Child) -> Spot {
+  if child == board.mover() { to } else { board.spot(child) }
+}
+
+// The last move rings the bell, which pays the same for every corner, whatever has been promised.
+pub spec fn bell_pay(board: Board, to: Spot, child: Child) -> Int {
+  is_last_move = board.turn + 1 == board.rounds * child_count
+  if is_last_move and spot_after(board, to, child).zone == :corner { bell_points } else { 0 }
+}
+
+// All that a move adds to a child's score, or takes from it.
+pub spec fn gain(board: Board, to: Spot, child: Child) -> Int {
+  from_move = if child == board.mover() {
+    swap_pay(board, to) + loot(board, to) + if is_waiting(board, to) { waiting_points } else { 0 }
+  } else if is_partner(board, child) {
+    swap_pay(board, to) - loot(board, to)
+  } else {
+    0
+  }
+
+  from_move + bell_pay(board, to, child)
 }
