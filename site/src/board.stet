@@ -141,6 +141,8 @@ pub fn Board.must_retreat(self) -> Bool {
 // a corner, and it opens just that swap's two corners, or else the neighbors could spoil every
 // swap.
 pub fn Board.can_move(self, to: Spot) -> Bool {
+  claim result == rulebook.is_legal(self, to)
+
   from = @spot(@mover())
   if @is_over() or distance(from, to) > @roll { return false }
   if @is_sitting(@mover()) { return to == from }
@@ -157,7 +159,11 @@ pub fn Board.can_move(self, to: Spot) -> Bool {
   to.is_in_ring() or distance(to, :middle) < distance(from, :middle) or not @must_retreat()
 }
 
-pub fn Board.moves(self) -> List<Spot> { Spot.all.filter(to => @can_move(to)) }
+pub fn Board.moves(self) -> List<Spot> {
+  claim every to: Spot { result.has(to) == @can_move(to) }
+
+  Spot.all.filter(to => @can_move(to))
+}
 
 // What would come of a move. The page shows this before the move is made.
 pub fn Board.outcome(self, to: Spot) -> Outcome {

@@ -7,6 +7,30 @@ import ./board {
 import ./children { Child, child_count }
 import ./yard { Spot, distance }
 
+spec fn is_empty(board: Board, spot: Spot) -> Bool {
+  every child: Child { board.spot(child) != spot }
+}
+
+// Whether the mover may end the turn on this spot.
+pub spec fn is_legal(board: Board, to: Spot) -> Bool {
+  (from, promise) = (board.spot(board.mover()), board.promise(board.mover()))
+  if board.turn == board.rounds * child_count or distance(from, to) > board.roll { return false }
+
+  // You may always stay in a corner, but can only leave one by agreeing a swap.
+  if from.zone == :corner and (to == from or promise is none) { return to == from }
+
+  // Any empty corner may be taken, but only a swap's own two are open to its runners.
+  if to.zone == :corner {
+    return is_empty(board, to) and (promise is none or promise?.home == to or promise?.goal == to)
+  }
+
+  // While no corner is empty, whoever is left out has to head for the ring.
+  from.zone == :corner
+    or yard.corners.any(corner => is_empty(board, corner))
+    or distance(to, :middle) <= 1
+    or distance(to, :middle) < distance(from, :middle)
+}
+
 // Whether the mover has promised to swap with this child.
 pub spec fn is_partner(board: Board, child: Child) -> Bool {
   board.promise(board.mover()) is some(promise) and promise.partner == child

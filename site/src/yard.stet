@@ -52,11 +52,30 @@ pub fn Spot.is_in_ring(self) -> Bool { @zone is :middle | :ring }
 // The fewest steps from one spot to another.
 pub fn distance(from: Spot, to: Spot) -> Int { distances[Int(from)][Int(to)] }
 
+spec fn are_joined(a: Spot, b: Spot) -> Bool { paths.has((a, b)) or paths.has((b, a)) }
+
+// The rulebook's "nearer" rests on this: no step saves more than one, and some step saves one.
+pub proof fn distance_is_the_fewest_steps(from: Spot, to: Spot) {
+  claim (distance(from, to) == 0) == (from == to)
+  claim every next: Spot {
+    if are_joined(from, next) { distance(next, to) >= distance(from, to) - 1 }
+  }
+
+  claim from == to or any next: Spot {
+    are_joined(from, next) and distance(next, to) == distance(from, to) - 1
+  }
+}
+
 // The spots that a runner steps on, ending with `to`. No corner is ever on the way to another spot,
 // so a child who holds one blocks nobody.
 pub fn route(from: Spot, to: Spot) -> List<Spot> {
+  claim result.size == distance(from, to)
+  claim every step in result { step == to or step.zone != :corner }
+
   var steps = List<Spot>(), here = from
   for left in reverse 0..distance(from, to) {
+    invariant distance(here, to) == left
+
     next = Spot.all.first_where(spot => distance(here, spot) == 1 and distance(spot, to) == left)
     here = next else panic("a shortest way always has a next step")
     steps.push(here)
