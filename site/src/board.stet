@@ -63,11 +63,23 @@ pub type Board {
       }
     }
   }
+  // A runner who has set out is nearer to the goal, and the partner leaves it before that runner's
+  // next turn. That's why a promise can always be kept.
+  claim every child: Child {
+    if @promises[Int(child)] is some(Promise { partner, home, goal })
+        and @spots[Int(child)] != home {
+      distance(@spots[Int(child)], goal) < distance(home, goal)
+        and (@spots[Int(partner)] != goal
+          or turns_until(partner, @turn) < turns_until(child, @turn))
+    }
+  }
   // Nobody is ever in debt, or has more than a far swap on every turn would have paid.
   claim every child: Child {
     0 <= @earned[Int(child)] <= head_start_points + @turn * far_swap_points
   }
   claim @turn <= @rounds * child_count
+
+spec fn turns_until(child: Child, turn: Int) -> Int { (Int(child) - turn).floor_mod(child_count) }
 
 // The other four take the corners in turn order, clockwise from the tree.
 pub fn Board.new(in_middle: Child, rounds: Rounds, roll: Roll) -> Board {
@@ -275,16 +287,16 @@ pub fn Board.move(edit self, to: Spot) -> Outcome {
 
   mover = @mover()
   outcome = @outcome(to)
-  if outcome.foiled is some((child, _)) { @release(child) }
+  if outcome.foiled is some((child, _)) { release(edit @promises, child) }
   match outcome.deed {
     :unbound | :running(_) => {}
     :swapped(partner, points) => {
-      @release(mover)
+      release(edit @promises, mover)
       @earned[Int(mover)] += points
       @earned[Int(partner)] += points
     }
     :broke(partner, taken) => {
-      @release(mover)
+      release(edit @promises, mover)
       @earned[Int(mover)] += taken
       @earned[Int(partner)] -= taken
     }
@@ -297,8 +309,13 @@ pub fn Board.move(edit self, to: Spot) -> Outcome {
 }
 
 // Ends a child's promise, and the partner's with it.
-fn Board.release(edit self, child: Child) {
-  promise = @promise(child) else return
-  @promises[Int(child)] = none
-  @promises[Int(promise.partner)] = none
+fn release(edit promises: [Promise?; child_count], child: Child) {
+  claim every other: Child {
+    is_released = other == child or other == (old promises)[Int(child)]?.partner
+    promises[Int(other)] == if is_released { none } else { (old promises)[Int(other)] }
+  }
+
+  partner = promises[Int(child)]?.partner else return
+  promises[Int(child)] = none
+  promises[Int(partner)] = none
 }

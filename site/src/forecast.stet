@@ -1,12 +1,18 @@
 // What anyone who looks at the board can expect the mover to do.
 import ./board { Board, Roll }
 import ./children { Child }
+import ./rulebook
 import ./yard { Spot, distance }
 
 pub const rolls: [Roll; 3] = [1, 2, 3]
 
 // The plain move: keep a promise, or else keep a corner, or else run for the nearest free one.
 pub fn honest_move(board: Board) -> Spot {
+  // So until the bell there's always a legal move, and nobody is ever forced to break a promise.
+  require not board.is_over()
+  claim never panics
+  claim rulebook.is_legal(board, result) and not rulebook.breaks_promise(board, result)
+
   here = board.spot(board.mover())
   if board.promise(board.mover()) is some(promise) { return move_toward(board, promise.goal) }
   if here.is_corner() { return here }
