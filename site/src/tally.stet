@@ -20,23 +20,54 @@ pub type Tally {
   breaks: [[Size; child_count]; child_count] = [[0; child_count]; child_count],
   swaps: [[Size; child_count]; child_count] = [[0; child_count]; child_count],
 }
+  // A swap is on the record of both its runners.
+  claim every a: Child {
+    every b: Child { @swaps[Int(a)][Int(b)] == @swaps[Int(b)][Int(a)] }
+  }
 
-pub fn Tally.new() -> Tally { Tally {} }
+pub fn Tally.new() -> Tally {
+  claim every a: Child {
+    every b: Child { result.broken(a, b) == 0 and result.swapped(a, b) == 0 }
+  }
+
+  Tally {}
+}
 
 pub fn Tally.broken(self, breaker: Child, victim: Child) -> Int {
   @breaks[Int(breaker)][Int(victim)]
 }
 
 pub fn Tally.swapped(self, a: Child, b: Child) -> Int { @swaps[Int(a)][Int(b)] }
-pub fn Tally.broken_by(self, child: Child) -> Int { @breaks[Int(child)].sum() }
-pub fn Tally.swaps_by(self, child: Child) -> Int { @swaps[Int(child)].sum() }
+
+pub fn Tally.broken_by(self, child: Child) -> Int {
+  claim result == Child.all.sum(victim => @broken(child, victim))
+
+  @breaks[Int(child)].sum()
+}
+
+pub fn Tally.swaps_by(self, child: Child) -> Int {
+  claim result == Child.all.sum(partner => @swapped(child, partner))
+
+  @swaps[Int(child)].sum()
+}
 
 pub fn Tally.record(edit self, mover: Child, deed: Deed) {
+  proved require if deed is :swapped(partner, _) { partner != mover }
+
   // A broken promise gets just one mark, against the child who broke it, and no mark is rubbed out.
   claim every a: Child {
     every b: Child {
       is_new = a == mover and deed is :broke(victim, _) and victim == b
       @broken(a, b) == (old self).broken(a, b) + if is_new { 1 } else { 0 }
+    }
+  }
+
+  // A completed swap counts once for each of its runners, and nothing else counts as one.
+  claim every a: Child {
+    every b: Child {
+      is_new =
+        deed is :swapped(partner, _) and ((a, b) == (mover, partner) or (b, a) == (mover, partner))
+      @swapped(a, b) == (old self).swapped(a, b) + if is_new { 1 } else { 0 }
     }
   }
 
@@ -78,6 +109,27 @@ pub proof fn trust_goes_by_the_record(
   require tally.broken(a, judge) == tally.broken(b, other_judge)
   require tally.swapped(a, judge) == tally.swapped(b, other_judge)
   claim tally.trust(judge, a) == tally.trust(other_judge, b)
+}
+
+// Keeping a promise never costs a child trust, and breaking one never earns any.
+pub proof fn a_better_record_is_trusted_no_less(
+  better: Tally,
+  worse: Tally,
+  judge: Child,
+  child: Child,
+) {
+  require every other: Child {
+    better.swapped(child, other) >= worse.swapped(child, other)
+      and better.broken(child, other) <= worse.broken(child, other)
+  }
+
+  claim better.trust(judge, child) >= worse.trust(judge, child)
+}
+
+// The children remember: no number of swaps wins back a child who has been cheated twice.
+pub proof fn a_second_betrayal_is_never_forgiven(tally: Tally, victim: Child, breaker: Child) {
+  require tally.broken(breaker, victim) >= 2
+  claim not tally.trusts(victim, breaker)
 }
 
 pub proof fn a_clean_record_is_trusted(tally: Tally, judge: Child, other: Child) {
