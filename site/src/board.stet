@@ -127,6 +127,8 @@ pub fn Board.is_sitting(self, child: Child) -> Bool {
 
 // Whoever asks needs a second turn in which to arrive, so the last round is too late.
 pub fn Board.can_agree(self, partner: Child) -> Bool {
+  claim result == rulebook.may_offer(self, partner)
+
   @round() < @rounds and partner != @mover() and @is_sitting(@mover()) and @is_sitting(partner)
 }
 
@@ -134,9 +136,8 @@ pub fn Board.can_agree(self, partner: Child) -> Bool {
 // allow(slow-guard): The check looks at only five children.
 pub fn Board.agree(edit self, partner: Child) {
   require @can_agree(partner)
-  claim @promise(@mover()) == Promise { partner, home: @spot(@mover()), goal: @spot(partner) }
+  claim rulebook.follows_agreement(old self, partner, self)
   claim identical(self, Board { ..old self, promises: @promises })
-  claim every child: Child { @score(child) == (old self).score(child) }
 
   mover = @mover()
   (here, there) = (@spot(mover), @spot(partner))
@@ -228,42 +229,13 @@ pub fn Board.move(edit self, to: Spot) -> Outcome {
   require @can_move(to)
   spec runner = old @mover()
   claim result == old @outcome(to)
-  claim @turn == old @turn + 1
-  claim every child: Child {
-    @spot(child) == if child == runner { to } else { (old self).spot(child) }
-  }
+  claim rulebook.follows_move(old self, to, self)
 
   // A swap is completed just when each of the pair stands in the corner that the other came from.
   claim (result.deed is :swapped(_, _))
     == ((old self).promise(runner) is some(promise)
       and @spot(runner) == promise.goal
       and @spot(promise.partner) == promise.home)
-
-  // A move ends just the promises that it should, and never makes one or changes its corners.
-  claim every child: Child {
-    if rulebook.ends_promise(old self, to, child) {
-      @promise(child) is none
-    } else {
-      @promise(child) == (old self).promise(child)
-    }
-  }
-
-  // The score that the page shows, and the winners are chosen by, changes just as the rules say.
-  claim every child: Child {
-    @score(child) == (old self).score(child) + rulebook.gain(old self, to, child)
-  }
-
-  // Until both have arrived, a pair gains nothing between them but the bell's points for corners.
-  claim every child: Child {
-    if (old self).promise(child) is some(Promise { partner, home, goal })
-        and (@spot(child) != goal or @spot(partner) != home) {
-      corners_held = [child, partner].count(one => @spot(one).zone == :corner)
-      @score(child) + @score(partner)
-        == (old self).score(child)
-          + (old self).score(partner)
-          + if @is_over() { corners_held * bell_points } else { 0 }
-    }
-  }
 
   // A swap pays both of them alike, and can't be paid again.
   claim if result.deed is :swapped(partner, points) {

@@ -3,6 +3,7 @@
 import json { Json }
 import ./board { Board, Outcome, Roll, Rounds }
 import ./children { Child }
+import ./rulebook
 import ./tally { Tally }
 import ./yard { Spot }
 
@@ -31,13 +32,30 @@ pub type Game {
   claim if @asked is some(partner) { @board.can_agree(partner) }
 
 pub fn Game.new(in_middle: Child, rounds: Rounds, roll: Roll) -> Game {
+  claim identical(result.board, Board(in_middle, rounds, roll)) and identical(result.tally, Tally())
+  claim result.asked is none and result.refusers.is_empty() and result.events.is_empty()
+
   Game { board: Board(in_middle, rounds, roll) }
 }
 
 // The child whom everyone is waiting for.
-pub fn Game.actor(self) -> Child { @asked else @board.mover() }
+pub fn Game.actor(self) -> Child {
+  claim if @asked is none { result == @board.mover() } else { result == @asked }
+
+  @asked else @board.mover()
+}
 
 pub fn Game.allows(self, action: Action) -> Bool {
+  // An offer has to be answered before anything else is done.
+  claim if @asked is not none { result == (action is :accept | :refuse(_)) }
+  claim if @asked is none {
+    result
+      == ((action is :move(to) and rulebook.is_legal(@board, to))
+        or (action is :ask(partner)
+          and rulebook.may_offer(@board, partner)
+          and not @refusers.has(partner)))
+  }
+
   match action {
     :ask(partner) => @asked is none and @board.can_agree(partner) and not @refusers.has(partner)
     :accept | :refuse(_) => @asked is not none
@@ -49,8 +67,45 @@ pub fn Game.allows(self, action: Action) -> Bool {
 // is passed in, and only kept if the turn passes, so that a Game never holds a throw that's to
 // come.
 pub fn Game.play(edit self, action: Action, next_roll: Roll) -> Bool {
+  spec earlier = old @board
   claim result == old @allows(action)
   claim result or identical(self, old self)
+
+  // These four say all that each action does. An offer or a refusal binds nobody and costs nothing.
+  claim if result and action is :ask(partner) {
+    identical(self, Game { ..old self, asked: partner, events: @events })
+      and @events == old @events + [Event.asked(earlier.mover(), partner)]
+  }
+
+  claim if result and action is :refuse(reason) and old @asked is some(partner) {
+    identical(self, Game { ..old self, asked: none, refusers: @refusers, events: @events })
+      and @refusers == old @refusers + [partner]
+      and @events == old @events + [Event.refused(earlier.mover(), partner, reason)]
+  }
+
+  claim if result and action == :accept and old @asked is some(partner) {
+    identical(self, Game { ..old self, asked: none, board: @board, events: @events })
+      and rulebook.follows_agreement(earlier, partner, @board)
+      and @events == old @events + [Event.accepted(earlier.mover(), partner)]
+  }
+
+  claim if result and action is :move(to) {
+    rulebook.follows_move(earlier, to, @board)
+      and rulebook.chalks_up_move(earlier, to, old @tally, @tally)
+      and @board.roll == next_roll
+      and @asked is none
+      and @refusers.is_empty()
+      and @events
+        == old @events
+          + [Event.moved(earlier.mover(), earlier.spot(earlier.mover()), to, earlier.outcome(to))]
+  }
+
+  // Nobody is bound by a promise that they didn't offer or accept.
+  claim every child: Child {
+    if @board.promise(child) is not none and @board.promise(child) != earlier.promise(child) {
+      action == :accept and (child == earlier.mover() or child == old @asked)
+    }
+  }
 
   // Every broken promise is chalked up.
   claim if result and action is :move(to) and (old @board).outcome(to).deed is :broke(victim, _) {

@@ -2,13 +2,37 @@
 // looks only at what the players can see, and calls none of the code that judges a move, so that
 // one slip can't change both.
 import ./board {
-  Board, bell_points, far_swap_points, near_swap_points, trick_points, waiting_points,
+  Board, Promise, bell_points, far_swap_points, near_swap_points, trick_points, waiting_points,
 }
 import ./children { Child, child_count }
+import ./tally { Tally }
 import ./yard { Spot, distance }
 
 spec fn is_empty(board: Board, spot: Spot) -> Bool {
   every child: Child { board.spot(child) != spot }
+}
+
+// Until the last round, the mover may ask another child, if each has a corner and no promise.
+pub spec fn may_offer(board: Board, partner: Child) -> Bool {
+  board.turn < (board.rounds - 1) * child_count
+    and partner != board.mover()
+    and every child in [board.mover(), partner] {
+      board.spot(child).zone == :corner and board.promise(child) is none
+    }
+}
+
+// An agreement binds each of the pair to run to the other's corner, and does nothing else.
+pub spec fn follows_agreement(before: Board, partner: Child, after: Board) -> Bool {
+  asker = before.mover()
+  (after.turn, after.rounds, after.roll) == (before.turn, before.rounds, before.roll)
+    and every child: Child {
+      other = if child == asker { partner } else { asker }
+      promise = Promise { partner: other, home: before.spot(child), goal: before.spot(other) }
+      after.spot(child) == before.spot(child)
+        and after.score(child) == before.score(child)
+        and after.promise(child)
+          == if child == asker or child == partner { some(promise) } else { before.promise(child) }
+    }
 }
 
 // Whether the mover may end the turn on this spot.
@@ -59,7 +83,7 @@ pub spec fn spoils_swap(board: Board, to: Spot, child: Child) -> Bool {
 }
 
 // A promise stands until it's completed, broken or spoiled.
-pub spec fn ends_promise(board: Board, to: Spot, child: Child) -> Bool {
+spec fn ends_promise(board: Board, to: Spot, child: Child) -> Bool {
   if child == board.mover() or is_partner(board, child) {
     completes_swap(board, to) or breaks_promise(board, to)
   } else {
@@ -91,18 +115,19 @@ pub spec fn loot(board: Board, to: Spot) -> Int {
   }
 }
 
-pub spec fn spot_after(board: Board, to: Spot, child: Child) -> Spot {
+spec fn spot_after(board: Board, to: Spot, child: Child) -> Spot {
   if child == board.mover() { to } else { board.spot(child) }
 }
 
+spec fn is_last_turn(board: Board) -> Bool { board.turn + 1 == board.rounds * child_count }
+
 // The last move rings the bell, which pays the same for every corner, whatever has been promised.
-pub spec fn bell_pay(board: Board, to: Spot, child: Child) -> Int {
-  is_last_move = board.turn + 1 == board.rounds * child_count
-  if is_last_move and spot_after(board, to, child).zone == :corner { bell_points } else { 0 }
+spec fn bell_pay(board: Board, to: Spot, child: Child) -> Int {
+  if is_last_turn(board) and spot_after(board, to, child).zone == :corner { bell_points } else { 0 }
 }
 
 // All that a move adds to a child's score, or takes from it.
-pub spec fn gain(board: Board, to: Spot, child: Child) -> Int {
+spec fn gain(board: Board, to: Spot, child: Child) -> Int {
   from_move = if child == board.mover() {
     swap_pay(board, to) + loot(board, to) + if is_waiting(board, to) { waiting_points } else { 0 }
   } else if is_partner(board, child) {
@@ -112,4 +137,73 @@ pub spec fn gain(board: Board, to: Spot, child: Child) -> Int {
   }
 
   from_move + bell_pay(board, to, child)
+}
+
+// All that a move does to the board. It can end a promise, but never makes one or changes its
+// corners.
+pub spec fn follows_move(before: Board, to: Spot, after: Board) -> Bool {
+  after.turn == before.turn + 1
+    and after.rounds == before.rounds
+    and after.is_over() == is_last_turn(before)
+    and Int(after.mover()) == (Int(before.mover()) + 1) % child_count
+    and every child: Child {
+      after.spot(child) == spot_after(before, to, child)
+        and after.score(child) == before.score(child) + gain(before, to, child)
+        and after.promise(child)
+          == if ends_promise(before, to, child) { none } else { before.promise(child) }
+    }
+}
+
+// All that a move does to the tally: a mark for a broken promise, or a swap for each runner.
+pub spec fn chalks_up_move(board: Board, to: Spot, before: Tally, after: Tally) -> Bool {
+  every a: Child {
+    every b: Child {
+      a_runs_for_b = a == board.mover() and is_partner(board, b)
+      b_runs_for_a = b == board.mover() and is_partner(board, a)
+      is_mark = breaks_promise(board, to) and a_runs_for_b
+      is_swap = completes_swap(board, to) and (a_runs_for_b or b_runs_for_a)
+      after.broken(a, b) == before.broken(a, b) + (if is_mark { 1 } else { 0 })
+        and after.swapped(a, b) == before.swapped(a, b) + (if is_swap { 1 } else { 0 })
+    }
+  }
+}
+
+// The lemmas below check the rulebook itself, against the harm that it must never allow.
+
+pub proof fn a_corner_never_holds_two(board: Board, a: Child, b: Child) {
+  claim every corner in yard.corners {
+    a == b or board.spot(a) != corner or board.spot(b) != corner
+  }
+}
+
+// Until both have arrived, a pair gains nothing between them but the bell's points for corners.
+pub proof fn a_swap_scores_only_when_both_arrive(
+  before: Board,
+  to: Spot,
+  after: Board,
+  child: Child,
+  promise: Promise,
+) {
+  require follows_move(before, to, after) and before.promise(child) == promise
+  require after.spot(child) != promise.goal or after.spot(promise.partner) != promise.home
+  claim score_without_bell(after, child) + score_without_bell(after, promise.partner)
+    == before.score(child) + before.score(promise.partner)
+}
+
+spec fn score_without_bell(board: Board, child: Child) -> Int {
+  has_corner_at_bell = board.is_over() and board.spot(child).zone == :corner
+  board.score(child) - if has_corner_at_bell { bell_points } else { 0 }
+}
+
+// A score falls only while its child is out on the chalk, and a partner sits safe in a corner.
+pub proof fn only_a_stranded_runner_loses_points(
+  before: Board,
+  to: Spot,
+  after: Board,
+  child: Child,
+) {
+  require follows_move(before, to, after) and after.score(child) < before.score(child)
+  claim before.promise(child)?.partner == before.mover()
+  claim after.spot(child).zone != :corner and after.spot(before.mover()).zone == :corner
+  claim after.score(child) >= max(0, before.score(child) - trick_points)
 }
