@@ -18,6 +18,10 @@ pub data Contest is Json { setup: Setup, throws: List<Roll>, actions: List<Actio
   where throws.size == setup.rounds * child_count
 
 pub fn Contest.game(self) -> Game {
+  // Each turn gets its own throw, and no offer or refusal can bring a better one.
+  claim result.board.roll == @throws[result.board.turn % @throws.size]
+  claim result.board.rounds == @setup.rounds
+
   var game = Game(@setup.in_middle, @setup.rounds, @throws[0])
   for action in @actions {
     _ = game.play(action, @throws[(game.board.turn + 1) % @throws.size])
@@ -28,6 +32,9 @@ pub fn Contest.game(self) -> Game {
 
 // Whether the page has to wait for a person. It doesn't if all that they can do is stay put.
 pub fn needs_person(setup: Setup, game: Game) -> Bool {
+  // Nobody gets the controls for a computer child.
+  claim if result { setup.people.has(game.actor()) and not game.board.is_over() }
+
   if game.board.is_over() or not setup.is_person(game.actor()) { return false }
   can_ask = Child.all.any(child => game.allows(:ask(child)))
   game.asked is not none or can_ask or not game.board.is_sitting(game.board.mover())
@@ -40,6 +47,17 @@ pub fn automatic_action(setup: Setup, game: Game) -> Action? {
   // The page never answers, promises or runs for a person.
   claim if setup.is_person(game.actor()) and result is some(action) {
     game.board.is_sitting(game.actor()) and action == :move(game.board.spot(game.actor()))
+  }
+
+  // It leaves a person in their corner only if they have no other choice.
+  claim if setup.people.has(game.actor()) and result is some(action) {
+    every choice: Action { choice == action or not game.allows(choice) }
+  }
+
+  // A match can't stall: until the bell, the page either acts legally or asks a person.
+  claim match result {
+    some(action) => game.allows(action) and not needs_person(setup, game)
+    none => game.board.is_over() or needs_person(setup, game)
   }
 
   if game.board.is_over() or needs_person(setup, game) { return none }

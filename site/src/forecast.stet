@@ -41,8 +41,10 @@ pub fn swap_chance(board: Board, partner: Child) -> F64 {
   chance_of_arriving(agreed, partner)
 }
 
-// This ends, since each honest move takes a runner nearer to the goal.
+// This ends long before the bell, since each honest move takes a runner nearer to the goal.
 fn chance_of_arriving(take board: Board, runner: Child) -> F64 {
+  decreases rulebook.turns_left(board)
+
   mover = board.mover()
   outcome = board.move(honest_move(board))
   if outcome.deed is :swapped(partner, _) and (runner == mover or runner == partner) { return 1.0 }

@@ -16,6 +16,8 @@ const ambush_per_friendship = 0.5
 // What the child whom everyone is waiting for would do.
 pub fn decide(game: Game) -> Action {
   require not game.board.is_over()
+  claim terminates
+  claim game.allows(result)
 
   // No swap is offered or accepted without trust.
   claim if result is :ask(partner) { game.tally.trusts(game.actor(), partner) }
@@ -62,6 +64,8 @@ fn best_offer(game: Game) -> Child? {
 
 // The mover's best move and its value. The honest move is tried first, so that it wins a tie.
 fn best_move(board: Board, tally: Tally) -> (Spot, F64) {
+  claim board.can_move(result.0)
+
   honest = forecast.honest_move(board)
   var best = (honest, value_of(board, tally, honest))
   for to in board.moves() {

@@ -8,6 +8,8 @@ import ./children { Child, child_count }
 import ./tally { Tally }
 import ./yard { Spot, distance }
 
+pub spec fn turns_left(board: Board) -> Int { board.rounds * child_count - board.turn }
+
 spec fn is_empty(board: Board, spot: Spot) -> Bool {
   every child: Child { board.spot(child) != spot }
 }
@@ -38,7 +40,7 @@ pub spec fn follows_agreement(before: Board, partner: Child, after: Board) -> Bo
 // Whether the mover may end the turn on this spot.
 pub spec fn is_legal(board: Board, to: Spot) -> Bool {
   (from, promise) = (board.spot(board.mover()), board.promise(board.mover()))
-  if board.turn == board.rounds * child_count or distance(from, to) > board.roll { return false }
+  if turns_left(board) == 0 or distance(from, to) > board.roll { return false }
 
   // You may always stay in a corner, but can only leave one by agreeing a swap.
   if from.zone == :corner and (to == from or promise is none) { return to == from }
@@ -119,11 +121,13 @@ spec fn spot_after(board: Board, to: Spot, child: Child) -> Spot {
   if child == board.mover() { to } else { board.spot(child) }
 }
 
-spec fn is_last_turn(board: Board) -> Bool { board.turn + 1 == board.rounds * child_count }
-
 // The last move rings the bell, which pays the same for every corner, whatever has been promised.
 spec fn bell_pay(board: Board, to: Spot, child: Child) -> Int {
-  if is_last_turn(board) and spot_after(board, to, child).zone == :corner { bell_points } else { 0 }
+  if turns_left(board) == 1 and spot_after(board, to, child).zone == :corner {
+    bell_points
+  } else {
+    0
+  }
 }
 
 // All that a move adds to a child's score, or takes from it.
@@ -144,7 +148,7 @@ spec fn gain(board: Board, to: Spot, child: Child) -> Int {
 pub spec fn follows_move(before: Board, to: Spot, after: Board) -> Bool {
   after.turn == before.turn + 1
     and after.rounds == before.rounds
-    and after.is_over() == is_last_turn(before)
+    and after.is_over() == (turns_left(after) == 0)
     and Int(after.mover()) == (Int(before.mover()) + 1) % child_count
     and every child: Child {
       after.spot(child) == spot_after(before, to, child)

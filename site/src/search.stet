@@ -3,6 +3,7 @@
 import ./board { Board }
 import ./children { Child, child_count }
 import ./forecast { honest_move, trick_move }
+import ./rulebook
 import ./tally { Tally }
 import ./yard { Spot }
 
@@ -34,6 +35,8 @@ fn follow(
   depth: Int,
   likelihood: F64,
 ) -> F64 {
+  decreases (rulebook.turns_left(board), 0)
+
   mover = board.mover()
   var tally = earlier
   tally.record(mover, board.move(to).deed)
@@ -50,6 +53,8 @@ fn follow(
 
 // My own turn: for each throw, I take the better of the honest move and the trick.
 fn choose(take board: Board, tally: Tally, me: Child, depth: Int, likelihood: F64) -> F64 {
+  decreases (rulebook.turns_left(board), 1)
+
   var values = Map<Spot, F64>(), total = 0.0
   for roll in forecast.rolls {
     board.roll = roll
@@ -67,6 +72,8 @@ fn choose(take board: Board, tally: Tally, me: Child, depth: Int, likelihood: F6
 
 // Another child's turn. Throws that lead to the same move are followed only once.
 fn predict(take board: Board, tally: Tally, me: Child, depth: Int, likelihood: F64) -> F64 {
+  decreases (rulebook.turns_left(board), 1)
+
   var chances = Map<Spot, F64>()
   for roll in forecast.rolls {
     board.roll = roll

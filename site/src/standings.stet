@@ -5,6 +5,8 @@ import ./tally { Tally }
 
 // Children with equal scores share a place.
 pub fn place(board: Board, child: Child) -> Int {
+  claim (result == 1) == every other: Child { board.score(other) <= board.score(child) }
+
   1 + Child.all.count(other => board.score(other) > board.score(child))
 }
 
