@@ -36,6 +36,8 @@ fn move_toward(board: Board, target: Spot) -> Spot {
 // The chance that a swap which the mover agreed now would be completed, if everyone made the honest
 // move on every throw.
 pub fn swap_chance(board: Board, partner: Child) -> F64 {
+  require board.can_agree(partner)
+
   var agreed = copy board
   agreed.agree(partner)
   chance_of_arriving(agreed, partner)
@@ -43,6 +45,7 @@ pub fn swap_chance(board: Board, partner: Child) -> F64 {
 
 // This ends long before the bell, since each honest move takes a runner nearer to the goal.
 fn chance_of_arriving(take board: Board, runner: Child) -> F64 {
+  proved require not board.is_over()
   decreases rulebook.turns_left(board)
 
   mover = board.mover()

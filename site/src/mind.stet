@@ -16,8 +16,12 @@ const ambush_per_friendship = 0.5
 // What the child whom everyone is waiting for would do.
 pub fn decide(game: Game) -> Action {
   require not game.board.is_over()
-  claim terminates
   claim game.allows(result)
+
+  // A panic here would stop a match for good, since a reload comes back to the same position. The
+  // tally is let off because nothing here says that its counts are too small to overflow.
+  claim terminates
+  claim never panics except ["deep recursion", Tally.record, Tally.trust]
 
   // No swap is offered or accepted without trust.
   claim if result is :ask(partner) { game.tally.trusts(game.actor(), partner) }
@@ -40,6 +44,7 @@ pub fn decide(game: Game) -> Action {
 
 // Why `me` would turn down the mover's offer, or none if it would accept.
 pub fn objection(board: Board, tally: Tally, me: Child) -> Reason? {
+  proved require board.can_agree(me)
   claim (result == :distrust) == not tally.trusts(me, board.mover())
 
   if not tally.trusts(me, board.mover()) { return :distrust }
@@ -49,6 +54,8 @@ pub fn objection(board: Board, tally: Tally, me: Child) -> Reason? {
 }
 
 fn agreed(take board: Board, partner: Child) -> Board {
+  proved require board.can_agree(partner)
+
   board.agree(partner)
   board
 }
@@ -64,6 +71,7 @@ fn best_offer(game: Game) -> Child? {
 
 // The mover's best move and its value. The honest move is tried first, so that it wins a tie.
 fn best_move(board: Board, tally: Tally) -> (Spot, F64) {
+  proved require not board.is_over()
   claim board.can_move(result.0)
 
   honest = forecast.honest_move(board)
@@ -78,6 +86,8 @@ fn best_move(board: Board, tally: Tally) -> (Spot, F64) {
 }
 
 fn value_of(board: Board, tally: Tally, to: Spot) -> F64 {
+  proved require board.can_move(to)
+
   ambush = if board.must_retreat() { ambush_worth(board, tally, to) } else { 0.0 }
   search.value_of_move(board, tally, board.mover(), to) + ambush
 }

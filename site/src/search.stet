@@ -1,9 +1,8 @@
 // An expectimax search for one child's advantage. It averages over the throws to come, picks that
 // child's own best moves, and expects each other child to play fair as often as the tally suggests.
-import ./board { Board }
+import ./board { Board, Roll }
 import ./children { Child, child_count }
 import ./forecast { honest_move, trick_move }
-import ./rulebook
 import ./tally { Tally }
 import ./yard { Spot }
 
@@ -19,11 +18,15 @@ const trust_worth = 0.06
 
 // How well off `me` can expect to be if the mover goes to `to`.
 pub fn value_of_move(board: Board, tally: Tally, me: Child, to: Spot) -> F64 {
+  proved require board.can_move(to)
+
   follow(board, tally, me, to, turns_ahead, 1.0)
 }
 
 // How well off `me` can expect to be, when the mover is another child who has already thrown.
 pub fn value_of_turn(board: Board, tally: Tally, me: Child) -> F64 {
+  proved require not board.is_over()
+
   likely_moves(board, tally).sum(((to, chance)) => chance * value_of_move(board, tally, me, to))
 }
 
@@ -32,10 +35,11 @@ fn follow(
   earlier: Tally,
   me: Child,
   to: Spot,
-  depth: Int,
+  depth: Size,
   likelihood: F64,
 ) -> F64 {
-  decreases (rulebook.turns_left(board), 0)
+  proved require board.can_move(to)
+  decreases (depth, 0)
 
   mover = board.mover()
   var tally = earlier
@@ -52,8 +56,9 @@ fn follow(
 }
 
 // My own turn: for each throw, I take the better of the honest move and the trick.
-fn choose(take board: Board, tally: Tally, me: Child, depth: Int, likelihood: F64) -> F64 {
-  decreases (rulebook.turns_left(board), 1)
+fn choose(take board: Board, tally: Tally, me: Child, depth: Size, likelihood: F64) -> F64 {
+  proved require not board.is_over()
+  decreases (depth, 1)
 
   var values = Map<Spot, F64>(), total = 0.0
   for roll in forecast.rolls {
@@ -71,13 +76,24 @@ fn choose(take board: Board, tally: Tally, me: Child, depth: Int, likelihood: F6
 }
 
 // Another child's turn. Throws that lead to the same move are followed only once.
-fn predict(take board: Board, tally: Tally, me: Child, depth: Int, likelihood: F64) -> F64 {
-  decreases (rulebook.turns_left(board), 1)
+fn predict(take board: Board, tally: Tally, me: Child, depth: Size, likelihood: F64) -> F64 {
+  proved require not board.is_over()
+  decreases (depth, 1)
 
+  spec lucky = with_roll(board, 3)
   var chances = Map<Spot, F64>()
-  for roll in forecast.rolls {
+  for done, roll in forecast.rolls {
+    invariant identical(with_roll(board, 3), lucky) and (done < 3 or board.roll == 3)
+    invariant every to, _ in chances { lucky.can_move(to) }
+
     board.roll = roll
+    prove every to: Spot {
+      if board.can_move(to) { lucky.can_move(to) }
+    }
+
     for (to, chance) in likely_moves(board, tally) {
+      invariant every spot, _ in chances { lucky.can_move(spot) }
+
       chances.get_or_insert(to, 0.0) += chance / 3.0
     }
   }
@@ -91,7 +107,15 @@ fn predict(take board: Board, tally: Tally, me: Child, depth: Int, likelihood: F
   total
 }
 
+fn with_roll(take board: Board, roll: Roll) -> Board {
+  board.roll = roll
+  board
+}
+
 fn likely_moves(board: Board, tally: Tally) -> List<(Spot, F64)> {
+  proved require not board.is_over()
+  claim every move in result { board.can_move(move.0) }
+
   honest = honest_move(board)
   promise = board.promise(board.mover()) else return [(honest, 1.0)]
   trick = trick_move(board) else return [(honest, 1.0)]
