@@ -15,18 +15,29 @@ pub fn five_people() -> BrowserTab {
   tab
 }
 
-// Opens a match that's under way, in which every throw is a three. Effie began in the middle.
-pub fn resume(actions: [Action], people: [Child] = Child.all, rounds: Int = 15) -> BrowserTab {
-  contest = Contest {
+// Opens a match that's under way, in which every throw is the same. Effie began in the middle.
+pub fn resume(
+  actions: [Action],
+  people: [Child] = Child.all,
+  rounds: Int = 15,
+  roll: Roll = 3,
+) -> BrowserTab {
+  open_match(Contest {
     setup: Setup { people, rounds },
-    throws: List.filled(rounds * 5, Roll(3)),
+    throws: List.filled(rounds * 5, roll),
     actions,
-  }
+  })
+}
 
+pub fn open_match(contest: Contest) -> BrowserTab {
   tab = open_tab("/")
   tab.store(:tab, "match", json.encode(contest))
   tab.reload()
   tab
+}
+
+pub fn saved_match(tab: BrowserTab) -> Contest {
+  json.decode<Contest>(tab.stored(:tab, "match") else "")
 }
 
 pub fn deal(partner: Child) -> List<Action> { [:ask(partner), :accept] }

@@ -1,6 +1,5 @@
-import json
 import test_tabs { css, open_tab, role, wait }
-import ./helpers { choose, deal, five_people, heading, resume }
+import ./helpers { choose, deal, five_people, heading, resume, saved_match }
 
 with test_tabs
 
@@ -38,7 +37,6 @@ test "a match can be played with no room to save it" {
 }
 
 test "a match's throws use every face of the die" {
-  saved_text = five_people().stored(:tab, "match") else ""
-  throws = json.decode<Contest>(saved_text).throws
+  throws = saved_match(five_people()).throws
   expect [1, 2, 3].all(face => throws.count(roll => roll == face) >= 10)
 }

@@ -1,5 +1,5 @@
 import test_tabs { css, role, wait }
-import ./helpers { deal, heading, resume }
+import ./helpers { deal, heading, resume, saved_match }
 
 with test_tabs
 
@@ -28,6 +28,7 @@ test "Faster gets further in the same time" {
 test "a run that's abandoned leaves nothing behind in the next match" {
   tab = resume(deal(:cleo))
   tab.click(css(".option.good"))
+  expect tab.count(css(".figure.running")) == 1
   tab.click("Pause")
   tab.click("New match")
   tab.click("Leave it")
@@ -35,6 +36,7 @@ test "a run that's abandoned leaves nothing behind in the next match" {
   expect tab.is_visible(role(:img, "Ada is at the tree"))
   tab.click("Start the match")
   wait(10s)
+  expect saved_match(tab).actions.is_empty() and tab.count(css(".figure.running")) == 0
   expect tab.is_visible(role(:img, "Ada is at the tree")) and heading(tab) == "Ada’s turn"
   expect tab.count(css(".promise")) == 0 and tab.attribute("Pause", "aria-pressed") == "false"
 }

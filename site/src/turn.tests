@@ -93,8 +93,11 @@ test "while a computer child thinks, the panel shows the order of turns and the 
 }
 
 test "the die has as many pips as were thrown" {
-  tab = resume([])
-  expect (tab.attribute(css(".die path"), "d") else "").bytes.count(byte => byte == 'M') == 3
+  for roll in forecast.rolls {
+    tab = resume([], roll: roll)
+    expect (tab.attribute(css(".die path"), "d") else "").bytes.count(byte => byte == 'M') == roll
+    expect tab.is_visible(role(:img, "Ada threw {roll}"))
+  }
 }
 
 test "a child who doesn't trust you frowns on the button that asks them" {
@@ -108,4 +111,7 @@ test "a lit spot lies over the spot that it names" {
   tab = resume(deal(:bo))
   style = tab.attribute("Run to the right side. Keeps your promise to Bo.", "style") else ""
   expect style.contains("left: 83.6%") and style.contains("top: 50%")
+
+  upper = tab.attribute("Run to the top side. Keeps your promise to Bo.", "style") else ""
+  expect upper.contains("left: 50%") and upper.contains("top: 16.4%")
 }

@@ -1,0 +1,92 @@
+Mistakes for plant_mistakes.py. Each has a title, its file and the command that has to catch it,
+the text that's there (-), and the text to put in its place (+).
+
+Rules: the bell pays a runner for half a swap
+board.stet: stet prove
+- is_corner() { bell_points } else { 0 }
++ is_corner() { bell_points + if @promise(child)?.goal == @spot(child) { 10 } else { 0 } } else { 0 }
+
+Rules: the first runner to arrive is paid for waiting
+board.stet: stet prove
+- has_waited: to == :middle and @promise(@mover()) is none
++ has_waited: (to == :middle and @promise(@mover()) is none) or (to.is_corner() and @deed(to) is :running(_))
+
+Rules: a swap is counted for only one runner
+tally.stet: stet prove
+- @swaps[Int(partner)][Int(mover)] += 1
++
+
+Rules: a refusal binds the pair
+game.stet: stet prove
+- @refusers.push(partner)
++ @refusers.push(partner); @board.agree(partner)
+
+Rules: an offer brings a new throw
+game.stet: stet prove
+- @asked = partner
++ @board.roll = next_roll; @asked = partner
+
+Rules: standing still keeps a promise
+board.stet: stet prove
+- distance(to, goal) < distance(@spot(@mover()), goal)
++ distance(to, goal) <= distance(@spot(@mover()), goal)
+
+Rules: waiting in the goal breaks a promise
+board.stet: stet prove
+- if to == goal or distance
++ if distance
+
+Rules: going home spoils your own swap
+board.stet: stet prove
+-  and promise.partner != @mover() {
++  {
+
+Rules: a runner has to retreat, and so break a promise
+board.stet: stet prove
+- not yard.corners.any(corner
++ not yard.corners.all(corner
+
+Page: a friendship's line ends at the wrong point
+friendships.stet: stet test site/src/chalkboard.tests
+- L{vertex(b).x} {vertex(b).y}
++ L{vertex(b).x} {vertex(a).y}
+
+Page: the die never throws a three
+session.stet: stet test site/src/session.tests
+- Random.below(3)
++ Random.below(2)
+
+Page: an abandoned run is still drawn
+session.stet: stet test site/src/toolbar.tests
+- perform.stop()\n  @stride = none
++ perform.stop()
+
+Page: an abandoned run goes on
+session.stet: stet test site/src/toolbar.tests
+- perform.stop()
++
+
+Page: a three has two pips
+turn.stet: stet test site/src/turn.tests
+- M-9 9h0M0 0h0M9-9h0
++ M-9 9h0M9-9h0
+
+Page: a two has one pip
+turn.stet: stet test site/src/turn.tests
+- M-7 7h0M7-7h0
++ M-7 7h0
+
+Page: the frown is on those whom you distrust
+turn.stet: stet test site/src/turn.tests
+- trusts(partner, @me)
++ trusts(@me, partner)
+
+Page: a lit spot is in the wrong place
+playground.stet: stet test site/src/turn.tests
+- layout.percent(@place.y)
++ layout.percent(@place.x)
+
+Page: the lit spots are upside down
+playground.stet: stet test site/src/turn.tests
+- layout.percent(@place.y)
++ layout.percent(-@place.y)
