@@ -90,3 +90,33 @@ Page: the lit spots are upside down
 playground.stet: stet test site/src/turn.tests
 - layout.percent(@place.y)
 + layout.percent(-@place.y)
+
+Drawing: a runner jumps to the end of the run
+session.stet: stet test site/src/playground.tests
+- @stride = spot
++ @stride = if spot == to { spot } else { to }
+
+Drawing: the others run along with the mover
+layout.stet: stet test site/src/playground.tests
+- child == board.mover() and stride
++ stride
+
+Drawing: a trail leads home
+playground.stet: stet test site/src/playground.tests
+- yard.route(from, promise.goal)
++ yard.route(from, promise.home)
+
+Drawing: the spotlight is on the wrong children
+playground.stet: stet test site/src/playground.tests
+- child == board.mover()
++ child != board.mover()
+
+Drawing: a reply covers the words that it answers
+playground.stet: stet test site/src/playground.tests
+- class.under={i > 0
++ class.under={i > 1
+
+Drawing: the chalk isn't where the paths are
+scenery.stet: stet test site/src/playground.tests
+- y2={b.y}
++ y2={a.y}
