@@ -120,3 +120,28 @@ Drawing: the chalk isn't where the paths are
 scenery.stet: stet test site/src/playground.tests
 - y2={b.y}
 + y2={a.y}
+
+Seats: a reload forgets who is a person
+session.stet: stet test site/src/session.tests
+- @saved.value?.setup else Setup {}
++ Setup {}
+
+Seats: a person gets the controls in mid-run
+session.stet: stet test site/src/session.tests
+- not (perform.running or settle.running)
++ not settle.running
+
+Seats: a computer child's spots are lit
+playground.stet: stet test site/src/turn.tests
+- if session.awaits_person and not
++ if session.has_begun and not
+
+Seats: a computer child takes the place of every person
+lobby.stet: stet test site/src/lobby.tests
+- filter(other => other != child)
++ filter(other => other != child and is_for_person)
+
+Seats: the lobby shows the wrong button pressed
+lobby.stet: stet test site/src/lobby.tests
+- aria-pressed={@is_person}
++ aria-pressed={not @is_person}

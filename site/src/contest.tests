@@ -1,13 +1,5 @@
 import ./forecast
-import ./yard
-
-fn allowed_actions(game: Game) -> List<Action> {
-  answers: List<Action> = [:accept, :accept, :refuse(:unsaid)]
-  offers = Child.all.map(child => Action.ask(child))
-  (answers + offers + yard.Spot.all.map(to => Action.move(to))).filter(
-    action => game.allows(action)
-  )
-}
+import ./helpers { allowed_actions }
 
 test "however erratically people play, the page acts legally and no promise has to be broken" (
   people: [Bool; 5],

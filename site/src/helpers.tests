@@ -1,7 +1,7 @@
 import json
 import test_tabs { BrowserTab, css, open_tab, wait }
 import ./contest { Contest, Setup }
-import ./game { Action }
+import ./game { Action, Game }
 import ./board { Roll }
 import ./yard { Spot }
 import ./children { Child }
@@ -38,6 +38,13 @@ pub fn open_match(contest: Contest) -> BrowserTab {
 
 pub fn saved_match(tab: BrowserTab) -> Contest {
   json.decode<Contest>(tab.stored(:tab, "match") else "")
+}
+
+// Accepting is listed twice, so that a person who picks at random says yes more often than no.
+pub fn allowed_actions(game: Game) -> List<Action> {
+  answers: List<Action> = [:accept, :accept, :refuse(:unsaid)]
+  offers = Child.all.map(child => Action.ask(child))
+  (answers + offers + Spot.all.map(to => Action.move(to))).filter(action => game.allows(action))
 }
 
 pub fn deal(partner: Child) -> List<Action> { [:ask(partner), :accept] }

@@ -1,5 +1,9 @@
-import test_tabs { css, open_tab, role, wait }
-import ./helpers { choose, deal, five_people, heading, resume, saved_match }
+import random
+import test_tabs { BrowserTab, css, open_tab, role, wait }
+import ./helpers {
+  allowed_actions, choose, deal, five_people, heading, open_match, options, resume, saved_match,
+  scores,
+}
 
 with test_tabs
 
@@ -39,4 +43,78 @@ test "a match can be played with no room to save it" {
 test "a match's throws use every face of the die" {
   throws = saved_match(five_people()).throws
   expect [1, 2, 3].all(face => throws.count(roll => roll == face) >= 10)
+}
+
+test "nothing can be pressed while a run is being shown" {
+  tab = resume(deal(:cleo))
+  expect tab.count(css(".target")) > 0
+  tab.click("Run to the right side. Keeps your promise to Cleo.")
+  wait(450ms)
+  expect tab.count(css(".running")) == 1
+    and options(tab).is_empty()
+    and tab.count(css(".target")) == 0
+}
+
+// The control that a person presses for an action.
+fn control(game: Game, action: Action) -> Text {
+  match action {
+    :ask(partner) => "Ask {partner.label} to swap"
+    :accept => "Accept"
+    :refuse(_) => "Refuse"
+    :move(to) if game.board.is_sitting(game.actor()) => "Stay at {to.label}"
+    :move(to) => {
+      verb = if to == game.board.spot(game.actor()) { "Stay at" } else { "Run to" }
+      css(".target[aria-label^='{verb} {to.label}.']")
+    }
+  }
+}
+
+fn expect_shown(tab: BrowserTab, game: Game) {
+  expect scores(tab) == Child.all.map(child => "{game.board.score(child)}")
+  expect tab.texts(css(".player .name"))
+    == Child.all.map(child => "{child.label} {game.board.score(child)}")
+  expect tab.texts(css(".trust"))
+    == Child.all.flat_map(child => child.others().map(judge => "{game.tally.trust(judge, child)}%"))
+  expect tab.count(css(".marks path")) == Child.all.sum(child => game.tally.broken_by(child))
+  for child in Child.all {
+    expect tab.is_visible(role(:img, "{child.label} is at {game.board.spot(child).label}"))
+  }
+}
+
+type Interruption = nothing | reload | pause
+
+test "whoever is seated, the page plays a match just as the rules do, through reloads and pauses" {
+  set_time_limit(120s)
+  people_count = each(0..=child_count)
+  var dice = random.new(people_count)
+  var children: List<Child> = Child.all
+  dice.shuffle(edit children)
+  seats = Setup { people: children[..people_count], in_middle: Child.all[dice.below(5)], rounds: 4 }
+  var model = Contest { setup: seats, throws: List.filled_by(20, _ => 1 + dice.below(3)) }
+  tab = open_match(model)
+  loop {
+    while automatic_action(seats, model.game()) is some(action) { model.actions.push(action) }
+    wait(5m)
+    expected = model.game()
+    expect saved_match(tab) == model
+    expect_shown(tab, expected)
+    if expected.board.is_over() { break }
+
+    choices = allowed_actions(expected)
+    action = choices[dice.below(choices.size)]
+    tab.click(control(expected, action))
+    model.actions.push(action)
+
+    // By now the longest run is over, and a computer child may be thinking or running.
+    wait(800ms)
+    match Interruption.all[dice.below(3)] {
+      :nothing => {}
+      :reload => tab.reload()
+      :pause => if tab.is_visible("Pause") {
+        tab.click("Pause")
+        wait(1m)
+        if tab.is_visible("Pause") { tab.click("Pause") }
+      }
+    }
+  }
 }
