@@ -145,3 +145,33 @@ Seats: the lobby shows the wrong button pressed
 lobby.stet: stet test site/src/lobby.tests
 - aria-pressed={@is_person}
 + aria-pressed={not @is_person}
+
+Words: a completed swap is described as the mover's alone
+advice.stet: stet test site/src/advice.tests
+- for you and {partner.label}
++ for you and {board.mover().label}{partner.label.first_bytes(0)}
+
+Words: a broken promise that takes nothing looks safe
+advice.stet: stet test site/src/advice.tests
+- "✗", :bad
++ "✓", :good
+
+Words: a raid doesn't say whose swap it spoils
+advice.stet: stet test site/src/advice.tests
+- effect + spoils
++ effect + spoils.first_bytes(0)
+
+Words: the way is given to a corner that's taken
+advice.stet: stet test site/src/advice.tests
+- free.is_empty() or free.has(corner)
++ free.is_empty() or not free.has(corner)
+
+Words: a hopeless swap is given a chance
+advice.stet: stet test site/src/advice.tests
+- chance == 0.0
++ chance < 0.0
+
+Words: a refusal gives the wrong reason
+narration.stet: stet test site/src/narration.tests
+- ": it’s too risky"
++ ": too many broken promises"

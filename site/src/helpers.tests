@@ -40,6 +40,14 @@ pub fn saved_match(tab: BrowserTab) -> Contest {
   json.decode<Contest>(tab.stored(:tab, "match") else "")
 }
 
+// The game that `resume` would show.
+pub fn game_after(actions: [Action], rounds: Int = 15) -> Game {
+  var game = Game(:effie, rounds, 3)
+  for action in actions { expect game.play(action, 3) }
+
+  game
+}
+
 // Accepting is listed twice, so that a person who picks at random says yes more often than no.
 pub fn allowed_actions(game: Game) -> List<Action> {
   answers: List<Action> = [:accept, :accept, :refuse(:unsaid)]
