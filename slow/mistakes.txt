@@ -175,3 +175,23 @@ Words: a refusal gives the wrong reason
 narration.stet: stet test site/src/narration.tests
 - ": it’s too risky"
 + ": too many broken promises"
+
+Tally: the fifth mark doesn't cross the four
+chalkboard.stet: stet test site/src/chalkboard.tests
+- mark % 5 == 4
++ mark % 6 == 5
+
+Tally: only the earlier child can end a friendship
+friendships.stet: stet test site/src/chalkboard.tests
+- not tally.trusts(a, b) or not tally.trusts(b, a)
++ not tally.trusts(a, b)
+
+Tally: only the later child can shake a friendship
+friendships.stet: stet test site/src/chalkboard.tests
+- tally.broken(a, b) + tally.broken(b, a)
++ tally.broken(b, a)
+
+Tally: the winner has the lowest step
+results.stet: stet test site/src/results.tests
+- place * 62 - 70
++ 302 - place * 62

@@ -44,3 +44,18 @@ test "a friendship's line joins the two friends" {
   line = resume(one_swap()).attribute(css(".bond"), "d") else ""
   expect line.starts_with("M0 -140L133.1") and line.contains(" -43.2")
 }
+
+test "Ada can shake or end a friendship with Bo, just as he can" {
+  shaken = resume(one_swap() + deal(:bo) + moves([:swings]))
+  expect shaken.is_visible(role(:img, "Ada and Bo: shaky"))
+  ended = resume(deal(:bo) + moves([:tree]))
+  expect ended.is_visible(role(:img, "Ada and Bo: fallen out"))
+}
+
+test "the fifth mark crosses the four before it" {
+  broken_promise = deal(:bo) + moves([:tree, :swings, :sandpit, :bench, :middle])
+  tab = resume(List.filled(6, broken_promise).flat_map(round => round))
+  expect tab.count(css(".marks path")) == 6 and tab.count(css(".marks path[d$=' 16']")) == 5
+  expect tab.attribute(css(".marks path:nth-child(5)"), "d") == "M26 5l-25 10"
+  expect tab.texts(css("tbody tr:nth-child(1) .trust")) == ["5%", "15%", "15%", "15%"]
+}

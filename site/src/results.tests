@@ -1,5 +1,5 @@
 import test_tabs { becomes_true, css, role, wait }
-import ./helpers { heading, moves, one_swap, one_swap_and_a_trick, resume, scores }
+import ./helpers { deal, heading, moves, one_swap, one_swap_and_a_trick, resume, scores }
 
 with test_tabs
 
@@ -34,6 +34,17 @@ test "a tie is shared, and an award that nobody earned isn't given" {
   expect tab.texts(css(".results dt")) == ["Best partner"]
   tab.click("Change players")
   expect tab.is_visible("Start the match")
+}
+
+test "half a swap wins nothing at the bell, and the winner stands highest" {
+  // Cleo has reached the tree, but Ada is still a step short of the sandpit.
+  first = moves([:north, :swings, :tree, :bench, :ring_south])
+  second = moves([:east, :swings, :tree, :bench, :ring_south])
+  tab = resume(deal(:cleo) + first + second, rounds: 2)
+  expect scores(tab) == ["0", "5", "5", "5", "10"] and tab.is_visible("Effie wins!")
+  for (child, place) in [("effie", "0 -8"), ("cleo", "180 54"), ("ada", "360 240")] {
+    expect tab.attribute(css(".step.child-{child}"), "transform") == "translate({place})"
+  }
 }
 
 test "five computer children play on to the bell" {
