@@ -195,3 +195,28 @@ Tally: the winner has the lowest step
 results.stet: stet test site/src/results.tests
 - place * 62 - 70
 + 302 - place * 62
+
+Mind: a partner is expected to cheat as often as it's trusted
+search.stet: stet test site/src/mind.tests
+- (honest, trust), (trick, 1.0 - trust)
++ (trick, trust), (honest, 1.0 - trust)
+
+Mind: a partner is judged by the wrong child's record
+search.stet: stet test site/src/search.tests
+- tally.trust(promise.partner, board.mover())
++ tally.trust(board.mover(), promise.partner)
+
+Mind: a child wants its rivals to score
+search.stet: stet test site/src/search.tests
+- - me.rivalry * field
++ + me.rivalry * field
+
+Mind: a child asks its worst partner
+mind.stet: stet test site/src/mind.tests
+- offers.max_by
++ offers.min_by
+
+Mind: the odds miss a swap that the asker completes
+forecast.stet: stet test site/src/forecast.tests
+- (runner == mover or runner == partner)
++ (runner == mover and runner != partner)

@@ -1,4 +1,5 @@
 import random
+import ./helpers { game_after }
 
 // Ada is to move, at the tree. Bo is at the swings, Cleo at the sandpit and Dev at the bench.
 fn start(rounds: Int = 15) -> Board { Board(:effie, rounds, 3) }
@@ -71,6 +72,13 @@ test "a child doesn't ask someone who has cheated it" {
   for action in actions { expect game.play(action, 2) }
 
   expect game.allows(:ask(:bo)) and decide(game) == :move(:tree)
+}
+
+test "a child asks the neighbor whose corner is out of the middle child's reach" {
+  for (lookout, partner) in [(Spot.ring_north, Child.dev), (:ring_west, :bo)] {
+    game = game_after(helpers.moves([:tree, :swings, :sandpit, :bench, lookout, :tree, :swings]))
+    expect game.actor() == :cleo and decide(game) == :ask(partner)
+  }
 }
 
 fn play_out(seed: Int) -> Game {
