@@ -92,6 +92,12 @@ test "while a computer child thinks, the panel shows the order of turns and the 
   expect options(tab).is_empty() and tab.count(css(".target")) == 0
 }
 
+test "a runner's spots are lit only if that child is a person" {
+  actions = deal(:bo) + moves([:north])
+  expect resume(actions, people: [:bo]).count(css(".target")) > 0
+  expect resume(actions, people: [:ada]).count(css(".target")) == 0
+}
+
 test "the die has as many pips as were thrown" {
   for roll in forecast.rolls {
     tab = resume([], roll: roll)
