@@ -11,27 +11,35 @@ It's written in Stet, whose pages are experimental, and has only been tried in C
     stet run --watch                  # serves the page
     stet prove --thorough             # proves the claims
     stet test --thorough --scripts    # runs the tests
+    slow/plant_mistakes.py            # sees that they catch slow/mistakes.txt (needs Python)
     stet release                      # writes the site to site/dist
 
 ## The rules that it keeps
 
-These are proved, for every call that returns.
+rulebook.stet states the rules apart from the code that applies them. `Game.play`, which makes every change to a match, is proved to do just what that says, for every offer, answer and move. These are proved, for every call that returns.
 
-- **A corner never holds two children** (board.stet).
-- **A swap scores only when both arrive.** It's completed just when each runner stands in the corner that the other held when they agreed. It pays both alike, and only once. No other move adds to the points in play, apart from those for waiting in the middle and the corners' bonus at the bell.
+- **A corner never holds two children.**
+- **A swap scores only when both arrive.** It's completed just when each runner stands in the corner that the other held when they agreed. It pays both alike, and only once. Until then the pair gains nothing between them, apart from what any corner pays at the bell.
+- **Scores change only as the rules say:** by a swap, a trick, the bell, or ending a turn in the very middle with no promise to keep. An offer or an answer changes no score and no tally. These are the scores that decide the match, and **the winners are just those with the highest.**
+- **The legal moves and offers are just those in the rules.** A throw limits a run by the fewest steps along the paths, and each turn gets its own throw, however many offers it has.
+- **A promise binds only the two who agreed to it,** until it's completed, broken or spoiled. It's broken just when a runner ends a turn neither in the partner's corner nor nearer to it. It's spoiled just when another child takes one of its corners.
+- **Nobody is forced to break a promise.** Until the bell there's always a legal move that breaks none (forecast.stet).
+- **Blame and losses fall where they should.** A broken promise gets one mark, against the child who broke it, and a completed swap counts once for each runner. Nothing else changes the tally. You lose points only while you're out on the chalk, to a partner who breaks a promise to you from a corner, and never more than a trick's worth or than you have.
 - **Computer children answer offers by the board and the public tally alone.** With the same board and tally, a child gives the same answer, whatever else has happened (contest.stet). The board is where everyone stands, the open promises, the points, the turn, the match's length and the die that's showing.
-- **They treat people and computers by the same standard.** A computer child asks, answers and moves the same, whichever of the others are people. The same record earns the same trust, a child who has broken no promise is always trusted, and no computer child offers or accepts a swap with someone it doesn't trust (tally.stet, mind.stet).
-- **Blame and losses fall where they should.** You lose points only to a partner who breaks a promise to you. You get a mark only by your own move, against your partner, and every move that the board calls a broken promise gets one. Telling which moves break a promise is only tested.
-- **The page never answers, promises or runs for a person.** The most that it does is leave them in their corner.
-- **The winners are just those with the highest score.**
+- **They treat people and computers by the same standard.** A computer child asks, answers and moves the same, whichever of the others are people, and never offers or accepts a swap with someone it doesn't trust (mind.stet).
+- **Trust follows the record.** The same record earns the same trust, and a better one never earns less. A child who has broken no promise is always trusted, and one who has broken two to you is never trusted by you (tally.stet).
+- **The page never answers, promises or runs for a person.** The most that it chooses is to leave them in their corner, when they have no other choice.
+- **A computer child's search ends, and its choice is legal.** It can't panic either, short of running out of stack or memory, or of an overflow in the tally's sums.
 
-These are only tested.
+The proofs stop at the files that have vars or views, and take the constants as they find them. So these are only tested.
 
-- The amounts of points and trust, the paths, how far a throw goes, and when a swap is spoiled.
-- That there's always a legal move, and always one that keeps a promise.
-- That the computer children's search ends, and that its choices are legal and sensible.
-- The odds on an offer, and all that the page draws and says, including that a runner isn't drawn passing through a corner.
-- That the page gives the proved rules the right seats and actions, through pausing, reloading, leaving in mid-run and double clicks.
+- The amounts of points, the formula for trust, which paths there are, and who starts in which corner.
+- That the computer children's choices are sensible.
+- The odds on an offer, which are compared with a plain model.
+- All that the page draws and says. A route is proved to pass through no corner, but that a runner is drawn along it is only tested.
+- That the page gives the proved rules the right seats and actions, and replays a saved match in order, through pausing, reloading, leaving in mid-run and double clicks. Whole matches, for each number of people, are played on the page beside the rules.
+
+A saved match is checked as it's loaded. One that's damaged is dropped, and an action in it that the rules don't allow is skipped.
 
 ## Choices that the brief left open
 
@@ -48,6 +56,7 @@ It's all in site/src, with each file's tests and styles beside it.
 | | |
 |-|-|
 | The rules | yard, children, board, tally, game, standings |
+| What the rules are proved against | rulebook |
 | The computer children | forecast, search, mind |
 | Seats, dice and the page's state | contest, session |
 | Words and positions | advice, narration, layout |

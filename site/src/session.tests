@@ -33,6 +33,11 @@ test "a damaged match is dropped" {
   expect tab.is_visible("Start the match")
 }
 
+test "an action in a saved match that the rules don't allow is skipped" {
+  tab = resume([:move(:swings), :accept, :move(:tree)])
+  expect tab.is_visible(role(:img, "Ada is at the tree")) and heading(tab) == "Bo’s turn"
+}
+
 test "a match can be played with no room to save it" {
   tab = five_people()
   tab.set_storage_full(true)
