@@ -220,3 +220,8 @@ Mind: the odds miss a swap that the asker completes
 forecast.stet: stet test site/src/forecast.tests
 - (runner == mover or runner == partner)
 + (runner == mover and runner != partner)
+
+Mind: a child bears a grudge against a person who refuses, and not against a computer
+mind.stet: stet prove
+- and tally.trusts(me, other))
++ and tally.trusts(me, other) and not game.events.has(:refused(me, other, :unsaid)))

@@ -65,10 +65,19 @@ pub fn automatic_action(setup: Setup, game: Game) -> Action? {
   mind.decide(game)
 }
 
-// A computer child asks, answers and moves just the same, whichever of the others are people.
-pub proof fn people_and_computers_are_treated_alike(one: Setup, other: Setup, game: Game) {
-  require not one.is_person(game.actor()) and not other.is_person(game.actor())
-  claim automatic_action(one, game) == automatic_action(other, game)
+// A computer child asks, answers and moves just the same, whichever of the others are people. The
+// two games' stories may differ as well as their seats, since a story gives people away: only they
+// refuse without a reason.
+pub proof fn people_and_computers_are_treated_alike(
+  setup: Setup,
+  game: Game,
+  other_setup: Setup,
+  other: Game,
+) {
+  require not setup.people.has(game.actor()) and not other_setup.people.has(other.actor())
+  require identical(game.board, other.board) and identical(game.tally, other.tally)
+  require game.asked == other.asked and game.refusers == other.refusers
+  claim automatic_action(setup, game) == automatic_action(other_setup, other)
 }
 
 // Two games with the same board and tally get the same answer, however else they differ.

@@ -1,5 +1,5 @@
-// A game is a board and a tally, the offer that's in the air, and the story so far. It doesn't know
-// which children are people, so nothing that's given a Game can know that either.
+// A game is a board and a tally, the offer that's in the air, and the story so far. It isn't told
+// which children are people, though the reasons in its story can show that.
 import json { Json }
 import ./board { Board, Outcome, Roll, Rounds }
 import ./children { Child }
