@@ -45,6 +45,15 @@ test "a match can be played with no room to save it" {
   expect heading(tab) == "Bo’s turn"
 }
 
+test "the players are told when a turn can't be saved" {
+  tab = five_people()
+  choose(tab, "Stay at the tree")
+  expect tab.texts(role(:alert)).is_empty()
+  tab.set_storage_full(true)
+  choose(tab, "Stay at the swings")
+  expect tab.texts(role(:alert)).any(alert => alert.contains("couldn't be saved"))
+}
+
 test "a match's throws use every face of the die" {
   throws = saved_match(five_people()).throws
   expect [1, 2, 3].all(face => throws.count(roll => roll == face) >= 10)
