@@ -18,7 +18,7 @@ const settling_time = 400ms
 
 // Each tab keeps its own match, so that a reload loses nothing and two tabs can't disturb each
 // other.
-live saved = storage.slot<Contest?>("match", none, area: :tab, shows_notice: false)
+live saved = storage.slot<Contest?>("match", none, area: :tab)
 
 var contest: Contest? = @saved.value
 
