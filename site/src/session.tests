@@ -1,8 +1,8 @@
 import random
 import test_tabs { BrowserTab, css, open_tab, role, wait }
 import ./helpers {
-  allowed_actions, choose, deal, five_people, heading, open_match, options, resume, saved_match,
-  scores,
+  allowed_actions, choose, deal, five_people, heading, moves, open_match, options, resume,
+  saved_match, scores,
 }
 
 with test_tabs
@@ -36,6 +36,12 @@ test "a damaged match is dropped" {
 test "an action in a saved match that the rules don't allow is skipped" {
   tab = resume([:move(:swings), :accept, :move(:tree)])
   expect tab.is_visible(role(:img, "Ada is at the tree")) and heading(tab) == "Bo’s turn"
+}
+
+test "a damaged move doesn't get its child blamed for the next child's" {
+  // Ada ran to the top side, and then Bo ran to the tree.
+  tab = resume(deal(:bo) + moves([:sandpit, :tree]))
+  expect tab.count(css(".marks")) == 0 and heading(tab) == "Ada’s turn"
 }
 
 test "a match can be played with no room to save it" {
