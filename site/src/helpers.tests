@@ -1,4 +1,5 @@
 import json
+import random
 import test_tabs { BrowserTab, css, open_tab, wait }
 import ./contest { Contest, Setup }
 import ./game { Action, Game }
@@ -53,6 +54,20 @@ pub fn allowed_actions(game: Game) -> List<Action> {
   answers: List<Action> = [:accept, :accept, :refuse(:unsaid)]
   offers = Child.all.map(child => Action.ask(child))
   (answers + offers + Spot.all.map(to => Action.move(to))).filter(action => game.allows(action))
+}
+
+// A whole match among five people who all pick at random.
+pub fn random_match(seed: Int, rounds: Int) -> Contest {
+  var dice = random.new(seed)
+  var contest = Contest {
+    setup: Setup { people: Child.all, in_middle: Child.all[dice.below(5)], rounds },
+    throws: List.filled_by(rounds * 5, _ => 1 + dice.below(3)),
+  }
+  loop {
+    choices = allowed_actions(contest.game())
+    if choices.is_empty() { return contest }
+    contest.actions.push(choices[dice.below(choices.size)])
+  }
 }
 
 pub fn deal(partner: Child) -> List<Action> { [:ask(partner), :accept] }

@@ -1,8 +1,8 @@
 import random
 import test_tabs { BrowserTab, css, open_tab, role, wait }
 import ./helpers {
-  allowed_actions, choose, deal, five_people, heading, moves, open_match, options, resume,
-  saved_match, scores,
+  allowed_actions, choose, deal, five_people, heading, moves, open_match, options, random_match,
+  resume, saved_match, scores,
 }
 
 with test_tabs
@@ -99,6 +99,27 @@ fn expect_shown(tab: BrowserTab, game: Game) {
   for child in Child.all {
     expect tab.is_visible(role(:img, "{child.label} is at {game.board.spot(child).label}"))
   }
+}
+
+test "wherever a saved match is damaged, it goes on from the last action before the damage" {
+  set_time_limit(120s)
+  seed = each(0..12)
+  var dice = random.new(seed), damaged = random_match(seed, 3)
+  at = dice.below(damaged.actions.size)
+  var sound = Contest { ..damaged, actions: damaged.actions[..at] }
+  strays = damaged.actions.filter(action => not sound.game().allows(action))
+  damaged.actions[at] = strays[dice.below(strays.size)]
+
+  tab = open_match(damaged)
+  expect tab.screen() == open_match(sound).screen()
+
+  next = allowed_actions(sound.game())[0]
+  if needs_person(sound.setup, sound.game()) { tab.click(control(sound.game(), next)) }
+  sound.actions.push(next)
+  while automatic_action(sound.setup, sound.game()) is some(action) { sound.actions.push(action) }
+  wait(30s)
+  expect saved_match(tab) == sound
+  expect_shown(tab, sound.game())
 }
 
 type Interruption = nothing | reload | pause
