@@ -39,7 +39,7 @@ The proofs stop at the files that have vars or views, and take the constants as 
 - All that the page draws and says. A route is proved to pass through no corner, but that a runner is drawn along it is only tested.
 - That the page gives the proved rules the right seats and actions, and replays a saved match in order, through pausing, reloading, leaving in mid-run and double clicks. Whole matches, for each number of people, are played on the page beside the rules.
 
-A saved match is checked as it's loaded. One that's damaged is dropped, and an action in it that the rules don't allow is skipped.
+A saved match is checked as it's loaded. One that can't be read is dropped, and one with an action that the rules don't allow goes on from just before that action. If a save fails, the page says so, and play goes on.
 
 ## Choices that the brief left open
 

@@ -24,11 +24,27 @@ pub fn Contest.game(self) -> Game {
 
   var game = Game(@setup.in_middle, @setup.rounds, @throws[0])
   for action in @actions {
-    _ = game.play(action, @throws[(game.board.turn + 1) % @throws.size])
+    if not game.play(action, @next_throw(game)) { panic("a match holds only legal actions") }
   }
 
   game
 }
+
+// The match as far as its first illegal action. An action doesn't name its child, so those that
+// follow would be played for the wrong children.
+pub fn Contest.before_damage(self) -> Contest {
+  var game = Game(@setup.in_middle, @setup.rounds, @throws[0])
+  for done, action in @actions {
+    if not game.play(action, @next_throw(game)) {
+      return Contest { ..self, actions: @actions[..done] }
+    }
+  }
+
+  self
+}
+
+// The last move has no throw after it, and is given the first again.
+fn Contest.next_throw(self, game: Game) -> Roll { @throws[(game.board.turn + 1) % @throws.size] }
 
 // Whether the page has to wait for a person. It doesn't if all that they can do is stay put.
 pub fn needs_person(setup: Setup, game: Game) -> Bool {

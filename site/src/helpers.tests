@@ -63,6 +63,7 @@ pub fn random_match(seed: Int, rounds: Int) -> Contest {
     setup: Setup { people: Child.all, in_middle: Child.all[dice.below(5)], rounds },
     throws: List.filled_by(rounds * 5, _ => 1 + dice.below(3)),
   }
+
   loop {
     choices = allowed_actions(contest.game())
     if choices.is_empty() { return contest }

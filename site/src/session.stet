@@ -20,7 +20,7 @@ const settling_time = 400ms
 // other.
 live saved = storage.slot<Contest?>("match", none, area: :tab)
 
-var contest: Contest? = @saved.value
+var contest: Contest? = @saved.value?.before_damage()
 
 // The choices for this match, or for the next if none has begun.
 pub var setup = @saved.value?.setup else Setup {}

@@ -33,9 +33,9 @@ test "a damaged match is dropped" {
   expect tab.is_visible("Start the match")
 }
 
-test "an action in a saved match that the rules don't allow is skipped" {
+test "an action in a saved match that the rules don't allow is dropped, with those after it" {
   tab = resume([:move(:swings), :accept, :move(:tree)])
-  expect tab.is_visible(role(:img, "Ada is at the tree")) and heading(tab) == "Bo’s turn"
+  expect tab.is_visible(role(:img, "Ada is at the tree")) and heading(tab) == "Ada’s turn"
 }
 
 test "a damaged move doesn't get its child blamed for the next child's" {
