@@ -17,13 +17,27 @@ test "a reload keeps the match, the seats and an unanswered offer" {
   expect heading(tab) == "Dev, will you swap with Bo?" and tab.screen() == before
 }
 
-test "a run that a reload cuts short is played again, with the same throw" {
+test "a run that a reload cuts short still counts" {
   tab = resume(deal(:cleo))
   tab.click(css(".option.good"))
   wait(300ms)
   tab.reload()
-  expect tab.is_visible(role(:img, "Ada is at the tree"))
-    and tab.is_visible(role(:img, "Ada threw 3"))
+  expect tab.is_visible(role(:img, "Ada is at the right side")) and heading(tab) == "Bo’s turn"
+}
+
+test "a reload keeps the seats that were chosen for the next match" {
+  tab = open_tab("/")
+  tab.click("Person plays Bo")
+  tab.reload()
+  expect tab.attribute("Person plays Bo", "aria-pressed") == "true"
+}
+
+test "a paused match stays paused after a reload" {
+  tab = resume([], people: [])
+  tab.click("Pause")
+  tab.reload()
+  wait(20s)
+  expect saved_match(tab).actions.is_empty()
 }
 
 test "a damaged match is dropped" {
