@@ -1,8 +1,8 @@
 import random
-import test_tabs { BrowserTab, css, open_tab, role, wait }
+import test_tabs { BrowserTab, css, open_blank_tab, open_tab, role, wait }
 import ./helpers {
-  allowed_actions, choose, deal, five_people, heading, moves, open_match, options, random_match,
-  resume, saved_match, scores,
+  allowed_actions, choose, deal, five_people, heading, moves, one_swap, open_match, options,
+  random_match, resume, saved_match, scores,
 }
 
 with test_tabs
@@ -134,6 +134,48 @@ test "wherever a saved match is damaged, it goes on from the last action before 
   wait(30s)
   expect saved_match(tab) == sound
   expect_shown(tab, sound.game())
+}
+
+// The lobby, an offer, an answer, a run, a computer child's turn and the results.
+fn open_screen(screen: Int) -> BrowserTab {
+  match screen {
+    0 => open_tab("/")
+    1 => resume([])
+    2 => resume([:ask(:bo)])
+    3 => resume(deal(:bo), roll: 1)
+    4 => resume([], people: [:bo, :dev])
+    else => resume(one_swap(), rounds: 2)
+  }
+}
+
+// The buttons' labels, from a screen that writes them as [Send], [Bold, on] or [Label: its text].
+fn buttons(tab: BrowserTab) -> List<Text> {
+  screen = tab.screen()
+  screen.split('[').list()[1..].map(rest => rest.cut(']').0.cut(':').0.replace(", on", ""))
+}
+
+// A second tab that starts from what the first has stored, as the first would if it were reloaded.
+fn reloaded_copy(tab: BrowserTab) -> BrowserTab {
+  twin = open_blank_tab()
+  for key in tab.stored_keys(:tab) { twin.store(:tab, key, tab.stored(:tab, key)) }
+  twin.visit("/")
+  twin
+}
+
+test "whichever button is pressed, a reload straight afterward changes nothing that follows" {
+  set_time_limit(120s)
+  screen = each(0..6)
+  var tab = open_screen(screen)
+  for button in buttons(tab) {
+    tab.click(button)
+    tab.press("escape")  // An open dialog isn't worth keeping.
+    twin = reloaded_copy(tab)
+    wait(3s)
+    expect twin.screen() == tab.screen()
+    twin.close()
+    tab.close()
+    tab = open_screen(screen)
+  }
 }
 
 type Interruption = nothing | reload | pause
