@@ -123,7 +123,7 @@ scenery.stet: stet test site/src/playground.tests
 
 Seats: a reload forgets who is a person
 session.stet: stet test site/src/session.tests
-- @saved.value?.setup else Setup {}
+- @saved.value?.setup else @saved_choices.value.setup
 + Setup {}
 
 Seats: a person gets the controls in mid-run

@@ -1,4 +1,5 @@
 // The page's state: the match that's being played, and the timing of its turns.
+import json { Json }
 import storage
 import widgets/dialog
 import ./board { Roll }
@@ -16,20 +17,23 @@ const reading_time = 1.5s
 // can't play the next person's turn.
 const settling_time = 400ms
 
-// Each tab keeps its own match, so that a reload loses nothing and two tabs can't disturb each
-// other.
+data Choices is Json { setup: Setup = Setup {}, is_paused: Bool = false, is_fast: Bool = false }
+
+// Each tab keeps its own match and choices, so that a reload loses nothing and two tabs can't
+// disturb each other.
 live saved = storage.slot<Contest?>("match", none, area: :tab)
+live saved_choices = storage.slot("choices", Choices {}, area: :tab)
 
 var contest: Contest? = @saved.value?.before_damage()
 
 // The choices for this match, or for the next if none has begun.
-pub var setup = @saved.value?.setup else Setup {}
+pub var setup = @saved.value?.setup else @saved_choices.value.setup
 
-// The spot that the mover is running to, while a move is being shown. The move counts once it ends.
+// The spot that the mover is running to, while a move is being shown. The game waits until it ends.
 pub var stride: Spot? = none
 
-pub var is_paused = false
-pub var is_fast = false
+pub var is_paused = @saved_choices.value.is_paused
+pub var is_fast = @saved_choices.value.is_fast
 pub var is_help_open = false
 
 pub live has_begun = @contest is not none
@@ -83,6 +87,11 @@ pub fn play(action: Action) {
 action perform(action: Action) {
   skip if running
 
+  // The action is saved before it's shown, so that a reload in mid-run can't take it back.
+  var next = @contest else panic("an action belongs to a match")
+  next.actions.push(action)
+  @saved.set(next)
+
   if action is :move(to) {
     for spot in yard.route(@game.board.spot(@game.board.mover()), to) {
       @stride = spot
@@ -91,7 +100,7 @@ action perform(action: Action) {
   }
 
   @stride = none
-  if edit @contest is some(contest) { contest.actions.push(action) }
+  @contest = next
   settle()
 }
 
@@ -105,6 +114,12 @@ task save {
   restart on @contest
 
   @saved.set(@contest)
+}
+
+task save_choices {
+  restart on @setup, @is_paused, @is_fast
+
+  @saved_choices.set(Choices { setup: @setup, is_paused: @is_paused, is_fast: @is_fast })
 }
 
 task play_computer_children {
