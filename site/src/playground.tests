@@ -49,6 +49,14 @@ test "a reply goes under its speaker only when the two stand together" {
   expect together.texts(css(".bubble.under")) == ["You promised!"]
 }
 
+test "a shout from the edge of a crowd fits a phone" {
+  set_time_limit(120s)
+  tab = resume(deal(:bo) + moves([:east, :east]) + deal(:dev) + moves([:east]))
+  tab.resize(360, 740)
+  wait(1s)
+  expect tab.is_visible("Changed my mind!") and not tab.overflows_horizontally(css("html"))
+}
+
 test "the chalk shows just the paths that can be run" {
   tab = open_tab("/")
   expect tab.count(css(".chalk .path")) == yard.paths.size
