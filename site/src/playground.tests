@@ -1,5 +1,6 @@
-import test_tabs { BrowserTab, css, open_tab, wait }
-import ./helpers { deal, moves, one_swap, resume }
+import test_tabs { BoundingBox, BrowserTab, css, open_tab, wait }
+import ./contest { Contest }
+import ./helpers { deal, moves, one_swap, open_match, random_match, resume }
 
 with test_tabs
 
@@ -55,6 +56,54 @@ test "a shout from the edge of a crowd fits a phone" {
   tab.resize(360, 740)
   wait(1s)
   expect tab.is_visible("Changed my mind!") and not tab.overflows_horizontally(css("html"))
+}
+
+// For each first word that's shouted in some random matches, the moment at which its speaker stands
+// furthest to one side. The side is -1 for the left, and 1 for the right.
+fn outermost_shouts(side: F64) -> List<Contest> {
+  var found = Map<Text, (F64, Contest)>()
+  for seed in 0..20 {
+    whole = random_match(seed, 4)
+    for done in 1..whole.actions.size {
+      moment = Contest { ..whole, actions: whole.actions[..done] }
+      seen = moment.game()
+      for remark in narration.remarks(seen.events[done - 1]) {
+        if remark.words.is_empty() { continue }
+        reach = side * layout.standing_point(layout.shown_spots(seen.board, none), remark.child).x
+        word = remark.words.cut(' ').0
+        if not found.has(word) or reach > found[word].0 { found[word] = (reach, moment) }
+      }
+    }
+  }
+
+  found.values().map(best => best.1)
+}
+
+fn is_inside(box: BoundingBox, frame: BoundingBox) -> Bool {
+  frame.x - 0.5 <= box.x <= frame.x + frame.width - box.width + 0.5
+    and frame.y - 0.5 <= box.y <= frame.y + frame.height - box.height + 0.5
+}
+
+test "every kind of shout stays on the playground, over its speaker and clear of any other" {
+  set_time_limit(120s)
+  moments = outermost_shouts(each(-1.0, 1.0))
+  expect moments.size >= 10
+  for moment in moments {
+    tab = open_match(moment)
+    tab.resize(360, 740)
+    wait(500ms)
+    frame = tab.bounding_box(css(".playground"))
+    bubbles = tab.bounding_boxes(css(".bubble"))
+    expect bubbles.all(bubble => is_inside(bubble, frame))
+    expect bubbles.size == 1 or not bubbles[0].overlaps(bubbles[1])
+    for child in Child.all.filter(child => tab.count(css(".bubble.child-{child.name}")) > 0) {
+      bubble = tab.bounding_box(css(".bubble.child-{child.name}"))
+      tag = tab.bounding_box(css(".player.child-{child.name} .tag"))
+      expect bubble.x < tag.x + tag.width / 2.0 < bubble.x + bubble.width
+    }
+
+    tab.close()
+  }
 }
 
 test "the chalk shows just the paths that can be run" {
