@@ -68,8 +68,12 @@
 }
 @keyframes march { to { stroke-dashoffset: -17; } }
 
+/* A bubble is centered on its speaker if there's room, and its tail points there either way. */
 .bubble {
+  --speaker: calc(var(--across) * 1cqw);
+  --tail: clamp(100% - (100cqw - var(--speaker)), 50%, var(--speaker));
   position: absolute;
+  left: var(--speaker);
   margin: 0;
   padding: 0.25em 0.6em;
   border: 0.4cqw solid var(--shirt);
@@ -81,17 +85,17 @@
   line-height: 1.3;
   white-space: nowrap;
   pointer-events: none;
-  translate: -50% calc(-100% - 10.2cqw);
+  translate: calc(-1 * var(--tail)) calc(-100% - 10.2cqw);
 }
 .bubble::after {
   content: "";
   position: absolute;
   top: 100%;
-  left: calc(50% - 0.5em);
+  left: calc(var(--tail) - 0.5em);
   border: 0.5em solid transparent;
   border-top-color: var(--shirt);
 }
-.bubble.under { translate: -50% 7.5cqw; }
+.bubble.under { translate: calc(-1 * var(--tail)) 7.5cqw; }
 .bubble.under::after { top: -1em; rotate: 180deg; }
 
 @media (prefers-reduced-motion: no-preference) { .bubble { animation: pop 0.2s ease-out; } }

@@ -104,7 +104,7 @@ view Bubbles(remarks: [Remark], spots: [Spot]) {
     <p
       class="bubble child-{remark.child.name}"
       class.under={i > 0 and (place.x - first.x).abs() < 300.0 and place.y == first.y}
-      style.left="{layout.percent(place.x)}%"
+      style.--across="{layout.percent(place.x)}"
       style.top="{layout.percent(place.y)}%"
     >
       {remark.words}
