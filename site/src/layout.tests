@@ -1,3 +1,9 @@
+test "two children on one spot stand either side of it" {
+  spots: [Spot; 5] = [:north, :tree, :north, :bench, :middle]
+  expect Child.all.map(child => standing_point(spots, child).x)
+    == [-42.0, -336.0, 42.0, -336.0, 0.0]
+}
+
 test "the first of three children on the right side isn't drawn in the right lane" {
   spots: [Spot; 5] = [:east, :east, :east, :bench, :middle]
   x = standing_point(spots, :ada).x

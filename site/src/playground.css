@@ -95,7 +95,7 @@
   border: 0.5em solid transparent;
   border-top-color: var(--shirt);
 }
-.bubble.under { translate: calc(-1 * var(--tail)) 7.5cqw; }
+.bubble.under { translate: calc(-1 * var(--tail)) 9.5cqw; }
 .bubble.under::after { top: -1em; rotate: 180deg; }
 
 @media (prefers-reduced-motion: no-preference) { .bubble { animation: pop 0.2s ease-out; } }

@@ -29,6 +29,7 @@ pub view Playground(game: Game) {
           child={child}
           mood={mood_of(child, @board, session.remarks)}
           place={layout.standing_point(@spots, child)}
+          scale={layout.scale(@spots, child)}
         />
       }
     </svg>
@@ -43,7 +44,7 @@ pub view Playground(game: Game) {
   </div>
 }
 
-view Player(board: Board, child: Child, mood: Mood, place: layout.Point) {
+view Player(board: Board, child: Child, mood: Mood, place: layout.Point, scale: F64) {
   live is_mover = session.has_begun and not board.is_over() and child == board.mover()
   live is_running = @is_mover and session.stride is not none
 
@@ -51,7 +52,7 @@ view Player(board: Board, child: Child, mood: Mood, place: layout.Point) {
     class="player child-{child.name}"
     role="img"
     aria-label="{child.label} is at {board.spot(child).label}"
-    style.transform="translate({place.x}px, {place.y + 22.0}px)"
+    style.transform="translate({place.x}px, {place.y + 22.0}px) scale({scale})"
   >
     if @is_mover { <circle class="spotlight" cy="-42" r="82"/> }
     <Figure child={child} mood={mood} is_running={@is_running}/>
@@ -97,8 +98,8 @@ view Target(move: Advice, is_main: Bool) {
 view Bubbles(remarks: [Remark], spots: [Spot]) {
   for i, remark in remarks {
     if remark.words.is_empty() { continue }
-    place = layout.standing_point(spots, remark.child)
-    first = layout.standing_point(spots, remarks[0].child)
+    place = layout.speaking_point(spots, remark.child)
+    first = layout.speaking_point(spots, remarks[0].child)
 
     // A reply goes under its speaker if it would cover the words that it answers.
     <p
