@@ -11,12 +11,19 @@ PICTURES = Path("tmp/screenshots")
 
 # The steps that reach each screen.
 SCREENS = {
-    "offer": 'tab.click("Start the match")',
+    "lobby": "wait(1s)",
+    "run": 'tab.click("Start the match"); wait(1s); tab.click("Ask Bo to swap"); wait(5s)',
+    "results": 'tab.click("Computer plays Ada"); tab.click("10 rounds"); '
+    'tab.click("Watch them play"); wait(5m)',
 }
 
-# These take one picture with nothing focused, and then those to compare it with.
-TOUR = """wait(1s); tab.screenshot("unfocused-SCREEN");
-  tab.press("tab"); tab.focus(role(:log)); wait(250ms); tab.screenshot("focus-SCREEN-story")"""
+# These take one picture with nothing focused, and one at each stop of Tab.
+TOUR = """tab.click(css("h1")); wait(1s); tab.screenshot("unfocused-SCREEN");
+  for stop in 0..40 {
+    tab.press("tab"); wait(250ms);
+    if tab.count(css(":focus")) == 0 { break };
+    tab.screenshot("focus-SCREEN-{stop}")
+  }"""
 
 # A ring round the smallest button changes more of a picture's values than this, and by more.
 LEAST_VALUES = 200
@@ -26,6 +33,9 @@ LEAST_CHANGE = 64
 # The pictures share most of their rows.
 @functools.cache
 def unfilter(line, above, depth):
+    if line[0] == 2:  # Chromium's usual filter gets a quicker loop.
+        return bytes((a + b) % 256 for a, b in zip(line[1:], above))
+
     row = bytearray(line[1:])
     for i, up in enumerate(above):
         left, corner = (row[i - depth], above[i - depth]) if i >= depth else (0, 0)
