@@ -10,6 +10,8 @@ div {
   line-height: 1.3;
   mask: linear-gradient(#000 85%, transparent);
 }
+/* The mask hides the log's own ring, so the panel wears it. */
+.story:has(:focus-visible) { outline: 2px solid var(--primary-text); }
 div p { padding-block: 0.15rem; }
 .neutral:first-child { color: var(--ink); }
 .good { color: var(--good); font-weight: 700; }
