@@ -44,11 +44,10 @@ fn nearest_corner(board: Board, from: Spot) -> Text {
 
 // The few moves that deserve a button. The rest are chosen on the playground.
 pub fn main_moves(board: Board) -> List<Spot> {
-  honest = forecast.honest_move(board)
   first = if board.must_retreat() {
-    board.moves().min_by(to => yard.distance(to, :middle)) else honest
+    board.moves().min_by(to => yard.distance(to, :middle)) else panic("there's always a move")
   } else {
-    honest
+    forecast.honest_move(board)
   }
 
   [first]

@@ -133,7 +133,7 @@ fn is_quiet(board: Board) -> Bool {
 // less as the bell gets near, which is why friendships tend to sour late in a match.
 fn worth(board: Board, tally: Tally, me: Child) -> F64 {
   others = me.others()
-  best_rival = others.map(other => board.score(other)).max() else 0
+  best_rival = others.map(other => board.score(other)).max() else panic("a child has rivals")
   field = (F64(best_rival) + F64(others.sum(other => board.score(other))) / 4.0) / 2.0
   lead = F64(board.score(me)) - me.rivalry * field
 
