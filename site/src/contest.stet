@@ -4,6 +4,7 @@ import ./board { Roll, Rounds }
 import ./children { Child, child_count }
 import ./game { Action, Game }
 import ./mind
+import ./tally { Tally }
 
 pub data Setup is Json {
   people: List<Child> = [:ada],
@@ -58,6 +59,10 @@ pub fn needs_person(setup: Setup, game: Game) -> Bool {
 
 // What the page does by itself, or none if it has to wait.
 pub fn automatic_action(setup: Setup, game: Game) -> Action? {
+  // The lemmas below assume that this returns. It does, unless the stack or the tally overflows.
+  claim terminates
+  claim never panics except ["deep recursion", Tally.record, Tally.trust]
+
   claim if not game.board.is_over() and not setup.is_person(game.actor()) { result is not none }
 
   // The page never answers, promises or runs for a person.

@@ -87,10 +87,6 @@ fn predict(take board: Board, tally: Tally, me: Child, depth: Size, likelihood: 
     invariant every to, _ in chances { lucky.can_move(to) }
 
     board.roll = roll
-    prove every to: Spot {
-      if board.can_move(to) { lucky.can_move(to) }
-    }
-
     for (to, chance) in likely_moves(board, tally) {
       invariant every spot, _ in chances { lucky.can_move(spot) }
 
