@@ -225,3 +225,38 @@ Mind: a child bears a grudge against a person who refuses, and not against a com
 mind.stet: stet prove
 - and tally.trusts(me, other))
 + and tally.trusts(me, other) and not game.events.has(:refused(me, other, :unsaid)))
+
+Words: the Rules understate what a broken promise costs
+help.stet: stet test site/src/toolbar.tests
+- {tally.cost_of_breaking_with_me} with its victim
++ {tally.cost_of_breaking_with_others} with its victim
+
+Words: a runner is told to go a step too far
+turn.stet: stet test site/src/turn.tests
+- board.roll.with_noun
++ (board.roll + 1).with_noun
+
+Words: it's always the first round
+turn.stet: stet test site/src/turn.tests
+- {game.board.round()}
++ {min(1, game.board.round())}
+
+Words: a screen reader calls on the asker to answer
+turn.stet: stet test site/src/turn.tests
+- Over to you, {game.actor().label}
++ Over to you, {@mover.label}
+
+Words: a child shouts an offer to itself
+narration.stet: stet test site/src/story.tests
+- {partner.label}, swap with me?
++ {asker.label}{partner.label.first_bytes(0)}, swap with me?
+
+Words: a partner cheers the wrong points
+narration.stet: stet test site/src/story.tests
+- Hooray! +{points}
++ Hooray! +{points + 1}
+
+Drawing: a crowd huddles at its full size
+playground.stet: stet test site/src/playground.tests
+- scale={layout.scale(@spots, child)}
++ scale={1.0}

@@ -50,6 +50,14 @@ test "a reply goes under its speaker only when the two stand together" {
   expect together.texts(css(".bubble.under")) == ["You promised!"]
 }
 
+test "the names in a crowd barely overlap" {
+  set_time_limit(120s)
+  tab = resume(deal(:bo) + moves([:east, :east]) + deal(:dev) + moves([:east]))
+  wait(500ms)
+  tags = tab.bounding_boxes(css(".player .tag"))
+  for i in 0..2 { expect tags[i + 1].x - tags[i].x > 0.9 * tags[i].width }
+}
+
 test "a shout from the edge of a crowd fits a phone" {
   set_time_limit(120s)
   tab = resume(deal(:bo) + moves([:east, :east]) + deal(:dev) + moves([:east]))

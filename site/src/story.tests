@@ -21,6 +21,17 @@ test "the story tells of a swap and a trick, and both children have their say" {
   expect tab.texts(css(".bubble.child-ada")) == ["You promised! −5"]
 }
 
+test "the children shout an offer, a deal and a swap" {
+  tab = resume([:ask(:bo)])
+  expect tab.texts(css(".bubble.child-ada")) == ["Bo, swap with me?"]
+  tab.click("Accept")
+  expect tab.texts(css(".bubble.child-bo")) == ["Deal, Ada. Promise!"]
+
+  swapped = resume(deal(:bo) + moves([:north, :tree, :sandpit, :bench, :middle, :swings]))
+  expect swapped.texts(css(".bubble.child-ada")) == ["Made it! +10"]
+  expect swapped.texts(css(".bubble.child-bo")) == ["Hooray! +10"]
+}
+
 test "a spoiled swap is nobody's fault" {
   tab = resume(
     one_swap() + moves([:swings, :tree]) + deal(:dev) + moves([:south, :sandpit, :bench])

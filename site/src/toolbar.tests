@@ -17,6 +17,21 @@ test "the computer children wait during a pause, the rules or a question" {
   }
 }
 
+test "the Rules give each figure in its place" {
+  tab = resume([])
+  tab.click("Rules")
+  for words in [
+    "10 points apiece, or 15 for opposite corners",
+    "take up to 5 of their points",
+    "middle pays 2 points a turn",
+    "Trust starts at 75%. A swap adds 10 with your partner and 5 with the rest, up to 95.",
+    "takes 35 with its victim and 10 with the rest",
+    "starts with 10 points. At the bell, a corner is worth 5,",
+  ] {
+    expect tab.has_text(role(:dialog), words)
+  }
+}
+
 test "Faster gets further in the same time" {
   set_time_limit(120s)
   (slow, fast) = (resume([], people: []), resume([], people: []))

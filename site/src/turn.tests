@@ -98,6 +98,14 @@ test "a runner's spots are lit only if that child is a person" {
   expect resume(actions, people: [:ada]).count(css(".target")) == 0
 }
 
+test "the panel gives the round, who is to act and how far they may go" {
+  tab = resume(one_swap() + [Action.ask(:bo)])
+  expect tab.is_visible("Round 3 of 15") and tab.texts(role(:status)).has("Over to you, Bo.")
+  choose(tab, "Accept")
+  expect tab.texts(role(:status)).has("Over to you, Ada.")
+  expect tab.texts(css(".hint")) == ["Go up to 3 steps, to any spot that’s lit."]
+}
+
 test "the die has as many pips as were thrown" {
   for roll in forecast.rolls {
     tab = resume([], roll: roll)
