@@ -4,15 +4,24 @@ A playground game of promises, for up to five people at one screen. The page pla
 
 Four children hold corners, and the fifth waits in the middle. Offer someone a swap, and you both score once you've both arrived. But whoever runs first leaves a corner open, and a partner who stays home takes some of the runner's points. Every broken promise is chalked up, and the others remember.
 
-Choose who is a person, and start the match. On your turn, press a button beside the playground, or a lit spot on it. Each says what it would do. **Rules** has the scoring. A match survives a reload, for as long as its tab is open.
+Choose who is a person, and start the match. On your turn, press a button beside the playground, or a lit spot on it. Each says what it would do. **Rules** has the scoring. A match, the seats, the pause and the speed survive a reload, for as long as the tab is open.
 
-It's written in Stet, whose pages are experimental, and has only been tried in Chromium. These need Node 22.15 or later, and some tests need Chromium.
+It's written in Stet, whose pages are experimental, and has only been tried in Chromium. These need Node 22.15 or later, and some tests need Chromium and Python.
 
     stet run --watch                  # serves the page
     stet prove --thorough             # proves the claims
     stet test --thorough --scripts    # runs the tests
-    slow/plant_mistakes.py            # sees that they catch slow/mistakes.txt (needs Python)
+    slow/plant_mistakes.py            # sees that they catch slow/mistakes.txt
     stet release                      # writes the site to site/dist
+
+## Questions for the owner
+
+The spec doesn't settle these.
+
+- **Should an offer's odds allow for a clever child in the middle?** They suppose that anyone left out runs for the nearest empty corner, as the Rules say, and break a tie clockwise from the tree. So a swap that's "100% likely if you both run" can be spoiled, about once in twenty matches between computer children, and a tie sways about one offer's odds in ten. The page could give the worst case instead.
+- **Should a second betrayal be final?** A child whom you've cheated twice never trusts you again in that match, however many swaps you complete. Marks could fade instead.
+- **Should the middle get a bigger head start?** In 1,000 matches between computer children, the child who started there averaged 34 points and won or tied 11% of them, against 48 points and 29% for each of the others.
+- **Should a match outlast its tab?** Closing the tab ends it without a warning. Keeping it would mean that all of a browser's tabs share one match.
 
 ## The rules that it keeps
 
@@ -26,7 +35,7 @@ rulebook.stet states the rules apart from the code that applies them. `Game.play
 - **Nobody is forced to break a promise.** Until the bell there's always a legal move that breaks none (forecast.stet).
 - **Blame and losses fall where they should.** A broken promise gets one mark, against the child who broke it, and a completed swap counts once for each runner. Nothing else changes the tally. You lose points only while you're out on the chalk, to a partner who breaks a promise to you from a corner, and never more than a trick's worth or than you have.
 - **Computer children answer offers by the board and the public tally alone.** With the same board and tally, a child gives the same answer, whatever else has happened (contest.stet). The board is where everyone stands, the open promises, the points, the turn, the match's length and the die that's showing.
-- **They treat people and computers by the same standard.** A computer child asks, answers and moves the same, whichever of the others are people, and never offers or accepts a swap with someone it doesn't trust (mind.stet).
+- **They treat people and computers by the same standard.** With the same board, tally, open offer and refusals this turn, a computer child asks, answers and moves the same, whoever is a person and whatever the story says (contest.stet). It never offers or accepts a swap with someone it doesn't trust (mind.stet).
 - **Trust follows the record.** The same record earns the same trust, and a better one never earns less. A child who has broken no promise is always trusted, and one who has broken two to you is never trusted by you (tally.stet).
 - **The page never answers, promises or runs for a person.** The most that it chooses is to leave them in their corner, when they have no other choice.
 - **A computer child's search ends, and its choice is legal.** It can't panic either, short of running out of stack or memory, or of an overflow in the tally's sums.
@@ -34,9 +43,9 @@ rulebook.stet states the rules apart from the code that applies them. `Game.play
 The proofs stop at the files that have vars or views, and take the constants as they find them. So these are only tested.
 
 - The amounts of points, the formula for trust, which paths there are, and who starts in which corner.
-- That the computer children's choices are sensible.
+- That the computer children's choices are sensible. The claims would let them refuse every offer.
 - The odds on an offer, which are compared with a plain model.
-- All that the page draws and says. A route is proved to pass through no corner, but that a runner is drawn along it is only tested.
+- All that the page draws and says, including the awards and every place but the first. A route is proved to pass through no corner, but that a runner is drawn along it is only tested.
 - That the page gives the proved rules the right seats and actions, and replays a saved match in order, through pausing, reloading, leaving in mid-run and double clicks. Whole matches, for each number of people, are played on the page beside the rules.
 
 A saved match is checked as it's loaded. One that can't be read is dropped, and one with an action that the rules don't allow goes on from just before that action. If a save fails, the page says so, and play goes on.
@@ -47,7 +56,7 @@ A saved match is checked as it's loaded. One that can't be read is dropped, and 
 - A die sets how far a child can go. Without one, everyone would know which swaps must fail, and the middle child would never get out.
 - A child needs a promise to leave a corner, and may then enter only that swap's two corners. Without those rules, the neighbors raided each other's swaps.
 - Each computer child has a fixed character, which the first screen gives. It sets how much the child cares for its name, its corner and its rivals' points, and is the same toward everyone. The child searches about two rounds ahead, and expects a partner to cheat as often as the tally suggests.
-- Starting in the middle is a handicap. In 200 matches between computer children, that child averaged 35 points and the others 48, even with its head start. So a rematch puts the winner there.
+- Starting in the middle is a handicap, even with its head start, so a rematch puts the winner there.
 
 ## The code
 
