@@ -95,3 +95,13 @@ test "five computer children play by the rules, and mostly but not always keep t
   breaks = games.sum(game => Child.all.sum(child => game.tally.broken_by(child)))
   expect swaps > breaks >= 20
 }
+
+// These are a record, to be written again only when the children are meant to play differently.
+test "the computer children play as they always have" {
+  games = List.filled_by(10, play_out)
+  expect games.map(game => Child.all.map(child => game.board.score(child))) == [
+    [60, 10, 25, 15, 60], [45, 22, 60, 60, 65], [90, 85, 28, 80, 85], [22, 70, 52, 30, 50],
+    [80, 75, 37, 60, 48], [22, 105, 90, 100, 65], [45, 21, 25, 70, 65], [30, 20, 9, 25, 30],
+    [45, 60, 30, 32, 15], [35, 45, 43, 35, 24],
+  ]
+}

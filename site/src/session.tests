@@ -40,6 +40,15 @@ test "a paused match stays paused after a reload" {
   expect saved_match(tab).actions.is_empty()
 }
 
+test "a saved match opens with each refusal's reason as it was given, whatever the odds are now" {
+  tab = open_tab("/")
+  seats = `"setup":{"people":["ada"],"in_middle":"effie","rounds":2}`
+  actions = `"actions":[{"ask":"bo"},{"refuse":"danger"}]`
+  tab.store(:tab, "match", "\{{seats},\"throws\":[3,3,3,3,3,3,3,3,3,3],{actions}}")
+  tab.reload()
+  expect tab.texts(css(".story p")) == ["Bo refused Ada: it’s too risky.", "Playtime began."]
+}
+
 test "a damaged match is dropped" {
   tab = open_tab("/")
   tab.store(:tab, "match", `{"setup":{},"throws":[]}`)
