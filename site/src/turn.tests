@@ -1,9 +1,11 @@
-import test_tabs { css, role, wait }
+import test_tabs { BrowserTab, css, role, wait }
+import ./contest { Contest, Setup }
 import ./game { Action }
 import ./helpers {
-  choose, deal, effects, five_people, heading, moves, one_swap, one_swap_and_a_trick, options,
-  resume,
+  choose, cleo_left_out, deal, effects, five_people, heading, moves, one_swap, one_swap_and_a_trick,
+  open_match, options, resume,
 }
+import ./yard
 
 with test_tabs
 
@@ -59,6 +61,47 @@ test "the odds allow for the child who is lying in wait" {
   expect effects(tab)[2] == "10 points each, 67% likely if you both run."
   choose(tab, "Ask Dev to swap")
   expect effects(tab)[0] == "10 points each, 67% likely if you both run."
+}
+
+// Opens a match in which the mover has thrown `roll`. The earlier throws were threes.
+fn after_throw(actions: [Action], roll: Roll, rounds: Int = 15, later: Roll = 3) -> BrowserTab {
+  turn = actions.count(action => action is :move(_))
+  throws: List<Roll> = List.filled(turn, 3) + [roll] + List.filled(rounds * 5 - turn - 1, later)
+  open_match(Contest { setup: Setup { people: Child.all, rounds }, throws, actions })
+}
+
+// The percentages on the buttons, in the order of the children who can be asked.
+fn shown_odds(tab: BrowserTab) -> List<Text> {
+  effects(tab)
+    .flat_map(effect => effect.words().list().filter(word => word.has('%')).map(word => Text(word)))
+}
+
+test "the odds allow for a child who would pass one empty corner to spoil the swap" {
+  tab = resume(cleo_left_out())
+  expect effects(tab) == [
+    "10 points each, 33% likely if you both run.",
+    "10 points each, 22% likely if you both run.",
+    "Safe, but it earns nothing.",
+  ]
+  choose(tab, "Ask Bo to swap")
+  expect effects(tab)[0] == "10 points each, 33% likely if you both run."
+}
+
+test "the first turn's odds go by the die that's showing, and by no throw to come" {
+  later = forecast.rolls[each(0..3)]
+  expect shown_odds(after_throw([], 1, later: later)) == ["100%", "75%", "100%"]
+  expect shown_odds(after_throw([], 2, later: later)) == ["100%", "93%", "100%"]
+  expect shown_odds(after_throw([], 3, later: later)) == ["100%", "93%", "100%"]
+}
+
+test "the odds allow for another swap that's under way" {
+  expect shown_odds(after_throw(deal(:cleo) + moves([:east]), 1)) == ["73%"]
+}
+
+test "the odds allow for the bell" {
+  idle = List.filled(8, moves(yard.corners) + moves([:middle])).flat_map(round => round)
+  tab = after_throw(idle + moves([:tree, :swings, :sandpit]), 1, rounds: 10)
+  expect shown_odds(tab) == ["67%", "22%", "67%"]
 }
 
 test "the second runner is told what honesty and a trick would each bring" {
