@@ -38,6 +38,13 @@ fn move_toward(board: Board, target: Spot) -> Spot {
 pub fn swap_chance(board: Board, partner: Child) -> F64 {
   require board.can_agree(partner)
 
+  // A swap is called certain just when no throw and no other child can stop it.
+  claim every agreed: Board {
+    if rulebook.follows_agreement(board, partner, agreed) {
+      (result == 1.0) == rulebook.is_sure(agreed, partner)
+    }
+  }
+
   var agreed = copy board
   agreed.agree(partner)
   chance_of_arriving(agreed, partner)

@@ -172,6 +172,39 @@ pub spec fn chalks_up_move(board: Board, to: Spot, before: Tally, after: Tally) 
   }
 }
 
+spec fn is_pairs_turn(board: Board, runner: Child) -> Bool {
+  board.mover() == runner or is_partner(board, runner)
+}
+
+// The moves that the odds on a runner's swap allow for. Nobody breaks a promise, and the swap's own
+// pair get as near to their goals as they can.
+pub spec fn is_supposed(board: Board, runner: Child, to: Spot) -> Bool {
+  is_legal(board, to)
+    and not breaks_promise(board, to)
+    and if is_pairs_turn(board, runner) and board.promise(board.mover()) is some(promise) {
+      every other: Spot {
+        not is_legal(board, other) or distance(to, promise.goal) <= distance(other, promise.goal)
+      }
+    }
+}
+
+// A runner's swap is sure if it's completed before the bell, whichever of those moves are made.
+pub spec fn is_sure(board: Board, runner: Child) -> Bool {
+  decreases (turns_left(board), 1)
+
+  board.promise(runner) is not none and turns_left(board) > 0 and every to: Spot {
+    if is_supposed(board, runner, to) { is_sure_after(board, runner, to) }
+  }
+}
+
+// A move says nothing of the next throw, so the boards that can follow it have every one.
+pub spec fn is_sure_after(board: Board, runner: Child, to: Spot) -> Bool {
+  decreases (turns_left(board), 0)
+
+  (is_pairs_turn(board, runner) and completes_swap(board, to))
+    or every after: Board { if follows_move(board, to, after) { is_sure(after, runner) } }
+}
+
 // The lemmas below check the rulebook itself, against the harm that it must never allow.
 
 pub proof fn a_corner_never_holds_two(board: Board, a: Child, b: Child) {
