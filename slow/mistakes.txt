@@ -168,8 +168,8 @@ advice.stet: stet test site/src/advice.tests
 
 Words: a hopeless swap is given a chance
 advice.stet: stet test site/src/advice.tests
-- chance == 0.0
-+ chance < 0.0
+- chance == 0 or chance == certain
++ chance == certain
 
 Words: a refusal gives the wrong reason
 narration.stet: stet test site/src/narration.tests
@@ -216,10 +216,10 @@ mind.stet: stet test site/src/mind.tests
 - offers.max_by
 + offers.min_by
 
-Mind: the odds miss a swap that the asker completes
-forecast.stet: stet test site/src/forecast.tests
-- (runner == mover or runner == partner)
-+ (runner == mover and runner != partner)
+Odds: they miss a swap that the asker completes
+chance.stet: stet test site/src/chance.tests
+- and @is_pairs_turn(board) { return certain }
++ and board.mover() == @runner { return certain }
 
 Mind: a child bears a grudge against a person who refuses, and not against a computer
 mind.stet: stet prove

@@ -1,5 +1,6 @@
 // What the page tells a person about each move, before it's made.
 import ./board { Board, waiting_points }
+import ./chance { Chance, certain }
 import ./forecast
 import ./yard { Spot }
 
@@ -54,17 +55,14 @@ pub fn main_moves(board: Board) -> List<Spot> {
     + board.moves().filter(to => to != first and (to.is_corner() or board.outcome(to).has_waited))
 }
 
-// A chance is never rounded up to a certainty, or down to none.
-pub fn odds(chance: F64) -> Text {
-  percent = if chance > 0.99999 {
-    100
-  } else if chance == 0.0 {
-    0
-  } else {
-    (chance * 100.0).round().to_int_clamped(1, 99)
-  }
+pub fn odds(chance: Chance) -> Text { "{percent(chance)}% likely if you both run" }
 
-  "{percent}% likely if you both run"
+fn percent(chance: Chance) -> Int {
+  // A chance is never rounded up to a certainty, or down to none.
+  claim (result == 100) == (chance == certain) and (result == 0) == (chance == 0)
+
+  nearest = (chance * 100 + certain / 2) / certain
+  if chance == 0 or chance == certain { nearest } else { nearest.clamp(1, 99) }
 }
 
-expect odds(0.998).starts_with("99%") and odds(0.002).starts_with("1%")
+expect odds(certain * 998 / 1000).starts_with("99%") and odds(certain * 2 / 1000).starts_with("1%")

@@ -26,4 +26,4 @@ test "the child who's left out is told the way to an empty corner, and whose swa
   expect main_moves(game_after(actions).board) == [:bench, :middle]
 }
 
-expect odds(0.0).starts_with("0%") and odds(1.0).starts_with("100%")
+expect odds(0).starts_with("0%") and odds(certain).starts_with("100%")

@@ -109,6 +109,11 @@ pub fn Board.mover(self) -> Child { Child.all[@turn % child_count] }
 pub fn Board.is_over(self) -> Bool { @turn >= @rounds * child_count }
 pub fn Board.round(self) -> Int { min(@turn / child_count + 1, @rounds) }
 
+pub fn Board.with_roll(take self, roll: Roll) -> Board {
+  @roll = roll
+  self
+}
+
 pub fn Board.score(self, child: Child) -> Int {
   claim never panics
 

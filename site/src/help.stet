@@ -39,7 +39,8 @@ pub view Help(on.close) {
       </Topic>
     </div>
     <p class="muted">
-      "An offer’s odds suppose that every promise is kept, that anyone left out runs for the nearest empty corner, and that no other swap begins."
+      "An offer’s odds are the worst case. They suppose that you both run as fast as the die allows, that every other child makes "
+      "whichever move hurts your swap most, without knowing the throws to come, that nobody breaks a promise, and that no other swap begins."
     </p>
     <button class="primary" on.click={on.close()}>"Got it"</button>
   </dialog.Dialog>

@@ -86,8 +86,12 @@ pub fn one_swap_and_a_trick() -> List<Action> { one_swap() + deal(:bo) + moves([
 
 // Dev has broken a promise and left Cleo out on the top side, and it's Ada's turn at the sandpit.
 pub fn cleo_left_out() -> List<Action> {
-  deal(:cleo) + moves([:east]) + deal(:dev) + moves([:west, :tree, :swings, :middle, :sandpit, :bench])
-    + deal(:dev) + moves([:north, :swings, :middle])
+  deal(:cleo)
+    + moves([:east])
+    + deal(:dev)
+    + moves([:west, :tree, :swings, :middle, :sandpit, :bench])
+    + deal(:dev)
+    + moves([:north, :swings, :middle])
 }
 
 // Presses one of the turn's buttons, and waits until it has played out.

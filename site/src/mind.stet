@@ -1,5 +1,6 @@
 // How a computer child decides what to do.
 import ./board { Board }
+import ./chance { certain, swap_chance }
 import ./children { Child }
 import ./forecast
 import ./game { Action, Game, Reason }
@@ -50,7 +51,7 @@ pub fn objection(board: Board, tally: Tally, me: Child) -> Reason? {
   if not tally.trusts(me, board.mover()) { return :distrust }
   gain = search.value_of_turn(agreed(board, me), tally, me) - search.value_of_turn(board, tally, me)
   if gain >= least_gain { return none }
-  if forecast.swap_chance(board, me) < 0.5 { :danger } else { :no_gain }
+  if swap_chance(board, me) * 2 < certain { :danger } else { :no_gain }
 }
 
 fn agreed(take board: Board, partner: Child) -> Board {

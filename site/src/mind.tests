@@ -8,15 +8,13 @@ fn play(edit board: Board, moves: [Spot]) {
   for to in moves { _ = board.move(to) }
 }
 
-fn is_about(a: F64, b: F64) -> Bool { (a - b).abs() < 0.0001 }
-
 test "the chance of a swap counts the throws by which the middle child gets there first" {
   var board = start()
   play(edit board, [:tree, :swings, :sandpit, :bench, :ring_north])
 
   // Effie has one throw and needs a three. Ada and Bo are both home before she has another.
-  expect is_about(forecast.swap_chance(board, :bo), 2.0 / 3.0)
-  expect is_about(forecast.swap_chance(start(), :bo), 1.0)
+  expect swap_chance(board, :bo) == certain * 2 / 3
+  expect swap_chance(start(), :bo) == certain
 }
 
 test "the same offer is accepted from a clean record, and refused after a broken promise" {
@@ -34,6 +32,18 @@ test "a trusted offer is refused if the board says that it can't work" {
 
   // Effie is one step from both Cleo's corner and Dev's.
   expect objection(board, Tally(), :dev) == :danger
+}
+
+test "a trusted offer that's refused is too risky at odds of just under a half, and not just over" {
+  var under = start(rounds: 5).with_roll(1)
+  play(edit under, [:tree, :swings, :sandpit])
+  expect swap_chance(under, :bo) * 100 / certain == 48
+  expect objection(under, Tally(), :bo) == :danger
+
+  var over = Board(:ada, 4, 2)
+  play(edit over, [:ring_north, :tree, :swings])
+  expect swap_chance(over, :bo) * 100 / certain == 52
+  expect objection(over, Tally(), :bo) == :no_gain
 }
 
 test "the middle child pounces on a corner that's in reach" {

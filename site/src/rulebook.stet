@@ -201,8 +201,9 @@ pub spec fn is_sure(board: Board, runner: Child) -> Bool {
 pub spec fn is_sure_after(board: Board, runner: Child, to: Spot) -> Bool {
   decreases (turns_left(board), 0)
 
-  (is_pairs_turn(board, runner) and completes_swap(board, to))
-    or every after: Board { if follows_move(board, to, after) { is_sure(after, runner) } }
+  (is_pairs_turn(board, runner) and completes_swap(board, to)) or every after: Board {
+    if follows_move(board, to, after) { is_sure(after, runner) }
+  }
 }
 
 // The lemmas below check the rulebook itself, against the harm that it must never allow.

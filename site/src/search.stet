@@ -1,6 +1,6 @@
 // An expectimax search for one child's advantage. It averages over the throws to come, picks that
 // child's own best moves, and expects each other child to play fair as often as the tally suggests.
-import ./board { Board, Roll }
+import ./board { Board }
 import ./children { Child, child_count }
 import ./forecast { honest_move, trick_move }
 import ./tally { Tally }
@@ -80,10 +80,10 @@ fn predict(take board: Board, tally: Tally, me: Child, depth: Size, likelihood: 
   proved require not board.is_over()
   decreases (depth, 1)
 
-  spec lucky = with_roll(board, 3)
+  spec lucky = board.with_roll(3)
   var chances = Map<Spot, F64>()
   for done, roll in forecast.rolls {
-    invariant identical(with_roll(board, 3), lucky) and (done < 3 or board.roll == 3)
+    invariant identical(board.with_roll(3), lucky) and (done < 3 or board.roll == 3)
     invariant every to, _ in chances { lucky.can_move(to) }
 
     board.roll = roll
@@ -101,11 +101,6 @@ fn predict(take board: Board, tally: Tally, me: Child, depth: Size, likelihood: 
   }
 
   total
-}
-
-fn with_roll(take board: Board, roll: Roll) -> Board {
-  board.roll = roll
-  board
 }
 
 fn likely_moves(board: Board, tally: Tally) -> List<(Spot, F64)> {

@@ -32,6 +32,19 @@ test "the Rules give each figure in its place" {
   }
 }
 
+test "the Rules say what the odds suppose" {
+  tab = resume([])
+  tab.click("Rules")
+  for words in [
+    "odds are the worst case",
+    "you both run as fast as the die allows",
+    "every other child makes whichever move hurts your swap most, without knowing the throws to come",
+    "nobody breaks a promise, and that no other swap begins",
+  ] {
+    expect tab.has_text(role(:dialog), words)
+  }
+}
+
 test "Faster gets further in the same time" {
   set_time_limit(120s)
   (slow, fast) = (resume([], people: []), resume([], people: []))

@@ -1,9 +1,9 @@
 // The panel that says whose turn it is, and gives a person their choices.
 import ./advice { advise }
 import ./board { Board, Roll, swap_points }
+import ./chance { swap_chance }
 import ./children { Child, child_count }
 import ./figure { Portrait }
-import ./forecast
 import ./game { Game }
 import ./session
 
@@ -100,7 +100,7 @@ view Promises(board: Board) {
 
 fn terms(board: Board, partner: Child) -> Text {
   points = swap_points(board.spot(board.mover()), board.spot(partner))
-  "{points} points each, {advice.odds(forecast.swap_chance(board, partner))}."
+  "{points} points each, {advice.odds(swap_chance(board, partner))}."
 }
 
 view Offers(game: Game) {

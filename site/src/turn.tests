@@ -6,6 +6,7 @@ import ./helpers {
   open_match, options, resume,
 }
 import ./yard
+import ./forecast
 
 with test_tabs
 

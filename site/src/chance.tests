@@ -1,5 +1,5 @@
-import ./board { Promise }
 import ./contest { Contest }
+import ./forecast { rolls }
 import ./helpers { game_after, moves, random_match }
 
 // A plain model of the odds, from the Rules' words. It tries every move on every throw, and judges
@@ -55,7 +55,8 @@ fn Model.chance_after(edit self, take board: Board, to: Spot) -> F64 {
 fn expect_plain_odds(board: Board, partner: Child) {
   var agreed = copy board, model = Model(board, partner)
   agreed.agree(partner)
-  expect (swap_chance(board, partner) - model.chance(agreed)).abs() < 0.000000001
+  chance = F64(swap_chance(board, partner)) / F64(certain)
+  expect (chance - model.chance(agreed)).abs() < 0.000000001
 }
 
 test "an offer's odds agree with a plain model, wherever Effie waits and however near the bell is" {
@@ -68,9 +69,9 @@ test "an offer's odds agree with a plain model, wherever Effie waits and however
   }
 }
 
-test "every offer's odds agree with a plain model, in a match that's played at random" (seed: u16) {
+test "every offer's odds agree with a plain model, in matches that are played at random" {
   set_time_limit(120s)
-  whole = random_match(seed, 5)
+  whole = random_match(each(0..16), 5)
   for done, action in whole.actions {
     :ask(partner) = action else continue
     expect_plain_odds(Contest { ..whole, actions: whole.actions[..done] }.game().board, partner)

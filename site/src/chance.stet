@@ -1,0 +1,120 @@
+// The odds on an offer, which are the worst case: the pair run as fast as they can, and every other
+// child does whatever hurts their swap most, short of breaking a promise.
+import ./board { Board, Promise }
+import ./children { Child }
+import ./rulebook { is_sure, is_sure_after, turns_left }
+import ./yard { Spot, distance }
+
+// A swap is settled within three rounds, which have 14 throws after the one that's showing. A
+// chance counts the ways in which those can fall, so it's exact.
+pub const certain = 3.pow(14)
+pub type Chance = Int where 0 <= it <= certain
+
+// The chance that a swap which the mover agreed now would be completed before the bell.
+pub fn swap_chance(board: Board, partner: Child) -> Chance {
+  require board.can_agree(partner)
+
+  // A swap is called certain just when no throw and no other child can stop it.
+  claim every agreed: Board {
+    if rulebook.follows_agreement(board, partner, agreed) {
+      (result == certain) == is_sure(agreed, partner)
+    }
+  }
+
+  var agreed = copy board, swap = Swap { runner: partner }
+  agreed.agree(partner)
+  swap.chance_after_throw(agreed)
+}
+
+// The swap that `runner` has promised, and its chance before the throw on each board seen so far.
+type Swap { runner: Child, known: Map<Board, Chance> = Map() }
+  claim every board, chance in @known {
+    (chance == certain) == is_sure_on_any_throw(board, @runner)
+  }
+
+spec fn is_sure_on_any_throw(board: Board, runner: Child) -> Bool {
+  is_sure(board.with_roll(1), runner)
+    and is_sure(board.with_roll(2), runner)
+    and is_sure(board.with_roll(3), runner)
+}
+
+fn Swap.chance_before_throw(edit self, board: Board) -> Chance {
+  decreases (turns_left(board), 2)
+  claim @runner == old @runner and (result == certain) == is_sure_on_any_throw(board, @runner)
+
+  if @known.get(board) is some(chance) { return chance }
+  one = @chance_after_throw(board.with_roll(1))
+  two = @chance_after_throw(board.with_roll(2))
+  three = @chance_after_throw(board.with_roll(3))
+  chance = (one + two + three) / 3
+  @known[board] = chance
+  chance
+}
+
+fn Swap.chance_after_throw(edit self, board: Board) -> Chance {
+  decreases (turns_left(board), 1)
+  claim @runner == old @runner and (result == certain) == is_sure(board, @runner)
+
+  Promise { home, goal, .. } = board.promise(@runner) else return 0
+  if board.is_over() { return 0 }
+
+  // The most threatening moves come first, so that the rest can mostly be passed over.
+  moves = @supposed_moves(board).sorted_by(to => min(distance(to, home), distance(to, goal)))
+  var worst = certain
+  for done, to in moves {
+    invariant @runner == old @runner and 0 <= worst <= certain
+    invariant (worst == certain) == every i in 0..done { is_sure_after(board, @runner, moves[i]) }
+
+    // No move is passed over while the swap looks certain, so that the claim needn't trust this.
+    if worst == 0 or (worst < certain and @is_outdone(board, to, moves[..done])) { continue }
+    worst = min(worst, @chance_after_move(board, to))
+  }
+
+  worst
+}
+
+fn Swap.chance_after_move(edit self, board: Board, to: Spot) -> Chance {
+  proved require board.can_move(to)
+  decreases (turns_left(board), 0)
+  claim @runner == old @runner and (result == certain) == is_sure_after(board, @runner, to)
+
+  var next = copy board
+  if next.move(to).deed is :swapped(_, _) and @is_pairs_turn(board) { return certain }
+  prove every after: Board {
+    if rulebook.follows_move(board, to, after) { identical(after, next.with_roll(after.roll)) }
+  }
+
+  // The die is always left showing the same face, so that `known` has each position only once.
+  @chance_before_throw(next.with_roll(1))
+}
+
+fn Swap.is_pairs_turn(self, board: Board) -> Bool {
+  board.mover() == @runner or board.promise(board.mover())?.partner == @runner
+}
+
+fn Swap.supposed_moves(self, board: Board) -> List<Spot> {
+  claim every to: Spot { result.has(to) == rulebook.is_supposed(board, @runner, to) }
+
+  Spot.all.filter(to => board.can_move(to) and @is_supposed(board, to))
+}
+
+fn Swap.is_supposed(self, board: Board, to: Spot) -> Bool {
+  proved require board.can_move(to)
+  claim result == rulebook.is_supposed(board, @runner, to)
+
+  Promise { goal, .. } = board.promise(board.mover()) else return true
+  if board.outcome(to).deed is :broke(_, _) { return false }
+  not @is_pairs_turn(board)
+    or not Spot.all.any(
+      other => distance(other, goal) < distance(to, goal) and board.can_move(other)
+    )
+}
+
+// Whether one of the `earlier` moves hurts the swap at least as much as this one. The pair's own
+// moves all leave them as far to go. For anyone else, it's best to be near the corners of the swaps
+// that are under way, since spoiling another swap sets its runners loose on this one.
+fn Swap.is_outdone(self, board: Board, to: Spot, earlier: [Spot]) -> Bool {
+  if @is_pairs_turn(board) { return not earlier.is_empty() }
+  goals = Child.all.filter_map(child => board.promise(child)?.goal)
+  earlier.any(other => goals.all(goal => distance(other, goal) <= distance(to, goal)))
+}
