@@ -12,6 +12,7 @@ It's written in Stet, whose pages are experimental, and has only been tried in C
     stet prove --thorough             # proves the claims
     stet test --thorough --scripts    # runs the tests
     slow/plant_mistakes.py            # sees that they catch slow/mistakes.txt
+    slow/check_every_offer.sh         # compares every offer's odds with a plain model
     stet release                      # writes the site to site/dist
 
 ## Questions for the owner
@@ -44,7 +45,7 @@ The proofs stop at the files that have vars or views, and take the constants as 
 
 - The amounts of points, the formula for trust, which paths there are, and who starts in which corner.
 - That the computer children's choices are sensible. The claims would let them refuse every offer.
-- Odds below 100%, which are compared with a plain model, and when a refusal is called too risky.
+- Odds below 100%, which are compared with a plain model for every way in which the children can stand, and when a refusal is called too risky.
 - All that the page draws and says, including the awards and every place but the first. A route is proved to pass through no corner, but that a runner is drawn along it is only tested.
 - That the page gives the proved rules the right seats and actions, and replays a saved match in order, through pausing, reloading, leaving in mid-run and double clicks. Whole matches, for each number of people, are played on the page beside the rules.
 

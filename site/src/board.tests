@@ -132,3 +132,58 @@ test "an unfinished swap is worth nothing at the bell, even to the runner who ha
   expect board.is_over() and board.promise(:cleo)?.goal == board.spot(:cleo)
   expect board.scores() == [0, 5, 5, 5, 10]
 }
+
+// Every way in which the other three could stand and be bound, in the first round, when `asker` is
+// at `home` and is about to ask `partner` at `goal`.
+pub fn boards_for_offer(
+  asker: Child,
+  home: Spot,
+  partner: Child,
+  goal: Spot,
+  rounds: Rounds,
+) -> List<Board> {
+  others = asker.others().filter(child => child != partner)
+  open = Spot.all.filter(spot => spot != home and spot != goal)
+  corners = open.filter(spot => spot.is_corner())
+  var boards = List<Board>(), spots = [home; child_count]
+  spots[Int(partner)] = goal
+  for places in open.flat_map(a => open.flat_map(b => open.map(c => [a, b, c]))) {
+    if corners.any(corner => places.count(spot => spot == corner) > 1) { continue }
+    for i, child in others { spots[Int(child)] = places[i] }
+
+    unbound = Board { spots, earned: [0; child_count], turn: Int(asker), rounds, roll: 1 }
+    boards.push(unbound)
+    for first in others {
+      for second in others.filter(child => child != first) {
+        if unbound.with_swap(first, corners[0], second, corners[1]) is some(bound) {
+          boards.push(bound)
+        }
+      }
+    }
+  }
+
+  boards
+}
+
+// The same board with a swap under way, or none if its runners couldn't be where they are.
+fn Board.with_swap(self, first: Child, home: Spot, second: Child, goal: Spot) -> Board? {
+  var promises = @promises
+  promises[Int(first)] = Promise { partner: second, home, goal }
+  promises[Int(second)] = Promise { partner: first, home: goal, goal: home }
+  for child in Child.all {
+    spot = @spot(child)
+    promise = promises[Int(child)] else {
+      if spot == home or spot == goal { return none }
+      continue
+    }
+
+    if spot == promise.home { continue }
+    if spot.is_corner() and spot != promise.goal { return none }
+    if distance(spot, promise.goal) >= distance(home, goal) { return none }
+    moves_sooner = (Int(child) - @turn).floor_mod(5) < (Int(promise.partner) - @turn).floor_mod(5)
+    if @spot(promise.partner) == promise.goal and moves_sooner { return none }
+  }
+
+  if @spot(first) == goal and @spot(second) == home { return none }
+  Board { ..self, promises }
+}

@@ -1,6 +1,7 @@
+import ./board { Rounds, boards_for_offer }
 import ./contest { Contest }
 import ./forecast { rolls }
-import ./helpers { game_after, moves, random_match }
+import ./helpers { deal, game_after, moves, random_match }
 
 // A plain model of the odds, from the Rules' words. It tries every move on every throw, and judges
 // by where the pair stands. `seen` has the chance from each position, before its throw.
@@ -52,11 +53,14 @@ fn Model.chance_after(edit self, take board: Board, to: Spot) -> F64 {
   @seen[position]
 }
 
+fn is_about(chance: Chance, plain: F64) -> Bool {
+  (F64(chance) / F64(certain) - plain).abs() < 0.000000001
+}
+
 fn expect_plain_odds(board: Board, partner: Child) {
   var agreed = copy board, model = Model(board, partner)
   agreed.agree(partner)
-  chance = F64(swap_chance(board, partner)) / F64(certain)
-  expect (chance - model.chance(agreed)).abs() < 0.000000001
+  expect is_about(swap_chance(board, partner), model.chance(agreed))
 }
 
 test "an offer's odds agree with a plain model, wherever Effie waits and however near the bell is" {
@@ -76,4 +80,54 @@ test "every offer's odds agree with a plain model, in matches that are played at
     :ask(partner) = action else continue
     expect_plain_odds(Contest { ..whole, actions: whole.actions[..done] }.game().board, partner)
   }
+}
+
+// The search passes some moves over, and this shows that none of them would have mattered.
+fn expect_plain_odds_on_every_board(
+  asker: Child,
+  home: Spot,
+  partner: Child,
+  goal: Spot,
+  rounds: Rounds,
+) {
+  boards = boards_for_offer(asker, home, partner, goal, rounds)
+  expect boards.size > 3000
+    and boards.any(board => Child.all.any(child => board.promise(child) is not none))
+
+  // The boards lead to the same positions, so they share what's been worked out.
+  var swap = Swap { runner: partner }, model = Model(boards[0], partner)
+  for board in boards {
+    for roll in rolls {
+      var agreed = board.with_roll(roll)
+      agreed.agree(partner)
+      expect is_about(swap.chance_after_throw(agreed), model.chance(agreed))
+    }
+  }
+}
+
+// slow/check_every_offer.sh does this for every pair, every two corners and each round near the
+// bell.
+test "Ada's offers to Cleo agree with a plain model, wherever the others are" {
+  set_time_limit(120s)
+  expect_plain_odds_on_every_board(:ada, :tree, :cleo, each(Spot.swings, Spot.sandpit), 15)
+}
+
+// In a browser, each position takes about 12 microseconds.
+test "the search stays small when three children wait in the middle, and the swap is a long one" {
+  set_time_limit(120s)
+  var board = game_after(
+    moves([:tree])
+      + deal(:cleo)
+      + moves([:east, :ring_south, :bench, :south])
+      + moves([:tree, :middle, :middle, :bench, :sandpit])
+      + moves([:tree, :middle, :middle])
+      + deal(:effie)
+      + moves([:ring_south, :sandpit])
+      + moves([:tree, :middle, :middle, :middle, :sandpit])
+  ).board.with_roll(1)
+  expect_plain_odds(board, :effie)
+  board.agree(:effie)
+  var swap = Swap { runner: :effie }
+  _ = swap.chance_after_throw(board)
+  expect swap.known.size < 12_000
 }
