@@ -260,3 +260,43 @@ Drawing: a crowd huddles at its full size
 playground.stet: stet test site/src/playground.tests
 - scale={layout.scale(@spots, child)}
 + scale={1.0}
+
+Advantage: a child answers for the asker
+mind.stet: stet test site/src/mind.tests --only advantage
+- tally, me) - search.value_of_turn(board, tally, me)
++ tally, board.mover()) - search.value_of_turn(board, tally, board.mover())
+
+Advantage: a child weighs a swap against what the asker has now
+mind.stet: stet test site/src/mind.tests --only advantage
+- search.value_of_turn(board, tally, me)
++ search.value_of_turn(board, tally, board.mover())
+
+Advantage: a child accepts whatever is good for either of them
+mind.stet: stet test site/src/mind.tests --only advantage
+- if gain >= least_gain {
++ if gain >= least_gain or best_move(agreed(board, me), tally).1 > best_move(board, tally).1 + least_gain {
+
+Advantage: a child asks for the partner's sake
+mind.stet: stet test site/src/mind.tests --only clearly
+- best_move(agreed(board, partner), tally).1
++ search.value_of_turn(agreed(board, partner), tally, partner)
+
+Advantage: a runner moves for the partner's sake
+mind.stet: stet test site/src/mind.tests --only clearly
+- tally, board.mover(), to) + ambush
++ tally, board.promise(board.mover())?.partner else board.mover(), to) + ambush
+
+Advantage: the search ends by judging for whoever moved last
+search.stet: stet test site/src/search.tests
+- return worth(board, tally, me)
++ return worth(board, tally, mover)
+
+Advantage: the search changes sides at another child's turn
+search.stet: stet test site/src/search.tests
+- predict(board, tally, me, depth - 1
++ predict(board, tally, board.mover(), depth - 1
+
+Advantage: a child expects to make its own worst move
+search.stet: stet test site/src/mind.tests
+- max(values[honest]
++ min(values[honest]

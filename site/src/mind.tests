@@ -1,5 +1,6 @@
 import random
-import ./helpers { game_after }
+import ./contest { Contest }
+import ./helpers { deal, game_after, moves, random_match }
 
 // Ada is to move, at the tree. Bo is at the swings, Cleo at the sandpit and Dev at the bench.
 fn start(rounds: Int = 15) -> Board { Board(:effie, rounds, 3) }
@@ -86,8 +87,76 @@ test "a child doesn't ask someone who has cheated it" {
 
 test "a child asks the neighbor whose corner is out of the middle child's reach" {
   for (lookout, partner) in [(Spot.ring_north, Child.dev), (:ring_west, :bo)] {
-    game = game_after(helpers.moves([:tree, :swings, :sandpit, :bench, lookout, :tree, :swings]))
+    game = game_after(moves([:tree, :swings, :sandpit, :bench, lookout, :tree, :swings]))
     expect game.actor() == :cleo and decide(game) == :ask(partner)
+  }
+}
+
+test "Dev refuses an offer that would be good only for the asker" {
+  game = game_after(
+    deal(:dev)
+      + moves([:south, :swings, :sandpit, :tree, :south, :bench])
+      + deal(:dev)
+      + moves([:ring_east])
+      + [Action.ask(:dev)],
+    rounds: 10,
+  )
+  expect decide(game) == :refuse(:danger)
+}
+
+// Each point in some random matches at which a child has something to decide.
+fn moments(matches: Int) -> List<Game> {
+  List
+    .filled_by(matches, seed => random_match(seed, 5))
+    .flat_map(
+      whole => List.filled_by(
+        whole.actions.size,
+        done => Contest { ..whole, actions: whole.actions[..done] }.game(),
+      )
+    )
+}
+
+test "a child answers for its own advantage, whether or not that's the asker's" {
+  set_time_limit(120s)
+  var seen = Set<(Bool, Bool)>()
+  for game in moments(150) {
+    me = game.asked else continue
+    (board, tally, asker) = (game.board, game.tally, game.board.mover())
+    if not tally.trusts(me, asker) { continue }
+    [is_good_for_me, is_good_for_asker] = [me, asker].map(
+      child => search.value_of_turn(agreed(board, me), tally, child)
+        >= search.value_of_turn(board, tally, child) + least_gain
+    ) else panic("there are two")
+    expect (decide(game) == :accept) == is_good_for_me
+    seen.add((is_good_for_me, is_good_for_asker))
+  }
+
+  expect seen.size == 4
+}
+
+// The most that any move is worth to the mover.
+fn most_for_mover(board: Board, tally: Tally) -> F64 {
+  board.moves().map(to => search.value_of_move(board, tally, board.mover(), to)).max()
+    else panic("there's always a move")
+}
+
+test "a child passes over no offer or move that would be clearly better for itself" {
+  set_time_limit(120s)
+  for game in moments(20).filter(game => game.asked is none and not game.board.must_retreat()) {
+    (board, tally, me) = (game.board, game.tally, game.board.mover())
+    value = match decide(game) {
+      :ask(partner) => most_for_mover(agreed(board, partner), tally)
+      :move(to) => search.value_of_move(board, tally, me, to)
+      else => panic("nobody has asked")
+    }
+
+    // A child settles for the plainer of two choices that are this close, both in asking and in
+    // moving.
+    enough = value + 2.0 * least_gain
+    expect most_for_mover(board, tally) <= enough
+    for other in me.others().filter(other => game.allows(:ask(other)) and tally.trusts(me, other)) {
+      expect most_for_mover(agreed(board, other), tally) <= enough
+    }
   }
 }
 
