@@ -44,7 +44,7 @@ rulebook.stet states the rules apart from the code that applies them. `Game.play
 The proofs stop at the files that have vars or views, and take the constants as they find them. So these are only tested.
 
 - The amounts of points, the formula for trust, which paths there are, and who starts in which corner.
-- That the computer children's choices are sensible. The claims would let them refuse every offer.
+- That the computer children's choices are sensible, that each chooses for its own advantage, and that each has the character that the first screen gives it. The claims would let them refuse every offer.
 - Odds below 100%, which are compared with a plain model for every way in which the children can stand, and when a refusal is called too risky.
 - All that the page draws and says, including the awards and every place but the first. A route is proved to pass through no corner, but that a runner is drawn along it is only tested.
 - That the page gives the proved rules the right seats and actions, and replays a saved match in order, through pausing, reloading, leaving in mid-run and double clicks. Whole matches, for each number of people, are played on the page beside the rules.

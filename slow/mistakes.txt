@@ -300,3 +300,48 @@ Advantage: a child expects to make its own worst move
 search.stet: stet test site/src/mind.tests
 - max(values[honest]
 + min(values[honest]
+
+Character: loyal Bo prizes his name least
+children.stet: stet test site/src/search.tests
+- | 1.8 
++ | 0.3 
+
+Character: steady Ada is the most cautious
+children.stet: stet test site/src/search.tests
+- | 1.0          | 0.5
++ | 1.5          | 0.5
+
+Character: daring Cleo is as careful as Bo
+children.stet: stet test site/src/search.tests
+- | 0.7          | 0.5
++ | 0.9          | 0.5
+
+Character: sly Dev doesn't mind a leader
+children.stet: stet test site/src/search.tests
+- | 0.9          | 0.8
++ | 0.9          | 0.3
+
+Character: wary Effie cares little for her corner
+children.stet: stet test site/src/search.tests
+- | 1.4 
++ | 0.8 
+
+Character: two columns change places
+children.stet: stet test site/src/search.tests
+- honor: F64 | caution: F64
++ caution: F64 | honor: F64
+
+Character: a name is weighed by caution
+search.stet: stet test site/src/search.tests
+- me.honor *
++ me.caution *
+
+Character: everyone prizes a corner alike
+search.stet: stet test site/src/search.tests
+- me.caution * corner_worth
++ corner_worth
+
+Character: the first screen describes the wrong child
+lobby.stet: stet test site/src/search.tests
+- {character(child)}
++ {character(Child.all[4 - Int(child)])}

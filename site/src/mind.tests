@@ -72,6 +72,22 @@ test "sly Dev keeps his word while his name is worth something, and breaks it ne
   expect best_move(tempting_dev(4), Tally()).0 == :tree
 }
 
+test "loyal Bo runs as he promised, though he could stay and take five points" {
+  game = game_after(
+    deal(:bo)
+      + moves([:north, :tree])
+      + deal(:dev)
+      + moves([:south, :sandpit, :north])
+      + moves([:swings, :tree, :bench])
+      + deal(:cleo)
+      + moves([:south, :sandpit])
+      + deal(:bo)
+      + moves([:north]),
+    rounds: 10,
+  )
+  expect game.board.outcome(:tree).deed == :broke(:ada, 5) and decide(game) == :move(:swings)
+}
+
 test "a child doesn't ask someone who has cheated it" {
   var game = Game(:effie, 15, 2)
   actions: List<Action> = [
@@ -173,6 +189,12 @@ test "five computer children play by the rules, and mostly but not always keep t
   swaps = games.sum(game => Child.all.sum(child => game.tally.swaps_by(child))) / 2
   breaks = games.sum(game => Child.all.sum(child => game.tally.broken_by(child)))
   expect swaps > breaks >= 20
+}
+
+test "loyal Bo breaks the fewest promises, and sly Dev the most" {
+  games = List.filled_by(40, play_out)
+  ranked = Child.all.sorted_by(child => games.sum(game => game.tally.broken_by(child)))
+  expect ranked.first() == :bo and ranked.last() == :dev
 }
 
 // These are a record, to be written again only when the children are meant to play differently.

@@ -1,3 +1,4 @@
+import test_tabs { css, open_tab }
 import ./helpers { deal, game_after, moves, one_swap }
 
 test "a partner is expected to stay home as often as its own record suggests" {
@@ -44,5 +45,60 @@ test "however a swap may turn out, the search counts a child's points for it, an
   for me in Child.all {
     gain = value_of_turn(after, Tally(), me) - value_of_turn(before, Tally(), me)
     expect if me == richer { (gain - 2.0).abs() < 0.000001 } else { gain < 0.0 }
+  }
+}
+
+// What a child would give, in points, to be spared a mark.
+fn care_for_name(child: Child) -> F64 {
+  board = Board(child.others()[0], 15, 3)
+  var marked = Tally()
+  marked.record(child, :broke(child.others()[0], 0))
+  worth(board, Tally(), child) - worth(board, marked, child)
+}
+
+// What a child would give to be in a corner and not on the chalk.
+fn care_for_corner(child: Child) -> F64 {
+  var board = Board(child.others()[0], 15, 3)
+  while board.mover() != child { _ = board.move(board.spot(board.mover())) }
+
+  var stayed = copy board, left = copy board
+  _ = stayed.move(board.spot(child))
+  left.agree(child.others()[1])
+  _ = left.move(honest_move(left))
+  worth(stayed, Tally(), child) - worth(left, Tally(), child)
+}
+
+// What a child would give to keep the leader from two more points.
+fn care_for_lead(child: Child) -> F64 {
+  leader = child.others()[0]
+  worth(after_two_rounds(leader, false), Tally(), child)
+    - worth(after_two_rounds(leader, true), Tally(), child)
+}
+
+type Rank = least | between | most
+
+fn rank(child: Child, care: fn(Child) -> F64) -> Rank {
+  expect care(child) > 0.0
+  if child.others().all(other => care(other) > care(child) + 0.001) { return :least }
+  if child.others().all(other => care(other) < care(child) - 0.001) { return :most }
+  :between
+}
+
+test "each computer child cares for what the first screen says that it does" with test_tabs {
+  tab = open_tab("/")
+  tab.click("Computer plays Ada")
+  descriptions = tab.texts(css(".lobby li small"))
+  expect Set.of(descriptions).size == child_count
+  for child in Child.all {
+    ranks = [rank(child, care_for_name), rank(child, care_for_corner), rank(child, care_for_lead)]
+    [name, corner, lead] = ranks else panic("there are three")
+    expect match descriptions[Int(child)] {
+      "Steady. Weighs it all up." => ranks.all(each_rank => each_rank == :between)
+      "Loyal. Prizes a good name." => name == :most and lead == :least
+      "Daring. Will risk a corner." => corner == :least
+      "Sly. Hates a leader." => name == :least and lead == :most
+      "Wary. Clings to her corner." => corner == :most
+      else => false
+    }
   }
 }
