@@ -94,6 +94,11 @@ pub fn cleo_left_out() -> List<Action> {
     + moves([:north, :swings, :middle])
 }
 
+// Ada is to run, from a crowd of four on the top side, and Dev is on the left side.
+pub fn crowded_run() -> List<Action> {
+  deal(:cleo) + moves([:north]) + deal(:dev) + moves([:north, :north, :west, :north])
+}
+
 // Presses one of the turn's buttons, and waits until it has played out.
 pub fn choose(tab: BrowserTab, title: Str) {
   tab.click(css(".option[aria-label='{title}']"))

@@ -1,6 +1,6 @@
 import test_tabs { BoundingBox, BrowserTab, css, open_tab, wait }
 import ./contest { Contest }
-import ./helpers { deal, moves, one_swap, open_match, random_match, resume }
+import ./helpers { crowded_run, deal, moves, one_swap, open_match, random_match, resume }
 
 with test_tabs
 
@@ -112,6 +112,30 @@ test "every kind of shout stays on the playground, over its speaker and clear of
 
     tab.close()
   }
+}
+
+fn expect_badges_clear_of_children(tab: BrowserTab) {
+  children = tab.bounding_boxes(css(".player :is(.skin, .hair, .tag)"))
+  badges = tab.bounding_boxes(css(".target span"))
+  expect badges.all(badge => not children.any(part => badge.overlaps(part)))
+}
+
+test "a runner in a crowd can see every face and name, on a wide screen and on a phone" {
+  set_time_limit(120s)
+  tab = resume(crowded_run())
+  tab.resize(each(1280, 390), 800)
+  wait(1s)
+  expect tab.count(css(".target span")) == 14
+  expect_badges_clear_of_children(tab)
+}
+
+test "the moves that keep a promise or enter a corner stand out, and the rest are quiet crosses" {
+  tab = resume(crowded_run())
+  for spot in [Spot.sandpit, :east, :south, :tree] {
+    expect tab.count(css(".target:not(.quiet)[aria-label^='Run to {spot.label}.']")) == 1
+  }
+
+  expect tab.texts(css(".target.quiet")) == List.filled(10, "✗")
 }
 
 test "the chalk shows just the paths that can be run" {
