@@ -129,6 +129,47 @@ test "a runner in a crowd can see every face and name, on a wide screen and on a
   expect_badges_clear_of_children(tab)
 }
 
+// The moments of a random match at which the mover has spots to press.
+fn moments_with_markers(seed: Int) -> List<Contest> {
+  whole = random_match(seed, 3)
+  List
+    .filled_by(whole.actions.size, done => Contest { ..whole, actions: whole.actions[..done] })
+    .filter(moment => not moment.game().board.is_sitting(moment.game().board.mover()))
+}
+
+test "whoever is to move, each badge is on the playground, and clear of the children and the other badges" {
+  set_time_limit(120s)
+  seed = each(0..4)
+  for moment in moments_with_markers(seed) {
+    tab = open_match(moment)
+    tab.resize([360, 1280][seed % 2], 800)
+    wait(500ms)
+    expect_badges_clear_of_children(tab)
+    frame = tab.bounding_box(css(".playground"))
+    badges = tab.bounding_boxes(css(".target span"))
+    for i, badge in badges {
+      expect is_inside(badge, frame) and not badges[..i].any(other => other.overlaps(badge))
+    }
+
+    tab.close()
+  }
+}
+
+test "a runner's move is quiet just when it only breaks the promise, and any that breaks it has a cross" {
+  set_time_limit(120s)
+  for moment in moments_with_markers(each(0..6)) {
+    (tab, seen) = (open_match(moment), moment.game().board)
+    for to in seen.moves() {
+      target = ".target:is([aria-label^='Run to {to.label}.'], [aria-label^='Stay at {to.label}.'])"
+      breaks = seen.outcome(to).deed is :broke(_, _)
+      expect tab.texts(css(target))[0].contains("✗") == breaks
+      expect (tab.count(css("{target}.quiet")) == 1) == (breaks and not to.is_corner())
+    }
+
+    tab.close()
+  }
+}
+
 test "the moves that keep a promise or enter a corner stand out, and the rest are quiet crosses" {
   tab = resume(crowded_run())
   for spot in [Spot.sandpit, :east, :south, :tree] {
