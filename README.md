@@ -4,7 +4,7 @@ A playground game of promises, for up to five people at one screen. The page pla
 
 Four children hold corners, and the fifth waits in the middle. Offer someone a swap, and you both score once you've both arrived. But whoever runs first leaves a corner open, and a partner who stays home takes some of the runner's points. Every broken promise is chalked up, and the others remember.
 
-Choose who is a person, and start the match. On your turn, press a button beside the playground, or a lit spot on it. Each says what it would do. **Rules** has the scoring. A match, the seats, the pause and the speed survive a reload, for as long as the tab is open.
+Choose who is a person, and start the match. On your turn, press a button beside the playground, or a lit spot on it. Each says what it would do. A move that keeps your promise, takes points or ends in a corner stands out, and one that only breaks the promise is a quiet cross. Markers lie under the children, and a badge steps aside from anyone it would hide. **Rules** has the scoring. A match, the seats, the pause and the speed survive a reload, for as long as the tab is open.
 
 It's written in Stet, whose pages are experimental, and has only been tried in Chromium. These need Node 22.15 or later, and some tests need Chromium and Python.
 

@@ -345,3 +345,18 @@ Character: the first screen describes the wrong child
 lobby.stet: stet test site/src/search.tests
 - {character(child)}
 + {character(Child.all[4 - Int(child)])}
+
+Markers: a badge stays on a child
+playground.stet: stet test site/src/playground.tests --only crowd
+- badge={badges[Int(to)]}
++ badge={if badges.is_empty() { badges[0] } else { layout.point(to) }}
+
+Markers: a corner that breaks the promise is quiet
+playground.stet: stet test site/src/playground.tests --only quiet
+- move.tone == :bad and not move.to.is_corner()
++ move.tone == :bad
+
+Markers: the children take the presses
+playground.css: stet test site/src/playground.tests --only pressed
+- will-change: transform; pointer-events: none;
++ will-change: transform;

@@ -27,3 +27,25 @@ test "in any crowd on any spot, each child is nearest to that spot, in sight and
     expect places[..i].all(other => gap(place, other) >= 50.0)
   }
 }
+
+// Every way to put five children on the spots, without regard to which child is which.
+fn arrangements(first: Int) -> List<List<Spot>> {
+  var found: List<List<Spot>> = [[Spot.all[first]]]
+  for _ in 1..5 {
+    found =
+      found.flat_map(spots => Spot.all[Int(spots[spots.size - 1])..].map(next => spots + [next]))
+  }
+
+  found.filter(spots => yard.corners.all(corner => spots.count(spot => spot == corner) <= 1))
+}
+
+test "however the children stand, every spot's badge has room in the picture" {
+  set_time_limit(120s)
+  for spots in arrangements(each(0..Spot.all.size)) {
+    for i, place in badge_points(spots) {
+      expect max(place.x.abs(), place.y.abs()) <= 480.0
+      spot = Spot.all[i]
+      if spots.all(other => yard.distance(other, spot) > 1) { expect place == point(spot) }
+    }
+  }
+}

@@ -3,6 +3,7 @@
   align-self: start;
   aspect-ratio: 1;
   container-type: inline-size;
+  isolation: isolate;
   user-select: none;
 }
 .playground > svg {
@@ -12,7 +13,9 @@
   height: 100%;
   border-radius: 1.25rem;
 }
-.cast { will-change: transform; }
+
+/* From the ground up, there are the lit spots, the children, their words and the spots' badges. */
+.cast { z-index: 1; will-change: transform; pointer-events: none; }
 @media (prefers-reduced-motion: no-preference) { .player { transition: transform 0.26s linear; } }
 .tag { fill: var(--shirt); }
 .name { fill: var(--ink); font-size: 20px; font-weight: 700; text-anchor: middle; }
@@ -26,41 +29,50 @@
   stroke-dasharray: 1 16;
 }
 
+/* A target is centered by its margin, since `translate` would take its badge under the children too. */
 .target {
   --tone: #fff3b8;
+  --size: 9.5cqw;
   position: absolute;
-  width: 9.5%;
-  height: 9.5%;
+  width: var(--size);
+  height: var(--size);
   min-height: 0;
+  margin: calc(var(--size) / -2);
   padding: 0;
   border: 0.55cqw solid var(--tone);
   border-radius: 50%;
   background: color-mix(in srgb, var(--tone) 18%, transparent);
   box-shadow: 0 0 2cqw color-mix(in srgb, var(--tone) 55%, transparent);
-  translate: -50% -50%;
   cursor: pointer;
 }
-.target.corner { width: 13%; height: 13%; background: none; }
+.target.corner { --size: 13cqw; border-width: 0.9cqw; }
 .target.good { --tone: var(--chalk-good); }
 .target.bad { --tone: var(--chalk-bad); }
 
-/* A runner may have a dozen moves, so the lesser ones show only their badges. */
+/* A runner may have a dozen moves that only break the promise, so those show just a cross. */
 .target.quiet:not(:hover, :focus-visible) { border-color: transparent; background: none; box-shadow: none; }
-.target.quiet span { top: 50%; left: 50%; translate: -50% -50%; }
+.target.quiet span { background: var(--asphalt); color: var(--tone); }
 
 .target:is(:hover, :focus-visible) { background: color-mix(in srgb, var(--tone) 50%, transparent); }
 .target:focus-visible { outline: 3px solid #fff; outline-offset: 2px; }
+
+/* A badge has to fit the room that layout.stet leaves for it, in which 10 units are 1cqw. */
 .target span {
   position: absolute;
-  top: -1.6cqw;
-  left: 68%;
-  padding: 0 0.4em;
+  z-index: 3;
+  top: calc(50% + var(--down) * 0.1cqw);
+  left: calc(50% + var(--right) * 0.1cqw);
+  min-width: 1.2em;
+  padding: 0 0.15em;
   border-radius: 1em;
   background: var(--tone);
   color: var(--ink);
-  font-size: max(2.3cqw, 0.7rem);
+  font-size: min(3.3cqw, 1.2rem);
   font-weight: 700;
+  line-height: 1.2;
+  text-align: center;
   white-space: nowrap;
+  translate: -50% -50%;
 }
 
 @media (prefers-reduced-motion: no-preference) {
@@ -73,6 +85,7 @@
   --speaker: calc(var(--across) * 1cqw);
   --tail: clamp(100% - (100cqw - var(--speaker)), 50%, var(--speaker));
   position: absolute;
+  z-index: 2;
   left: var(--speaker);
   margin: 0;
   padding: 0.25em 0.6em;

@@ -35,9 +35,9 @@ pub view Playground(game: Game) {
     </svg>
     <Bubbles key={game.events.size} remarks={session.remarks} spots={@spots}/>
     if session.awaits_person and not @board.is_sitting(@board.mover()) {
-      main_moves = advice.main_moves(@board)
+      badges = layout.badge_points(@spots)
       for to in @board.moves() {
-        <Target move={advise(@board, to)} is_main={main_moves.has(to)}/>
+        <Target move={advise(@board, to)} badge={badges[Int(to)]}/>
       }
     }
     if @board.is_over() { <Podium board={@board}/> }
@@ -52,7 +52,7 @@ view Player(board: Board, child: Child, mood: Mood, place: layout.Point, scale: 
     class="player child-{child.name}"
     role="img"
     aria-label="{child.label} is at {board.spot(child).label}"
-    style.transform="translate({place.x}px, {place.y + 22.0}px) scale({scale})"
+    style.transform="translate({place.x}px, {place.y + layout.feet_offset}px) scale({scale})"
   >
     if @is_mover { <circle class="spotlight" cy="-42" r="82"/> }
     <Figure child={child} mood={mood} is_running={@is_running}/>
@@ -78,12 +78,12 @@ view PromiseTrail(child: Child, from: Spot, promise: Promise) {
   </g>
 }
 
-view Target(move: Advice, is_main: Bool) {
+view Target(move: Advice, badge: layout.Point) {
   live place = layout.point(move.to)
 
   <button
     class="plain target {move.tone.name}"
-    class.quiet={not is_main and not move.badge.is_empty()}
+    class.quiet={move.tone == :bad and not move.to.is_corner()}
     class.corner={move.to.is_corner()}
     style.left="{layout.percent(@place.x)}%"
     style.top="{layout.percent(@place.y)}%"
@@ -91,7 +91,11 @@ view Target(move: Advice, is_main: Bool) {
     data-tip="{move.title}. {move.effect}"
     on.click={session.play(:move(move.to))}
   >
-    if not move.badge.is_empty() { <span>{move.badge}</span> }
+    if not move.badge.is_empty() {
+      <span style.--right="{badge.x - @place.x}" style.--down="{badge.y - @place.y}">
+        {move.badge}
+      </span>
+    }
   </button>
 }
 

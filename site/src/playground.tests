@@ -1,6 +1,8 @@
 import test_tabs { BoundingBox, BrowserTab, css, open_tab, wait }
 import ./contest { Contest }
-import ./helpers { crowded_run, deal, moves, one_swap, open_match, random_match, resume }
+import ./helpers {
+  crowded_run, deal, game_after, moves, one_swap, open_match, random_match, resume, saved_match,
+}
 
 with test_tabs
 
@@ -129,6 +131,27 @@ test "a runner in a crowd can see every face and name, on a wide screen and on a
   expect_badges_clear_of_children(tab)
 }
 
+fn target(to: Spot) -> Text {
+  ".target:is([aria-label^='Run to {to.label}.'], [aria-label^='Stay at {to.label}.'])"
+}
+
+test "each of a crowded runner's 14 moves can be pressed, on its spot or on its badge" {
+  set_time_limit(120s)
+  (width, part) = each((1280, ""), (390, ""), (390, " span"))
+  choices = game_after(crowded_run()).board.moves()
+  expect choices.size == 14
+  for to in choices {
+    tab = resume(crowded_run())
+    tab.resize(width, 800)
+
+    // Measuring moves the test to Chromium, which won't press a button that's covered.
+    expect tab.bounding_box(css(target(to))).width >= 32.0
+    tab.click(css(target(to) + part))
+    expect saved_match(tab).actions.last() == :move(to)
+    tab.close()
+  }
+}
+
 // The moments of a random match at which the mover has spots to press.
 fn moments_with_markers(seed: Int) -> List<Contest> {
   whole = random_match(seed, 3)
@@ -141,6 +164,8 @@ test "whoever is to move, each badge is on the playground, and clear of the chil
   set_time_limit(120s)
   seed = each(0..4)
   for moment in moments_with_markers(seed) {
+    seen = moment.game().board
+    if seen.moves().all(to => advise(seen, to).badge.is_empty()) { continue }
     tab = open_match(moment)
     tab.resize([360, 1280][seed % 2], 800)
     wait(500ms)
@@ -159,13 +184,13 @@ test "a runner's move is quiet just when it only breaks the promise, and any tha
   set_time_limit(120s)
   for moment in moments_with_markers(each(0..6)) {
     (tab, seen) = (open_match(moment), moment.game().board)
-    for to in seen.moves() {
-      target = ".target:is([aria-label^='Run to {to.label}.'], [aria-label^='Stay at {to.label}.'])"
-      breaks = seen.outcome(to).deed is :broke(_, _)
-      expect tab.texts(css(target))[0].contains("✗") == breaks
-      expect (tab.count(css("{target}.quiet")) == 1) == (breaks and not to.is_corner())
-    }
-
+    breaking = seen.moves().filter(to => seen.outcome(to).deed is :broke(_, _))
+    expect tab.texts(css(".target")).map(badge => badge.contains("✗"))
+      == seen.moves().map(to => breaking.has(to))
+    quiet = breaking.filter(to => not to.is_corner())
+    expect tab.count(css(".target.quiet")) == quiet.size
+    expect quiet.is_empty()
+      or tab.count(css(quiet.map(to => "{target(to)}.quiet").join(", "))) == quiet.size
     tab.close()
   }
 }
@@ -177,6 +202,8 @@ test "the moves that keep a promise or enter a corner stand out, and the rest ar
   }
 
   expect tab.texts(css(".target.quiet")) == List.filled(10, "✗")
+  expect tab.texts(css(".key")) == ["✓ keeps your promise, and ✗ breaks it."]
+  expect resume(moves(yard.corners)).count(css(".key")) == 0
 }
 
 test "the chalk shows just the paths that can be run" {

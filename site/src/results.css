@@ -12,6 +12,7 @@ dt, dd { margin: 0; font-size: 0.85rem; }
 
 .podium {
   position: absolute;
+  z-index: 2;
   inset: 0;
   width: 100%;
   height: 100%;

@@ -4,10 +4,12 @@
 header { --portrait: 3rem; display: flex; align-items: center; gap: 0.7rem; }
 hgroup { flex: 1; gap: 0; }
 h2 { font-size: 1.25rem; }
-.round, .hint, .promises { color: #675f52; font-size: 0.9rem; }
+.round, .hint, .key, .promises { color: #675f52; font-size: 0.9rem; }
 .round { display: flex; align-items: center; gap: 0.6rem; white-space: nowrap; }
 .round progress { width: 6rem; height: 0.4rem; }
 .promises { text-align: center; }
+.key .good { color: var(--good); }
+.key .bad { color: var(--bad); }
 
 .lineup {
   --portrait: 2.5rem;

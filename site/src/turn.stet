@@ -169,6 +169,11 @@ view Moves(board: Board) {
       />
     }
   </div>
+  if board.promise(board.mover()) is not none {
+    <p class="key">
+      <b class="good">"✓"</b>" keeps your promise, and "<b class="bad">"✗"</b>" breaks it."
+    </p>
+  }
 }
 
 view Option(title: Str, effect: Str, children: view(), ...button) {
