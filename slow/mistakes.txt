@@ -360,3 +360,8 @@ Markers: the children take the presses
 playground.css: stet test site/src/playground.tests --only pressed
 - will-change: transform; pointer-events: none;
 + will-change: transform;
+
+Tally: the figures run the other way from the headings
+chalkboard.stet: stet test site/src/chalkboard.tests --only headings
+- judge={judge} other={child}
++ judge={child} other={judge}

@@ -21,6 +21,10 @@
 }
 .chalkboard :global(th:first-child) { text-align: start; }
 
+.chalkboard th { padding-block: 0.25rem; color: var(--foreground); line-height: 1.15; white-space: normal; }
+.judge b { display: block; color: var(--shirt); }
+@media (width < 30rem) { .chalkboard th:first-child { width: 4.6rem; } }
+
 .who { --portrait: 1.6rem; display: flex; align-items: center; gap: 0.4rem; font-weight: 700; }
 .points { color: #ffe08a; font-size: 1.2rem; }
 .memory {

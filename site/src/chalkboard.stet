@@ -21,9 +21,19 @@ view Cell(game: Game, child: Child, field: Str) {
   }
 }
 
+view Heading(column: data_table.Column) {
+  <th scope="col">
+    if Child.from_name(column.field) is some(judge) {
+      <span class="judge child-{judge.name}"><b>{judge.label}</b>" trusts"</span>
+    } else {
+      {column.label}
+    }
+  </th>
+}
+
 pub view Chalkboard(game: Game) {
   live columns = [
-    data_table.column("name", "The tally", sortable: false),
+    data_table.column("name", "Who is trusted", sortable: false),
     data_table.column("points", "Points", has_data: false),
   ] + Child.all.map(judge => data_table.column(judge.name, judge.label, has_data: false))
   live table =
@@ -31,6 +41,7 @@ pub view Chalkboard(game: Game) {
 
   <section class="panel chalkboard">
     <data_table.Table table={@table} label="The tally" cards={false}>
+      view header(_, column) { <Heading column={column}/> }
       view cell(row, field) {
         if Child.from_name(row.name) is some(child) {
           <Cell game={game} child={child} field={field}/>
@@ -38,7 +49,7 @@ pub view Chalkboard(game: Game) {
       }
     </data_table.Table>
     <p class="legend">
-      "Each child’s column has a "
+      "In this tally, each child’s column has a "
       <b>"mark"</b>
       " for every promise broken to them, and how far they trust the others. "
       "A computer child won’t swap below {trust_needed}%."

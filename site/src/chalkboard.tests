@@ -28,6 +28,28 @@ test "a trick moves points, and is marked in the trickster's row and the victim'
   expect tab.count(css(".memory.soured")) == 0
 }
 
+test "the headings say who is trusting and who is trusted, the way that the figures run" {
+  // Ada has cheated Bo, so he trusts her less than she trusts him.
+  tab = resume(deal(:bo) + moves([:tree]))
+  expect tab.texts(css("thead th")).map(heading => heading.words().list().join(" ")) == [
+    "Who is trusted", "Points", "Ada trusts", "Bo trusts", "Cleo trusts", "Dev trusts",
+    "Effie trusts",
+  ]
+  expect tab.texts(css("tbody .who")) == ["Ada", "Bo", "Cleo", "Dev", "Effie"]
+  expect tab.texts(css("tbody tr:nth-child(1) > :nth-child(4) .trust")) == ["40%"]
+  expect tab.texts(css("tbody tr:nth-child(2) > :nth-child(3) .trust")) == ["75%"]
+}
+
+test "every heading is in sight on a phone" {
+  set_time_limit(120s)
+  tab = resume(one_swap_and_a_trick())
+  tab.resize(each(360, 390), 800)
+  slate = tab.bounding_box(css(".chalkboard"))
+  headings = tab.bounding_boxes(css("thead th"))
+  expect headings.size == 7
+    and headings.all(box => slate.x <= box.x and box.x + box.width <= slate.x + slate.width - 8.0)
+}
+
 test "a second broken promise ends a friendship" {
   tab = resume(
     one_swap_and_a_trick()
