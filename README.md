@@ -4,7 +4,7 @@ A playground game of promises, for up to five people at one screen. The page pla
 
 Four children hold corners, and the fifth waits in the middle. Offer someone a swap, and you both score once you've both arrived. But whoever runs first leaves a corner open, and a partner who stays home takes some of the runner's points. Every broken promise is chalked up, and the others remember.
 
-Choose who is a person, and start the match. On your turn, press a button beside the playground, or a lit spot on it. Each says what it would do. A move that keeps your promise, takes points or ends in a corner stands out, and one that only breaks the promise is a quiet cross. Markers lie under the children, and a badge steps aside from anyone it would hide. **Rules** has the scoring. A match, the seats, the pause and the speed survive a reload, for as long as the tab is open.
+Choose who is a person, and start the match. On your turn, press a button beside the playground, or a lit spot on it. Each says what it would do. A move that keeps your promise, takes points or ends in a corner stands out, and one that only breaks the promise is a quiet cross. Markers lie under the children, and a badge steps aside from anyone it would hide. **Rules** has the scoring. A match lasts as long as its tab. A reload keeps it, with the seats, the pause and the speed, and closing the tab ends it.
 
 It's written in Stet, whose pages are experimental, and has only been tried in Chromium. These need Node 22.15 or later, and some tests need Chromium and Python.
 
@@ -14,14 +14,6 @@ It's written in Stet, whose pages are experimental, and has only been tried in C
     slow/plant_mistakes.py            # sees that they catch slow/mistakes.txt
     slow/check_every_offer.sh         # compares every offer's odds with a plain model
     stet release                      # writes the site to site/dist
-
-## Questions for the owner
-
-The spec doesn't settle these.
-
-- **Should a second betrayal be final?** A child whom you've cheated twice never trusts you again in that match, however many swaps you complete. Marks could fade instead.
-- **Should the middle get a bigger head start?** In 1,000 matches between computer children, the child who started there averaged 34 points and won or tied 11% of them, against 48 points and 29% for each of the others.
-- **Should a match outlast its tab?** Closing the tab ends it without a warning. Keeping it would mean that all of a browser's tabs share one match.
 
 ## The rules that it keeps
 
@@ -58,7 +50,8 @@ A saved match is checked as it's loaded. One that can't be read is dropped, and 
 - A child needs a promise to leave a corner, and may then enter only that swap's two corners. Without those rules, the neighbors raided each other's swaps.
 - An offer's odds are the worst case. They're the chance that the swap is completed before the bell, if the pair get as near to their goals as each throw allows, and every other child makes whichever move hurts it most, knowing no throw to come. Nobody breaks a promise, and no other swap begins. A computer child who trusts the asker but refuses calls it too risky just when they're under a half.
 - Each computer child has a fixed character, which the first screen gives. It sets how much the child cares for its name, its corner and its rivals' points, and is the same toward everyone. The child searches about two rounds ahead, and expects a partner to cheat as often as the tally suggests.
-- Starting in the middle is a handicap, even with its head start, so a rematch puts the winner there.
+- A second betrayal is final for the match. Swaps never rub out a mark.
+- The middle's head start is 10 points. Starting there is still meant as a handicap, which a rematch gives to the winner.
 
 ## The code
 

@@ -1,4 +1,4 @@
-import test_tabs { css, role, wait }
+import test_tabs { css, open_tab, role, wait }
 import ./helpers { deal, heading, resume, saved_match }
 
 with test_tabs
@@ -43,6 +43,16 @@ test "the Rules say what the odds suppose" {
   ] {
     expect tab.has_text(role(:dialog), words)
   }
+}
+
+test "a match lasts as long as its tab, as the Rules say" {
+  tab = resume(deal(:bo))
+  tab.reload()
+  expect tab.count(css(".promise")) == 2
+  tab.click("Rules")
+  expect tab.has_text(role(:dialog), "a reload keeps it, and closing the tab ends it")
+  tab.close()
+  expect open_tab("/").is_visible("Start the match")
 }
 
 test "Faster gets further in the same time" {
