@@ -25,7 +25,7 @@ rulebook.stet states the rules apart from the code that applies them. `Game.play
 - **The legal moves and offers are just those in the rules.** A throw limits a run by the fewest steps along the paths, and each turn gets its own throw, however many offers it has.
 - **A promise binds only the two who agreed to it,** until it's completed, broken or spoiled. It's broken just when a runner ends a turn neither in the partner's corner nor nearer to it. It's spoiled just when another child takes one of its corners.
 - **Nobody is forced to break a promise.** Until the bell there's always a legal move that breaks none (forecast.stet).
-- **A swap that's given as 100% is always completed,** before the bell, if both run at full speed, nobody breaks a promise and no other swap begins. That holds whatever is thrown and whatever the others do, and no other swap is given as 100% (chance.stet, advice.stet). The odds are worked out from the board alone, which holds no throw to come.
+- **A swap that's given as 100% is always completed,** before the bell, if both run at full speed, nobody breaks a promise and no other swap begins. That holds whatever is thrown and whatever the others do, and every swap that's as sure as that is given as 100% (chance.stet, advice.stet). The odds are worked out from the board alone, which holds no throw to come.
 - **Blame and losses fall where they should.** A broken promise gets one mark, against the child who broke it, and a completed swap counts once for each runner. Nothing else changes the tally. You lose points only while you're out on the chalk, to a partner who breaks a promise to you from a corner, and never more than a trick's worth or than you have.
 - **Computer children answer offers by the board and the public tally alone.** With the same board and tally, a child gives the same answer, whatever else has happened (contest.stet). The board is where everyone stands, the open promises, the points, the turn, the match's length and the die that's showing.
 - **They treat people and computers by the same standard.** With the same board, tally, open offer and refusals this turn, a computer child asks, answers and moves the same, whoever is a person and whatever the story says (contest.stet). It never offers or accepts a swap with someone it doesn't trust (mind.stet).
@@ -38,7 +38,7 @@ The proofs stop at the files that have vars or views, and take the constants as 
 - The amounts of points, the formula for trust, which paths there are, and who starts in which corner.
 - That the computer children's choices are sensible, that each chooses for its own advantage, and that each has the character that the first screen gives it. The claims would let them refuse every offer.
 - Odds below 100%, which are compared with a plain model for every way in which the children can stand, and when a refusal is called too risky.
-- All that the page draws and says, including the awards and every place but the first. A route is proved to pass through no corner, but that a runner is drawn along it is only tested.
+- All that the page draws and says, including the odds on each button, the markers, the awards and every place but the first. A route is proved to pass through no corner, but that a runner is drawn along it is only tested.
 - That the page gives the proved rules the right seats and actions, and replays a saved match in order, through pausing, reloading, leaving in mid-run and double clicks. Whole matches, for each number of people, are played on the page beside the rules.
 
 A saved match is checked as it's loaded. One that can't be read is dropped, and one with an action that the rules don't allow goes on from just before that action. If a save fails, the page says so, and play goes on.
@@ -48,7 +48,7 @@ A saved match is checked as it's loaded. One that can't be read is dropped, and 
 - The five sides are the five children, so the yard is a square.
 - A die sets how far a child can go. Without one, everyone would know which swaps must fail, and the middle child would never get out.
 - A child needs a promise to leave a corner, and may then enter only that swap's two corners. Without those rules, the neighbors raided each other's swaps.
-- An offer's odds are the worst case. They're the chance that the swap is completed before the bell, if the pair get as near to their goals as each throw allows, and every other child makes whichever move hurts it most, knowing no throw to come. Nobody breaks a promise, and no other swap begins. A computer child who trusts the asker but refuses calls it too risky just when they're under a half.
+- An offer's odds are the worst case. They're the chance that the swap is completed before the bell, if the pair get as near to their goals as each throw allows, and every other child makes whichever move hurts it most, knowing no throw to come. Nobody breaks a promise, and no other swap begins. Working them out took Chromium about 0.07 s with another swap under way, and 0.15 s in the hardest position. A computer child who trusts the asker but refuses calls it too risky just when they're under a half.
 - Each computer child has a fixed character, which the first screen gives. It sets how much the child cares for its name, its corner and its rivals' points, and is the same toward everyone. The child searches about two rounds ahead, and expects a partner to cheat as often as the tally suggests.
 - A second betrayal is final for the match. Swaps never rub out a mark.
 - The middle's head start is 10 points. Starting there is still meant as a handicap, which a rematch gives to the winner.

@@ -42,7 +42,9 @@ pub view Help(on.close) {
       "An offer’s odds are the worst case. They suppose that you both run as fast as the die allows, that every other child makes "
       "whichever move hurts your swap most, without knowing the throws to come, that nobody breaks a promise, and that no other swap begins."
     </p>
-    <p class="muted">"A match lasts as long as its tab: a reload keeps it, and closing the tab ends it."</p>
+    <p class="muted">
+      "A match lasts as long as its tab: a reload keeps it, and closing the tab ends it."
+    </p>
     <button class="primary" on.click={on.close()}>"Got it"</button>
   </dialog.Dialog>
 }
