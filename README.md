@@ -15,6 +15,25 @@ It's written in Stet, whose pages are experimental, and has only been tried in C
     slow/check_every_offer.sh         # compares every offer's odds with a plain model
     stet release                      # writes the site to site/dist
 
+## Truces
+
+Once a swap is agreed, before the asker moves, each child who has no corner, no promise and no truce gets one chance, in turn order from the asker. That child, the seller, passes, or offers a truce for 1, 3 or 5 points from each runner. The asker answers first, and then the partner. One refusal ends that offer, and the next seller gets a chance. If both accept, nobody else may offer, and the asker moves with the same throw. Offers, passes and answers change no score or trust.
+
+The seller has promised both runners to keep out of their swap's two corners, and otherwise moves and earns as any left-out child does. A truce ends in one of four ways.
+
+| | When | What comes of it |
+|-|-|-|
+| Paid | The swap is completed. | Each runner pays the price, once. Trust in the seller rises by 10 with each runner and 5 with the rest, capped as for a swap. It isn't counted as a swap, and rubs out no mark. |
+| Broken | The seller takes one of the two corners. | The swap is spoiled, and no points move. It's two broken promises, one to each runner. |
+| Left | The seller enters any other corner. | No pay and no mark. |
+| Lapsed | A runner breaks the swap, another child spoils it, or the bell rings. | No pay and no mark, and the seller is free at once. |
+
+The odds suppose that a truce that's already made is kept, and an offer to swap is shown without one of its own. The seller and each runner who answers see the odds without the truce and with it, and what it would pay or cost them.
+
+Computer children price, accept, keep and break truces for their own advantage, by the board, the price and the public tally alone. They never offer one to, or accept one from, a child whom they trust below 50%, and never buy one for a swap that's already 100%. They say why they refuse, and their passes take no time and aren't announced.
+
+A match that was saved before there were truces opens with the same places, points and tally.
+
 ## The rules that it keeps
 
 rulebook.stet states the rules apart from the code that applies them. `Game.play`, which makes every change to a match, is proved to do just what that says, for every offer, answer and move. These are proved, for every call that returns.
