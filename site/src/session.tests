@@ -49,6 +49,39 @@ test "a saved match opens with each refusal's reason as it was given, whatever t
   expect tab.texts(css(".story p")) == ["Bo refused Ada: it’s too risky.", "Playtime began."]
 }
 
+// The page wrote this before there were truces, but for who is a person. Two children were left out
+// when its last swap was agreed.
+const match_from_before_truces = [
+  `{"setup":{"people":["bo"],"in_middle":"dev","rounds":6},`,
+  `"throws":[3,3,3,1,1,1,1,3,3,3,1,1,3,3,3,1,3,1,2,1,3,1,1,1,3,2,3,1,1,2],"actions":[`,
+  `{"ask":"cleo"},"accept",{"move":"east"},{"ask":"effie"},"accept",{"move":"west"},`,
+  `{"move":"tree"},{"move":"middle"},{"move":"south"},{"move":"sandpit"},{"move":"bench"},`,
+  `{"ask":"ada"},"accept",{"move":"east"},{"move":"north"},{"move":"swings"},{"move":"sandpit"},`,
+  `{"move":"bench"},{"move":"tree"},{"move":"lane_north"},{"move":"swings"},{"move":"sandpit"},`,
+  `{"move":"bench"},{"move":"tree"},{"move":"ring_north"},{"move":"swings"},{"ask":"bo"},"accept",`,
+  `{"move":"south"},{"move":"bench"},{"ask":"effie"},"accept",{"move":"north"},`,
+  `{"move":"lane_north"},{"move":"tree"},{"move":"swings"}]}`,
+].join("")
+
+test "a match that was saved before truces opens with the same places, points and tally" {
+  tab = open_tab("/")
+  tab.store(:tab, "match", match_from_before_truces)
+
+  // The second time, it's read as this page has saved it.
+  for _ in 0..2 {
+    tab.reload()
+    for i, place in ["the swings", "the bench", "the top side", "the top lane", "the tree"] {
+      expect tab.is_visible(role(:img, "{Child.all[i].label} is at {place}"))
+    }
+
+    expect heading(tab) == "Bo’s turn" and scores(tab) == ["15", "20", "10", "12", "15"]
+    expect tab.texts(css(".trust")).chunks(4).map(row => row.join(" ")) == [
+      "70% 50% 70% 70%", "45% 70% 70% 75%", "85% 80% 80% 80%", "75% 75% 75% 75%", "80% 85% 80% 80%",
+    ]
+    expect tab.count(css(".marks path")) == 2
+  }
+}
+
 test "a damaged match is dropped" {
   tab = open_tab("/")
   tab.store(:tab, "match", `{"setup":{},"throws":[]}`)
