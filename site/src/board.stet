@@ -16,9 +16,18 @@ pub const head_start_points = 10
 
 pub type Roll = Int where 1 <= it <= 3
 pub type Rounds = Int where 1 <= it <= 99
+pub type Price = Int where it == 1 or it == 3 or it == 5
+
+pub const prices: [Price; 3] = [1, 3, 5]
 
 // One child's half of an agreed swap: to run from the corner `home` to the partner's, `goal`.
 pub data Promise { partner: Child, home: Spot, goal: Spot }
+
+// The seller's promise to keep out of a swap's two corners, for `price` points from each runner.
+pub data Truce { seller: Child, asker: Child, partner: Child, price: Price } where asker != partner
+
+pub type Fate = paid | broken | left | lapsed
+pub data TruceEnd { truce: Truce, fate: Fate }
 
 // What a move does to the mover's own promise.
 pub type Deed =
@@ -28,11 +37,18 @@ pub type Deed =
   | broke(partner: Child, taken: Int)
 
 // `foiled` is the pair whose swap ended because the mover took one of its corners.
-pub data Outcome { deed: Deed, foiled: (Child, Child)?, has_waited: Bool }
+pub data Outcome {
+  deed: Deed,
+  foiled: (Child, Child)?,
+  has_waited: Bool,
+  truce_end: TruceEnd? = none,
+}
 
 pub type Board {
   spots: [Spot; child_count],
   promises: [Promise?; child_count] = [none; child_count],
+  // There's never a second, since a swap beside this one leaves nobody over to sell it.
+  pub readonly truce: Truce? = none,
   earned: [Int; child_count],
   pub readonly turn: Size = 0,
   pub readonly rounds: Rounds,
@@ -73,6 +89,13 @@ pub type Board {
           or turns_until(partner, @turn) < turns_until(child, @turn))
     }
   }
+  // A truce stands only while its swap is under way and its seller is left out, and until the bell.
+  claim if @truce is some(truce) {
+    @promises[Int(truce.asker)]?.partner == truce.partner
+      and @promises[Int(truce.seller)] is none
+      and @spots[Int(truce.seller)].zone != :corner
+      and @turn < @rounds * child_count
+  }
   // Nobody is ever in debt, or has more than a far swap on every turn would have paid.
   claim every child: Child {
     0 <= @earned[Int(child)] <= head_start_points + @turn * far_swap_points
@@ -89,7 +112,7 @@ pub fn Board.new(in_middle: Child, rounds: Rounds, roll: Roll) -> Board {
     result.score(child) == if child == in_middle { head_start_points } else { 0 }
   }
 
-  claim every child: Child { result.promise(child) is none }
+  claim result.truce is none and every child: Child { result.promise(child) is none }
   claim result.turn == 0 and result.rounds == rounds and result.roll == roll
 
   var spots = [Spot.middle; child_count]
@@ -150,6 +173,41 @@ pub fn Board.agree(edit self, partner: Child) {
   @promises[Int(partner)] = Promise { partner: mover, home: there, goal: here }
 }
 
+// Whether this child could sell a truce to the mover's swap. The game says when one may be offered.
+pub fn Board.can_sell(self, seller: Child) -> Bool {
+  not @is_over()
+    and @truce is none
+    and @promise(@mover()) is not none
+    and @promise(seller) is none
+    and not @spot(seller).is_corner()
+}
+
+// The truce that `seller` would be offering at this price.
+pub fn Board.truce_from(self, seller: Child, price: Price) -> Truce {
+  proved require @can_sell(seller)
+
+  partner = @promise(@mover())?.partner else panic("a truce is sold to a swap")
+  Truce { seller, asker: @mover(), partner, price }
+}
+
+pub fn Board.with_truce(take self, seller: Child, price: Price) -> Board {
+  proved require @can_sell(seller)
+  claim rulebook.follows_sale(old self, seller, price, result)
+  claim identical(result, Board { ..old self, truce: result.truce })
+
+  @truce = @truce_from(seller, price)
+  self
+}
+
+// Whether the mover has sold a truce, and this is one of its two corners.
+pub fn Board.breaks_truce(self, to: Spot) -> Bool {
+  claim result == rulebook.breaks_truce(self, to)
+
+  truce = @truce else return false
+  truce.seller == @mover()
+    and (@promise(truce.asker)?.goal == to or @promise(truce.partner)?.goal == to)
+}
+
 // Nobody may guard a corner: with none free, the child who's left out has to head for the ring.
 pub fn Board.must_retreat(self) -> Bool {
   not @spot(@mover()).is_corner() and not yard.corners.any(corner => @is_free_corner(corner))
@@ -200,12 +258,34 @@ pub fn Board.outcome(self, to: Spot) -> Outcome {
   claim result.has_waited == rulebook.is_waiting(self, to)
   claim if result.deed is :swapped(_, points) { points == rulebook.swap_pay(self, to) }
   claim if not @is_over() and result.deed is :broke(_, taken) { taken == rulebook.loot(self, to) }
+  claim if result.truce_end is some(end) { end.truce == @truce }
+  claim result.truce_end?.fate == rulebook.truce_fate(self, to)
 
+  (deed, foiled) = (@deed(to), @foiled_by(to))
   Outcome {
-    deed: @deed(to),
-    foiled: @foiled_by(to),
+    deed,
+    foiled,
     has_waited: to == :middle and @promise(@mover()) is none,
+    truce_end: @truce_end(to, deed, foiled),
   }
+}
+
+fn Board.truce_end(self, to: Spot, deed: Deed, foiled: (Child, Child)?) -> TruceEnd? {
+  truce = try @truce
+  is_runner = @mover() == truce.asker or @mover() == truce.partner
+  is_spoiled = foiled is some((a, b)) and (a == truce.asker or b == truce.asker)
+  is_last_move = @turn + 1 == @rounds * child_count
+  fate: Fate = if is_runner and deed is :swapped(_, _) {
+    :paid
+  } else if @mover() == truce.seller and to.is_corner() {
+    if is_spoiled { :broken } else { :left }
+  } else if (is_runner and deed is :broke(_, _)) or is_spoiled or is_last_move {
+    :lapsed
+  } else {
+    return none
+  }
+
+  TruceEnd { truce, fate }
 }
 
 fn Board.deed(self, to: Spot) -> Deed {
@@ -242,10 +322,10 @@ pub fn Board.move(edit self, to: Spot) -> Outcome {
       and @spot(runner) == promise.goal
       and @spot(promise.partner) == promise.home)
 
-  // A swap pays both of them alike, and can't be paid again.
+  // A swap pays both of them alike, before any truce is paid for, and can't be paid again.
   claim if result.deed is :swapped(partner, points) {
     points > 0 and @promise(runner) is none and @promise(partner) is none and every child: Child {
-      @earned[Int(child)]
+      @earned[Int(child)] - rulebook.truce_pay(old self, to, child)
         == (old @earned)[Int(child)] + if child == runner or child == partner { points } else { 0 }
     }
   }
@@ -276,6 +356,15 @@ pub fn Board.move(edit self, to: Spot) -> Outcome {
       release(edit @promises, mover)
       @earned[Int(mover)] += taken
       @earned[Int(partner)] -= taken
+    }
+  }
+
+  if outcome.truce_end is some(TruceEnd { truce, fate }) {
+    @truce = none
+    if fate == :paid {
+      @earned[Int(truce.asker)] -= truce.price
+      @earned[Int(truce.partner)] -= truce.price
+      @earned[Int(truce.seller)] += 2 * truce.price
     }
   }
 

@@ -133,6 +133,87 @@ test "an unfinished swap is worth nothing at the bell, even to the runner who ha
   expect board.scores() == [0, 5, 5, 5, 10]
 }
 
+// Effie is on the top of the ring, and has sold a truce to Ada's swap. It's round 2.
+fn with_a_truce(partner: Child, price: Price = 3, rounds: Rounds = 12) -> Board {
+  var board = start(rounds: rounds)
+  board.play([:tree, :swings, :sandpit, :bench, :ring_north])
+  board.agree(partner)
+  board.with_truce(:effie, price)
+}
+
+test "each runner pays for a truce once, when the swap is completed, and the middle pays as well" {
+  price = prices[each(0..3)]
+  var board = with_a_truce(:cleo, price: price)
+  board.play([:east, :swings, :tree, :bench, :middle])
+  expect board.scores() == [0, 0, 0, 0, 12]
+  expect board.move(:sandpit).truce_end?.fate == :paid and board.truce is none
+  board.play([:swings, :tree, :bench, :ring_north, :sandpit])
+  expect board.scores() == [15 - price, 0, 15 - price, 0, 12 + 2 * price]
+}
+
+test "a seller who takes either corner breaks the truce and spoils the swap, for no points" {
+  var board = with_a_truce(:bo)
+  board.play([:north, :north, :sandpit, :bench])
+  outcome = board.move(each(Spot.tree, Spot.swings))
+  expect outcome.truce_end?.fate == :broken and outcome.foiled is not none
+  expect board.truce is none and board.promise(:ada) is none and board.scores() == [0, 0, 0, 0, 10]
+}
+
+test "another swap's trick or completion leaves a truce standing, and pays its seller nothing" {
+  var board = with_a_truce(:cleo)
+  board.play([:north])
+  board.agree(:dev)
+  board.play([:west, :east, each(Spot.swings, Spot.bench), :ring_north, :east, :south])
+  expect board.truce is not none and board.score(:effie) == 10
+}
+
+test "a seller who enters another corner leaves the truce, and the runners pay nothing" {
+  var board = with_a_truce(:cleo)
+  board.play([:east])
+  board.agree(:dev)
+  board.play([:west, :tree, :south])
+  expect board.move(:swings).truce_end?.fate == :left
+  expect board.move(:sandpit).truce_end is none and board.scores() == [15, 0, 15, 0, 10]
+}
+
+test "a truce lapses when either runner breaks the swap" {
+  var asker_stays = with_a_truce(:bo)
+  expect asker_stays.move(:tree).truce_end?.fate == :lapsed and asker_stays.truce is none
+
+  var partner_stays = with_a_truce(:bo)
+  partner_stays.play([:north])
+  expect partner_stays.move(:swings).truce_end?.fate == :lapsed
+  partner_stays.play([:sandpit, :bench])
+  expect partner_stays.move(:tree).truce_end is none and partner_stays.scores() == [0, 0, 0, 0, 10]
+}
+
+test "a truce lapses when another child spoils the swap" {
+  var board = start()
+  board.play([:tree, :swings])
+  board.agree(:dev)
+  board.play([:ring_east, :bench, :middle])
+  board.agree(:bo)
+  board = board.with_truce(:effie, 5)
+  board.play([:north, :north])
+  expect board.move(:swings).truce_end?.fate == :lapsed and board.scores() == [0, 0, 0, 0, 12]
+}
+
+test "a truce lapses at the bell" {
+  var board = with_a_truce(:cleo, rounds: 3)
+  board.play([:north, :swings, :tree, :bench, :ring_north, :east, :swings, :tree, :bench])
+  expect board.move(:ring_north).truce_end?.fate == :lapsed and board.truce is none
+  expect board.scores() == [0, 5, 5, 5, 10]
+}
+
+test "a swap that the very last move completes still pays for its truce" {
+  var board = Board(:ada, 2, 3)
+  board.play([:middle, :tree, :swings, :sandpit])
+  board.agree(:dev)
+  board = board.with_truce(:ada, 5)
+  board.play([:south, :middle, :tree, :swings, :bench])
+  expect board.move(:sandpit).truce_end?.fate == :paid and board.scores() == [24, 5, 5, 10, 10]
+}
+
 // Every way in which the other three could stand and be bound, in the first round, when `asker` is
 // at `home` and is about to ask `partner` at `goal`.
 pub fn boards_for_offer(

@@ -2,7 +2,7 @@
 // looks only at what the players can see, and calls none of the code that judges a move, so that
 // one slip can't change both.
 import ./board {
-  Board, Promise, bell_points, far_swap_points, near_swap_points, trick_points, waiting_points,
+  Board, Fate, Price, Promise, Truce, bell_points, far_swap_points, near_swap_points, trick_points, waiting_points,
 }
 import ./children { Child, child_count }
 import ./tally { Tally }
@@ -27,6 +27,7 @@ pub spec fn may_offer(board: Board, partner: Child) -> Bool {
 pub spec fn follows_agreement(before: Board, partner: Child, after: Board) -> Bool {
   asker = before.mover()
   (after.turn, after.rounds, after.roll) == (before.turn, before.rounds, before.roll)
+    and after.truce == before.truce
     and every child: Child {
       other = if child == asker { partner } else { asker }
       promise = Promise { partner: other, home: before.spot(child), goal: before.spot(other) }
@@ -34,6 +35,19 @@ pub spec fn follows_agreement(before: Board, partner: Child, after: Board) -> Bo
         and after.score(child) == before.score(child)
         and after.promise(child)
           == if child == asker or child == partner { some(promise) } else { before.promise(child) }
+    }
+}
+
+// A sale binds the seller to the mover's swap, at its price, and does nothing else.
+pub spec fn follows_sale(before: Board, seller: Child, price: Price, after: Board) -> Bool {
+  (after.turn, after.rounds, after.roll) == (before.turn, before.rounds, before.roll)
+    and after.truce is some(truce)
+    and (truce.seller, truce.asker, truce.price) == (seller, before.mover(), price)
+    and is_partner(before, truce.partner)
+    and every child: Child {
+      after.spot(child) == before.spot(child)
+        and after.score(child) == before.score(child)
+        and after.promise(child) == before.promise(child)
     }
 }
 
@@ -93,6 +107,33 @@ spec fn ends_promise(board: Board, to: Spot, child: Child) -> Bool {
   }
 }
 
+spec fn is_buyer(truce: Truce, child: Child) -> Bool {
+  child == truce.asker or child == truce.partner
+}
+
+// The seller has promised to keep out of the swap's two corners.
+pub spec fn breaks_truce(board: Board, to: Spot) -> Bool {
+  board.truce is some(truce)
+    and board.mover() == truce.seller
+    and spoils_swap(board, to, truce.asker)
+}
+
+// How a move ends the truce that's standing, if it does. The last move is made before the bell.
+pub spec fn truce_fate(board: Board, to: Spot) -> Fate? {
+  truce = try board.truce
+  if is_buyer(truce, board.mover()) and completes_swap(board, to) { return :paid }
+  if breaks_truce(board, to) { return :broken }
+  if board.mover() == truce.seller and to.zone == :corner { return :left }
+  if ends_promise(board, to, truce.asker) or turns_left(board) == 1 { :lapsed } else { none }
+}
+
+// What a child gets from a truce, or pays for one.
+pub spec fn truce_pay(board: Board, to: Spot, child: Child) -> Int {
+  truce = board.truce else return 0
+  if truce_fate(board, to) != :paid { return 0 }
+  if child == truce.seller { 2 * truce.price } else if is_buyer(truce, child) { -truce.price } else { 0 }
+}
+
 // Only a child who has no promise to keep is paid for ending a turn in the very middle.
 pub spec fn is_waiting(board: Board, to: Spot) -> Bool {
   to == :middle and board.promise(board.mover()) is none
@@ -140,16 +181,17 @@ spec fn gain(board: Board, to: Spot, child: Child) -> Int {
     0
   }
 
-  from_move + bell_pay(board, to, child)
+  from_move + truce_pay(board, to, child) + bell_pay(board, to, child)
 }
 
-// All that a move does to the board. It can end a promise, but never makes one or changes its
-// corners.
+// All that a move does to the board. It can end a promise or a truce, but never makes one or changes
+// its terms.
 pub spec fn follows_move(before: Board, to: Spot, after: Board) -> Bool {
   after.turn == before.turn + 1
     and after.rounds == before.rounds
     and after.is_over() == (turns_left(after) == 0)
     and Int(after.mover()) == (Int(before.mover()) + 1) % child_count
+    and after.truce == (if truce_fate(before, to) is none { before.truce } else { none })
     and every child: Child {
       after.spot(child) == spot_after(before, to, child)
         and after.score(child) == before.score(child) + gain(before, to, child)
