@@ -113,13 +113,13 @@ pub fn Game.play(edit self, action: Action, next_roll: Roll) -> Bool {
       == (old @tally).broken((old @board).mover(), victim) + 1
   }
 
-  // Nobody gets a mark except by their own move, and against the child whom they'd promised.
+  // Nobody gets a mark except by their own move, and against a child whom they'd promised.
   claim every a: Child {
     every b: Child {
       @tally.broken(a, b) == (old @tally).broken(a, b)
         or (action is :move(_)
           and a == (old @board).mover()
-          and (old @board).promise(a)?.partner == b)
+          and (earlier.promise(a)?.partner == b or rulebook.has_sold_to(earlier, a, b)))
     }
   }
 
@@ -145,6 +145,7 @@ pub fn Game.play(edit self, action: Action, next_roll: Roll) -> Bool {
       outcome = @board.move(to)
       @board.roll = next_roll
       @tally.record(mover, outcome.deed)
+      if outcome.truce_end is some(end) { @tally.record_truce(end) }
       @refusers.clear()
       @events.push(:moved(mover, from, to, outcome))
     }

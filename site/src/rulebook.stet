@@ -111,6 +111,10 @@ spec fn is_buyer(truce: Truce, child: Child) -> Bool {
   child == truce.asker or child == truce.partner
 }
 
+pub spec fn has_sold_to(board: Board, seller: Child, runner: Child) -> Bool {
+  board.truce is some(truce) and seller == truce.seller and is_buyer(truce, runner)
+}
+
 // The seller has promised to keep out of the swap's two corners.
 pub spec fn breaks_truce(board: Board, to: Spot) -> Bool {
   board.truce is some(truce)
@@ -200,16 +204,21 @@ pub spec fn follows_move(before: Board, to: Spot, after: Board) -> Bool {
     }
 }
 
-// All that a move does to the tally: a mark for a broken promise, or a swap for each runner.
+// All that a move does to the tally: a mark for each broken promise, a swap for each runner, and a
+// truce that's been paid for.
 pub spec fn chalks_up_move(board: Board, to: Spot, before: Tally, after: Tally) -> Bool {
   every a: Child {
     every b: Child {
       a_runs_for_b = a == board.mover() and is_partner(board, b)
       b_runs_for_a = b == board.mover() and is_partner(board, a)
-      is_mark = breaks_promise(board, to) and a_runs_for_b
+      a_sold_to_b = has_sold_to(board, a, b)
+      is_mark =
+        (breaks_promise(board, to) and a_runs_for_b) or (breaks_truce(board, to) and a_sold_to_b)
+      is_kept = truce_fate(board, to) == :paid and a_sold_to_b
       is_swap = completes_swap(board, to) and (a_runs_for_b or b_runs_for_a)
       after.broken(a, b) == before.broken(a, b) + (if is_mark { 1 } else { 0 })
         and after.swapped(a, b) == before.swapped(a, b) + (if is_swap { 1 } else { 0 })
+        and after.kept(a, b) == before.kept(a, b) + (if is_kept { 1 } else { 0 })
     }
   }
 }

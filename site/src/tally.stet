@@ -1,5 +1,5 @@
 // The public record of who has kept and broken promises, and the trust that follows from it.
-import ./board { Deed }
+import ./board { Deed, TruceEnd }
 import ./children { Child, child_count }
 
 pub const first_trust = 75
@@ -19,6 +19,8 @@ pub type Trust = Int where least_trust <= it <= most_trust
 pub type Tally {
   breaks: [[Size; child_count]; child_count] = [[0; child_count]; child_count],
   swaps: [[Size; child_count]; child_count] = [[0; child_count]; child_count],
+  // The truces that each seller has been paid for, by each runner.
+  truces: [[Size; child_count]; child_count] = [[0; child_count]; child_count],
 }
   // A swap is on the record of both its runners.
   claim every a: Child {
@@ -27,7 +29,9 @@ pub type Tally {
 
 pub fn Tally.new() -> Tally {
   claim every a: Child {
-    every b: Child { result.broken(a, b) == 0 and result.swapped(a, b) == 0 }
+    every b: Child {
+      result.broken(a, b) == 0 and result.swapped(a, b) == 0 and result.kept(a, b) == 0
+    }
   }
 
   Tally {}
@@ -38,6 +42,8 @@ pub fn Tally.broken(self, breaker: Child, victim: Child) -> Int {
 }
 
 pub fn Tally.swapped(self, a: Child, b: Child) -> Int { @swaps[Int(a)][Int(b)] }
+
+pub fn Tally.kept(self, seller: Child, runner: Child) -> Int { @truces[Int(seller)][Int(runner)] }
 
 pub fn Tally.broken_by(self, child: Child) -> Int {
   claim result == Child.all.sum(victim => @broken(child, victim))
@@ -51,8 +57,16 @@ pub fn Tally.swaps_by(self, child: Child) -> Int {
   @swaps[Int(child)].sum()
 }
 
+// Each truce was kept for two runners.
+pub fn Tally.truces_by(self, seller: Child) -> Int {
+  claim result == Child.all.sum(runner => @kept(seller, runner)) / 2
+
+  @truces[Int(seller)].sum() / 2
+}
+
 pub fn Tally.record(edit self, mover: Child, deed: Deed) {
   proved require if deed is :swapped(partner, _) { partner != mover }
+  claim identical(@truces, old @truces)
 
   // A broken promise gets just one mark, against the child who broke it, and no mark is rubbed out.
   claim every a: Child {
@@ -81,13 +95,35 @@ pub fn Tally.record(edit self, mover: Child, deed: Deed) {
   }
 }
 
+pub fn Tally.record_truce(edit self, end: TruceEnd) {
+  // A truce counts once with each runner, if it's paid or broken, and never as a swap.
+  claim identical(@swaps, old @swaps)
+  claim every a: Child {
+    every b: Child {
+      is_theirs = a == end.truce.seller and (b == end.truce.asker or b == end.truce.partner)
+      @broken(a, b)
+          == (old self).broken(a, b) + (if is_theirs and end.fate == :broken { 1 } else { 0 })
+        and @kept(a, b)
+          == (old self).kept(a, b) + (if is_theirs and end.fate == :paid { 1 } else { 0 })
+    }
+  }
+
+  for runner in [end.truce.asker, end.truce.partner] {
+    match end.fate {
+      :paid => @truces[Int(end.truce.seller)][Int(runner)] += 1
+      :broken => @breaks[Int(end.truce.seller)][Int(runner)] += 1
+      :left | :lapsed => {}
+    }
+  }
+}
+
 // How likely `judge` thinks it is, in percent, that `other` will keep a promise. Every child is
 // judged by this one formula. Goodwill is capped before the marks are taken off, so that a long
-// friendship can't be saved up to pay for tricks.
+// friendship can't be saved up to pay for tricks. A paid truce earns as much of it as a swap.
 pub fn Tally.trust(self, judge: Child, other: Child) -> Trust {
-  (swaps, breaks) = (@swapped(other, judge), @broken(other, judge))
-  goodwill =
-    swaps * gain_from_swapping_with_me + (@swaps_by(other) - swaps) * gain_from_swapping_with_others
+  (deals, breaks) = (@swapped(other, judge) + @kept(other, judge), @broken(other, judge))
+  other_deals = @swaps_by(other) + @truces_by(other) - deals
+  goodwill = deals * gain_from_swapping_with_me + other_deals * gain_from_swapping_with_others
   grudge =
     breaks * cost_of_breaking_with_me + (@broken_by(other) - breaks) * cost_of_breaking_with_others
   max(least_trust, min(most_trust, first_trust + goodwill) - grudge)
@@ -108,6 +144,8 @@ pub proof fn trust_goes_by_the_record(
   require tally.broken_by(a) == tally.broken_by(b) and tally.swaps_by(a) == tally.swaps_by(b)
   require tally.broken(a, judge) == tally.broken(b, other_judge)
   require tally.swapped(a, judge) == tally.swapped(b, other_judge)
+  require tally.truces_by(a) == tally.truces_by(b)
+    and tally.kept(a, judge) == tally.kept(b, other_judge)
   claim tally.trust(judge, a) == tally.trust(other_judge, b)
 }
 
@@ -120,13 +158,14 @@ pub proof fn a_better_record_is_trusted_no_less(
 ) {
   require every other: Child {
     better.swapped(child, other) >= worse.swapped(child, other)
+      and better.kept(child, other) >= worse.kept(child, other)
       and better.broken(child, other) <= worse.broken(child, other)
   }
 
   claim better.trust(judge, child) >= worse.trust(judge, child)
 }
 
-// The children remember: no number of swaps wins back a child who has been cheated twice.
+// The children remember: no number of swaps or truces wins back a child who has been cheated twice.
 pub proof fn a_second_betrayal_is_never_forgiven(tally: Tally, victim: Child, breaker: Child) {
   require tally.broken(breaker, victim) >= 2
   claim not tally.trusts(victim, breaker)

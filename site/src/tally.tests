@@ -1,3 +1,5 @@
+import ./board { Fate, Truce }
+
 test "a broken promise costs most with its victim, and a little with those who watched" {
   var tally = Tally()
   tally.record(:bo, :broke(:ada, 0))
@@ -24,4 +26,29 @@ test "an old friend is forgiven once, and never twice" {
   expect tally.trust(:ada, :bo) == 60
   tally.record(:bo, :broke(:ada, 5))
   expect tally.trust(:ada, :bo) == 25
+}
+
+// Effie has sold a truce to Ada and Cleo.
+fn Tally.end_truce(edit self, fate: Fate) {
+  @record_truce(TruceEnd {
+    truce: Truce { seller: :effie, asker: :ada, partner: :cleo, price: 3 },
+    fate,
+  })
+}
+
+fn trust_after(fates: List<Fate>) -> List<Int> {
+  var tally = Tally()
+  for fate in fates { tally.end_truce(fate) }
+  expect Child.all.all(child => tally.swaps_by(child) == 0)
+  expect Child.effie.others().all(other => tally.trust(:effie, other) == 75)
+  Child.effie.others().map(judge => tally.trust(judge, :effie))
+}
+
+test trust_after {
+  [:paid]                                      => [85, 80, 85, 80]
+  [:paid, :paid, :paid]                        => [95, 90, 95, 90]
+  [:broken]                                    => [30, 55, 30, 55]
+  [:broken, :paid]                             => [40, 60, 40, 60]
+  [:paid, :paid, :paid, :paid, :paid, :broken] => [50, 75, 50, 75]
+  [:left, :lapsed]                             => [75, 75, 75, 75]
 }
