@@ -1,5 +1,5 @@
 // The odds on an offer, which are the worst case: the pair run as fast as they can, and every other
-// child does whatever hurts their swap most, short of breaking a promise.
+// child does whatever hurts their swap most, short of breaking a promise or a truce.
 import ./board { Board, Promise }
 import ./children { Child }
 import ./rulebook { is_sure, is_sure_after, turns_left }
@@ -21,9 +21,24 @@ pub fn swap_chance(board: Board, partner: Child) -> Chance {
     }
   }
 
-  var agreed = copy board, swap = Swap { runner: partner }
+  var agreed = copy board
   agreed.agree(partner)
-  swap.chance_after_throw(agreed)
+  agreed_chance(agreed, partner)
+}
+
+// The same for a swap that `runner` has already agreed.
+pub fn agreed_chance(board: Board, runner: Child) -> Chance {
+  claim (result == certain) == is_sure(board, runner)
+
+  var swap = Swap { runner }
+  swap.chance_after_throw(board)
+}
+
+// The chance of the mover's swap, if it had this seller's truce. The price makes no difference.
+pub fn truce_chance(board: Board, seller: Child) -> Chance {
+  proved require board.can_sell(seller)
+
+  agreed_chance(board.with_truce(seller, 1), board.mover())
 }
 
 // The swap that `runner` has promised, and its chance before the throw on each board seen so far.
@@ -102,7 +117,7 @@ fn Swap.is_supposed(self, board: Board, to: Spot) -> Bool {
   proved require board.can_move(to)
   claim result == rulebook.is_supposed(board, @runner, to)
 
-  Promise { goal, .. } = board.promise(board.mover()) else return true
+  Promise { goal, .. } = board.promise(board.mover()) else return not board.breaks_truce(to)
   if board.outcome(to).deed is :broke(_, _) { return false }
   not @is_pairs_turn(board)
     or not Spot.all.any(

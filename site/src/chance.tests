@@ -1,4 +1,4 @@
-import ./board { Rounds, boards_for_offer }
+import ./board { Rounds, Truce, boards_for_offer }
 import ./contest { Contest }
 import ./forecast { rolls }
 import ./helpers { deal, game_after, moves, random_match }
@@ -6,7 +6,7 @@ import ./helpers { deal, game_after, moves, random_match }
 // A plain model of the odds, from the Rules' words. It tries every move on every throw, and judges
 // by where the pair stands. `seen` has the chance from each position, before its throw.
 type Model { asker: Child, promise: Promise, seen: Map<Position, F64> = Map() }
-data Position { spots: List<Spot>, promises: List<Promise?>, turn: Int }
+data Position { spots: List<Spot>, promises: List<Promise?>, truce: Truce?, turn: Int }
 
 fn Model.new(board: Board, partner: Child) -> Model {
   asker = board.mover()
@@ -15,6 +15,11 @@ fn Model.new(board: Board, partner: Child) -> Model {
 
 fn Model.chance(edit self, board: Board) -> F64 {
   var choices = board.moves().filter(to => board.outcome(to).deed is not :broke(_, _))
+  if board.truce is some(truce) and truce.seller == board.mover() {
+    closed = board.promise(truce.partner) else panic("a truce has a swap")
+    choices.retain(to => to != closed.home and to != closed.goal)
+  }
+
   if board.mover() == @asker or board.mover() == @promise.partner {
     goal = if board.mover() == @asker { @promise.goal } else { @promise.home }
     nearest = board.moves().map(to => distance(to, goal)).min()
@@ -37,6 +42,7 @@ fn Model.chance_after(edit self, take board: Board, to: Spot) -> F64 {
   position = Position {
     spots: Child.all.map(child => board.spot(child)),
     promises: Child.all.map(child => board.promise(child)),
+    truce: board.truce,
     turn: board.turn,
   }
 
@@ -61,6 +67,9 @@ fn expect_plain_odds(board: Board, partner: Child) {
   var agreed = copy board, model = Model(board, partner)
   agreed.agree(partner)
   expect is_about(swap_chance(board, partner), model.chance(agreed))
+  for seller in Child.all.filter(child => agreed.can_sell(child)) {
+    expect is_about(truce_chance(agreed, seller), model.chance(agreed.with_truce(seller, 5)))
+  }
 }
 
 test "an offer's odds agree with a plain model, wherever Effie waits and however near the bell is" {
@@ -93,6 +102,7 @@ fn expect_plain_odds_on_every_board(
   boards = boards_for_offer(asker, home, partner, goal, rounds)
   expect boards.size > 3000
     and boards.any(board => Child.all.any(child => board.promise(child) is not none))
+  expect boards.any(board => board.truce is not none)
 
   // The boards lead to the same positions, so they share what's been worked out.
   var swap = Swap { runner: partner }, model = Model(boards[0], partner)
@@ -101,6 +111,10 @@ fn expect_plain_odds_on_every_board(
       var agreed = board.with_roll(roll)
       agreed.agree(partner)
       expect is_about(swap.chance_after_throw(agreed), model.chance(agreed))
+      for seller in Child.all.filter(child => agreed.can_sell(child)) {
+        sold = agreed.with_truce(seller, 1)
+        expect is_about(swap.chance_after_throw(sold), model.chance(sold))
+      }
     }
   }
 }

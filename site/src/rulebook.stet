@@ -227,11 +227,12 @@ spec fn is_pairs_turn(board: Board, runner: Child) -> Bool {
   board.mover() == runner or is_partner(board, runner)
 }
 
-// The moves that the odds on a runner's swap allow for. Nobody breaks a promise, and the swap's own
-// pair get as near to their goals as they can.
+// The moves that the odds on a runner's swap allow for. Nobody breaks a promise or a truce, and the
+// swap's own pair get as near to their goals as they can.
 pub spec fn is_supposed(board: Board, runner: Child, to: Spot) -> Bool {
   is_legal(board, to)
     and not breaks_promise(board, to)
+    and not breaks_truce(board, to)
     and if is_pairs_turn(board, runner) and board.promise(board.mover()) is some(promise) {
       every other: Spot {
         not is_legal(board, other) or distance(to, promise.goal) <= distance(other, promise.goal)
