@@ -238,8 +238,12 @@ pub fn boards_for_offer(
       for second in others.filter(child => child != first) {
         if unbound.with_swap(first, corners[0], second, corners[1]) is some(bound) {
           boards.push(bound)
-          seller = others.first_where(child => child != first and child != second) else panic("there are three")
-          boards.push(Board { ..bound, truce: Truce { seller, asker: first, partner: second, price: 1 } })
+          seller = others.first_where(child => child != first and child != second)
+            else panic("there are three")
+          boards.push(Board {
+            ..bound,
+            truce: Truce { seller, asker: first, partner: second, price: 1 },
+          })
         }
       }
     }

@@ -135,7 +135,7 @@ test "the search stays small when three children wait in the middle, and the swa
       + moves([:east, :ring_south, :bench, :south])
       + moves([:tree, :middle, :middle, :bench, :sandpit])
       + moves([:tree, :middle, :middle])
-      + deal(:effie)
+      + deal(:effie, sellers: 2)
       + moves([:ring_south, :sandpit])
       + moves([:tree, :middle, :middle, :middle, :sandpit])
   ).board.with_roll(1)

@@ -15,8 +15,27 @@ pub data Setup is Json {
 pub fn Setup.is_person(self, child: Child) -> Bool { @people.has(child) }
 
 // There's a throw for each turn. They stay here, out of the children's sight, until they're due.
-pub data Contest is Json { setup: Setup, throws: List<Roll>, actions: List<Action> = [] }
+pub data Contest {
+  setup: Setup,
+  throws: List<Roll>,
+  actions: List<Action> = [],
+  // A match that was saved before there were truces has no passes, until it's been loaded.
+  lacks_passes: Bool = false,
+} where throws.size == setup.rounds * child_count
+
+pub Contest is Json {
+  is_saved = true
+  version = 2
+
+  fn upgrade(take old: ContestV1) -> Contest {
+    Contest { setup: old.setup, throws: old.throws, actions: old.actions, lacks_passes: true }
+  }
+}
+
+data ContestV1 { setup: Setup, throws: List<Roll>, actions: List<Action> = [] }
   where throws.size == setup.rounds * child_count
+
+pub ContestV1 is Json
 
 pub fn Contest.game(self) -> Game {
   // Each turn gets its own throw, and no offer or refusal can bring a better one.
@@ -32,16 +51,30 @@ pub fn Contest.game(self) -> Game {
 }
 
 // The match as far as its first illegal action. An action doesn't name its child, so those that
-// follow would be played for the wrong children.
+// follow would be played for the wrong children. If it lacks passes, every seller is taken to have
+// passed wherever the asker went on to move.
 pub fn Contest.before_damage(self) -> Contest {
+  var sound = Contest { ..self, actions: [], lacks_passes: false }
   var game = Game(@setup.in_middle, @setup.rounds, @throws[0])
-  for done, action in @actions {
-    if not game.play(action, @next_throw(game)) {
-      return Contest { ..self, actions: @actions[..done] }
+  for action in @actions {
+    while @lacks_passes and action is :move(_) and game.play(:pass, @next_throw(game)) {
+      sound.actions.push(:pass)
     }
+
+    if not game.play(action, @next_throw(game)) { break }
+    sound.actions.push(action)
   }
 
-  self
+  sound
+}
+
+// A computer child's pass takes no time, so it's made along with whatever gave it the chance.
+pub fn Contest.with_computer_passes(take self) -> Contest {
+  loop {
+    game = @game()
+    if game.bargain is none or automatic_action(@setup, game) != :pass { return self }
+    @actions.push(:pass)
+  }
 }
 
 // The last move has no throw after it, and is given the first again.
@@ -97,7 +130,9 @@ pub proof fn people_and_computers_are_treated_alike(
 ) {
   require not setup.people.has(game.actor()) and not other_setup.people.has(other.actor())
   require identical(game.board, other.board) and identical(game.tally, other.tally)
-  require game.asked == other.asked and game.refusers == other.refusers
+  require game.asked == other.asked
+    and game.refusers == other.refusers
+    and game.bargain == other.bargain
   claim automatic_action(setup, game) == automatic_action(other_setup, other)
 }
 

@@ -20,7 +20,7 @@ test "however erratically people play, the page acts legally and no promise has 
 
 test "each turn gets its own throw, however many offers it has" {
   var contest = Contest { setup: Setup { rounds: 2 }, throws: [1, 2, 3, 1, 1, 1, 1, 1, 1, 1] }
-  contest.actions = [:ask(:bo), :refuse(:unsaid), :ask(:dev), :accept]
+  contest.actions = [:ask(:bo), :refuse(:unsaid), :ask(:dev), :accept, :pass]
   expect contest.game().board.roll == 1
   contest.actions.push(:move(:west))
   expect contest.game().board.roll == 2

@@ -2,12 +2,12 @@
 // which children are people, though the reasons in its story can show that.
 import json { Json }
 import ./board { Board, Outcome, Roll, Rounds }
-import ./children { Child }
+import ./children { Child, child_count }
 import ./rulebook
 import ./tally { Tally }
 import ./yard { Spot }
 
-pub type Action = ask(Child) | accept | refuse(Reason) | move(Spot)
+pub type Action = ask(Child) | accept | refuse(Reason) | move(Spot) | pass
 pub Action is Json
 
 // A computer child says why it refuses, and a person doesn't have to.
@@ -20,6 +20,9 @@ pub type Event =
   | refused(asker: Child, partner: Child, reason: Reason)
   | moved(child: Child, from: Spot, to: Spot, outcome: Outcome)
 
+// A left-out child's one chance to sell a truce to the swap that has just been agreed.
+pub data Bargain { seller: Child }
+
 pub type Game {
   pub readonly board: Board,
   pub readonly tally: Tally = Tally(),
@@ -27,28 +30,35 @@ pub type Game {
   pub readonly asked: Child? = none,
   // Those who have said no during this turn, and can't be asked again until the next.
   pub readonly refusers: List<Child> = [],
+  pub readonly bargain: Bargain? = none,
   pub readonly events: List<Event> = [],
 }
   claim if @asked is some(partner) { @board.can_agree(partner) }
+  claim if @bargain is some(bargain) { @board.can_sell(bargain.seller) }
 
 pub fn Game.new(in_middle: Child, rounds: Rounds, roll: Roll) -> Game {
   claim identical(result.board, Board(in_middle, rounds, roll)) and identical(result.tally, Tally())
   claim result.asked is none and result.refusers.is_empty() and result.events.is_empty()
+  claim result.bargain is none
 
   Game { board: Board(in_middle, rounds, roll) }
 }
 
 // The child whom everyone is waiting for.
 pub fn Game.actor(self) -> Child {
-  claim if @asked is none { result == @board.mover() } else { result == @asked }
+  claim if @asked is none and @bargain is none { result == @board.mover() }
+  claim if @asked is not none { result == @asked }
+  claim if @bargain is some(bargain) { result == bargain.seller }
 
+  if @bargain is some(bargain) { return bargain.seller }
   @asked else @board.mover()
 }
 
 pub fn Game.allows(self, action: Action) -> Bool {
   // An offer has to be answered before anything else is done.
   claim if @asked is not none { result == (action is :accept | :refuse(_)) }
-  claim if @asked is none {
+  claim if @bargain is not none { result == (action == :pass) }
+  claim if @asked is none and @bargain is none {
     result
       == ((action is :move(to) and rulebook.is_legal(@board, to))
         or (action is :ask(partner)
@@ -56,10 +66,12 @@ pub fn Game.allows(self, action: Action) -> Bool {
           and not @refusers.has(partner)))
   }
 
+  if @bargain is not none { return action == :pass }
   match action {
     :ask(partner) => @asked is none and @board.can_agree(partner) and not @refusers.has(partner)
     :accept | :refuse(_) => @asked is not none
     :move(to) => @asked is none and @board.can_move(to)
+    :pass => false
   }
 }
 
@@ -71,7 +83,7 @@ pub fn Game.play(edit self, action: Action, next_roll: Roll) -> Bool {
   claim result == old @allows(action)
   claim result or identical(self, old self)
 
-  // These four say all that each action does. An offer or a refusal binds nobody and costs nothing.
+  // These say all that each action does. An offer or a refusal binds nobody and costs nothing.
   claim if result and action is :ask(partner) {
     identical(self, Game { ..old self, asked: partner, events: @events })
       and @events == old @events + [Event.asked(earlier.mover(), partner)]
@@ -84,9 +96,22 @@ pub fn Game.play(edit self, action: Action, next_roll: Roll) -> Bool {
   }
 
   claim if result and action == :accept and old @asked is some(partner) {
-    identical(self, Game { ..old self, asked: none, board: @board, events: @events })
+    identical(self, Game {
+      ..old self,
+      asked: none,
+      board: @board,
+      bargain: @bargain,
+      events: @events,
+    })
       and rulebook.follows_agreement(earlier, partner, @board)
+      and rulebook.is_next_seller(@board, earlier.mover(), @bargain?.seller)
       and @events == old @events + [Event.accepted(earlier.mover(), partner)]
+  }
+
+  // A pass isn't part of the story.
+  claim if result and action == :pass and old @bargain is some(bargain) {
+    identical(self, Game { ..old self, bargain: @bargain })
+      and rulebook.is_next_seller(earlier, bargain.seller, @bargain?.seller)
   }
 
   claim if result and action is :move(to) {
@@ -94,6 +119,7 @@ pub fn Game.play(edit self, action: Action, next_roll: Roll) -> Bool {
       and rulebook.chalks_up_move(earlier, to, old @tally, @tally)
       and @board.roll == next_roll
       and @asked is none
+      and @bargain is none
       and @refusers.is_empty()
       and @events
         == old @events
@@ -133,6 +159,7 @@ pub fn Game.play(edit self, action: Action, next_roll: Roll) -> Bool {
     :accept => {
       partner = @asked.take() else panic("an answer follows an offer")
       @board.agree(partner)
+      @bargain = next_bargain(@board, mover)
       @events.push(:accepted(mover, partner))
     }
     :refuse(reason) => {
@@ -140,6 +167,7 @@ pub fn Game.play(edit self, action: Action, next_roll: Roll) -> Bool {
       @refusers.push(partner)
       @events.push(:refused(mover, partner, reason))
     }
+    :pass => @bargain = next_bargain(@board, @actor())
     :move(to) => {
       from = @board.spot(mover)
       outcome = @board.move(to)
@@ -152,4 +180,15 @@ pub fn Game.play(edit self, action: Action, next_roll: Roll) -> Bool {
   }
 
   true
+}
+
+// The chance that follows `last`'s, in turn order, until it comes round to the asker again.
+fn next_bargain(board: Board, last: Child) -> Bargain? {
+  for step in 1..child_count {
+    seller = Child.all[(Int(last) + step) % child_count]
+    if seller == board.mover() { break }
+    if board.can_sell(seller) { return Bargain { seller } }
+  }
+
+  none
 }

@@ -1,4 +1,5 @@
 import ./board
+import ./helpers { cleo_left_out, deal, game_after, moves }
 import ./yard
 
 test "nobody moves or asks again while an offer waits for its answer" {
@@ -6,7 +7,7 @@ test "nobody moves or asks again while an offer waits for its answer" {
   expect not game.play(:accept, 1)
   expect game.play(:ask(:bo), 1) and game.actor() == :bo
   expect not game.play(:ask(:dev), 1) and not game.play(:move(:north), 1)
-  expect game.play(:accept, 1) and game.actor() == :ada
+  expect game.play(:accept, 1) and game.play(:pass, 1) and game.actor() == :ada
   expect not game.play(:ask(:dev), 1)
   expect game.play(:move(:north), 1) and game.board.roll == 1
 }
@@ -23,12 +24,31 @@ test "the child in the middle can't be asked" {
   expect not Game(:effie, 12, 2).allows(:ask(:effie))
 }
 
+test "the asker can't move until each seller has had one chance, in turn order from the asker" {
+  // Ada has run off to the ring, so she and Effie are both left out when Bo asks Cleo.
+  var game = game_after(deal(:bo) + moves([:ring_north]) + [Action.ask(:cleo), :accept])
+  (board, events) = (copy game.board, copy game.events)
+  for seller in [Child.effie, :ada] {
+    expect game.actor() == seller and not game.allows(:move(:east)) and not game.allows(:accept)
+    expect game.play(:pass, 1)
+  }
+
+  expect game.actor() == :bo and game.allows(:move(:east)) and not game.allows(:pass)
+  expect game.board == board and game.events == events and game.tally.broken_by(:effie) == 0
+}
+
+test "a runner who is out on the chalk gets no chance to sell a truce" {
+  var game = game_after(deal(:cleo) + moves([:east]) + [Action.ask(:dev), :accept])
+  expect game.actor() == :effie and game.play(:pass, 1) and game.actor() == :bo
+}
+
 // A choice mostly follows any promise, since runners who wander would hardly ever finish a swap.
 fn pick_action(game: Game, choice: u8) -> Action {
   if game.asked is not none {
     return if choice % 4 == 3 { :refuse(:unsaid) } else { :accept }
   }
 
+  if game.bargain is not none { return :pass }
   partner = Child.all[choice % 5]
   if game.allows(:ask(partner)) { return :ask(partner) }
 

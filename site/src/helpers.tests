@@ -51,7 +51,7 @@ pub fn game_after(actions: [Action], rounds: Int = 15) -> Game {
 
 // Accepting is listed twice, so that a person who picks at random says yes more often than no.
 pub fn allowed_actions(game: Game) -> List<Action> {
-  answers: List<Action> = [:accept, :accept, :refuse(:unsaid)]
+  answers: List<Action> = [:accept, :accept, :refuse(:unsaid), :pass]
   offers = Child.all.map(child => Action.ask(child))
   (answers + offers + Spot.all.map(to => Action.move(to))).filter(action => game.allows(action))
 }
@@ -71,7 +71,11 @@ pub fn random_match(seed: Int, rounds: Int) -> Contest {
   }
 }
 
-pub fn deal(partner: Child) -> List<Action> { [:ask(partner), :accept] }
+// The mover and `partner` agree a swap, and nobody offers them a truce.
+pub fn deal(partner: Child, sellers: Int = 1) -> List<Action> {
+  [Action.ask(partner), :accept] + List.filled(sellers, Action.pass)
+}
+
 pub fn moves(spots: [Spot]) -> List<Action> { spots.map(to => Action.move(to)) }
 
 // In two rounds Ada and Bo change places, while Effie waits in the middle and then creeps south.

@@ -1,4 +1,5 @@
 import random
+import ./board { Roll }
 import ./contest { Contest }
 import ./helpers { deal, game_after, moves, random_match }
 
@@ -91,7 +92,7 @@ test "loyal Bo runs as he promised, though he could stay and take five points" {
 test "a child doesn't ask someone who has cheated it" {
   var game = Game(:effie, 15, 2)
   actions: List<Action> = [
-    :ask(:bo), :accept, :move(:north), :move(:swings), :move(:sandpit), :move(:bench),
+    :ask(:bo), :accept, :pass, :move(:north), :move(:swings), :move(:sandpit), :move(:bench),
     :move(:middle),
     :move(:tree), :move(:swings), :move(:sandpit), :move(:bench), :move(:middle),
     :ask(:dev), :refuse(:unsaid), :ask(:cleo), :refuse(:unsaid),
@@ -158,7 +159,8 @@ fn most_for_mover(board: Board, tally: Tally) -> F64 {
 
 test "a child passes over no offer or move that would be clearly better for itself" {
   set_time_limit(120s)
-  for game in moments(20).filter(game => game.asked is none and not game.board.must_retreat()) {
+  for game in moments(20) {
+    if game.asked is not none or game.bargain is not none or game.board.must_retreat() { continue }
     (board, tally, me) = (game.board, game.tally, game.board.mover())
     value = match decide(game) {
       :ask(partner) => most_for_mover(agreed(board, partner), tally)
@@ -179,7 +181,11 @@ test "a child passes over no offer or move that would be clearly better for itse
 fn play_out(seed: Int) -> Game {
   var dice = random.new(seed)
   var game = Game(Child.all[seed % 5], 15, 1 + dice.below(3))
-  while not game.board.is_over() { expect game.play(decide(game), 1 + dice.below(3)) }
+  while not game.board.is_over() {
+    // Bargaining draws no throws, so that the dice fall as they did before there were truces.
+    roll: Roll = if game.bargain is none { 1 + dice.below(3) } else { 1 }
+    expect game.play(decide(game), roll)
+  }
 
   game
 }

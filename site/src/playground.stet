@@ -34,7 +34,7 @@ pub view Playground(game: Game) {
       }
     </svg>
     <Bubbles key={game.events.size} remarks={session.remarks} spots={@spots}/>
-    if session.awaits_person and not @board.is_sitting(@board.mover()) {
+    if session.awaits_person and game.bargain is none and not @board.is_sitting(@board.mover()) {
       badges = layout.badge_points(@spots)
       for to in @board.moves() {
         <Target move={advise(@board, to)} badge={badges[Int(to)]}/>

@@ -54,7 +54,7 @@ test "a reply goes under its speaker only when the two stand together" {
 
 test "the names in a crowd barely overlap" {
   set_time_limit(120s)
-  tab = resume(deal(:bo) + moves([:east, :east]) + deal(:dev) + moves([:east]))
+  tab = resume(deal(:bo) + moves([:east, :east]) + deal(:dev, sellers: 3) + moves([:east]))
   wait(500ms)
   tags = tab.bounding_boxes(css(".player .tag"))
   for i in 0..2 { expect tags[i + 1].x - tags[i].x > 0.9 * tags[i].width }
@@ -62,7 +62,7 @@ test "the names in a crowd barely overlap" {
 
 test "a shout from the edge of a crowd fits a phone" {
   set_time_limit(120s)
-  tab = resume(deal(:bo) + moves([:east, :east]) + deal(:dev) + moves([:east]))
+  tab = resume(deal(:bo) + moves([:east, :east]) + deal(:dev, sellers: 3) + moves([:east]))
   tab.resize(360, 740)
   wait(1s)
   expect tab.is_visible("Changed my mind!") and not tab.overflows_horizontally(css("html"))
@@ -77,7 +77,7 @@ fn outermost_shouts(side: F64) -> List<Contest> {
     for done in 1..whole.actions.size {
       moment = Contest { ..whole, actions: whole.actions[..done] }
       seen = moment.game()
-      for remark in narration.remarks(seen.events[done - 1]) {
+      for remark in narration.remarks(seen.events.last() else continue) {
         if remark.words.is_empty() { continue }
         reach = side * layout.standing_point(layout.shown_spots(seen.board, none), remark.child).x
         word = remark.words.cut(' ').0
@@ -157,6 +157,7 @@ fn moments_with_markers(seed: Int) -> List<Contest> {
   whole = random_match(seed, 3)
   List
     .filled_by(whole.actions.size, done => Contest { ..whole, actions: whole.actions[..done] })
+    .filter(moment => moment.game().bargain is none)
     .filter(moment => not moment.game().board.is_sitting(moment.game().board.mover()))
 }
 

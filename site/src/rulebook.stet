@@ -2,7 +2,8 @@
 // looks only at what the players can see, and calls none of the code that judges a move, so that
 // one slip can't change both.
 import ./board {
-  Board, Fate, Price, Promise, Truce, bell_points, far_swap_points, near_swap_points, trick_points, waiting_points,
+  Board, Fate, Price, Promise, Truce, bell_points, far_swap_points, near_swap_points, trick_points,
+  waiting_points,
 }
 import ./children { Child, child_count }
 import ./tally { Tally }
@@ -35,6 +36,30 @@ pub spec fn follows_agreement(before: Board, partner: Child, after: Board) -> Bo
         and after.score(child) == before.score(child)
         and after.promise(child)
           == if child == asker or child == partner { some(promise) } else { before.promise(child) }
+    }
+}
+
+// A child who has no corner, no promise and no truce gets a chance to sell one.
+pub spec fn may_sell(board: Board, child: Child) -> Bool {
+  board.spot(child).zone != :corner
+    and board.promise(child) is none
+    and board.truce?.seller != child
+}
+
+spec fn seats_after_asker(board: Board, child: Child) -> Int {
+  (Int(child) - Int(board.mover())).floor_mod(child_count)
+}
+
+// The chances go in turn order from the asker, once round. `next` is none if they've all been had.
+pub spec fn is_next_seller(board: Board, last: Child, next: Child?) -> Bool {
+  (if next is some(seller) {
+    may_sell(board, seller) and seats_after_asker(board, seller) > seats_after_asker(board, last)
+  })
+    and every child: Child {
+      if may_sell(board, child)
+          and seats_after_asker(board, child) > seats_after_asker(board, last) {
+        next is some(seller) and seats_after_asker(board, seller) <= seats_after_asker(board, child)
+      }
     }
 }
 
@@ -135,7 +160,13 @@ pub spec fn truce_fate(board: Board, to: Spot) -> Fate? {
 pub spec fn truce_pay(board: Board, to: Spot, child: Child) -> Int {
   truce = board.truce else return 0
   if truce_fate(board, to) != :paid { return 0 }
-  if child == truce.seller { 2 * truce.price } else if is_buyer(truce, child) { -truce.price } else { 0 }
+  if child == truce.seller {
+    2 * truce.price
+  } else if is_buyer(truce, child) {
+    -truce.price
+  } else {
+    0
+  }
 }
 
 // Only a child who has no promise to keep is paid for ending a turn in the very middle.
@@ -188,8 +219,8 @@ spec fn gain(board: Board, to: Spot, child: Child) -> Int {
   from_move + truce_pay(board, to, child) + bell_pay(board, to, child)
 }
 
-// All that a move does to the board. It can end a promise or a truce, but never makes one or changes
-// its terms.
+// All that a move does to the board. It can end a promise or a truce, but never makes one or
+// changes its terms.
 pub spec fn follows_move(before: Board, to: Spot, after: Board) -> Bool {
   after.turn == before.turn + 1
     and after.rounds == before.rounds

@@ -24,7 +24,7 @@ data Choices is Json { setup: Setup = Setup {}, is_paused: Bool = false, is_fast
 live saved = storage.slot<Contest?>("match", none, area: :tab)
 live saved_choices = storage.slot("choices", Choices {}, area: :tab)
 
-var contest: Contest? = @saved.value?.before_damage()
+var contest: Contest? = @saved.value?.before_damage().with_computer_passes()
 
 // The choices for this match, or for the next if none has begun.
 pub var setup = @saved.value?.setup else @saved_choices.value.setup
@@ -90,6 +90,7 @@ action perform(action: Action) {
   // The action is saved before it's shown, so that a reload in mid-run can't take it back.
   var next = @contest else panic("an action belongs to a match")
   next.actions.push(action)
+  next = next.with_computer_passes()
   @saved.set(next)
 
   if action is :move(to) {
@@ -125,7 +126,7 @@ task save_choices {
 task play_computer_children {
   run while @has_begun
     and not (perform.running or @is_paused or @is_help_open or ask_to_leave.running)
-  restart on @game.events.size
+  restart on @contest
 
   action = automatic_action(@setup, @game) else return
   delay = if @remarks.is_empty() { thinking_time } else { reading_time }

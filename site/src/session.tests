@@ -137,6 +137,7 @@ fn control(game: Game, action: Action) -> Text {
     :ask(partner) => "Ask {partner.label} to swap"
     :accept => "Accept"
     :refuse(_) => "Refuse"
+    :pass => "Pass"
     :move(to) if game.board.is_sitting(game.actor()) => "Stay at {to.label}"
     :move(to) => {
       verb = if to == game.board.spot(game.actor()) { "Stay at" } else { "Run to" }
@@ -256,4 +257,28 @@ test "whoever is seated, the page plays a match just as the rules do, through re
       }
     }
   }
+}
+
+test "a computer child's pass takes no time and isn't announced, even in a pause" {
+  tab = resume([:ask(:bo)], people: [:ada, :bo])
+  tab.click("Pause")
+  tab.click("Accept")
+  expect heading(tab) == "Ada’s turn" and saved_match(tab).actions == deal(:bo)
+  expect tab.texts(css(".story p")) == ["Bo accepted Ada’s offer.", "Playtime began."]
+  expect tab.texts(css(".bubble")) == ["Deal, Ada. Promise!"]
+}
+
+test "a match that was saved before truces, just as a swap was agreed, gives the seller her chance" {
+  (people, next) =
+    each((`["ada","effie"]`, "Effie, will you offer a truce?"), (`["ada"]`, "Ada’s turn"))
+  tab = open_tab("/")
+  rest = `"throws":[3,3,3,3,3,3,3,3,3,3],"actions":[{"ask":"bo"},"accept"]`
+  tab.store(:tab, "match", "\{\"setup\":\{\"people\":{people},\"rounds\":2},{rest}}")
+  tab.reload()
+  expect heading(tab) == next
+}
+
+test "a new match that has lost a pass is damaged, and isn't taken for an old one" {
+  tab = resume([:ask(:bo), :accept, :move(:north)])
+  expect heading(tab) == "Effie, will you offer a truce?" and tab.count(css(".target")) == 0
 }

@@ -22,6 +22,8 @@ pub view Turn(game: Game) {
         <h2>
           if game.asked is some(asked) {
             "{asked.label}, will you swap with {@mover.label}?"
+          } else if game.bargain is some(bargain) {
+            "{bargain.seller.label}, will you offer a truce?"
           } else {
             "{@mover.label}’s turn"
           }
@@ -49,6 +51,8 @@ pub view Turn(game: Game) {
       <Promises board={game.board}/>
     } else if game.asked is some(asked) {
       <Answers game={game} asked={asked}/>
+    } else if game.bargain is not none {
+      <Prices/>
     } else if game.board.is_sitting(@mover) {
       <Offers game={game}/>
     } else {
@@ -149,6 +153,12 @@ view Answers(game: Game, asked: Child) {
       effect="Saying no never goes on the tally."
       on.click={session.play(:refuse(:unsaid))}
     />
+  </div>
+}
+
+view Prices() {
+  <div class="options">
+    <Option title="Pass" effect="You promise nothing." on.click={session.play(:pass)}/>
   </div>
 }
 

@@ -40,6 +40,7 @@ test "an agreed swap is drawn, and a runner can be moved on the playground" {
   choose(tab, "Ask Bo to swap")
   expect tab.count(css(".promise")) == 0
   choose(tab, "Accept")
+  choose(tab, "Pass")
   expect tab.attribute(css(".promise.child-ada circle"), "cx") == "336"
   expect tab.attribute(css(".promise.child-bo circle"), "cx") == "-336"
   tab.click("Run to the top side. Keeps your promise to Bo.")
@@ -146,6 +147,8 @@ test "the panel gives the round, who is to act and how far they may go" {
   tab = resume(one_swap() + [Action.ask(:bo)])
   expect tab.is_visible("Round 3 of 15") and tab.texts(role(:status)).has("Over to you, Bo.")
   choose(tab, "Accept")
+  expect tab.texts(role(:status)).has("Over to you, Effie.")
+  choose(tab, "Pass")
   expect tab.texts(role(:status)).has("Over to you, Ada.")
   expect tab.texts(css(".hint")) == ["Go up to 3 steps, to any spot that’s lit."]
 }
