@@ -1,6 +1,7 @@
 // What the page tells a person about each move, before it's made.
 import ./board { Board, waiting_points }
-import ./chance { Chance, certain }
+import ./chance { Chance, agreed_chance, certain, truce_chance }
+import ./children { Child }
 import ./forecast
 import ./yard { Spot }
 
@@ -56,6 +57,14 @@ pub fn main_moves(board: Board) -> List<Spot> {
 }
 
 pub fn odds(chance: Chance) -> Text { "{percent(chance)}% likely if you both run" }
+
+// What a truce from `seller` would do for the mover's swap.
+pub fn truce_odds(board: Board, seller: Child) -> Text {
+  require board.can_sell(seller)
+
+  (bare, guarded) = (agreed_chance(board, board.mover()), truce_chance(board, seller))
+  "{percent(bare)}% likely without a truce, and {percent(guarded)}% with one"
+}
 
 fn percent(chance: Chance) -> Int {
   // A chance is never rounded up to a certainty, or down to none.

@@ -1,27 +1,34 @@
 // A game is a board and a tally, the offer that's in the air, and the story so far. It isn't told
 // which children are people, though the reasons in its story can show that.
 import json { Json }
-import ./board { Board, Outcome, Roll, Rounds }
+import ./board { Board, Outcome, Price, Roll, Rounds, Truce }
 import ./children { Child, child_count }
 import ./rulebook
 import ./tally { Tally }
 import ./yard { Spot }
 
-pub type Action = ask(Child) | accept | refuse(Reason) | move(Spot) | pass
+// `accept` and `refuse` answer whichever offer is in the air, of a swap or of a truce.
+pub type Action = ask(Child) | accept | refuse(Reason) | move(Spot) | offer_truce(Price) | pass
 pub Action is Json
 
 // A computer child says why it refuses, and a person doesn't have to.
-pub type Reason = unsaid | distrust | danger | no_gain
+pub type Reason = unsaid | distrust | danger | no_gain | needless | too_dear
 pub Reason is Json
 
 pub type Event =
   | asked(asker: Child, partner: Child)
   | accepted(asker: Child, partner: Child)
   | refused(asker: Child, partner: Child, reason: Reason)
+  | offered_truce(truce: Truce)
+  | accepted_truce(truce: Truce, runner: Child)
+  | refused_truce(truce: Truce, runner: Child, reason: Reason)
   | moved(child: Child, from: Spot, to: Spot, outcome: Outcome)
 
 // A left-out child's one chance to sell a truce to the swap that has just been agreed.
-pub data Bargain { seller: Child }
+pub data Bargain { seller: Child, offer: Offer? = none }
+
+// `runner` is to answer. That's the asker, and then the partner if the asker accepts.
+pub data Offer { truce: Truce, runner: Child }
 
 pub type Game {
   pub readonly board: Board,
@@ -35,6 +42,11 @@ pub type Game {
 }
   claim if @asked is some(partner) { @board.can_agree(partner) }
   claim if @bargain is some(bargain) { @board.can_sell(bargain.seller) }
+  claim if @bargain is some(bargain) and bargain.offer is some(Offer { truce, runner }) {
+    (truce.seller, truce.asker) == (bargain.seller, @board.mover())
+      and @board.promise(truce.asker)?.partner == truce.partner
+      and (runner == truce.asker or runner == truce.partner)
+  }
 
 pub fn Game.new(in_middle: Child, rounds: Rounds, roll: Roll) -> Game {
   claim identical(result.board, Board(in_middle, rounds, roll)) and identical(result.tally, Tally())
@@ -48,16 +60,24 @@ pub fn Game.new(in_middle: Child, rounds: Rounds, roll: Roll) -> Game {
 pub fn Game.actor(self) -> Child {
   claim if @asked is none and @bargain is none { result == @board.mover() }
   claim if @asked is not none { result == @asked }
-  claim if @bargain is some(bargain) { result == bargain.seller }
+  claim if @bargain is some(bargain) { result == (bargain.offer?.runner else bargain.seller) }
 
-  if @bargain is some(bargain) { return bargain.seller }
+  if @bargain is some(bargain) { return bargain.offer?.runner else bargain.seller }
   @asked else @board.mover()
 }
 
+pub fn Game.truce_offer(self) -> Offer? { (try @bargain).offer }
+
 pub fn Game.allows(self, action: Action) -> Bool {
   // An offer has to be answered before anything else is done.
-  claim if @asked is not none { result == (action is :accept | :refuse(_)) }
-  claim if @bargain is not none { result == (action == :pass) }
+  claim if @asked is not none or @truce_offer() is not none {
+    result == (action is :accept | :refuse(_))
+  }
+
+  claim if @bargain is not none and @truce_offer() is none {
+    result == (action is :offer_truce(_) | :pass)
+  }
+
   claim if @asked is none and @bargain is none {
     result
       == ((action is :move(to) and rulebook.is_legal(@board, to))
@@ -66,12 +86,12 @@ pub fn Game.allows(self, action: Action) -> Bool {
           and not @refusers.has(partner)))
   }
 
-  if @bargain is not none { return action == :pass }
+  is_movers_choice = @asked is none and @bargain is none
   match action {
-    :ask(partner) => @asked is none and @board.can_agree(partner) and not @refusers.has(partner)
-    :accept | :refuse(_) => @asked is not none
-    :move(to) => @asked is none and @board.can_move(to)
-    :pass => false
+    :ask(partner) => is_movers_choice and @board.can_agree(partner) and not @refusers.has(partner)
+    :accept | :refuse(_) => @asked is not none or @truce_offer() is not none
+    :move(to) => is_movers_choice and @board.can_move(to)
+    :offer_truce(_) | :pass => @bargain is not none and @truce_offer() is none
   }
 }
 
@@ -104,14 +124,40 @@ pub fn Game.play(edit self, action: Action, next_roll: Roll) -> Bool {
       events: @events,
     })
       and rulebook.follows_agreement(earlier, partner, @board)
-      and rulebook.is_next_seller(@board, earlier.mover(), @bargain?.seller)
+      and @has_next_chance(earlier.mover())
       and @events == old @events + [Event.accepted(earlier.mover(), partner)]
   }
 
   // A pass isn't part of the story.
   claim if result and action == :pass and old @bargain is some(bargain) {
-    identical(self, Game { ..old self, bargain: @bargain })
-      and rulebook.is_next_seller(earlier, bargain.seller, @bargain?.seller)
+    identical(self, Game { ..old self, bargain: @bargain }) and @has_next_chance(bargain.seller)
+  }
+
+  claim if result
+      and action is :offer_truce(price)
+      and old @bargain is some(Bargain { seller, .. }) {
+    identical(self, Game { ..old self, bargain: @bargain, events: @events })
+      and @truce_offer() is some(Offer { truce, runner })
+      and (truce.seller, truce.price, runner) == (seller, price, earlier.mover())
+      and @events == old @events + [Event.offered_truce(truce)]
+  }
+
+  claim if result
+      and action is :refuse(reason)
+      and old @truce_offer() is some(Offer { truce, runner }) {
+    identical(self, Game { ..old self, bargain: @bargain, events: @events })
+      and @has_next_chance(truce.seller)
+      and @events == old @events + [Event.refused_truce(truce, runner, reason)]
+  }
+
+  claim if result and action == :accept and old @truce_offer() is some(Offer { truce, runner }) {
+    identical(self, Game { ..old self, board: @board, bargain: @bargain, events: @events })
+      and @events == old @events + [Event.accepted_truce(truce, runner)]
+      and if runner == truce.asker {
+        identical(@board, earlier) and @truce_offer() == Offer { truce, runner: truce.partner }
+      } else {
+        rulebook.follows_sale(earlier, truce.seller, truce.price, @board) and @bargain is none
+      }
   }
 
   claim if result and action is :move(to) {
@@ -131,6 +177,11 @@ pub fn Game.play(edit self, action: Action, next_roll: Roll) -> Bool {
     if @board.promise(child) is not none and @board.promise(child) != earlier.promise(child) {
       action == :accept and (child == earlier.mover() or child == old @asked)
     }
+  }
+
+  // A truce only ever comes from the second runner's accepting those very terms.
+  claim if @board.truce is some(truce) and earlier.truce != truce {
+    action == :accept and old @truce_offer() == Offer { truce, runner: truce.partner }
   }
 
   // Every broken promise is chalked up.
@@ -156,6 +207,20 @@ pub fn Game.play(edit self, action: Action, next_roll: Roll) -> Bool {
       @asked = partner
       @events.push(:asked(mover, partner))
     }
+    :accept if @truce_offer() is some(Offer { truce, runner }) => {
+      if runner == truce.asker {
+        @bargain = Bargain { seller: truce.seller, offer: Offer { truce, runner: truce.partner } }
+      } else {
+        @bargain = none
+        @board = @board.with_truce(truce.seller, truce.price)
+      }
+
+      @events.push(:accepted_truce(truce, runner))
+    }
+    :refuse(reason) if @truce_offer() is some(Offer { truce, runner }) => {
+      @bargain = next_bargain(@board, truce.seller)
+      @events.push(:refused_truce(truce, runner, reason))
+    }
     :accept => {
       partner = @asked.take() else panic("an answer follows an offer")
       @board.agree(partner)
@@ -166,6 +231,11 @@ pub fn Game.play(edit self, action: Action, next_roll: Roll) -> Bool {
       partner = @asked.take() else panic("an answer follows an offer")
       @refusers.push(partner)
       @events.push(:refused(mover, partner, reason))
+    }
+    :offer_truce(price) => {
+      truce = @board.truce_from(@actor(), price)
+      @bargain = Bargain { seller: truce.seller, offer: Offer { truce, runner: mover } }
+      @events.push(:offered_truce(truce))
     }
     :pass => @bargain = next_bargain(@board, @actor())
     :move(to) => {
@@ -180,6 +250,10 @@ pub fn Game.play(edit self, action: Action, next_roll: Roll) -> Bool {
   }
 
   true
+}
+
+spec fn Game.has_next_chance(self, last: Child) -> Bool {
+  rulebook.is_next_seller(@board, last, @bargain?.seller) and @truce_offer() is none
 }
 
 // The chance that follows `last`'s, in turn order, until it comes round to the asker again.

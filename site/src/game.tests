@@ -1,5 +1,5 @@
 import ./board
-import ./helpers { cleo_left_out, deal, game_after, moves }
+import ./helpers { deal, deal_with_truce, game_after, moves }
 import ./yard
 
 test "nobody moves or asks again while an offer waits for its answer" {
@@ -42,13 +42,36 @@ test "a runner who is out on the chalk gets no chance to sell a truce" {
   expect game.actor() == :effie and game.play(:pass, 1) and game.actor() == :bo
 }
 
+test "either runner's refusal ends a truce's offer, changes nothing, and gives the next seller a chance" {
+  var game = game_after(deal(:bo) + moves([:ring_north]) + [Action.ask(:cleo), :accept])
+  (before, tally) = (copy game.board, copy game.tally)
+  expect game.play(:offer_truce(5), 1) and game.actor() == :bo
+  expect not game.allows(:pass)
+    and not game.allows(:offer_truce(1))
+    and not game.allows(:move(:east))
+  if each(false, true) { expect game.play(:accept, 1) and game.actor() == :cleo }
+  expect game.play(:refuse(:unsaid), 1) and game.actor() == :ada
+  expect game.board == before and game.tally == tally and game.refusers.is_empty()
+}
+
+test "once both accept, nobody else may offer, and the asker moves with the same throw" {
+  var game = game_after(deal(:bo) + moves([:ring_north]))
+  for action in deal_with_truce(:cleo, price: 5) { expect game.play(action, 1) }
+
+  expect game.board.truce == Truce { seller: :effie, asker: :bo, partner: :cleo, price: 5 }
+  expect game.actor() == :bo and not game.allows(:offer_truce(1)) and game.board.roll == 3
+}
+
 // A choice mostly follows any promise, since runners who wander would hardly ever finish a swap.
 fn pick_action(game: Game, choice: u8) -> Action {
-  if game.asked is not none {
+  if game.allows(:accept) {
     return if choice % 4 == 3 { :refuse(:unsaid) } else { :accept }
   }
 
-  if game.bargain is not none { return :pass }
+  if game.bargain is not none {
+    return if choice % 4 == 3 { :pass } else { :offer_truce(board.prices[choice % 4]) }
+  }
+
   partner = Child.all[choice % 5]
   if game.allows(:ask(partner)) { return :ask(partner) }
 
@@ -84,6 +107,12 @@ test "there is always a move, and the scores add up to what the story says" (
     if outcome.deed is :broke(partner, taken) {
       scores[Int(child)] += taken
       scores[Int(partner)] -= taken
+    }
+
+    if outcome.truce_end is some(end) and end.fate == :paid {
+      scores[Int(end.truce.asker)] -= end.truce.price
+      scores[Int(end.truce.partner)] -= end.truce.price
+      scores[Int(end.truce.seller)] += 2 * end.truce.price
     }
   }
 

@@ -3,7 +3,7 @@ import random
 import test_tabs { BrowserTab, css, open_tab, wait }
 import ./contest { Contest, Setup }
 import ./game { Action, Game }
-import ./board { Roll }
+import ./board { Price, Roll, prices }
 import ./yard { Spot }
 import ./children { Child }
 
@@ -52,7 +52,8 @@ pub fn game_after(actions: [Action], rounds: Int = 15) -> Game {
 // Accepting is listed twice, so that a person who picks at random says yes more often than no.
 pub fn allowed_actions(game: Game) -> List<Action> {
   answers: List<Action> = [:accept, :accept, :refuse(:unsaid), :pass]
-  offers = Child.all.map(child => Action.ask(child))
+  offers =
+    Child.all.map(child => Action.ask(child)) + prices.map(price => Action.offer_truce(price))
   (answers + offers + Spot.all.map(to => Action.move(to))).filter(action => game.allows(action))
 }
 
@@ -75,6 +76,14 @@ pub fn random_match(seed: Int, rounds: Int) -> Contest {
 pub fn deal(partner: Child, sellers: Int = 1) -> List<Action> {
   [Action.ask(partner), :accept] + List.filled(sellers, Action.pass)
 }
+
+// The mover and `partner` agree a swap, and buy a truce from the first seller.
+pub fn deal_with_truce(partner: Child, price: Price = 3) -> List<Action> {
+  [:ask(partner), :accept, :offer_truce(price), :accept, :accept]
+}
+
+// The four stay in their corners, and Effie goes to the top of the ring.
+pub fn quiet_round() -> List<Action> { moves([:tree, :swings, :sandpit, :bench, :ring_north]) }
 
 pub fn moves(spots: [Spot]) -> List<Action> { spots.map(to => Action.move(to)) }
 

@@ -28,6 +28,7 @@ pub fn decide(game: Game) -> Action {
   claim if result is :ask(partner) { game.tally.trusts(game.actor(), partner) }
   claim if result == :accept { game.tally.trusts(game.actor(), game.board.mover()) }
 
+  if game.truce_offer() is not none { return :refuse(:no_gain) }
   if game.bargain is not none { return :pass }
   if game.asked is some(me) {
     return if objection(game.board, game.tally, me) is some(reason) {

@@ -1,6 +1,6 @@
 // Each event in words: what the story records, and what the children shout.
 import ./advice { Tone }
-import ./board { Outcome, waiting_points }
+import ./board { Outcome, Truce, waiting_points }
 import ./children { Child }
 import ./figure { Mood }
 import ./game { Event, Reason }
@@ -16,6 +16,8 @@ table refusal_note(reason: Reason) -> Str {
   :distrust => ": too many broken promises"
   :danger   => ": it’s too risky"
   :no_gain  => ": there’s nothing to gain"
+  :needless => ": the swap needs none"
+  :too_dear => ": it costs too much"
 }
 
 table refusal_words(reason: Reason) -> Str {
@@ -23,15 +25,24 @@ table refusal_words(reason: Reason) -> Str {
   :distrust => "No way. I remember!"
   :danger   => "We’d never make it!"
   :no_gain  => "What’s in it for me?"
+  :needless => "We’ll make it anyway!"
+  :too_dear => "Not at that price!"
 }
 
 // It's none for an event that isn't worth a line, such as a child's staying in a corner.
 pub fn line(event: Event) -> Line? {
   match event {
-    :asked(_, _) => none
+    :asked(_, _) | :offered_truce(_) => none
     :accepted(asker, partner) => Line { text: "{partner.label} accepted {asker.label}’s offer." }
     :refused(asker, partner, reason) => Line {
       text: "{partner.label} refused {asker.label}{refusal_note(reason)}.",
+    }
+    :accepted_truce(truce, runner) if runner == truce.asker => none
+    :accepted_truce(Truce { seller, asker, partner, price }, _) => Line {
+      text: "{seller.label} sold {asker.label} and {partner.label} a truce, for {price.with_noun("point", "points")} from each.",
+    }
+    :refused_truce(Truce { seller, price, .. }, runner, reason) => Line {
+      text: "{runner.label} refused {seller.label}’s truce for {price}{refusal_note(reason)}.",
     }
     :moved(child, from, to, outcome) => move_line(child, from, to, outcome)
   }
@@ -67,16 +78,28 @@ pub fn remarks(event: Event) -> List<Remark> {
     :accepted(asker, partner) => [
       Remark { child: partner, mood: :glad, words: "Deal, {asker.label}. Promise!" },
     ]
-    :refused(asker, partner, reason) => [
-      Remark {
-        child: partner,
-        mood: if reason == :distrust { :cross } else { :calm },
-        words: refusal_words(reason),
-      },
-      Remark { child: asker, mood: :worried },
+    :refused(asker, partner, reason) => refusal_remarks(partner, asker, reason)
+    :offered_truce(truce) => [
+      Remark { child: truce.seller, mood: :glad, words: "Truce, for {truce.price} each?" },
     ]
+    :accepted_truce(truce, runner) if runner == truce.asker => [
+      Remark { child: runner, mood: :glad, words: "I’ll pay. {truce.partner.label}?" },
+    ]
+    :accepted_truce(truce, runner) => [
+      Remark { child: runner, mood: :glad, words: "Done, {truce.seller.label}. Keep out!" },
+      Remark { child: truce.seller, mood: :glad },
+    ]
+    :refused_truce(truce, runner, reason) => refusal_remarks(runner, truce.seller, reason)
     :moved(child, from, to, outcome) => move_remarks(child, from != to and to.is_corner(), outcome)
   }
+}
+
+fn refusal_remarks(refuser: Child, offerer: Child, reason: Reason) -> List<Remark> {
+  mood: Mood = if reason == :distrust { :cross } else { :calm }
+  [
+    Remark { child: refuser, mood, words: refusal_words(reason) },
+    Remark { child: offerer, mood: :worried },
+  ]
 }
 
 fn move_remarks(child: Child, has_taken_corner: Bool, outcome: Outcome) -> List<Remark> {

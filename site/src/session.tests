@@ -137,6 +137,7 @@ fn control(game: Game, action: Action) -> Text {
     :ask(partner) => "Ask {partner.label} to swap"
     :accept => "Accept"
     :refuse(_) => "Refuse"
+    :offer_truce(price) => "Offer a truce for {price}"
     :pass => "Pass"
     :move(to) if game.board.is_sitting(game.actor()) => "Stay at {to.label}"
     :move(to) => {
@@ -179,7 +180,8 @@ test "wherever a saved match is damaged, it goes on from the last action before 
   expect_shown(tab, sound.game())
 }
 
-// The lobby, an offer, an answer, a run, a computer child's turn and the results.
+// The lobby, an offer, an answer, a run, a computer child's turn, a seller's chance, each runner's
+// answer to a truce, and the results.
 fn open_screen(screen: Int) -> BrowserTab {
   match screen {
     0 => open_tab("/")
@@ -187,6 +189,9 @@ fn open_screen(screen: Int) -> BrowserTab {
     2 => resume([:ask(:bo)])
     3 => resume(deal(:bo), roll: 1)
     4 => resume([], people: [:bo, :dev])
+    5 => resume([:ask(:bo), :accept])
+    6 => resume([:ask(:bo), :accept, :offer_truce(3)])
+    7 => resume([:ask(:bo), :accept, :offer_truce(3), :accept])
     else => resume(one_swap(), rounds: 2)
   }
 }
@@ -207,7 +212,7 @@ fn reloaded_copy(tab: BrowserTab) -> BrowserTab {
 
 test "whichever button is pressed, a reload straight afterward changes nothing that follows" {
   set_time_limit(120s)
-  screen = each(0..6)
+  screen = each(0..9)
   var tab = open_screen(screen)
   for button in buttons(tab) {
     tab.click(button)

@@ -1,10 +1,10 @@
 // The panel that says whose turn it is, and gives a person their choices.
 import ./advice { advise }
-import ./board { Board, Roll, swap_points }
+import ./board { Board, Promise, Roll, Truce, prices, swap_points }
 import ./chance { swap_chance }
 import ./children { Child, child_count }
 import ./figure { Portrait }
-import ./game { Game }
+import ./game { Game, Offer }
 import ./session
 
 pub view Turn(game: Game) {
@@ -22,6 +22,8 @@ pub view Turn(game: Game) {
         <h2>
           if game.asked is some(asked) {
             "{asked.label}, will you swap with {@mover.label}?"
+          } else if game.truce_offer() is some(Offer { truce, runner }) {
+            "{runner.label}, will you buy {truce.seller.label}’s truce for {truce.price}?"
           } else if game.bargain is some(bargain) {
             "{bargain.seller.label}, will you offer a truce?"
           } else {
@@ -51,8 +53,10 @@ pub view Turn(game: Game) {
       <Promises board={game.board}/>
     } else if game.asked is some(asked) {
       <Answers game={game} asked={asked}/>
-    } else if game.bargain is not none {
-      <Prices/>
+    } else if game.truce_offer() is some(offer) {
+      <TruceAnswers game={game} truce={offer.truce}/>
+    } else if game.bargain is some(bargain) {
+      <Prices board={game.board} seller={bargain.seller}/>
     } else if game.board.is_sitting(@mover) {
       <Offers game={game}/>
     } else {
@@ -148,18 +152,56 @@ view Answers(game: Game, asked: Child) {
       effect={terms(game.board, asked)}
       on.click={session.play(:accept)}
     />
-    <Option
-      title="Refuse"
-      effect="Saying no never goes on the tally."
-      on.click={session.play(:refuse(:unsaid))}
-    />
+    <Refuse/>
   </div>
 }
 
-view Prices() {
+view Prices(board: Board, seller: Child) {
+  Promise { partner, home, goal } = board.promise(board.mover()) else return
+
+  <p class="hint">
+    "If {board.mover().label} and {partner.label} both run, their swap is {advice.truce_odds(board, seller)}. "
+    "You’d promise to keep out of {home.label} and {goal.label}."
+  </p>
   <div class="options">
+    for price in prices {
+      <Option
+        title="Offer a truce for {price}"
+        effect="Pays you {2 * price} points, if the swap is completed."
+        on.click={session.play(:offer_truce(price))}
+      />
+    }
     <Option title="Pass" effect="You promise nothing." on.click={session.play(:pass)}/>
   </div>
+}
+
+view TruceAnswers(game: Game, truce: Truce) {
+  live kept = game.tally.truces_by(truce.seller).with_noun("truce", "truces")
+  live breaks = game.tally.broken_by(truce.seller).with_noun("promise", "promises")
+
+  Promise { home, goal, .. } = game.board.promise(truce.asker) else return
+
+  <p class="hint">
+    "If you both run, your swap is {advice.truce_odds(game.board, truce.seller)}. "
+    "So far {truce.seller.label} has been paid for {@kept} and broken {@breaks}."
+  </p>
+  <div class="options">
+    <Option
+      class="good"
+      title="Accept"
+      effect="Costs you {truce.price} of your {swap_points(home, goal)} points, if the swap is completed."
+      on.click={session.play(:accept)}
+    />
+    <Refuse/>
+  </div>
+}
+
+view Refuse() {
+  <Option
+    title="Refuse"
+    effect="Saying no never goes on the tally."
+    on.click={session.play(:refuse(:unsaid))}
+  />
 }
 
 view Moves(board: Board) {
