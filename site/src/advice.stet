@@ -1,5 +1,5 @@
 // What the page tells a person about each move, before it's made.
-import ./board { Board, waiting_points }
+import ./board { Board, TruceEnd, waiting_points }
 import ./chance { Chance, agreed_chance, certain, truce_chance }
 import ./children { Child }
 import ./forecast
@@ -13,14 +13,18 @@ pub data Advice { key to: Spot, title: Text, effect: Text, badge: Text, tone: To
 pub fn advise(board: Board, to: Spot) -> Advice {
   outcome = board.outcome(to)
   (effect, badge, tone): (Text, Text, Tone) = match outcome.deed {
-    :swapped(partner, points) =>
-      ("Completes the swap: {points} points each for you and {partner.label}.", "+{points}", :good)
+    :swapped(partner, points) => (
+      "Completes the swap: {points} points each for you and {partner.label}.",
+      "+{points - outcome.price_paid()}",
+      :good,
+    )
     :running(partner) => ("Keeps your promise to {partner.label}.", "✓", :good)
     :broke(partner, 0) => ("Breaks your promise to {partner.label}, for no points.", "✗", :bad)
     :broke(partner, taken) =>
       ("Breaks your promise, and takes {taken} of {partner.label}’s points.", "✗ +{taken}", :bad)
     :unbound if outcome.has_waited =>
       ("Earns {waiting_points} points for waiting.", "+{waiting_points}", :neutral)
+    :unbound if board.breaks_truce(to) => ("The corner is yours.", "✗", :bad)
     :unbound if to.is_corner() => ("The corner is yours.", "★", :neutral)
     :unbound => (nearest_corner(board, to), "", :neutral)
   }
@@ -32,7 +36,17 @@ pub fn advise(board: Board, to: Spot) -> Advice {
     ""
   }
 
-  Advice { to, title, effect: effect + spoils, badge, tone }
+  truce = outcome.truce_end.map(truce_effect) else ""
+  Advice { to, title, effect: effect + spoils + truce, badge, tone }
+}
+
+fn truce_effect(end: TruceEnd) -> Text {
+  match end.fate {
+    :paid => " You each pay {end.truce.seller.label} {end.truce.price} for the truce."
+    :broken => " Breaks your truce, for two marks."
+    :left => " Leaves your truce, with no pay and no mark."
+    :lapsed => " The truce lapses."
+  }
 }
 
 fn nearest_corner(board: Board, from: Spot) -> Text {

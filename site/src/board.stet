@@ -44,6 +44,11 @@ pub data Outcome {
   truce_end: TruceEnd? = none,
 }
 
+// What each runner pays for a truce, out of the swap that this move completes.
+pub fn Outcome.price_paid(self) -> Int {
+  if @truce_end is some(TruceEnd { truce, fate: :paid }) { truce.price } else { 0 }
+}
+
 pub type Board {
   spots: [Spot; child_count],
   promises: [Promise?; child_count] = [none; child_count],
@@ -198,6 +203,8 @@ pub fn Board.with_truce(take self, seller: Child, price: Price) -> Board {
   @truce = @truce_from(seller, price)
   self
 }
+
+pub fn Board.is_seller(self, child: Child) -> Bool { @truce?.seller == child }
 
 // Whether the mover has sold a truce, and this is one of its two corners.
 pub fn Board.breaks_truce(self, to: Spot) -> Bool {

@@ -5,19 +5,23 @@ import ./yard { Spot, distance }
 
 pub const rolls: [Roll; 3] = [1, 2, 3]
 
-// The plain move: keep a promise, or else keep a corner, or else run for the nearest free one.
+// The plain move: keep a promise, or else keep a corner, or else run for the nearest free one. A
+// seller passes over the truce's own corners, and waits in the middle if there's no other.
 pub fn honest_move(board: Board) -> Spot {
   // So until the bell there's always a legal move, and nobody is ever forced to break a promise.
   require not board.is_over()
   claim never panics
   claim rulebook.is_legal(board, result) and not rulebook.breaks_promise(board, result)
+  claim not rulebook.breaks_truce(board, result)
 
   here = board.spot(board.mover())
   if board.promise(board.mover()) is some(promise) { return move_toward(board, promise.goal) }
   if here.is_corner() { return here }
 
-  free = yard.corners.filter(corner => board.is_free_corner(corner))
-  move_toward(board, free.min_by(corner => distance(here, corner)) else here)
+  free =
+    yard.corners.filter(corner => board.is_free_corner(corner) and not board.breaks_truce(corner))
+  idle: Spot = if board.is_seller(board.mover()) { :middle } else { here }
+  move_toward(board, free.min_by(corner => distance(here, corner)) else idle)
 }
 
 // A corner in which the mover could sit safe while their partner is out on the chalk.

@@ -118,6 +118,11 @@ pub fn choose(tab: BrowserTab, title: Str) {
   wait(10s)
 }
 
+// The selector for a lit spot.
+pub fn target(to: Spot) -> Text {
+  ".target:is([aria-label^='Run to {to.label}.'], [aria-label^='Stay at {to.label}.'])"
+}
+
 pub fn options(tab: BrowserTab) -> List<Text> { tab.texts(css(".option strong")) }
 pub fn effects(tab: BrowserTab) -> List<Text> { tab.texts(css(".option small")) }
 pub fn heading(tab: BrowserTab) -> Text { tab.texts(css(".turn h2")).join("") }

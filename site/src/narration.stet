@@ -1,6 +1,6 @@
 // Each event in words: what the story records, and what the children shout.
 import ./advice { Tone }
-import ./board { Outcome, Truce, waiting_points }
+import ./board { Outcome, Truce, TruceEnd, waiting_points }
 import ./children { Child }
 import ./figure { Mood }
 import ./game { Event, Reason }
@@ -62,12 +62,27 @@ fn move_line(child: Child, from: Spot, to: Spot, outcome: Outcome) -> Line? {
     }
     :running(_) => Line { text: "{move}, as promised." }
     :unbound if outcome.has_waited => Line { text: "{move}, for {waiting_points} points." }
-    :unbound if from == to => return none
+    :unbound if from == to and outcome.truce_end is none => return none
     :unbound => Line { text: "{move}." }
   }
 
   if outcome.foiled is some((a, b)) { line.text += " That spoiled {a.label} and {b.label}’s swap!" }
+  if outcome.truce_end is some(end) {
+    line.text += " {truce_news(end)}"
+    if end.fate == :broken { line.tone = :bad }
+  }
+
   line
+}
+
+fn truce_news(end: TruceEnd) -> Text {
+  Truce { seller, price, .. } = end.truce
+  match end.fate {
+    :paid => "They each paid {seller.label} {price} for the truce."
+    :broken => "{seller.label} broke the truce, and gets a mark with each of them."
+    :left => "{seller.label} left the truce, with no pay and no mark."
+    :lapsed => "{seller.label}’s truce lapsed, with no pay and no mark."
+  }
 }
 
 pub fn remarks(event: Event) -> List<Remark> {
@@ -90,7 +105,19 @@ pub fn remarks(event: Event) -> List<Remark> {
       Remark { child: truce.seller, mood: :glad },
     ]
     :refused_truce(truce, runner, reason) => refusal_remarks(runner, truce.seller, reason)
-    :moved(child, from, to, outcome) => move_remarks(child, from != to and to.is_corner(), outcome)
+    :moved(child, from, to, outcome) => {
+      usual = move_remarks(child, from != to and to.is_corner(), outcome)
+      match outcome.truce_end {
+        some(TruceEnd { truce, fate: :paid }) =>
+          usual + [Remark { child: truce.seller, mood: :glad, words: "Thanks! +{2 * truce.price}" }]
+        some(TruceEnd { truce, fate: :broken }) => [
+          Remark { child, mood: :sly, words: "What truce?" },
+          Remark { child: truce.asker, mood: :cross, words: "You promised!" },
+          Remark { child: truce.partner, mood: :cross },
+        ]
+        else => usual
+      }
+    }
   }
 }
 
@@ -104,10 +131,13 @@ fn refusal_remarks(refuser: Child, offerer: Child, reason: Reason) -> List<Remar
 
 fn move_remarks(child: Child, has_taken_corner: Bool, outcome: Outcome) -> List<Remark> {
   match outcome.deed {
-    :swapped(partner, points) => [
-      Remark { child, mood: :glad, words: "Made it! +{points}" },
-      Remark { child: partner, mood: :glad, words: "Hooray! +{points}" },
-    ]
+    :swapped(partner, pay) => {
+      points = pay - outcome.price_paid()
+      [
+        Remark { child, mood: :glad, words: "Made it! +{points}" },
+        Remark { child: partner, mood: :glad, words: "Hooray! +{points}" },
+      ]
+    }
     :broke(partner, 0) => [
       Remark { child, mood: :sly, words: "Changed my mind!" },
       Remark { child: partner, mood: :cross, words: "You promised!" },

@@ -1,7 +1,8 @@
 import test_tabs { BoundingBox, BrowserTab, css, open_tab, wait }
-import ./contest { Contest }
+import ./contest { Contest, Setup }
 import ./helpers {
-  crowded_run, deal, game_after, moves, one_swap, open_match, random_match, resume, saved_match,
+  crowded_run, deal, deal_with_truce, quiet_round, game_after, moves, one_swap, open_match,
+  random_match, resume, saved_match, target,
 }
 
 with test_tabs
@@ -89,6 +90,17 @@ fn outermost_shouts(side: F64) -> List<Contest> {
   found.values().map(best => best.1)
 }
 
+// Random matches seldom pay for a truce or break one. Here the three stand along the top.
+fn truce_shouts() -> List<Contest> {
+  set_out =
+    quiet_round() + deal_with_truce(:bo, price: 5) + moves([:north, :tree, :sandpit, :bench])
+  [moves([:north, :swings]), moves([:swings])].map(ending => Contest {
+    setup: Setup { people: Child.all },
+    throws: List.filled(75, 3),
+    actions: set_out + ending,
+  })
+}
+
 fn is_inside(box: BoundingBox, frame: BoundingBox) -> Bool {
   frame.x - 0.5 <= box.x <= frame.x + frame.width - box.width + 0.5
     and frame.y - 0.5 <= box.y <= frame.y + frame.height - box.height + 0.5
@@ -98,14 +110,15 @@ test "every kind of shout stays on the playground, over its speaker and clear of
   set_time_limit(120s)
   moments = outermost_shouts(each(-1.0, 1.0))
   expect moments.size >= 10
-  for moment in moments {
+  for moment in moments + truce_shouts() {
     tab = open_match(moment)
     tab.resize(360, 740)
     wait(500ms)
     frame = tab.bounding_box(css(".playground"))
     bubbles = tab.bounding_boxes(css(".bubble"))
     expect bubbles.all(bubble => is_inside(bubble, frame))
-    expect bubbles.size == 1 or not bubbles[0].overlaps(bubbles[1])
+    for i, bubble in bubbles { expect not bubbles[..i].any(other => other.overlaps(bubble)) }
+
     for child in Child.all.filter(child => tab.count(css(".bubble.child-{child.name}")) > 0) {
       bubble = tab.bounding_box(css(".bubble.child-{child.name}"))
       tag = tab.bounding_box(css(".player.child-{child.name} .tag"))
@@ -129,10 +142,6 @@ test "a runner in a crowd can see every face and name, on a wide screen and on a
   wait(1s)
   expect tab.count(css(".target span")) == 14
   expect_badges_clear_of_children(tab)
-}
-
-fn target(to: Spot) -> Text {
-  ".target:is([aria-label^='Run to {to.label}.'], [aria-label^='Stay at {to.label}.'])"
 }
 
 test "each of a crowded runner's 14 moves can be pressed, on its spot or on its badge" {
@@ -185,7 +194,8 @@ test "a runner's move is quiet just when it only breaks the promise, and any tha
   set_time_limit(120s)
   for moment in moments_with_markers(each(0..6)) {
     (tab, seen) = (open_match(moment), moment.game().board)
-    breaking = seen.moves().filter(to => seen.outcome(to).deed is :broke(_, _))
+    breaking =
+      seen.moves().filter(to => seen.outcome(to).deed is :broke(_, _) or seen.breaks_truce(to))
     expect tab.texts(css(".target")).map(badge => badge.contains("✗"))
       == seen.moves().map(to => breaking.has(to))
     quiet = breaking.filter(to => not to.is_corner())

@@ -1,7 +1,10 @@
 // Truces, as people play them on the page. Every throw is a three.
-import test_tabs { BrowserTab, css, wait }
+import test_tabs { BrowserTab, css, role, wait }
 import ./children { Child }
-import ./helpers { choose, effects, heading, options, quiet_round, resume, saved_match, scores }
+import ./helpers {
+  choose, deal_with_truce, moves, effects, heading, options, quiet_round, resume, saved_match,
+  scores, target,
+}
 import ./yard { Spot }
 
 with test_tabs
@@ -27,7 +30,6 @@ fn go(tab: BrowserTab, spots: [Spot]) {
   }
 }
 
-fn target(to: Spot) -> Text { ".target[aria-label*=' {to.label}.']" }
 fn hint(tab: BrowserTab) -> Text { tab.texts(css(".hint")).join("") }
 fn story(tab: BrowserTab) -> List<Text> { tab.texts(css(".story p")) }
 
@@ -68,6 +70,9 @@ test "case 1: a truce is offered, accepted and paid" {
   go(tab, [:east, :swings, :tree, :bench, :middle, :sandpit])
   expect scores(tab) == ["12", "0", "12", "0", "18"] and trust_in_effie(tab) == "85% 80% 85% 80%"
   expect saved_match(tab).game().tally.swaps_by(:effie) == 0
+  expect story(tab)[0]
+    == "Ada and Cleo swapped, for 15 points each. They each paid Effie 3 for the truce."
+  expect tab.texts(css(".bubble")) == ["Made it! +12", "Hooray! +12", "Thanks! +6"]
 }
 
 test "case 2: a reload keeps a half-answered offer, and one refusal ends it" {
@@ -82,6 +87,74 @@ test "case 2: a reload keeps a half-answered offer, and one refusal ends it" {
   expect heading(tab) == "Ada’s turn" and story(tab)[0] == "Cleo refused Effie’s truce for 5."
   go(tab, [:east, :swings, :tree, :bench, :middle, :sandpit])
   expect scores(tab) == ["15", "0", "15", "0", "12"] and trust_in_effie(tab) == first_trust
+}
+
+test "case 3: a seller is warned, breaks her truce, and gets a mark with each runner" {
+  tab = resume(quiet_round())
+  agree(tab, :bo)
+  sell(tab, 3)
+  go(tab, [:north, :tree, :sandpit, :bench])
+  expect options(tab)[1] == "Run to the swings" and tab.texts(css(".target.bad")) == ["✗"]
+  expect effects(tab)[1]
+    == "The corner is yours. Spoils Ada and Bo’s swap. Breaks your truce, for two marks."
+  expect tab.texts(css(".key")) == ["✗ breaks your truce, and ★ leaves it."]
+  go(tab, [:swings])
+  expect tab.is_visible(role(:img, "Effie is at the swings"))
+  expect scores(tab) == ["0", "0", "0", "0", "10"] and trust_in_effie(tab) == "30% 30% 55% 55%"
+  expect tab.count(css(".marks path")) == 2
+  for runner in ["Ada", "Bo"] {
+    expect tab.is_visible(role(:img, "Effie has broken 1 promise to {runner}"))
+  }
+
+  expect tab.texts(css(".story .bad")) == [
+    "Effie reached the swings. That spoiled Ada and Bo’s swap! "
+      + "Effie broke the truce, and gets a mark with each of them.",
+  ]
+  expect tab.texts(css(".bubble")) == ["What truce?", "You promised!"]
+}
+
+test "case 4: a truce lapses when a runner breaks the swap, and the seller is free at once" {
+  tab = resume(quiet_round())
+  agree(tab, :cleo)
+  sell(tab, 3)
+  go(tab, [:east, :swings, :sandpit])
+  expect story(tab)[0]
+    == "Cleo stayed at the sandpit, breaking a promise to Ada. "
+      + "Effie’s truce lapsed, with no pay and no mark."
+  go(tab, [:bench, :tree])
+  expect tab.is_visible(role(:img, "Effie is at the tree"))
+  expect scores(tab)[4] == "10" and trust_in_effie(tab) == first_trust
+  expect tab.count(css(".marks path")) == 1
+  expect tab.is_visible(role(:img, "Cleo has broken 1 promise to Ada"))
+}
+
+test "case 5: a seller can't sell a second truce, and leaves the first by taking another corner" {
+  tab = resume(quiet_round())
+  agree(tab, :cleo)
+  sell(tab, 3)
+  go(tab, [:east])
+  agree(tab, :dev)
+  expect heading(tab) == "Bo’s turn"
+  go(tab, [:west, :tree, :south])
+  expect options(tab)[0] == "Run to the swings" and tab.texts(css(target(:swings))) == ["★"]
+  expect effects(tab)[0]
+    == "The corner is yours. Spoils Dev and Bo’s swap. Leaves your truce, with no pay and no mark."
+  go(tab, [:swings])
+  expect story(tab)[0]
+    == "Effie reached the swings. That spoiled Dev and Bo’s swap! "
+      + "Effie left the truce, with no pay and no mark."
+  go(tab, [:sandpit])
+  expect scores(tab) == ["15", "0", "15", "0", "10"]
+  expect tab.count(css(".marks")) == 0 and trust_in_effie(tab) == first_trust
+}
+
+test "the story tells of a truce that lapses at the bell, even if the last child stays put" {
+  first = moves([:north, :swings, :tree, :bench, :ring_north])
+  second = moves([:east, :swings, :tree, :bench, :ring_north])
+  tab = resume(deal_with_truce(:cleo) + first + second, rounds: 2)
+  expect story(tab)[0]
+    == "Effie stayed at the top of the ring. Effie’s truce lapsed, with no pay and no mark."
+  expect scores(tab) == ["0", "5", "5", "5", "10"] and trust_in_effie(tab) == first_trust
 }
 
 test "case 6: the sellers take turns, and each is shown what their own truce would do" {

@@ -225,6 +225,8 @@ view Moves(board: Board) {
     <p class="key">
       <b class="good">"✓"</b>" keeps your promise, and "<b class="bad">"✗"</b>" breaks it."
     </p>
+  } else if board.is_seller(board.mover()) {
+    <p class="key"><b class="bad">"✗"</b>" breaks your truce, and "<b>"★"</b>" leaves it."</p>
   }
 }
 
