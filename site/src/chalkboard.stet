@@ -52,7 +52,7 @@ pub view Chalkboard(game: Game) {
       "In this tally, each child’s column has a "
       <b>"mark"</b>
       " for every promise broken to them, and how far they trust the others. "
-      "A computer child won’t swap below {trust_needed}%."
+      "A computer child won’t swap or make a truce below {trust_needed}%."
     </p>
   </section>
 }

@@ -24,8 +24,17 @@ pub view Help(on.close) {
         "Break it safe in a corner while your partner is out on the chalk, and you take up to {board.trick_points} of their points."
       </Topic>
       <Topic title="Stuck in the middle">
-        "Run into any empty corner, and it’s yours. That spoils its swap, with no blame. While none is empty, head for the "
+        "Run into any empty corner, and it’s yours. That spoils its swap, with no blame unless it breaks your truce. While none is empty, head for the "
         "yellow ring: its edge is 3 steps from a corner, but its very middle pays {board.waiting_points} points a turn."
+      </Topic>
+      <Topic title="Sell a truce">
+        "Once a swap is agreed, each child with no corner, promise or truce gets one chance, in turn, to offer a truce: to keep out "
+        "of its two corners, for {board.prices[0]}, {board.prices[1]} or {board.prices[2]} points from each runner. "
+        "It’s made only if both accept, and a swap can have just one."
+      </Topic>
+      <Topic title="How a truce ends">
+        "Each runner pays when the swap is completed, and the seller gains trust as for a swap. Taking either corner breaks it, which is a broken "
+        "promise to each runner. Entering another corner leaves it, and it lapses if the swap fails or the bell rings: no pay, and no mark."
       </Topic>
       <Topic title="Everyone remembers">
         "Trust starts at {tally.first_trust}%. A swap adds {tally.gain_from_swapping_with_me} with your partner and "
@@ -40,7 +49,8 @@ pub view Help(on.close) {
     </div>
     <p class="muted">
       "An offer’s odds are the worst case. They suppose that you both run as fast as the die allows, that every other child makes "
-      "whichever move hurts your swap most, without knowing the throws to come, that nobody breaks a promise, and that no other swap begins."
+      "whichever move hurts your swap most, without knowing the throws to come, that nobody breaks a promise, and that no other swap begins. "
+      "They suppose that a truce that’s already made is kept, and an offer to swap is shown without a truce of its own."
     </p>
     <p class="muted">
       "A match lasts as long as its tab: a reload keeps it, and closing the tab ends it."

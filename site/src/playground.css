@@ -29,6 +29,10 @@
   stroke-dasharray: 1 16;
 }
 
+.truce circle { fill: none; stroke: var(--shirt); stroke-width: 7; }
+.truce rect { fill: #fff; stroke: var(--shirt); stroke-width: 6; }
+.truce text { fill: var(--ink); font-size: 31px; font-weight: 700; text-anchor: middle; }
+
 /* A target is centered by its margin, since `translate` would take its badge under the children too. */
 .target {
   --tone: #fff3b8;

@@ -1,6 +1,6 @@
 // The picture of the match.
 import ./advice { Advice, advise }
-import ./board { Board, Promise }
+import ./board { Board, Promise, Truce }
 import ./children { Child }
 import ./figure { Figure, Mood }
 import ./game { Game }
@@ -23,6 +23,7 @@ pub view Playground(game: Game) {
         promise = @board.promise(child) else continue
         <PromiseTrail child={child} from={@spots[Int(child)]} promise={promise}/>
       }
+      if @board.truce is some(truce) { <TruceSign board={@board} truce={truce}/> }
       for child in Child.all {
         <Player
           board={@board}
@@ -75,6 +76,26 @@ view PromiseTrail(child: Child, from: Spot, promise: Promise) {
       transform="translate({@shift} {@shift})"
     />
     <circle cx={@end.x} cy={@end.y} r="73"/>
+  </g>
+}
+
+// A placard on the grass, and a ring in the seller's color round each corner that the truce closes.
+view TruceSign(board: Board, truce: Truce) {
+  Truce { seller, asker, partner, price } = truce
+  Promise { home, goal, .. } = board.promise(asker) else return
+
+  <g
+    class="truce child-{seller.name}"
+    role="img"
+    aria-label="{seller.label} has promised to keep out of {home.label} and {goal.label}, for {price} each from {asker.label} and {partner.label}"
+  >
+    for corner in [home, goal] {
+      <circle cx={layout.point(corner).x} cy={layout.point(corner).y} r="88"/>
+    }
+    <rect x="-350" y="446" width="700" height="48" rx="24"/>
+    <text y="481">
+      "{seller.label}’s truce: {price} each from {asker.label} and {partner.label}"
+    </text>
   </g>
 }
 

@@ -27,6 +27,7 @@ test "the Rules give each figure in its place" {
     "Trust starts at 75%. A swap adds 10 with your partner and 5 with the rest, up to 95.",
     "takes 35 with its victim and 10 with the rest",
     "starts with 10 points. At the bell, a corner is worth 5,",
+    "for 1, 3 or 5 points from each runner",
   ] {
     expect tab.has_text(role(:dialog), words)
   }
@@ -40,6 +41,7 @@ test "the Rules say what the odds suppose" {
     "you both run as fast as the die allows",
     "every other child makes whichever move hurts your swap most, without knowing the throws to come",
     "nobody breaks a promise, and that no other swap begins",
+    "a truce that’s already made is kept, and an offer to swap is shown without a truce of its own",
   ] {
     expect tab.has_text(role(:dialog), words)
   }

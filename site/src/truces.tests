@@ -54,8 +54,7 @@ test "case 1: a truce is offered, accepted and paid" {
       + "You’d promise to keep out of the tree and the sandpit."
   expect options(tab)
     == ["Offer a truce for 1", "Offer a truce for 3", "Offer a truce for 5", "Pass"]
-  expect effects(tab)[..3]
-    == [2, 6, 10].map(pay => "Pays you {pay} points, if the swap is completed.")
+  expect effects(tab)[..3] == [2, 6, 10].map(pay => "Pays you {pay} if they finish.")
   choose(tab, "Offer a truce for 3")
   for runner in ["Ada", "Cleo"] {
     expect heading(tab) == "{runner}, will you buy Effie’s truce for 3?"
@@ -184,4 +183,40 @@ test "case 6: the sellers take turns, and each is shown what their own truce wou
   } else {
     expect heading(tab) == "Effie, will you offer a truce?" and shows_odds(tab, 33, 33)
   }
+}
+
+test "a truce shows on the playground with its price, for just as long as it stands" {
+  tab = resume(quiet_round() + deal_with_truce(:bo, price: 5)[..4])
+  expect tab.count(css(".truce")) == 0
+  choose(tab, "Accept")
+  expect tab.texts(css(".truce text")) == ["Effie’s truce: 5 each from Ada and Bo"]
+  expect tab.is_visible(
+    role(
+      :img,
+      "Effie has promised to keep out of the tree and the swings, for 5 each from Ada and Bo",
+    )
+  )
+  expect tab.count(css(".truce circle[cy='-336']")) == 2
+  go(tab, [:north, :tree, :sandpit, :bench, :middle])
+  expect tab.count(css(".truce")) == 1
+  go(tab, [:swings])
+  expect tab.count(css(".truce")) == 0
+}
+
+test "a truce can be offered and bought by keyboard, on a phone" {
+  set_time_limit(120s)
+  tab = resume(quiet_round() + deal_with_truce(:cleo)[..2])
+  tab.resize(360, 740)
+  tab.focus("Offer a truce for 1")
+  tab.press("tab")
+  for title in ["Offer a truce for 3", "Accept", "Accept"] {
+    expect tab.is_focused(title) and not tab.overflows_horizontally(css("html"))
+    tab.press("enter")
+    wait(1s)
+    tab.press("tab")
+  }
+
+  expect saved_match(tab).actions == quiet_round() + deal_with_truce(:cleo)
+  (words, placard) = (tab.bounding_box(css(".truce text")), tab.bounding_box(css(".truce rect")))
+  expect placard.x < words.x and words.x + words.width < placard.x + placard.width
 }

@@ -50,6 +50,7 @@ h2 { font-size: 1.25rem; }
 .option.good { border-color: #9bd3b1; background: #e7f7ec; color: var(--good); }
 .option.bad { border-color: #f0b3a9; background: #fdece8; color: var(--bad); }
 
+@media (width >= 30rem) { .prices { grid-template-columns: repeat(4, 1fr); } }
 @media (width < 30rem) { .option :global(svg) { display: none; } }
 @media (prefers-reduced-motion: no-preference) { .die { animation: tumble 0.35s ease-out; } }
 @keyframes tumble { from { transform: rotate(-180deg) scale(0.5); } }

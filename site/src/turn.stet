@@ -163,11 +163,11 @@ view Prices(board: Board, seller: Child) {
     "If {board.mover().label} and {partner.label} both run, their swap is {advice.truce_odds(board, seller)}. "
     "You’d promise to keep out of {home.label} and {goal.label}."
   </p>
-  <div class="options">
+  <div class="options prices">
     for price in prices {
       <Option
         title="Offer a truce for {price}"
-        effect="Pays you {2 * price} points, if the swap is completed."
+        effect="Pays you {2 * price} if they finish."
         on.click={session.play(:offer_truce(price))}
       />
     }
