@@ -24,8 +24,18 @@ pub fn honest_move(board: Board) -> Spot {
   move_toward(board, free.min_by(corner => distance(here, corner)) else idle)
 }
 
-// A corner in which the mover could sit safe while their partner is out on the chalk.
+// A corner in which the mover could sit safe while their partner is out on the chalk. For a seller,
+// it's a run for the nearer of the truce's corners.
 pub fn trick_move(board: Board) -> Spot? {
+  if board.is_seller(board.mover()) {
+    closed =
+      yard.corners.filter(corner => board.is_free_corner(corner) and board.breaks_truce(corner))
+    return move_toward(
+      board,
+      try closed.min_by(corner => distance(board.spot(board.mover()), corner)),
+    )
+  }
+
   promise = try board.promise(board.mover())
   if board.spot(promise.partner).is_corner() or not board.can_move(promise.home) { return none }
   promise.home

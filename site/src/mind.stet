@@ -1,14 +1,15 @@
 // How a computer child decides what to do.
-import ./board { Board }
-import ./chance { certain, swap_chance }
+import ./board { Board, Price, prices }
+import ./chance { agreed_chance, certain, swap_chance }
 import ./children { Child }
 import ./forecast
-import ./game { Action, Game, Reason }
+import ./game { Action, Game, Offer, Reason }
+import ./rulebook
 import ./search
 import ./tally { Tally }
 import ./yard { Spot, distance }
 
-// A swap has to be worth this many points more than doing without it.
+// A swap or a truce has to be worth this many points more than doing without it.
 const least_gain = 0.05
 
 // The points that it's worth to wait near a corner, for each child who'd swap with its holder.
@@ -22,27 +23,51 @@ pub fn decide(game: Game) -> Action {
   // A panic here would stop a match for good, since a reload comes back to the same position. The
   // tally is let off because nothing here says that its counts are too small to overflow.
   claim terminates
-  claim never panics except ["deep recursion", Tally.record, Tally.trust]
+  claim never panics except ["deep recursion", Tally.record, Tally.record_truce, Tally.trust]
 
   // No swap is offered or accepted without trust.
   claim if result is :ask(partner) { game.tally.trusts(game.actor(), partner) }
-  claim if result == :accept { game.tally.trusts(game.actor(), game.board.mover()) }
+  claim if result == :accept and game.asked is not none {
+    game.tally.trusts(game.actor(), game.board.mover())
+  }
 
-  if game.truce_offer() is not none { return :refuse(:no_gain) }
-  if game.bargain is not none { return :pass }
-  if game.asked is some(me) {
-    return if objection(game.board, game.tally, me) is some(reason) {
-      :refuse(reason)
-    } else {
-      :accept
+  // Nor is a truce, and none is bought for a swap that's sure without it.
+  claim if result is :offer_truce(_) {
+    every runner: Child {
+      if runner == game.board.mover() or rulebook.is_partner(game.board, runner) {
+        game.tally.trusts(game.actor(), runner)
+      }
     }
   }
+
+  claim if result == :accept and game.bargain is some(bargain) {
+    game.tally.trusts(game.actor(), bargain.seller)
+      and not rulebook.is_sure(game.board, game.board.mover())
+  }
+
+  // A computer child always says why it refuses.
+  claim result != :refuse(:unsaid)
+
+  if game.truce_offer() is some(Offer { truce, runner }) {
+    return answer(truce_objection(game.board, game.tally, runner, truce.seller, truce.price))
+  }
+
+  if game.bargain is some(bargain) {
+    price = best_price(game.board, game.tally, bargain.seller) else return :pass
+    return :offer_truce(price)
+  }
+
+  if game.asked is some(me) { return answer(objection(game.board, game.tally, me)) }
 
   if best_offer(game) is some(partner) {
     :ask(partner)
   } else {
     :move(best_move(game.board, game.tally).0)
   }
+}
+
+fn answer(refusal: Reason?) -> Action {
+  if refusal is some(reason) { :refuse(reason) } else { :accept }
 }
 
 // Why `me` would turn down the mover's offer, or none if it would accept.
@@ -61,6 +86,54 @@ fn agreed(take board: Board, partner: Child) -> Board {
 
   board.agree(partner)
   board
+}
+
+// Why the runner `me` would turn down this truce, or none if it would accept.
+fn truce_objection(board: Board, tally: Tally, me: Child, seller: Child, price: Price) -> Reason? {
+  proved require board.can_sell(seller)
+
+  if not tally.trusts(me, seller) { return :distrust }
+  if agreed_chance(board, board.mover()) == certain { return :needless }
+  if is_worthwhile(board, tally, me, seller, price) { return none }
+  if is_worthwhile(board, tally, me, seller, prices[0]) { :too_dear } else { :no_gain }
+}
+
+// The highest price that's good for `me`, and that it expects both runners to pay. It expects the
+// same of a person as of a computer child in their place.
+fn best_price(board: Board, tally: Tally, me: Child) -> Price? {
+  proved require board.can_sell(me)
+
+  runners = [board.mover(), try board.promise(board.mover())?.partner]
+  if not runners.all(runner => tally.trusts(me, runner) and tally.trusts(runner, me)) {
+    return none
+  }
+
+  price = try prices.last_where(
+    price => [me, runners[0], runners[1]].all(
+      child => is_worthwhile(board, tally, child, me, price)
+    )
+  )
+
+  // The odds take the longest to work out, so they're left until they matter.
+  if agreed_chance(board, board.mover()) == certain { none } else { price }
+}
+
+// Whether `me`, as its seller or as a runner, would be better off with this truce than with none.
+fn is_worthwhile(board: Board, tally: Tally, me: Child, seller: Child, price: Price) -> Bool {
+  proved require board.can_sell(seller)
+
+  prospects(board.with_truce(seller, price), tally, me) >= prospects(board, tally, me) + least_gain
+}
+
+// How well off `me` can expect to be, once the mover has thrown.
+fn prospects(board: Board, tally: Tally, me: Child) -> F64 {
+  proved require not board.is_over()
+
+  if me == board.mover() {
+    best_move(board, tally).1
+  } else {
+    search.value_of_turn(board, tally, me)
+  }
 }
 
 // The best partner who's left to ask. A child doesn't ask anyone whom it wouldn't say yes to.

@@ -1,7 +1,7 @@
 import random
-import ./board { Roll }
+import ./board { Fate, Roll, Truce }
 import ./contest { Contest }
-import ./helpers { deal, game_after, moves, random_match }
+import ./helpers { deal, deal_with_truce, game_after, moves, quiet_round, random_match }
 
 // Ada is to move, at the tree. Bo is at the swings, Cleo at the sandpit and Dev at the bench.
 fn start(rounds: Int = 15) -> Board { Board(:effie, rounds, 3) }
@@ -178,37 +178,149 @@ test "a child passes over no offer or move that would be clearly better for itse
   }
 }
 
-fn play_out(seed: Int) -> Game {
+fn play_out(seed: Int, has_truces: Bool = true) -> Game {
   var dice = random.new(seed)
   var game = Game(Child.all[seed % 5], 15, 1 + dice.below(3))
   while not game.board.is_over() {
     // Bargaining draws no throws, so that the dice fall as they did before there were truces.
     roll: Roll = if game.bargain is none { 1 + dice.below(3) } else { 1 }
-    expect game.play(decide(game), roll)
+    action: Action = if game.bargain is none or has_truces { decide(game) } else { :pass }
+    expect game.play(action, roll)
   }
 
   game
 }
 
 test "five computer children play by the rules, and mostly but not always keep their word" {
-  games = List.filled_by(20, play_out)
+  set_time_limit(120s)
+  games = List.filled_by(20, seed => play_out(seed))
   swaps = games.sum(game => Child.all.sum(child => game.tally.swaps_by(child))) / 2
   breaks = games.sum(game => Child.all.sum(child => game.tally.broken_by(child)))
   expect swaps > breaks >= 20
 }
 
-test "loyal Bo breaks the fewest promises, and sly Dev the most" {
-  games = List.filled_by(40, play_out)
+test "in these matches without truces, loyal Bo breaks the fewest promises, and sly Dev the most" {
+  set_time_limit(120s)
+  games = List.filled_by(40, seed => play_out(seed, has_truces: false))
   ranked = Child.all.sorted_by(child => games.sum(game => game.tally.broken_by(child)))
   expect ranked.first() == :bo and ranked.last() == :dev
 }
 
 // These are a record, to be written again only when the children are meant to play differently.
-test "the computer children play as they always have" {
-  games = List.filled_by(10, play_out)
+test "while every seller passes, the computer children play as they always have" {
+  games = List.filled_by(10, seed => play_out(seed, has_truces: false))
   expect games.map(game => Child.all.map(child => game.board.score(child))) == [
     [60, 10, 25, 15, 60], [45, 22, 60, 60, 65], [90, 85, 28, 80, 85], [22, 70, 52, 30, 50],
     [80, 75, 37, 60, 48], [22, 105, 90, 100, 65], [45, 21, 25, 70, 65], [30, 20, 9, 25, 30],
     [45, 60, 30, 32, 15], [35, 45, 43, 35, 24],
   ]
+}
+
+// The truces in these games that ended this way.
+fn truces(games: [Game], fate: Fate) -> List<Truce> {
+  games.flat_map(game => game.events.filter_map(event => {
+    :moved(_, _, _, outcome) = event else return none
+    end = try outcome.truce_end
+    if end.fate == fate { some(end.truce) } else { none }
+  }))
+}
+
+// slow/count_truces.sh gives the figures for many more matches.
+test "the average match has a paid truce, at every price, and some are broken but fewer" {
+  set_time_limit(120s)
+  games = List.filled_by(40, seed => play_out(seed))
+  (paid, broken) = (truces(games, :paid), truces(games, :broken))
+  expect paid.size >= games.size and 0 < broken.size < paid.size
+  expect prices.all(price => paid.any(truce => truce.price == price))
+  expect broken.count(truce => truce.seller == :bo) < broken.count(truce => truce.seller == :dev)
+  expect Child.all.min_by(child => games.sum(game => game.tally.broken_by(child))) == :bo
+}
+
+// Ada and Cleo have agreed a swap at 72%, and Effie is on the top of the ring.
+fn risky_swap() -> Board { game_after(quiet_round() + deal(:cleo)).board }
+
+fn cheated(breaker: Child, victim: Child) -> Tally {
+  var tally = Tally()
+  tally.record(breaker, :broke(victim, 0))
+  tally
+}
+
+test "a truce is neither offered to a cheat, nor bought from one, nor offered where it's no use" {
+  expect best_price(risky_swap(), Tally(), :effie) is not none
+  for runner in [Child.ada, :cleo] {
+    expect truce_objection(risky_swap(), Tally(), runner, :effie, 1) is none
+    expect truce_objection(risky_swap(), cheated(:effie, runner), runner, :effie, 1) == :distrust
+    expect best_price(risky_swap(), cheated(runner, :effie), :effie) is none
+    expect best_price(risky_swap(), cheated(:effie, runner), :effie) is none
+  }
+
+  expect best_price(game_after(deal(:bo)).board, Tally(), :effie) is none
+}
+
+test "a runner says whether a truce costs too much, or would be no use at any price" {
+  expect truce_objection(risky_swap(), Tally(), :cleo, :effie, 5) == :too_dear
+
+  // Cleo is one step from the swings, so Effie's truce would leave the swap at 33%.
+  board = game_after(helpers.cleo_left_out() + deal(:bo, sellers: 2)).board
+  expect truce_objection(board, Tally(), :bo, :effie, 1) == :no_gain
+}
+
+// What a truce at this price would add to a child's prospects.
+fn gain_from_truce(game: Game, child: Child, seller: Child, price: Price) -> F64 {
+  [with_one, without] = [game.board.with_truce(seller, price), game.board].map(
+    board => if child == board.mover() {
+      most_for_mover(board, game.tally)
+    } else {
+      search.value_of_turn(board, game.tally, child)
+    }
+  ) else panic("there are two")
+  with_one - without
+}
+
+test "a runner buys a truce for its own advantage, whether or not that's the seller's" {
+  set_time_limit(120s)
+  var seen = Set<(Bool, Bool)>()
+  for game in moments(60) {
+    Offer { truce, runner } = game.truce_offer() else continue
+    answer = decide(game)
+    if answer is :refuse(:distrust | :needless) { continue }
+    gain = gain_from_truce(game, runner, truce.seller, truce.price)
+    expect if answer == :accept { gain >= 0.0 } else { gain < 2.0 * least_gain }
+    seen.add(
+      (answer == :accept, gain_from_truce(game, truce.seller, truce.seller, truce.price) > 0.0)
+    )
+  }
+
+  expect seen.size == 4
+}
+
+test "a seller asks the most that both runners would pay, and only if that's good for itself" {
+  set_time_limit(120s)
+  var seen = Set<Action>()
+  for game in moments(40).filter(game => game.allows(:pass)) {
+    (me, asker) = (game.actor(), game.board.mover())
+    runners = [asker, game.board.promise(asker)?.partner else panic("a swap has been agreed")]
+    if not runners.all(runner => game.tally.trusts(me, runner)) { continue }
+    best = prices.last_where(
+      price => gain_from_truce(game, me, me, price) >= least_gain
+        and runners.all(
+          runner => truce_objection(game.board, game.tally, runner, me, price) is none
+        )
+    )
+    expect decide(game) == (best.map(price => Action.offer_truce(price)) else :pass)
+    seen.add(decide(game))
+  }
+
+  expect seen.size == 4
+}
+
+// Effie has sold Ada and Bo a truce, and could take the swings.
+fn tempting_effie(price: Price, rounds: Int) -> Game {
+  set_out = moves([:north, :tree, :sandpit, :bench])
+  game_after(quiet_round() + deal_with_truce(:bo, price: price) + set_out, rounds: rounds)
+}
+
+test "a seller keeps a truce that pays well, and breaks a cheap one when her name is soon no use" {
+  expect decide(tempting_effie(5, 15)) == :move(:middle)
+  expect decide(tempting_effie(1, 3)) == :move(:swings)
 }

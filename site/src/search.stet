@@ -43,7 +43,9 @@ fn follow(
 
   mover = board.mover()
   var tally = earlier
-  tally.record(mover, board.move(to).deed)
+  outcome = board.move(to)
+  tally.record(mover, outcome.deed)
+  if outcome.truce_end is some(end) { tally.record_truce(end) }
   if depth == 0 or likelihood < least_likelihood or board.is_over() or is_quiet(board) {
     return worth(board, tally, me)
   }
@@ -108,10 +110,21 @@ fn likely_moves(board: Board, tally: Tally) -> List<(Spot, F64)> {
   claim every move in result { board.can_move(move.0) }
 
   honest = honest_move(board)
-  promise = board.promise(board.mover()) else return [(honest, 1.0)]
   trick = trick_move(board) else return [(honest, 1.0)]
-  trust = F64(tally.trust(promise.partner, board.mover())) / 100.0
+  trust = F64(trust_in_mover(board, tally)) / 100.0
   [(honest, trust), (trick, 1.0 - trust)]
+}
+
+// A runner is judged as their partner sees them, and a seller as the warier of the two runners
+// does.
+fn trust_in_mover(board: Board, tally: Tally) -> Int {
+  mover = board.mover()
+  if board.promise(mover) is some(promise) { return tally.trust(promise.partner, mover) }
+  if board.truce is some(truce) and truce.seller == mover {
+    return min(tally.trust(truce.asker, mover), tally.trust(truce.partner, mover))
+  }
+
+  100
 }
 
 // Nothing more will happen until somebody makes an offer.

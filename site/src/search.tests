@@ -1,5 +1,5 @@
 import test_tabs { css, open_tab }
-import ./helpers { deal, game_after, moves, one_swap }
+import ./helpers { deal, deal_with_truce, game_after, moves, one_swap, quiet_round }
 
 test "a partner is expected to stay home as often as its own record suggests" {
   // Ada has set out, and Bo could stay at the swings.
@@ -9,6 +9,33 @@ test "a partner is expected to stay home as often as its own record suggests" {
   expect likely_moves(board, tally) == [(Spot.tree, 0.75), (:swings, 0.25)]
   tally.record(:bo, :broke(:ada, 0))
   expect likely_moves(board, tally) == [(Spot.tree, 0.4), (:swings, 0.6)]
+}
+
+test "a seller is expected to keep out as often as the warier runner trusts her to" {
+  set_out = moves([:north, :tree, :sandpit, :bench])
+  expect likely_moves(game_after(quiet_round() + deal(:bo) + set_out).board, Tally())
+    == [(Spot.swings, 1.0)]
+
+  board = game_after(quiet_round() + deal_with_truce(:bo) + set_out).board
+  var tally = Tally()
+  expect likely_moves(board, tally) == [(Spot.middle, 0.75), (:swings, 0.25)]
+  tally.record(:effie, :broke(each(Child.ada, Child.bo), 0))
+  expect likely_moves(board, tally) == [(Spot.middle, 0.4), (:swings, 0.6)]
+}
+
+test "a seller counts what breaking a truce would do to her name" {
+  set_out = moves([:north, :tree, :sandpit, :bench])
+  [bound, free] = [deal_with_truce(:bo), deal(:bo)].map(
+    agreed => value_of_move(
+      game_after(quiet_round() + agreed + set_out).board,
+      Tally(),
+      :effie,
+      :swings,
+    )
+  ) else panic("there are two")
+
+  // She loses 45% with each runner, and 20% with each of the others.
+  expect (free - bound - 130.0 * trust_worth * Child.effie.honor).abs() < 0.000001
 }
 
 test "a child is better off for its own points and its good name, and worse off for its rivals' points" {

@@ -2,7 +2,7 @@
 import test_tabs { BrowserTab, css, role, wait }
 import ./children { Child }
 import ./helpers {
-  choose, deal_with_truce, moves, effects, heading, options, quiet_round, resume, saved_match,
+  choose, deal, deal_with_truce, moves, effects, heading, options, quiet_round, resume, saved_match,
   scores, target,
 }
 import ./yard { Spot }
@@ -183,6 +183,35 @@ test "case 6: the sellers take turns, and each is shown what their own truce wou
   } else {
     expect heading(tab) == "Effie, will you offer a truce?" and shows_odds(tab, 33, 33)
   }
+}
+
+test "case 7: a computer child won't buy a truce for a swap that's sure without one" {
+  tab = resume([:ask(:bo), :accept], people: [:ada, :cleo, :dev, :effie])
+  expect shows_odds(tab, 100, 100)
+  choose(tab, "Offer a truce for 1")
+  choose(tab, "Accept")
+  expect story(tab)[0] == "Bo refused Effie’s truce for 1: the swap needs none."
+  expect heading(tab) == "Ada’s turn" and tab.count(css(".truce")) == 0
+}
+
+test "case 8: a computer child won't buy a truce from a cheat, and its partner isn't asked" {
+  first_round = deal(:bo) + moves([:ring_north, :swings, :sandpit, :bench, :north])
+  tab = resume(first_round + [:move(:ring_north), :ask(:cleo), :accept], people: [
+    :ada, :cleo, :dev, :effie,
+  ])
+  expect heading(tab) == "Effie, will you offer a truce?" and shows_odds(tab, 22, 89)
+  choose(tab, "Pass")
+  expect heading(tab) == "Ada, will you offer a truce?"
+  choose(tab, "Offer a truce for 1")
+  expect story(tab).has("Bo refused Ada’s truce for 1: too many broken promises.")
+  [:pass, :offer_truce(1), :refuse(:distrust), :move(_), ..] =
+    saved_match(tab).actions[11..] else panic("Bo should move next")
+}
+
+test "a computer child offers a truce to two people" {
+  tab = resume(quiet_round() + [:ask(:cleo)], people: [:ada, :cleo])
+  choose(tab, "Accept")
+  expect heading(tab).starts_with("Ada, will you buy Effie’s truce") and shows_odds(tab, 72, 100)
 }
 
 test "a truce shows on the playground with its price, for just as long as it stands" {
