@@ -1,6 +1,6 @@
 // The odds on an offer, which are the worst case: the pair run as fast as they can, and every other
 // child does whatever hurts their swap most, short of breaking a promise or a truce.
-import ./board { Board, Promise }
+import ./board { Board, Price, Promise, Roll }
 import ./children { Child }
 import ./rulebook { is_sure, is_sure_after, turns_left }
 import ./yard { Spot, distance }
@@ -37,8 +37,98 @@ pub fn agreed_chance(board: Board, runner: Child) -> Chance {
 // The chance of the mover's swap, if it had this seller's truce. The price makes no difference.
 pub fn truce_chance(board: Board, seller: Child) -> Chance {
   proved require board.can_sell(seller)
+  claim every price: Price {
+    every sold: Board {
+      if rulebook.follows_sale(board, seller, price, sold) {
+        (result == certain) == is_sure(sold, board.mover())
+      }
+    }
+  }
+
+  spec cheapest = board.with_truce(seller, 1)
+  prove every sold: Board {
+    if is_as_safe(sold, cheapest) and is_as_safe(cheapest, sold) {
+      is_sure(sold, board.mover()) == is_sure(cheapest, board.mover())
+    }
+  } by {
+    stays_sure(sold, cheapest, board.mover())
+    stays_sure(cheapest, sold, board.mover())
+  }
 
   agreed_chance(board.with_truce(seller, 1), board.mover())
+}
+
+// An offer is shown without a truce of its own, so buying one mustn't spoil its 100%.
+pub proof fn a_truce_leaves_a_sure_swap_sure(
+  board: Board,
+  seller: Child,
+  price: Price,
+  sold: Board,
+  runner: Child,
+) {
+  require board.can_sell(seller) and rulebook.follows_sale(board, seller, price, sold)
+  claim if is_sure(board, runner) { is_sure(sold, runner) }
+
+  stays_sure(sold, board, runner)
+}
+
+// The two differ only in their points, a truce's price, or a truce that `other` lacks.
+spec fn is_as_safe(board: Board, other: Board) -> Bool {
+  (board.turn, board.rounds, board.roll) == (other.turn, other.rounds, other.roll)
+    and (if other.truce is some(theirs) {
+      board.truce is some(ours)
+        and (ours.seller, ours.asker, ours.partner) == (theirs.seller, theirs.asker, theirs.partner)
+    })
+    and every child: Child {
+      board.spot(child) == other.spot(child) and board.promise(child) == other.promise(child)
+    }
+}
+
+// Each move that's supposed on the safer board can be matched on the other.
+proof fn stays_sure(board: Board, other: Board, runner: Child) {
+  require is_as_safe(board, other)
+  decreases (turns_left(board), 1)
+  claim if is_sure(other, runner) { is_sure(board, runner) }
+
+  prove every to: Spot {
+    if is_sure(other, runner) and rulebook.is_supposed(board, runner, to) {
+      is_sure_after(board, runner, to)
+    }
+  } by {
+    prove every spot: Spot {
+      rulebook.is_legal(board, spot) == rulebook.is_legal(other, spot)
+    }
+
+    prove rulebook.is_supposed(other, runner, to)
+    stays_sure_after(board, other, runner, to)
+  }
+}
+
+proof fn stays_sure_after(board: Board, other: Board, runner: Child, to: Spot) {
+  require is_as_safe(board, other) and other.can_move(to)
+  decreases (turns_left(board), 0)
+  claim if is_sure_after(other, runner, to) { is_sure_after(board, runner, to) }
+
+  prove every after: Board {
+    if rulebook.follows_move(board, to, after) {
+      is_sure(after, runner) or any next: Board {
+        rulebook.follows_move(other, to, next) and not is_sure(next, runner)
+      }
+    }
+  } by {
+    next = moved(other, to, after.roll)
+    prove is_as_safe(after, next)
+    stays_sure(after, next, runner)
+  }
+}
+
+fn moved(take board: Board, to: Spot, roll: Roll) -> Board {
+  proved require board.can_move(to)
+  claim never panics
+  claim rulebook.follows_move(old board, to, result) and result.roll == roll
+
+  _ = board.move(to)
+  board.with_roll(roll)
 }
 
 // The swap that `runner` has promised, and its chance before the throw on each board seen so far.

@@ -67,6 +67,7 @@ fn expect_plain_odds(board: Board, partner: Child) {
   var agreed = copy board, model = Model(board, partner)
   agreed.agree(partner)
   expect is_about(swap_chance(board, partner), model.chance(agreed))
+  expect agreed_chance(agreed, board.mover()) == swap_chance(board, partner)
   for seller in Child.all.filter(child => agreed.can_sell(child)) {
     expect is_about(truce_chance(agreed, seller), model.chance(agreed.with_truce(seller, 5)))
   }

@@ -142,3 +142,10 @@ pub proof fn answers_go_by_board_and_tally(setup: Setup, one: Game, other: Game,
   require identical(one.board, other.board) and identical(one.tally, other.tally)
   claim automatic_action(setup, one) == automatic_action(setup, other)
 }
+
+// The same goes for offering a truce, and for answering one at the same price from the same seller.
+pub proof fn truces_go_by_board_price_and_tally(setup: Setup, one: Game, other: Game) {
+  require one.bargain is not none and one.bargain == other.bargain
+  require identical(one.board, other.board) and identical(one.tally, other.tally)
+  claim automatic_action(setup, one) == automatic_action(setup, other)
+}

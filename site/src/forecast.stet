@@ -20,8 +20,20 @@ pub fn honest_move(board: Board) -> Spot {
 
   free =
     yard.corners.filter(corner => board.is_free_corner(corner) and not board.breaks_truce(corner))
-  idle: Spot = if board.is_seller(board.mover()) { :middle } else { here }
-  move_toward(board, free.min_by(corner => distance(here, corner)) else idle)
+  nearest = free.min_by(corner => distance(here, corner))
+  if board.is_seller(board.mover()) { return seller_move(board, nearest else :middle) }
+  move_toward(board, nearest else here)
+}
+
+// A seller enters no corner on the way to somewhere else.
+fn seller_move(board: Board, target: Spot) -> Spot {
+  proved require board.is_seller(board.mover())
+  claim never panics
+  claim board.can_move(result) and (result == target or not result.is_corner())
+
+  if board.can_move(target) { return target }
+  chalk = board.moves().filter(to => not to.is_corner())
+  chalk.min_by(to => distance(to, target)) else panic("there's always a move on the chalk")
 }
 
 // A corner in which the mover could sit safe while their partner is out on the chalk. For a seller,
@@ -30,10 +42,8 @@ pub fn trick_move(board: Board) -> Spot? {
   if board.is_seller(board.mover()) {
     closed =
       yard.corners.filter(corner => board.is_free_corner(corner) and board.breaks_truce(corner))
-    return move_toward(
-      board,
-      try closed.min_by(corner => distance(board.spot(board.mover()), corner)),
-    )
+    nearest = try closed.min_by(corner => distance(board.spot(board.mover()), corner))
+    return move_toward(board, nearest)
   }
 
   promise = try board.promise(board.mover())

@@ -206,17 +206,20 @@ spec fn bell_pay(board: Board, to: Spot, child: Child) -> Int {
   }
 }
 
-// All that a move adds to a child's score, or takes from it.
-spec fn gain(board: Board, to: Spot, child: Child) -> Int {
-  from_move = if child == board.mover() {
+// What a child gains or loses by a swap, a trick or waiting.
+spec fn move_pay(board: Board, to: Spot, child: Child) -> Int {
+  if child == board.mover() {
     swap_pay(board, to) + loot(board, to) + if is_waiting(board, to) { waiting_points } else { 0 }
   } else if is_partner(board, child) {
     swap_pay(board, to) - loot(board, to)
   } else {
     0
   }
+}
 
-  from_move + truce_pay(board, to, child) + bell_pay(board, to, child)
+// All that a move adds to a child's score, or takes from it.
+spec fn gain(board: Board, to: Spot, child: Child) -> Int {
+  move_pay(board, to, child) + truce_pay(board, to, child) + bell_pay(board, to, child)
 }
 
 // All that a move does to the board. It can end a promise or a truce, but never makes one or
@@ -309,6 +312,50 @@ pub proof fn a_swap_scores_only_when_both_arrive(
   require after.spot(child) != promise.goal or after.spot(promise.partner) != promise.home
   claim score_without_bell(after, child) + score_without_bell(after, promise.partner)
     == before.score(child) + before.score(promise.partner)
+}
+
+// A move makes points only by a swap or by waiting, so a truce can only move them.
+pub proof fn a_truce_only_moves_points(before: Board, to: Spot, after: Board) {
+  require follows_move(before, to, after) and not before.is_over()
+  claim Child.all.sum(child => score_without_bell(after, child) - before.score(child))
+    == 2 * swap_pay(before, to) + if is_waiting(before, to) { waiting_points } else { 0 }
+
+  prove Child.all.sum(child => truce_pay(before, to, child)) == 0
+  prove every child: Child {
+    score_without_bell(after, child) - before.score(child)
+      == move_pay(before, to, child) + truce_pay(before, to, child)
+  }
+
+  prove Child.all.sum(child => move_pay(before, to, child))
+    == 2 * swap_pay(before, to) + if is_waiting(before, to) { waiting_points } else { 0 }
+}
+
+// The second runner's arrival pays the seller, and ends the truce so that it can't be paid again.
+// Nothing else brings a seller any points, but for waiting.
+pub proof fn a_truce_is_paid_just_when_both_arrive(
+  before: Board,
+  to: Spot,
+  after: Board,
+  truce: Truce,
+  promise: Promise,
+) {
+  require follows_move(before, to, after)
+  require before.truce == truce and before.promise(truce.asker) == promise
+
+  spec have_arrived = is_buyer(truce, before.mover())
+    and after.spot(truce.asker) == promise.goal
+    and after.spot(truce.partner) == promise.home
+  spec takings = score_without_bell(after, truce.seller) - before.score(truce.seller)
+  claim if have_arrived {
+    after.truce is none
+      and takings == 2 * truce.price
+      and every runner in [truce.asker, truce.partner] {
+        score_without_bell(after, runner)
+          == before.score(runner) + swap_pay(before, to) - truce.price
+      }
+  } else {
+    takings == if before.mover() == truce.seller and to == :middle { waiting_points } else { 0 }
+  }
 }
 
 spec fn score_without_bell(board: Board, child: Child) -> Int {
