@@ -52,6 +52,8 @@ pub fn truce_chance(board: Board, seller: Child) -> Chance {
     }
   } by {
     stays_sure(sold, cheapest, board.mover())
+
+    // Each of the two is as safe as the other, so the lemma goes both ways.
     stays_sure(cheapest, sold, board.mover())
   }
 

@@ -320,6 +320,7 @@ pub proof fn a_truce_only_moves_points(before: Board, to: Spot, after: Board) {
   claim Child.all.sum(child => score_without_bell(after, child) - before.score(child))
     == 2 * swap_pay(before, to) + if is_waiting(before, to) { waiting_points } else { 0 }
 
+  // The seller gets just what the two runners pay.
   prove Child.all.sum(child => truce_pay(before, to, child)) == 0
   prove every child: Child {
     score_without_bell(after, child) - before.score(child)
