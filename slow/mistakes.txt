@@ -133,8 +133,8 @@ session.stet: stet test site/src/session.tests
 
 Seats: a computer child's spots are lit
 playground.stet: stet test site/src/turn.tests
-- if session.awaits_person and not
-+ if session.has_begun and not
+- if session.awaits_person and
++ if session.has_begun and
 
 Seats: a computer child takes the place of every person
 lobby.stet: stet test site/src/lobby.tests
@@ -153,8 +153,8 @@ advice.stet: stet test site/src/advice.tests
 
 Words: a broken promise that takes nothing looks safe
 advice.stet: stet test site/src/advice.tests
-- "✗", :bad
-+ "✓", :good
+- for no points.", "✗", :bad
++ for no points.", "✓", :good
 
 Words: a raid doesn't say whose swap it spoils
 advice.stet: stet test site/src/advice.tests
@@ -203,8 +203,8 @@ search.stet: stet test site/src/mind.tests
 
 Mind: a partner is judged by the wrong child's record
 search.stet: stet test site/src/search.tests
-- tally.trust(promise.partner, board.mover())
-+ tally.trust(board.mover(), promise.partner)
+- tally.trust(promise.partner, mover)
++ tally.trust(mover, promise.partner)
 
 Mind: a child wants its rivals to score
 search.stet: stet test site/src/search.tests
@@ -268,8 +268,8 @@ mind.stet: stet test site/src/mind.tests --only advantage
 
 Advantage: a child weighs a swap against what the asker has now
 mind.stet: stet test site/src/mind.tests --only advantage
-- search.value_of_turn(board, tally, me)
-+ search.value_of_turn(board, tally, board.mover())
+-  - search.value_of_turn(board, tally, me)
++  - search.value_of_turn(board, tally, board.mover())
 
 Advantage: a child accepts whatever is good for either of them
 mind.stet: stet test site/src/mind.tests --only advantage
@@ -365,3 +365,73 @@ Tally: the figures run the other way from the headings
 chalkboard.stet: stet test site/src/chalkboard.tests --only headings
 - judge={judge} other={child}
 + judge={child} other={judge}
+
+Truce: only the asker pays
+board.stet: stet prove
+- @earned[Int(truce.partner)] -= truce.price
++
+
+Truce: another swap's completion pays the seller
+board.stet: stet prove
+- if is_runner and deed is :swapped(_, _) {
++ if deed is :swapped(_, _) {
+
+Truce: the asker's yes is enough
+game.stet: stet prove
+- offer: Offer { truce, runner: mover }
++ offer: Offer { truce, runner: truce.partner }
+
+Truce: a seller who is refused gets another chance
+game.stet: stet prove
+- next_bargain(@board, truce.seller)
++ next_bargain(@board, mover)
+
+Truce: the odds don't suppose that it's kept
+chance.stet: stet test site/src/truces.tests
+- return not board.breaks_truce(to)
++ return true
+
+Truce: it earns twice the trust with those who watched
+tally.stet: stet test site/src/tally.tests
+- @truces_by(other) - deals
++ 2 * @truces_by(other) - deals
+
+Truce: the asker's spots are lit while others bargain
+playground.stet: stet test site/src/truces.tests
+-  and game.bargain is none
++
+
+Truce: the two odds change places
+advice.stet: stet test site/src/truces.tests
+- (bare, guarded) =
++ (guarded, bare) =
+
+Truce: an old match is cut short at its first swap
+contest.stet: stet test site/src/session.tests --only before
+- lacks_passes: true
++ lacks_passes: false
+
+Truce: a computer child's pass takes a turn's time
+session.stet: stet test site/src/session.tests --only announced
+- next = next.with_computer_passes()
++
+
+Truce: a seller asks the lowest price
+mind.stet: stet test site/src/mind.tests --only seller
+- prices.last_where
++ prices.first_where
+
+Truce: a seller offers one that's bad for itself
+mind.stet: stet test site/src/mind.tests --only seller
+- [me, runners[0], runners[1]]
++ [runners[0], runners[1]]
+
+Truce: a runner buys for the seller's sake
+mind.stet: stet test site/src/mind.tests --only buys
+- is_worthwhile(board, tally, me, seller, price) { return none }
++ is_worthwhile(board, tally, seller, seller, price) { return none }
+
+Truce: the search forgets what breaking one costs
+search.stet: stet test site/src/search.tests
+- if outcome.truce_end is some(end) { tally.record_truce(end) }
++

@@ -103,7 +103,8 @@ fn truce_objection(board: Board, tally: Tally, me: Child, seller: Child, price: 
 fn best_price(board: Board, tally: Tally, me: Child) -> Price? {
   proved require board.can_sell(me)
 
-  runners = [board.mover(), try board.promise(board.mover())?.partner]
+  // The asker comes last, since the asker's prospects take the most searching.
+  runners = [try board.promise(board.mover())?.partner, board.mover()]
   if not runners.all(runner => tally.trusts(me, runner) and tally.trusts(runner, me)) {
     return none
   }

@@ -324,3 +324,18 @@ test "a seller keeps a truce that pays well, and breaks a cheap one when her nam
   expect decide(tempting_effie(5, 15)) == :move(:middle)
   expect decide(tempting_effie(1, 3)) == :move(:swings)
 }
+
+// The same temptation as `tempting_dev`, after this bargaining.
+fn devs_move(agreed: [Action], rounds: Int) -> Action {
+  first_swap = deal(:dev) + moves([
+    :west, :swings, :sandpit, :tree, :ring_west, :bench, :swings, :sandpit, :tree, :ring_west,
+  ])
+  decide(game_after(first_swap + agreed + moves([:west, :swings, :sandpit]), rounds: rounds))
+}
+
+test "a runner allows for a truce: a cheap one makes Dev keep his word, and a dear one tempts him" {
+  expect devs_move(deal(:dev), 8) == :move(:tree)
+  expect devs_move(deal_with_truce(:dev, price: 1), 8) == :move(:bench)
+  expect devs_move(deal(:dev), 12) == :move(:bench)
+  expect devs_move(deal_with_truce(:dev, price: 5), 12) == :move(:tree)
+}
