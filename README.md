@@ -2,7 +2,7 @@
 
 A playground game of promises, for up to five people at one screen. The page plays the other children.
 
-Four children hold corners, and the fifth waits in the middle. Offer someone a swap, and you both score once you've both arrived. But whoever runs first leaves a corner open, and a partner who stays home takes some of the runner's points. Every broken promise is chalked up, and the others remember.
+Four children hold corners, and the fifth waits in the middle. Offer someone a swap, and you both score once you've both arrived. But whoever runs first leaves a corner open, and a partner who stays home takes some of the runner's points. Every broken promise is chalked up, and the others remember. Whoever is left out can sell the runners a truce.
 
 Choose who is a person, and start the match. On your turn, press a button beside the playground, or a lit spot on it. Each says what it would do. A move that keeps your promise, takes points or ends in a corner stands out, and one that only breaks the promise is a quiet cross. Markers lie under the children, and a badge steps aside from anyone it would hide. **Rules** has the scoring. A match lasts as long as its tab. A reload keeps it, with the seats, the pause and the speed, and closing the tab ends it.
 
@@ -13,6 +13,7 @@ It's written in Stet, whose pages are experimental, and has only been tried in C
     stet test --thorough --scripts    # runs the tests
     slow/plant_mistakes.py            # sees that they catch slow/mistakes.txt
     slow/check_every_offer.sh         # compares every offer's odds with a plain model
+    slow/count_truces.sh              # counts the truces in matches among computers
     stet release                      # writes the site to site/dist
 
 ## Truces
@@ -32,22 +33,25 @@ The odds suppose that a truce that's already made is kept, and an offer to swap 
 
 Computer children price, accept, keep and break truces for their own advantage, by the board, the price and the public tally alone. They never offer one to, or accept one from, a child whom they trust below 50%, and never buy one for a swap that's already 100%. They say why they refuse, and their passes take no time and aren't announced.
 
-A match that was saved before there were truces opens with the same places, points and tally.
+In 2,000 matches of 15 rounds among computers, the average match had **3.07 truces paid and 0.26 broken,** with 0.23 left and 0.73 lapsed. **Whoever started in the middle won 7% of them,** counting shared wins, against 8% before truces.
+
+A standing truce has a placard on the playground with its price, and a ring round each of its corners. A move that would break it has a cross, and one that would leave it has a star. A match that was saved before there were truces opens with the same places, points and tally.
 
 ## The rules that it keeps
 
-rulebook.stet states the rules apart from the code that applies them. `Game.play`, which makes every change to a match, is proved to do just what that says, for every offer, answer and move. These are proved, for every call that returns.
+rulebook.stet states the rules apart from the code that applies them. `Game.play`, which makes every change to a match, is proved to do just what that says, for every offer, pass, answer and move. These are proved, for every call that returns.
 
 - **A corner never holds two children.**
 - **A swap scores only when both arrive.** It's completed just when each runner stands in the corner that the other held when they agreed. It pays both alike, and only once. Until then the pair gains nothing between them, apart from what any corner pays at the bell.
-- **Scores change only as the rules say:** by a swap, a trick, the bell, or ending a turn in the very middle with no promise to keep. An offer or an answer changes no score and no tally. These are the scores that decide the match, and **the winners are just those with the highest.**
+- **Scores change only as the rules say:** by a swap, a trick, a truce's price, the bell, or ending a turn in the very middle with no swap to run. An offer, a pass or an answer changes no score and no tally. These are the scores that decide the match, and **the winners are just those with the highest.**
 - **The legal moves and offers are just those in the rules.** A throw limits a run by the fewest steps along the paths, and each turn gets its own throw, however many offers it has.
 - **A promise binds only the two who agreed to it,** until it's completed, broken or spoiled. It's broken just when a runner ends a turn neither in the partner's corner nor nearer to it. It's spoiled just when another child takes one of its corners.
-- **Nobody is forced to break a promise.** Until the bell there's always a legal move that breaks none (forecast.stet).
-- **A swap that's given as 100% is always completed,** before the bell, if both run at full speed, nobody breaks a promise and no other swap begins. That holds whatever is thrown and whatever the others do, and every swap that's as sure as that is given as 100% (chance.stet, advice.stet). The odds are worked out from the board alone, which holds no throw to come.
-- **Blame and losses fall where they should.** A broken promise gets one mark, against the child who broke it, and a completed swap counts once for each runner. Nothing else changes the tally. You lose points only while you're out on the chalk, to a partner who breaks a promise to you from a corner, and never more than a trick's worth or than you have.
-- **Computer children answer offers by the board and the public tally alone.** With the same board and tally, a child gives the same answer, whatever else has happened (contest.stet). The board is where everyone stands, the open promises, the points, the turn, the match's length and the die that's showing.
-- **They treat people and computers by the same standard.** With the same board, tally, open offer and refusals this turn, a computer child asks, answers and moves the same, whoever is a person and whatever the story says (contest.stet). It never offers or accepts a swap with someone it doesn't trust (mind.stet).
+- **A truce only moves points.** Each runner pays the price that both accepted, once, and just when their swap is completed with the truce standing. The sellers get their chances, and a truce ends, just as it says above.
+- **Nobody is forced to break a promise or a truce.** Until the bell there's always a legal move that breaks neither (forecast.stet).
+- **A swap that's given as 100% is always completed,** before the bell, if both run at full speed, nobody breaks a promise or a truce, and no other swap begins. That holds whatever is thrown and whatever the others do, and every swap that's as sure as that is given as 100% (chance.stet, advice.stet). That goes for the odds with a truce too, at any price, and buying one never makes a sure swap unsure. The odds are worked out from the board alone, which holds no throw to come.
+- **Blame and losses fall where they should.** A broken promise gets one mark, against the child who broke it, and a completed swap counts once for each runner. A truce that's broken or paid counts once with each runner, and never as a swap. Nothing else changes the tally. You lose points only while you're out on the chalk, to a partner who breaks a promise to you from a corner, and never more than a trick's worth or than you have.
+- **Computer children answer offers by the board and the public tally alone.** With the same board and tally, a child gives the same answer, whatever else has happened (contest.stet). It offers and answers truces in the same way, given the seller and the price. The board is where everyone stands, the open promises, any truce, the points, the turn, the match's length and the die that's showing.
+- **They treat people and computers by the same standard.** With the same board, tally, open offer or chance to sell, and refusals this turn, a computer child asks, sells, answers and moves the same, whoever is a person and whatever the story says (contest.stet). It never offers or accepts a swap or a truce with someone it doesn't trust, never buys a truce for a swap that's sure without one, and never refuses without a reason (mind.stet).
 - **Trust follows the record.** The same record earns the same trust, and a better one never earns less. A child who has broken no promise is always trusted, and one who has broken two to you is never trusted by you (tally.stet).
 - **The page never answers, promises or runs for a person.** The most that it chooses is to leave them in their corner, when they have no other choice.
 - **A computer child's search ends, and its choice is legal.** It can't panic either, short of running out of stack or memory, or of an overflow in the tally's sums.
@@ -55,10 +59,10 @@ rulebook.stet states the rules apart from the code that applies them. `Game.play
 The proofs stop at the files that have vars or views, and take the constants as they find them. So these are only tested.
 
 - The amounts of points, the formula for trust, which paths there are, and who starts in which corner.
-- That the computer children's choices are sensible, that each chooses for its own advantage, and that each has the character that the first screen gives it. The claims would let them refuse every offer.
-- Odds below 100%, which are compared with a plain model for every way in which the children can stand, and when a refusal is called too risky.
-- All that the page draws and says, including the odds on each button, the markers, the awards and every place but the first. A route is proved to pass through no corner, but that a runner is drawn along it is only tested.
-- That the page gives the proved rules the right seats and actions, and replays a saved match in order, through pausing, reloading, leaving in mid-run and double clicks. Whole matches, for each number of people, are played on the page beside the rules.
+- That the computer children's choices are sensible, that each chooses for its own advantage, and that each has the character that the first screen gives it. The claims would let them refuse every offer and sell no truce.
+- Odds below 100%, which are compared with a plain model for every way in which the children can stand, with a truce and without, and which reason is given for a refusal, apart from distrust of an asker.
+- All that the page draws and says, including the odds on each button and beside each truce, the markers, the awards and every place but the first. A route is proved to pass through no corner, but that a runner is drawn along it is only tested.
+- That the page gives the proved rules the right seats and actions, makes a computer child's pass at once, and replays a saved match in order, even one from before truces, through pausing, reloading, leaving in mid-run and double clicks. Whole matches, for each number of people, are played on the page beside the rules.
 
 A saved match is checked as it's loaded. One that can't be read is dropped, and one with an action that the rules don't allow goes on from just before that action. If a save fails, the page says so, and play goes on.
 
@@ -67,14 +71,17 @@ A saved match is checked as it's loaded. One that can't be read is dropped, and 
 - The five sides are the five children, so the yard is a square.
 - A die sets how far a child can go. Without one, everyone would know which swaps must fail, and the middle child would never get out.
 - A child needs a promise to leave a corner, and may then enter only that swap's two corners. Without those rules, the neighbors raided each other's swaps.
-- An offer's odds are the worst case. They're the chance that the swap is completed before the bell, if the pair get as near to their goals as each throw allows, and every other child makes whichever move hurts it most, knowing no throw to come. Nobody breaks a promise, and no other swap begins. Working them out took Chromium about 0.07 s with another swap under way, and 0.15 s in the hardest position. A computer child who trusts the asker but refuses calls it too risky just when they're under a half.
+- An offer's odds are the worst case. They're the chance that the swap is completed before the bell, if the pair get as near to their goals as each throw allows, and every other child makes whichever move hurts it most, knowing no throw to come. Nobody breaks a promise or a truce, and no other swap begins. Working them out took Chromium about 0.07 s with another swap under way, and 0.15 s in the hardest position, where a truce's two figures take 0.25 s. A computer child who trusts the asker but refuses calls it too risky just when they're under a half.
 - Each computer child has a fixed character, which the first screen gives. It sets how much the child cares for its name, its corner and its rivals' points, and is the same toward everyone. The child searches about two rounds ahead, and expects a partner to cheat as often as the tally suggests.
-- A second betrayal is final for the match. Swaps never rub out a mark.
+- A computer seller asks the highest price that's good for itself and that it expects both runners to pay, judging a person as it would the computer child in that seat. If there's none, it passes. A seller is expected to break a truce as often as the warier runner's trust suggests. The children allow for a truce that's standing, and don't count on one that hasn't been offered.
+- A computer runner who trusts the seller refuses because the swap needs no truce if it's 100%, because it costs too much if it would have paid 1, and otherwise because there's nothing to gain.
+- A person's pass isn't announced either. A swap that the very last move completes pays for its truce. If an old match was saved just as a swap was agreed, its sellers get their chances.
+- A second betrayal is final for the match. Swaps and truces never rub out a mark.
 - The middle's head start is 10 points. Starting there is still meant as a handicap, which a rematch gives to the winner.
 
 ## The code
 
-It's all in site/src, with each file's tests and styles beside it.
+It's all in site/src, with each file's tests and styles beside it. truces.tests plays truces on the page.
 
 | | |
 |-|-|
