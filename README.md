@@ -31,11 +31,21 @@ The seller has promised both runners to keep out of their swap's two corners, an
 
 The odds suppose that a truce that's already made is kept, and an offer to swap is shown without one of its own. The seller and each runner who answers see the odds without the truce and with it, and what it would pay or cost them.
 
-Computer children price, accept, keep and break truces for their own advantage, by the board, the price and the public tally alone. They never offer one to, or accept one from, a child whom they trust below 50%, and never buy one for a swap that's already 100%. They say why they refuse, and their passes take no time and aren't announced.
+Computer children price, accept, keep and break truces for their own advantage, by the board, the price and the public tally alone. They never offer one to, or accept one from, a child whom they trust below 50%, and never buy one for a swap that's already 100%. They say why they refuse, and their passes take no time and aren't announced. When a swap is already 100% and a runner is a computer, the seller is told beside the prices that no computer child will buy, and may still offer.
 
 In 2,000 matches of 15 rounds among computers, the average match had **3.07 truces paid and 0.26 broken,** with 0.23 left and 0.73 lapsed. **Whoever started in the middle won 7% of them,** counting shared wins, against 8% before truces.
 
 A standing truce has a placard on the playground with its price, and a ring round each of its corners. A move that would break it has a cross, and one that would leave it has a star. A match that was saved before there were truces opens with the same places, points and tally.
+
+## Finishing early
+
+**Finish early** ends a match sooner, with a winner. It works on anyone's turn, paused or not. It names the round that would be the last, and play waits until that's confirmed or declined. Declining changes nothing.
+
+That round is the next one, unless a swap needs longer to stay 100%. Then it's the soonest that leaves the swap 100%. That goes for each swap that's under way, and for an offer of a swap or a truce that's waiting for its answer. Lower odds get no more time, and may fall.
+
+Once it's confirmed, the match goes on as one of that length, for the round counter, the odds, the computer children, the last round's ban on offers, the bell and the results. No place, point, mark, promise or throw changes, and an offer that's waiting stays open. The story says once which round will be the last, and a reload keeps that.
+
+It can be done once a match, and can't be undone. The button isn't offered when it couldn't shorten the match. The next match has the length that was chosen on the first screen.
 
 ## The rules that it keeps
 
