@@ -3,6 +3,7 @@ import ./board { Board, TruceEnd, waiting_points }
 import ./chance { Chance, agreed_chance, certain, truce_chance }
 import ./children { Child }
 import ./forecast
+import ./rulebook
 import ./yard { Spot }
 
 pub type Tone = neutral | good | bad
@@ -72,12 +73,18 @@ pub fn main_moves(board: Board) -> List<Spot> {
 
 pub fn odds(chance: Chance) -> Text { "{percent(chance)}% likely if you both run" }
 
+pub data TruceOdds { text: Text, is_needless: Bool }
+
 // What a truce from `seller` would do for the mover's swap.
-pub fn truce_odds(board: Board, seller: Child) -> Text {
+pub fn truce_odds(board: Board, seller: Child) -> TruceOdds {
   require board.can_sell(seller)
+  claim result.is_needless == rulebook.is_sure(board, board.mover())
 
   (bare, guarded) = (agreed_chance(board, board.mover()), truce_chance(board, seller))
-  "{percent(bare)}% likely without a truce, and {percent(guarded)}% with one"
+  TruceOdds {
+    text: "{percent(bare)}% likely without a truce, and {percent(guarded)}% with one",
+    is_needless: bare == certain,
+  }
 }
 
 fn percent(chance: Chance) -> Int {

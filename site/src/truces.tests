@@ -194,6 +194,31 @@ test "case 7: a computer child won't buy a truce for a swap that's sure without 
   expect heading(tab) == "Ada’s turn" and tab.count(css(".truce")) == 0
 }
 
+const no_buyer = "No computer child will buy a truce for this swap, since it needs none."
+
+test "the seller is told that computer Bo won't buy a needless truce, and keeps her choices" {
+  is_bo_a_person = each(false, true)
+  tab = resume([], people: Child.all.filter(child => child != :bo or is_bo_a_person))
+  choose(tab, "Ask Bo to swap")
+  if is_bo_a_person { choose(tab, "Accept") }
+  expect heading(tab) == "Effie, will you offer a truce?"
+  expect tab.is_visible(no_buyer) == not is_bo_a_person
+  expect options(tab)
+    == ["Offer a truce for 1", "Offer a truce for 3", "Offer a truce for 5", "Pass"]
+}
+
+test "she's told so if the asker is the computer, but not for a bystander, or a swap with a risk" {
+  (computer, partner, is_told): (Child, Child, Bool) =
+    each((:ada, :bo, true), (:dev, :bo, false), (:cleo, :cleo, false))
+  tab = resume([:ask(partner), :accept], people: computer.others())
+  expect heading(tab) == "Effie, will you offer a truce?" and tab.is_visible(no_buyer) == is_told
+}
+
+test "nor is she told so when it's her truce that would make the swap sure" {
+  tab = resume(quiet_round() + [:ask(:cleo), :accept], people: [:effie])
+  expect shows_odds(tab, 72, 100) and not tab.is_visible(no_buyer)
+}
+
 test "case 8: a computer child won't buy a truce from a cheat, and its partner isn't asked" {
   first_round = deal(:bo) + moves([:ring_north, :swings, :sandpit, :bench, :north])
   tab = resume(first_round + [:move(:ring_north), :ask(:cleo), :accept], people: [

@@ -7,6 +7,7 @@ h2 { font-size: 1.25rem; }
 .round, .hint, .key, .promises { color: #675f52; font-size: 0.9rem; }
 .round { display: flex; align-items: center; gap: 0.6rem; white-space: nowrap; }
 .round progress { width: 6rem; height: 0.4rem; }
+.warning { color: var(--bad); font-size: 0.9rem; font-weight: 700; }
 .promises { text-align: center; }
 .key .good { color: var(--good); }
 .key .bad { color: var(--bad); }

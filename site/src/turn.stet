@@ -158,11 +158,15 @@ view Answers(game: Game, asked: Child) {
 
 view Prices(board: Board, seller: Child) {
   Promise { partner, home, goal } = board.promise(board.mover()) else return
+  odds = advice.truce_odds(board, seller)
 
   <p class="hint">
-    "If {board.mover().label} and {partner.label} both run, their swap is {advice.truce_odds(board, seller)}. "
+    "If {board.mover().label} and {partner.label} both run, their swap is {odds.text}. "
     "You’d promise to keep out of {home.label} and {goal.label}."
   </p>
+  if odds.is_needless and not [board.mover(), partner].all(runner => session.setup.is_person(runner)) {
+    <p class="warning">"No computer child will buy a truce for this swap, since it needs none."</p>
+  }
   <div class="options prices">
     for price in prices {
       <Option
@@ -182,7 +186,7 @@ view TruceAnswers(game: Game, truce: Truce) {
   Promise { home, goal, .. } = game.board.promise(truce.asker) else return
 
   <p class="hint">
-    "If you both run, your swap is {advice.truce_odds(game.board, truce.seller)}. "
+    "If you both run, your swap is {advice.truce_odds(game.board, truce.seller).text}. "
     "So far {truce.seller.label} has been paid for {@kept} and broken {@breaks}."
   </p>
   <div class="options">
