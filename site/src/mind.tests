@@ -199,11 +199,15 @@ test "five computer children play by the rules, and mostly but not always keep t
   expect swaps > breaks >= 20
 }
 
-test "in these matches without truces, loyal Bo breaks the fewest promises, and sly Dev the most" {
-  set_time_limit(120s)
-  games = List.filled_by(40, seed => play_out(seed, has_truces: false))
-  ranked = Child.all.sorted_by(child => games.sum(game => game.tally.broken_by(child)))
-  expect ranked.first() == :bo and ranked.last() == :dev
+// A child breaks less than one promise a match, so it takes hundreds to tell character from luck.
+test "with truces or without, loyal Bo breaks the fewest promises, and sly Dev the most but for Effie" {
+  set_time_limit(480s)
+  has_truces = each(false, true)
+  tallies = List.filled_by(400, seed => play_out(seed, has_truces: has_truces).tally)
+  [ada, bo, cleo, dev, effie] = Child.all.map(child => tallies.sum(tally => tally.broken_by(child)))
+    else panic("there are five")
+  expect [ada, cleo, dev, effie].all(other => bo < other)
+  expect [ada, bo, cleo].all(other => dev > other)
 }
 
 // These are a record, to be written again only when the children are meant to play differently.
@@ -214,6 +218,16 @@ test "while every seller passes, the computer children play as they always have"
     [80, 75, 37, 60, 48], [22, 105, 90, 100, 65], [45, 21, 25, 70, 65], [30, 20, 9, 25, 30],
     [45, 60, 30, 32, 15], [35, 45, 43, 35, 24],
   ]
+}
+
+test "with truces too, the computer children play as they always have" {
+  games = List.filled_by(10, seed => play_out(seed))
+  expect games.map(game => Child.all.map(child => game.board.score(child))) == [
+    [49, 90, 59, 78, 98], [72, 64, 60, 90, 82], [88, 94, 40, 99, 75], [50, 72, 69, 53, 80],
+    [58, 58, 37, 37, 36], [22, 35, 38, 46, 53], [42, 35, 49, 43, 55], [89, 89, 46, 95, 95],
+    [76, 65, 68, 49, 68], [68, 72, 81, 60, 49],
+  ]
+  expect not truces(games, :paid).is_empty() and not truces(games, :broken).is_empty()
 }
 
 // The truces in these games that ended this way.
