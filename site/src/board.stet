@@ -142,6 +142,22 @@ pub fn Board.with_roll(take self, roll: Roll) -> Board {
   self
 }
 
+// The round that's under way is never made the last, so that everyone has notice.
+pub fn Board.can_end_after(self, last: Int) -> Bool {
+  claim result == rulebook.may_end_after(self, last)
+
+  @round() < last < @rounds
+}
+
+pub fn Board.ending_after(take self, last: Rounds) -> Board {
+  proved require @can_end_after(last)
+  claim rulebook.follows_shortening(old self, last, result)
+  claim identical(result, Board { ..old self, rounds: last })
+
+  @rounds = last
+  self
+}
+
 pub fn Board.score(self, child: Child) -> Int {
   claim never panics
 

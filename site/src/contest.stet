@@ -40,7 +40,11 @@ pub ContestV1 is Json
 pub fn Contest.game(self) -> Game {
   // Each turn gets its own throw, and no offer or refusal can bring a better one.
   claim result.board.roll == @throws[result.board.turn % @throws.size]
-  claim result.board.rounds == @setup.rounds
+  claim if result.is_shortened {
+    result.board.rounds < @setup.rounds
+  } else {
+    result.board.rounds == @setup.rounds
+  }
 
   var game = Game(@setup.in_middle, @setup.rounds, @throws[0])
   for action in @actions {
@@ -105,8 +109,13 @@ pub fn automatic_action(setup: Setup, game: Game) -> Action? {
 
   // It leaves a person in their corner only if they have no other choice.
   claim if setup.people.has(game.actor()) and result is some(action) {
-    every choice: Action { choice == action or not game.allows(choice) }
+    every choice: Action {
+      choice == action or choice is :finish_after(_) or not game.allows(choice)
+    }
   }
+
+  // Only the people at the screen can finish a match early.
+  claim result is not some(:finish_after(_))
 
   // A match can't stall: until the bell, the page either acts legally or asks a person.
   claim match result {

@@ -27,3 +27,15 @@ test "each turn gets its own throw, however many offers it has" {
   contest.actions.push(:move(:swings))
   expect contest.game().board.roll == 3
 }
+
+test "finishing early changes no throw" {
+  var contest = Contest {
+    setup: Setup { rounds: 3 },
+    throws: List.filled_by(15, turn => 1 + turn % 3),
+  }
+
+  contest.actions = [:move(:tree), :finish_after(2)]
+  expect contest.game().board.roll == 2
+  contest.actions.push(:move(:swings))
+  expect contest.game().board.roll == 3
+}

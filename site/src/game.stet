@@ -8,7 +8,16 @@ import ./tally { Tally }
 import ./yard { Spot }
 
 // `accept` and `refuse` answer whichever offer is in the air, of a swap or of a truce.
-pub type Action = ask(Child) | accept | refuse(Reason) | move(Spot) | offer_truce(Price) | pass
+// `finish_after` makes an earlier round the last. It's no child's action, and uses up no turn.
+pub type Action =
+  | ask(Child)
+  | accept
+  | refuse(Reason)
+  | move(Spot)
+  | offer_truce(Price)
+  | pass
+  | finish_after(Rounds)
+
 pub Action is Json
 
 // A computer child says why it refuses, and a person doesn't have to.
@@ -23,6 +32,7 @@ pub type Event =
   | accepted_truce(truce: Truce, runner: Child)
   | refused_truce(truce: Truce, runner: Child, reason: Reason)
   | moved(child: Child, from: Spot, to: Spot, outcome: Outcome)
+  | shortened(last: Rounds)
 
 // A left-out child's one chance to sell a truce to the swap that has just been agreed.
 pub data Bargain { seller: Child, offer: Offer? = none }
@@ -38,6 +48,7 @@ pub type Game {
   // Those who have said no during this turn, and can't be asked again until the next.
   pub readonly refusers: List<Child> = [],
   pub readonly bargain: Bargain? = none,
+  pub readonly is_shortened: Bool = false,
   pub readonly events: List<Event> = [],
 }
   claim if @asked is some(partner) { @board.can_agree(partner) }
@@ -51,7 +62,7 @@ pub type Game {
 pub fn Game.new(in_middle: Child, rounds: Rounds, roll: Roll) -> Game {
   claim identical(result.board, Board(in_middle, rounds, roll)) and identical(result.tally, Tally())
   claim result.asked is none and result.refusers.is_empty() and result.events.is_empty()
-  claim result.bargain is none
+  claim result.bargain is none and not result.is_shortened
 
   Game { board: Board(in_middle, rounds, roll) }
 }
@@ -69,16 +80,22 @@ pub fn Game.actor(self) -> Child {
 pub fn Game.truce_offer(self) -> Offer? { (try @bargain).offer }
 
 pub fn Game.allows(self, action: Action) -> Bool {
-  // An offer has to be answered before anything else is done.
-  claim if @asked is not none or @truce_offer() is not none {
+  // A match can be finished early once, whoever is being waited for.
+  claim if action is :finish_after(last) {
+    result == (not @is_shortened and rulebook.may_end_after(@board, last))
+  }
+
+  // An offer has to be answered before any child does anything else.
+  spec is_childs = action is not :finish_after(_)
+  claim if is_childs and (@asked is not none or @truce_offer() is not none) {
     result == (action is :accept | :refuse(_))
   }
 
-  claim if @bargain is not none and @truce_offer() is none {
+  claim if is_childs and @bargain is not none and @truce_offer() is none {
     result == (action is :offer_truce(_) | :pass)
   }
 
-  claim if @asked is none and @bargain is none {
+  claim if is_childs and @asked is none and @bargain is none {
     result
       == ((action is :move(to) and rulebook.is_legal(@board, to))
         or (action is :ask(partner)
@@ -92,6 +109,7 @@ pub fn Game.allows(self, action: Action) -> Bool {
     :accept | :refuse(_) => @asked is not none or @truce_offer() is not none
     :move(to) => is_movers_choice and @board.can_move(to)
     :offer_truce(_) | :pass => @bargain is not none and @truce_offer() is none
+    :finish_after(last) => not @is_shortened and @board.can_end_after(last)
   }
 }
 
@@ -167,10 +185,26 @@ pub fn Game.play(edit self, action: Action, next_roll: Roll) -> Bool {
       and @asked is none
       and @bargain is none
       and @refusers.is_empty()
+      and @is_shortened == old @is_shortened
       and @events
         == old @events
           + [Event.moved(earlier.mover(), earlier.spot(earlier.mover()), to, earlier.outcome(to))]
   }
+
+  // Finishing early leaves the tally alone, and any offer that's in the air.
+  claim if result and action is :finish_after(last) {
+    identical(self, Game { ..old self, board: @board, is_shortened: true, events: @events })
+      and rulebook.follows_shortening(earlier, last, @board)
+      and @events == old @events + [Event.shortened(last)]
+  }
+
+  // A match never gets longer. It gets shorter only once, and with a whole round still to come.
+  claim @board.rounds == earlier.rounds
+    or (action is :finish_after(_)
+      and @board.rounds < earlier.rounds
+      and rulebook.turns_left(@board) > child_count
+      and not old @is_shortened
+      and @is_shortened)
 
   // Nobody is bound by a promise that they didn't offer or accept.
   claim every child: Child {
@@ -246,6 +280,11 @@ pub fn Game.play(edit self, action: Action, next_roll: Roll) -> Bool {
       if outcome.truce_end is some(end) { @tally.record_truce(end) }
       @refusers.clear()
       @events.push(:moved(mover, from, to, outcome))
+    }
+    :finish_after(last) => {
+      @board = @board.ending_after(last)
+      @is_shortened = true
+      @events.push(:shortened(last))
     }
   }
 

@@ -1,5 +1,5 @@
 import ./board
-import ./helpers { deal, deal_with_truce, game_after, moves }
+import ./helpers { deal, deal_with_truce, game_after, moves, quiet_round }
 import ./yard
 
 test "nobody moves or asks again while an offer waits for its answer" {
@@ -60,6 +60,25 @@ test "once both accept, nobody else may offer, and the asker moves with the same
 
   expect game.board.truce == Truce { seller: :effie, asker: :bo, partner: :cleo, price: 5 }
   expect game.actor() == :bo and not game.allows(:offer_truce(1)) and game.board.roll == 3
+}
+
+test "a match can be shortened once, to any round but the one that's under way" {
+  var game = game_after(quiet_round() + quiet_round()[..each(0..5)], rounds: 6)
+  expect [1, 2, 3, 4, 5, 6, 7].filter(last => game.allows(:finish_after(Rounds(last)))) == [3, 4, 5]
+  expect game.play(:finish_after(5), 1) and game.board.rounds == 5
+  expect not game.allows(:finish_after(4))
+}
+
+test "a shortened match goes on as one of that length, from any point in a bargain or a run" {
+  actions = quiet_round()
+    + deal_with_truce(:cleo)
+    + moves([:east, :swings, :tree, :bench, :middle, :sandpit, :swings, :tree, :bench, :middle])
+  at = each(5..15)
+  shortened = game_after(actions[..at] + [Action.finish_after(3)] + actions[at..])
+  short = game_after(actions, rounds: 3)
+  expect shortened.board.is_over() and shortened.board == short.board
+  expect shortened.tally == short.tally
+  expect shortened.events.filter(event => event != :shortened(3)) == short.events
 }
 
 // A choice mostly follows any promise, since runners who wander would hardly ever finish a swap.

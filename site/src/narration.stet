@@ -45,6 +45,7 @@ pub fn line(event: Event) -> Line? {
       text: "{runner.label} refused {seller.label}’s truce for {price}{refusal_note(reason)}.",
     }
     :moved(child, from, to, outcome) => move_line(child, from, to, outcome)
+    :shortened(last) => Line { text: "We’re finishing early: round {last} will be the last." }
   }
 }
 
@@ -118,6 +119,7 @@ pub fn remarks(event: Event) -> List<Remark> {
         else => usual
       }
     }
+    :shortened(_) => []
   }
 }
 

@@ -76,6 +76,22 @@ pub spec fn follows_sale(before: Board, seller: Child, price: Price, after: Boar
     }
 }
 
+// A match can only be made shorter, and its last round has to be one that hasn't begun.
+pub spec fn may_end_after(board: Board, last: Int) -> Bool {
+  board.turn < (last - 1) * child_count and last < board.rounds
+}
+
+// Finishing early changes the match's length, and nothing else.
+pub spec fn follows_shortening(before: Board, last: Int, after: Board) -> Bool {
+  (after.turn, after.rounds, after.roll) == (before.turn, last, before.roll)
+    and after.truce == before.truce
+    and every child: Child {
+      after.spot(child) == before.spot(child)
+        and after.score(child) == before.score(child)
+        and after.promise(child) == before.promise(child)
+    }
+}
+
 // Whether the mover may end the turn on this spot.
 pub spec fn is_legal(board: Board, to: Spot) -> Bool {
   (from, promise) = (board.spot(board.mover()), board.promise(board.mover()))

@@ -139,6 +139,7 @@ fn control(game: Game, action: Action) -> Text {
     :refuse(_) => "Refuse"
     :offer_truce(price) => "Offer a truce for {price}"
     :pass => "Pass"
+    :finish_after(_) => "Finish early"
     :move(to) if game.board.is_sitting(game.actor()) => "Stay at {to.label}"
     :move(to) => {
       verb = if to == game.board.spot(game.actor()) { "Stay at" } else { "Run to" }
