@@ -1,0 +1,70 @@
+// Which round would be the last, if a match were finished early.
+import ./board { Board, Rounds }
+import ./chance { agreed_chance, certain }
+import ./children { Child }
+import ./game { Game }
+import ./rulebook { is_sure }
+
+// Opposite corners are three steps apart, so no runner needs more turns than this.
+const longest_run = 3
+
+// The soonest round that takes nobody's 100% away, or none if the match can't be shortened.
+pub fn last_round(game: Game) -> Rounds? {
+  claim if result is some(last) { is_fair_end(game, last) }
+  claim every sooner: Rounds {
+    if is_fair_end(game, sooner) { result is some(last) and last <= sooner }
+  }
+
+  if game.is_shortened { return none }
+  for last in game.board.round() + 1..game.board.rounds {
+    if leaves_time(game, last) { return last }
+  }
+
+  none
+}
+
+// The page asks this after every action, so it works out no odds until the bell is near.
+pub fn is_possible(game: Game) -> Bool {
+  if game.is_shortened { return false }
+  game.board.round() + longest_run < game.board.rounds or last_round(game) is not none
+}
+
+spec fn is_fair_end(game: Game, last: Rounds) -> Bool {
+  game.allows(:finish_after(last))
+    and (every runner: Child { is_still_sure(game.board, runner, last) })
+    and if if_accepted(game) is some(offered) { is_still_sure(offered, game.board.mover(), last) }
+}
+
+spec fn is_still_sure(board: Board, runner: Child, last: Rounds) -> Bool {
+  not is_sure(board, runner) or every shorter: Board {
+    if rulebook.follows_shortening(board, last, shorter) { is_sure(shorter, runner) }
+  }
+}
+
+fn leaves_time(game: Game, last: Rounds) -> Bool {
+  proved require game.board.can_end_after(last)
+
+  if not Child.all.all(runner => keeps_certainty(game.board, runner, last)) { return false }
+  offered = if_accepted(game) else return true
+  keeps_certainty(offered, game.board.mover(), last)
+}
+
+// The board that the offer in the air would lead to. It counts because whoever made the offer went
+// by its odds, and can't take it back.
+fn if_accepted(game: Game) -> Board? {
+  if game.truce_offer() is some(offer) {
+    return game.board.with_truce(offer.truce.seller, offer.truce.price)
+  }
+
+  var board = copy game.board
+  board.agree(try game.asked)
+  board
+}
+
+fn keeps_certainty(board: Board, runner: Child, last: Rounds) -> Bool {
+  proved require board.can_end_after(last)
+  claim result == is_still_sure(board, runner, last)
+
+  agreed_chance(board.ending_after(last), runner) == certain
+    or agreed_chance(board, runner) < certain
+}
