@@ -46,6 +46,14 @@ pub view Help(on.close) {
         "Whoever starts in the middle starts with {board.head_start_points} points. At the bell, a corner is worth {board.bell_points}, "
         "and an unfinished swap is worth nothing. A good name is soon no use either, so watch your friends near the end."
       </Topic>
+      <Topic title="Finish early">
+        "If somebody has to go, Finish early makes the next round the last, and the bell still picks a winner. No place, point, mark, promise "
+        "or throw changes. It can be done once a match, on anyone’s turn, and can’t be undone."
+      </Topic>
+      <Topic title="A sure swap gets its time">
+        "If a swap that’s under way, or waiting for its answer, needs longer to stay 100%, finishing early waits just that long. Lower odds may fall. "
+        "The button is there only while it could shorten the match, and the next match has its full length."
+      </Topic>
     </div>
     <p class="muted">
       "An offer’s odds are the worst case. They suppose that you both run as fast as the die allows, that every other child makes "

@@ -118,6 +118,27 @@ pub fn choose(tab: BrowserTab, title: Str) {
   wait(10s)
 }
 
+pub fn agree(tab: BrowserTab, partner: Child) {
+  choose(tab, "Ask {partner.label} to swap")
+  choose(tab, "Accept")
+}
+
+pub fn sell(tab: BrowserTab, price: Int) {
+  for title in ["Offer a truce for {price}", "Accept", "Accept"] { choose(tab, title) }
+}
+
+// Each mover in turn ends on one of these spots. One who can only stay there needs no press.
+pub fn go(tab: BrowserTab, spots: [Spot]) {
+  for to in spots {
+    if options(tab).has("Stay at {to.label}") {
+      choose(tab, "Stay at {to.label}")
+    } else if tab.count(css(target(to))) == 1 {
+      tab.click(css(target(to)))
+      wait(10s)
+    }
+  }
+}
+
 // The selector for a lit spot.
 pub fn target(to: Spot) -> Text {
   ".target:is([aria-label^='Run to {to.label}.'], [aria-label^='Stay at {to.label}.'])"
@@ -127,3 +148,4 @@ pub fn options(tab: BrowserTab) -> List<Text> { tab.texts(css(".option strong"))
 pub fn effects(tab: BrowserTab) -> List<Text> { tab.texts(css(".option small")) }
 pub fn heading(tab: BrowserTab) -> Text { tab.texts(css(".turn h2")).join("") }
 pub fn scores(tab: BrowserTab) -> List<Text> { tab.texts(css(".chalkboard .points")) }
+pub fn story(tab: BrowserTab) -> List<Text> { tab.texts(css(".story p")) }

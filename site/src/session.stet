@@ -5,6 +5,7 @@ import widgets/dialog
 import ./board { Roll }
 import ./children { Child, child_count }
 import ./contest { Contest, Setup, automatic_action, needs_person }
+import ./ending
 import ./game { Action, Game }
 import ./narration
 import ./yard { Spot }
@@ -32,6 +33,9 @@ pub var setup = @saved.value?.setup else @saved_choices.value.setup
 // The spot that the mover is running to, while a move is being shown. The game waits until it ends.
 pub var stride: Spot? = none
 
+// The match as it will be once that run has ended.
+var upcoming: Contest? = none
+
 pub var is_paused = @saved_choices.value.is_paused
 pub var is_fast = @saved_choices.value.is_fast
 pub var is_help_open = false
@@ -42,6 +46,9 @@ pub live remarks = @game.events.last().map(narration.remarks) else []
 
 pub live awaits_person =
   @has_begun and not (perform.running or settle.running) and needs_person(@setup, @game)
+
+live latest = @upcoming else @contest
+pub live can_finish_early = @latest is some(latest) and ending.is_possible(latest.game())
 
 pub fn change_setup(setup: Setup) { @setup = setup }
 
@@ -64,6 +71,7 @@ pub fn begin_again(in_middle: Child) {
 pub fn leave() {
   perform.stop()
   @stride = none
+  @upcoming = none
   @contest = none
 }
 
@@ -80,6 +88,31 @@ pub action ask_to_leave() {
   }
 }
 
+pub action ask_to_finish() {
+  skip if running
+
+  // A run that's being shown may begin a new round, so it's ended before one is named.
+  perform.stop()
+  catch_up()
+
+  last = ending.last_round(@game) else return
+  why = if last > @game.board.round() + 1 {
+    "A swap that’s 100% likely may need until then. "
+  } else {
+    ""
+  }
+
+  if await dialog.confirm(
+    "Make round {last} the last?",
+    detail: "{why}The bell will ring at the end of that round, and the most points will win. This can’t be undone.",
+    accept: "Finish after round {last}",
+    decline: "Keep playing",
+    is_destructive: true,
+  ) {
+    perform(:finish_after(last))
+  }
+}
+
 pub fn play(action: Action) {
   if @awaits_person and @game.allows(action) { perform(action) }
 }
@@ -92,6 +125,7 @@ action perform(action: Action) {
   next.actions.push(action)
   next = next.with_computer_passes()
   @saved.set(next)
+  @upcoming = next
 
   if action is :move(to) {
     for spot in yard.route(@game.board.spot(@game.board.mover()), to) {
@@ -100,6 +134,12 @@ action perform(action: Action) {
     }
   }
 
+  catch_up()
+}
+
+// Brings the page up to the action that was being shown, if there was one.
+fn catch_up() {
+  next = @upcoming.take() else return
   @stride = none
   @contest = next
   settle()
@@ -125,7 +165,8 @@ task save_choices {
 
 task play_computer_children {
   run while @has_begun
-    and not (perform.running or @is_paused or @is_help_open or ask_to_leave.running)
+    and not (perform.running or @is_paused or @is_help_open)
+    and not (ask_to_leave.running or ask_to_finish.running)
   restart on @contest
 
   action = automatic_action(@setup, @game) else return

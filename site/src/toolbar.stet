@@ -4,7 +4,7 @@ import ./help { Help }
 import ./session
 
 pub view Toolbar() {
-  <div class="toolbar">
+  <div class="toolbar" tabindex="-1">
     if session.has_begun and not session.game.board.is_over() {
       <button
         class="ghost"
@@ -22,6 +22,11 @@ pub view Toolbar() {
       >
         <Icon name={icons.fast_forward}/><span class="wide-only">"Faster"</span>
       </button>
+      if session.can_finish_early {
+        <button class="ghost" aria-label="Finish early" on.click={session.ask_to_finish()}>
+          <Icon name={icons.flag}/><span class="wide-only">"Finish early"</span>
+        </button>
+      }
       <button class="ghost" aria-label="New match" on.click={session.ask_to_leave()}>
         <Icon name={icons.rotate_ccw}/><span class="wide-only">"New match"</span>
       </button>

@@ -5,7 +5,10 @@ with test_tabs
 
 test "the computer children wait during a pause, the rules or a question" {
   set_time_limit(120s)
-  for (stop, go) in [("Pause", "Carry on"), ("Rules", "Got it"), ("New match", "Keep playing")] {
+  for (stop, go) in [
+    ("Pause", "Carry on"), ("Rules", "Got it"), ("New match", "Keep playing"),
+    ("Finish early", "Keep playing"),
+  ] {
     tab = resume([], people: [])
     tab.click(stop)
     wait(1m)
@@ -79,4 +82,16 @@ test "a run that's abandoned leaves nothing behind in the next match" {
   expect saved_match(tab).actions.is_empty() and tab.count(css(".figure.running")) == 0
   expect tab.is_visible(role(:img, "Ada is at the tree")) and heading(tab) == "Ada’s turn"
   expect tab.count(css(".promise")) == 0 and tab.attribute("Pause", "aria-pressed") == "false"
+}
+
+test "the Rules explain finishing early" {
+  tab = resume([])
+  tab.click("Rules")
+  for words in [
+    "makes the next round the last",
+    "once a match, on anyone’s turn, and can’t be undone",
+    "needs longer to stay 100%, finishing early waits just that long",
+  ] {
+    expect tab.has_text(role(:dialog), words)
+  }
 }

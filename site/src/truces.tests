@@ -2,36 +2,13 @@
 import test_tabs { BrowserTab, css, role, wait }
 import ./children { Child }
 import ./helpers {
-  choose, deal, deal_with_truce, moves, effects, heading, options, quiet_round, resume, saved_match,
-  scores, target,
+  agree, choose, deal, deal_with_truce, effects, go, heading, moves, options, quiet_round, resume,
+  saved_match, scores, sell, story, target,
 }
-import ./yard { Spot }
 
 with test_tabs
 
-fn agree(tab: BrowserTab, partner: Child) {
-  choose(tab, "Ask {partner.label} to swap")
-  choose(tab, "Accept")
-}
-
-fn sell(tab: BrowserTab, price: Int) {
-  for title in ["Offer a truce for {price}", "Accept", "Accept"] { choose(tab, title) }
-}
-
-// Each mover in turn ends on one of these spots. One who can only stay there needs no press.
-fn go(tab: BrowserTab, spots: [Spot]) {
-  for to in spots {
-    if options(tab).has("Stay at {to.label}") {
-      choose(tab, "Stay at {to.label}")
-    } else if tab.count(css(target(to))) == 1 {
-      tab.click(css(target(to)))
-      wait(10s)
-    }
-  }
-}
-
 fn hint(tab: BrowserTab) -> Text { tab.texts(css(".hint")).join("") }
-fn story(tab: BrowserTab) -> List<Text> { tab.texts(css(".story p")) }
 
 fn shows_odds(tab: BrowserTab, bare: Int, guarded: Int) -> Bool {
   hint(tab).contains(" {bare}% likely without a truce, and {guarded}% with one.")

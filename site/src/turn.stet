@@ -164,7 +164,8 @@ view Prices(board: Board, seller: Child) {
     "If {board.mover().label} and {partner.label} both run, their swap is {odds.text}. "
     "You’d promise to keep out of {home.label} and {goal.label}."
   </p>
-  if odds.is_needless and not [board.mover(), partner].all(runner => session.setup.is_person(runner)) {
+  if odds.is_needless
+      and not [board.mover(), partner].all(runner => session.setup.is_person(runner)) {
     <p class="warning">"No computer child will buy a truce for this swap, since it needs none."</p>
   }
   <div class="options prices">
