@@ -82,6 +82,25 @@ test "a match that was saved before truces opens with the same places, points an
   }
 }
 
+// The page wrote this before a match could be finished early.
+const match_from_before_finishing = [
+  `{"stet_version":2,"setup":{"people":["ada","bo","cleo","dev","effie"],"in_middle":"effie",`,
+  `"rounds":4},"throws":[3,3,3,3,3,3,3,3,3,3,3,3,3,3,3,3,3,3,3,3],"actions":[{"move":"tree"},`,
+  `{"move":"swings"},{"move":"sandpit"},{"move":"bench"},{"move":"ring_north"},{"ask":"cleo"},`,
+  `"accept",{"offer_truce":3},"accept","accept",{"move":"east"},{"move":"swings"},{"move":"tree"}],`,
+  `"lacks_passes":false}`,
+].join("")
+
+test "a match that was saved before Finish early opens, and can be finished early" {
+  tab = open_tab("/")
+  tab.store(:tab, "match", match_from_before_finishing)
+  tab.reload()
+  expect heading(tab) == "Dev’s turn" and tab.is_visible("Round 2 of 4") and tab.count(css(".truce")) == 1
+  tab.click("Finish early")
+  tab.click("Finish after round 3")
+  expect tab.is_visible("Round 2 of 3")
+}
+
 test "a damaged match is dropped" {
   tab = open_tab("/")
   tab.store(:tab, "match", `{"setup":{},"throws":[]}`)
