@@ -1,7 +1,7 @@
 // The odds on an offer, which are the worst case: the pair run as fast as they can, and every other
 // child does whatever hurts their swap most, short of breaking a promise or a truce.
 import ./board { Board, Price, Promise, Roll }
-import ./children { Child }
+import ./children { Child, child_count }
 import ./rulebook { is_sure, is_sure_after, turns_left }
 import ./yard { Spot, distance }
 
@@ -58,6 +58,17 @@ pub fn truce_chance(board: Board, seller: Child) -> Chance {
   }
 
   agreed_chance(board.with_truce(seller, 1), board.mover())
+}
+
+// Whether the bell can't cut this swap short, since both runners would beat it at one step a turn.
+pub fn has_time(board: Board, runner: Child) -> Bool {
+  Promise { partner, home, goal } = board.promise(runner) else return false
+  (steps, partners_steps) = (distance(board.spot(runner), goal), distance(board.spot(partner), home))
+  steps + partners_steps > 0 and steps <= turns_to_come(board, runner) and partners_steps <= turns_to_come(board, partner)
+}
+
+fn turns_to_come(board: Board, child: Child) -> Int {
+  board.rounds - (board.turn + child_count - 1 - Int(child)) / child_count
 }
 
 // An offer is shown without a truce of its own, so buying one mustn't spoil its 100%.

@@ -5,9 +5,6 @@ import ./children { Child }
 import ./game { Game }
 import ./rulebook { is_sure }
 
-// Opposite corners are three steps apart, so no runner needs more turns than this.
-const longest_run = 3
-
 // The soonest round that takes nobody's 100% away, or none if the match can't be shortened.
 pub fn last_round(game: Game) -> Rounds? {
   claim if result is some(last) { is_fair_end(game, last) }
@@ -23,10 +20,17 @@ pub fn last_round(game: Game) -> Rounds? {
   none
 }
 
-// The page asks this after every action, so it works out no odds until the bell is near.
+// The page asks this after every action. It tries the latest round first, which seldom takes any
+// odds.
 pub fn is_possible(game: Game) -> Bool {
+  claim result == any last: Rounds { is_fair_end(game, last) }
+
   if game.is_shortened { return false }
-  game.board.round() + longest_run < game.board.rounds or last_round(game) is not none
+  for last in reverse game.board.round() + 1..game.board.rounds {
+    if leaves_time(game, last) { return true }
+  }
+
+  false
 }
 
 spec fn is_fair_end(game: Game, last: Rounds) -> Bool {
@@ -44,7 +48,11 @@ spec fn is_still_sure(board: Board, runner: Child, last: Rounds) -> Bool {
 fn leaves_time(game: Game, last: Rounds) -> Bool {
   proved require game.board.can_end_after(last)
 
-  if not Child.all.all(runner => keeps_certainty(game.board, runner, last)) { return false }
+  // A swap's two runners have the same odds, so one of them stands for both.
+  runners = Child.all.filter(
+    child => game.board.promise(child) is some(promise) and Int(child) < Int(promise.partner)
+  )
+  if not runners.all(runner => keeps_certainty(game.board, runner, last)) { return false }
   offered = if_accepted(game) else return true
   keeps_certainty(offered, game.board.mover(), last)
 }
@@ -65,6 +73,8 @@ fn keeps_certainty(board: Board, runner: Child, last: Rounds) -> Bool {
   proved require board.can_end_after(last)
   claim result == is_still_sure(board, runner, last)
 
-  agreed_chance(board.ending_after(last), runner) == certain
+  shorter = board.ending_after(last)
+  chance.has_time(shorter, runner)
+    or agreed_chance(shorter, runner) == certain
     or agreed_chance(board, runner) < certain
 }
