@@ -47,7 +47,7 @@ pub fn truce_chance(board: Board, seller: Child) -> Chance {
 
   spec cheapest = board.with_truce(seller, 1)
   prove every sold: Board {
-    if is_as_safe(sold, cheapest) and is_as_safe(cheapest, sold) {
+    if is_as_safe(sold, cheapest, board.mover()) and is_as_safe(cheapest, sold, board.mover()) {
       is_sure(sold, board.mover()) == is_sure(cheapest, board.mover())
     }
   } by {
@@ -63,8 +63,11 @@ pub fn truce_chance(board: Board, seller: Child) -> Chance {
 // Whether the bell can't cut this swap short, since both runners would beat it at one step a turn.
 pub fn has_time(board: Board, runner: Child) -> Bool {
   Promise { partner, home, goal } = board.promise(runner) else return false
-  (steps, partners_steps) = (distance(board.spot(runner), goal), distance(board.spot(partner), home))
-  steps + partners_steps > 0 and steps <= turns_to_come(board, runner) and partners_steps <= turns_to_come(board, partner)
+  (steps, partners_steps) =
+    (distance(board.spot(runner), goal), distance(board.spot(partner), home))
+  steps + partners_steps > 0
+    and steps <= turns_to_come(board, runner)
+    and partners_steps <= turns_to_come(board, partner)
 }
 
 fn turns_to_come(board: Board, child: Child) -> Int {
@@ -85,9 +88,36 @@ pub proof fn a_truce_leaves_a_sure_swap_sure(
   stays_sure(sold, board, runner)
 }
 
-// The two differ only in their points, a truce's price, or a truce that `other` lacks.
-spec fn is_as_safe(board: Board, other: Board) -> Bool {
-  (board.turn, board.rounds, board.roll) == (other.turn, other.rounds, other.roll)
+pub proof fn a_swap_with_time_stays_sure(board: Board, shorter: Board, runner: Child) {
+  require rulebook.follows_shortening(board, shorter.rounds, shorter) and has_time(shorter, runner)
+  claim if is_sure(board, runner) { is_sure(shorter, runner) }
+
+  stays_sure(shorter, board, runner)
+}
+
+pub proof fn a_swap_is_sure_for_both(board: Board, runner: Child, partner: Child) {
+  require board.promise(runner)?.partner == partner
+  decreases turns_left(board)
+  claim if is_sure(board, runner) { is_sure(board, partner) }
+
+  prove every to: Spot {
+    every after: Board {
+      if rulebook.follows_move(board, to, after) and is_sure(after, runner) {
+        is_sure(after, partner)
+      }
+    }
+  } by {
+    if rulebook.follows_move(board, to, after) and is_sure(after, runner) {
+      a_swap_is_sure_for_both(after, runner, partner)
+    }
+  }
+}
+
+// The two differ only in their points, a truce's price, a truce that `other` lacks, or a length
+// that leaves the runner's swap its time.
+spec fn is_as_safe(board: Board, other: Board, runner: Child) -> Bool {
+  (board.turn, board.roll) == (other.turn, other.roll)
+    and (board.rounds == other.rounds or has_time(board, runner))
     and (if other.truce is some(theirs) {
       board.truce is some(ours)
         and (ours.seller, ours.asker, ours.partner) == (theirs.seller, theirs.asker, theirs.partner)
@@ -99,7 +129,7 @@ spec fn is_as_safe(board: Board, other: Board) -> Bool {
 
 // Each move that's supposed on the safer board can be matched on the other.
 proof fn stays_sure(board: Board, other: Board, runner: Child) {
-  require is_as_safe(board, other)
+  require is_as_safe(board, other, runner)
   decreases (turns_left(board), 1)
   claim if is_sure(other, runner) { is_sure(board, runner) }
 
@@ -118,9 +148,15 @@ proof fn stays_sure(board: Board, other: Board, runner: Child) {
 }
 
 proof fn stays_sure_after(board: Board, other: Board, runner: Child, to: Spot) {
-  require is_as_safe(board, other) and other.can_move(to)
+  require is_as_safe(board, other, runner) and other.can_move(to)
+  require rulebook.is_supposed(board, runner, to)
   decreases (turns_left(board), 0)
   claim if is_sure_after(other, runner, to) { is_sure_after(board, runner, to) }
+
+  if (board.mover() == runner or rulebook.is_partner(board, runner))
+      and rulebook.completes_swap(board, to) {
+    return
+  }
 
   prove every after: Board {
     if rulebook.follows_move(board, to, after) {
@@ -130,8 +166,23 @@ proof fn stays_sure_after(board: Board, other: Board, runner: Child, to: Spot) {
     }
   } by {
     next = moved(other, to, after.roll)
-    prove is_as_safe(after, next)
-    stays_sure(after, next, runner)
+    if next.promise(runner) is not none {
+      if has_time(board, runner) { still_has_time(board, to, after, runner) }
+      prove is_as_safe(after, next, runner)
+      stays_sure(after, next, runner)
+    }
+  }
+}
+
+// A runner who keeps a promise spends a turn, and gains at least a step.
+proof fn still_has_time(board: Board, to: Spot, after: Board, runner: Child) {
+  require has_time(board, runner) and rulebook.follows_move(board, to, after)
+  require after.promise(runner) is not none
+  claim has_time(after, runner) and rulebook.turns_left(board) > 1
+
+  prove every child: Child {
+    turns_to_come(after, child)
+      == turns_to_come(board, child) - if child == board.mover() { 1 } else { 0 }
   }
 }
 

@@ -90,7 +90,7 @@ pub fn needs_person(setup: Setup, game: Game) -> Bool {
   claim if result { setup.people.has(game.actor()) and not game.board.is_over() }
 
   if game.board.is_over() or not setup.is_person(game.actor()) { return false }
-  can_ask = Child.all.any(child => game.allows(:ask(child)))
+  can_ask = Child.all.any(child => game.can_ask(child))
   game.asked is not none or can_ask or not game.board.is_sitting(game.board.mover())
 }
 

@@ -46,7 +46,27 @@ spec fn is_still_sure(board: Board, runner: Child, last: Rounds) -> Bool {
 }
 
 fn leaves_time(game: Game, last: Rounds) -> Bool {
-  proved require game.board.can_end_after(last)
+  proved require game.allows(:finish_after(last))
+  claim result == is_fair_end(game, last)
+
+  prove every runner: Child {
+    if game.board.promise(runner) is some(promise)
+        and is_still_sure(game.board, promise.partner, last) {
+      is_still_sure(game.board, runner, last)
+    }
+  } by {
+    if game.board.promise(runner) is some(promise) {
+      chance.a_swap_is_sure_for_both(game.board, runner, promise.partner)
+      prove every shorter: Board {
+        if rulebook.follows_shortening(game.board, last, shorter)
+            and is_sure(shorter, promise.partner) {
+          is_sure(shorter, runner)
+        }
+      } by {
+        chance.a_swap_is_sure_for_both(shorter, promise.partner, runner)
+      }
+    }
+  }
 
   // A swap's two runners have the same odds, so one of them stands for both.
   runners = Child.all.filter(
@@ -60,6 +80,15 @@ fn leaves_time(game: Game, last: Rounds) -> Bool {
 // The board that the offer in the air would lead to. It counts because whoever made the offer went
 // by its odds, and can't take it back.
 fn if_accepted(game: Game) -> Board? {
+  claim (result is none) == (game.asked is none and game.truce_offer() is none)
+  claim if result is some(agreed) and game.asked is some(partner) {
+    rulebook.follows_agreement(game.board, partner, agreed)
+  }
+
+  claim if result is some(sold) and game.truce_offer() is some(offer) {
+    rulebook.follows_sale(game.board, offer.truce.seller, offer.truce.price, sold)
+  }
+
   if game.truce_offer() is some(offer) {
     return game.board.with_truce(offer.truce.seller, offer.truce.price)
   }
@@ -74,7 +103,14 @@ fn keeps_certainty(board: Board, runner: Child, last: Rounds) -> Bool {
   claim result == is_still_sure(board, runner, last)
 
   shorter = board.ending_after(last)
-  chance.has_time(shorter, runner)
-    or agreed_chance(shorter, runner) == certain
-    or agreed_chance(board, runner) < certain
+  prove every other: Board {
+    if rulebook.follows_shortening(board, last, other) { identical(other, shorter) }
+  }
+
+  if chance.has_time(shorter, runner) {
+    proof chance.a_swap_with_time_stays_sure(board, shorter, runner)
+    return true
+  }
+
+  agreed_chance(shorter, runner) == certain or agreed_chance(board, runner) < certain
 }

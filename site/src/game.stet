@@ -58,6 +58,20 @@ pub type Game {
       and @board.promise(truce.asker)?.partner == truce.partner
       and (runner == truce.asker or runner == truce.partner)
   }
+  // Each child has moved once in every round that's over, and at most once in this one.
+  claim every child: Child {
+    turns_had(@events, child)
+      == @board.turn / child_count + if Int(child) < @board.turn % child_count { 1 } else { 0 }
+  }
+
+spec fn turns_had(events: [Event], child: Child) -> Int {
+  events.count(event => event is :moved(mover, _, _, _) and mover == child)
+}
+
+pub proof fn everyone_has_had_as_many_turns_at_the_bell(game: Game, child: Child) {
+  require game.board.is_over()
+  claim turns_had(game.events, child) == game.board.rounds
+}
 
 pub fn Game.new(in_middle: Child, rounds: Rounds, roll: Roll) -> Game {
   claim identical(result.board, Board(in_middle, rounds, roll)) and identical(result.tally, Tally())
@@ -78,6 +92,10 @@ pub fn Game.actor(self) -> Child {
 }
 
 pub fn Game.truce_offer(self) -> Offer? { (try @bargain).offer }
+
+pub fn Game.can_ask(self, partner: Child) -> Bool {
+  @asked is none and @bargain is none and @board.can_agree(partner) and not @refusers.has(partner)
+}
 
 pub fn Game.allows(self, action: Action) -> Bool {
   // A match can be finished early once, whoever is being waited for.
@@ -103,11 +121,10 @@ pub fn Game.allows(self, action: Action) -> Bool {
           and not @refusers.has(partner)))
   }
 
-  is_movers_choice = @asked is none and @bargain is none
   match action {
-    :ask(partner) => is_movers_choice and @board.can_agree(partner) and not @refusers.has(partner)
+    :ask(partner) => @can_ask(partner)
     :accept | :refuse(_) => @asked is not none or @truce_offer() is not none
-    :move(to) => is_movers_choice and @board.can_move(to)
+    :move(to) => @asked is none and @bargain is none and @board.can_move(to)
     :offer_truce(_) | :pass => @bargain is not none and @truce_offer() is none
     :finish_after(last) => not @is_shortened and @board.can_end_after(last)
   }

@@ -140,7 +140,7 @@ fn prospects(board: Board, tally: Tally, me: Child) -> F64 {
 // The best partner who's left to ask. A child doesn't ask anyone whom it wouldn't say yes to.
 fn best_offer(game: Game) -> Child? {
   (board, tally, me) = (game.board, game.tally, game.board.mover())
-  partners = me.others().filter(other => game.allows(:ask(other)) and tally.trusts(me, other))
+  partners = me.others().filter(other => game.can_ask(other) and tally.trusts(me, other))
   offers = partners.map(partner => (partner, best_move(agreed(board, partner), tally).1))
   (partner, value) = try offers.max_by(offer => offer.1)
   if value >= best_move(board, tally).1 + least_gain { partner } else { none }

@@ -95,7 +95,9 @@ test "a match that was saved before Finish early opens, and can be finished earl
   tab = open_tab("/")
   tab.store(:tab, "match", match_from_before_finishing)
   tab.reload()
-  expect heading(tab) == "Dev’s turn" and tab.is_visible("Round 2 of 4") and tab.count(css(".truce")) == 1
+  expect heading(tab) == "Dev’s turn"
+    and tab.is_visible("Round 2 of 4")
+    and tab.count(css(".truce")) == 1
   tab.click("Finish early")
   tab.click("Finish after round 3")
   expect tab.is_visible("Round 2 of 3")
