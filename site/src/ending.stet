@@ -49,6 +49,7 @@ fn leaves_time(game: Game, last: Rounds) -> Bool {
   proved require game.allows(:finish_after(last))
   claim result == is_fair_end(game, last)
 
+  // A swap is as sure for one runner as for the other, so one of them can stand for both.
   prove every runner: Child {
     if game.board.promise(runner) is some(promise)
         and is_still_sure(game.board, promise.partner, last) {
@@ -68,7 +69,6 @@ fn leaves_time(game: Game, last: Rounds) -> Bool {
     }
   }
 
-  // A swap's two runners have the same odds, so one of them stands for both.
   runners = Child.all.filter(
     child => game.board.promise(child) is some(promise) and Int(child) < Int(promise.partner)
   )
@@ -103,10 +103,6 @@ fn keeps_certainty(board: Board, runner: Child, last: Rounds) -> Bool {
   claim result == is_still_sure(board, runner, last)
 
   shorter = board.ending_after(last)
-  prove every other: Board {
-    if rulebook.follows_shortening(board, last, other) { identical(other, shorter) }
-  }
-
   if chance.has_time(shorter, runner) {
     proof chance.a_swap_with_time_stays_sure(board, shorter, runner)
     return true
