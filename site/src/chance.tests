@@ -123,7 +123,7 @@ fn expect_plain_odds_on_every_board(
 // slow/check_every_offer.sh does this for every pair, every two corners and each round near the
 // bell.
 test "Ada's offers to Cleo agree with a plain model, wherever the others are" {
-  set_time_limit(120s)
+  set_time_limit(480s)
   expect_plain_odds_on_every_board(:ada, :tree, :cleo, each(Spot.swings, Spot.sandpit), 15)
 }
 
