@@ -63,8 +63,8 @@ session.stet: stet test site/src/toolbar.tests
 
 Page: an abandoned run goes on
 session.stet: stet test site/src/toolbar.tests
-- perform.stop()
-+
+- perform.stop()\n  @stride = none
++ @stride = none
 
 Page: a three has two pips
 turn.stet: stet test site/src/turn.tests
@@ -435,3 +435,53 @@ Truce: the search forgets what breaking one costs
 search.stet: stet test site/src/search.tests
 - if outcome.truce_end is some(end) { tally.record_truce(end) }
 +
+
+Finish: the round that's under way can be the last
+board.stet: stet prove
+- @round() < last < @rounds
++ @round() <= last < @rounds
+
+Finish: it can be done twice
+game.stet: stet prove
+- @is_shortened = true
++
+
+Finish: it brings a new throw
+game.stet: stet prove
+- @board = @board.ending_after(last)
++ @board = @board.ending_after(last).with_roll(next_roll)
+
+Finish: it withdraws the offer that's waiting
+game.stet: stet prove
+- @events.push(:shortened(last))
++ @asked = none; @events.push(:shortened(last))
+
+Finish: a sure offer gets no time
+ending.stet: stet prove
+- keeps_certainty(offered, game.board.mover(), last)
++ keeps_certainty(offered, game.board.mover(), last) or game.asked is not none
+
+Finish: a runner who has already moved is given a turn too many
+chance.stet: stet prove
+- (board.turn + child_count - 1 - Int(child)) / child_count
++ board.turn / child_count
+
+Finish: the computer children play on behind the question
+session.stet: stet test site/src/finishing.tests
+- ask_to_leave.running or ask_to_finish.running
++ ask_to_leave.running
+
+Finish: the round is named before the run has ended
+session.stet: stet test site/src/finishing.tests
+- perform.stop()\n  catch_up()
++
+
+Finish: a match that was left comes back
+session.stet: stet test site/src/finishing.tests
+- @upcoming = none\n  @contest = none
++ @contest = none
+
+Finish: a seller is warned of a computer child who isn't running
+turn.stet: stet test site/src/truces.tests
+- [board.mover(), partner].all(
++ [board.mover(), partner, Child.dev].all(

@@ -146,6 +146,15 @@ test "it isn't offered during the run after which it would be too late" {
   expect tab.count(css(".figure.running")) == 1 and not tab.is_visible("Finish early")
 }
 
+test "it doesn't bring back a match that was left in mid-run" {
+  tab = resume(quiet_round()[..4])
+  tab.click(css(helpers.target(:ring_north)))
+  for button in ["New match", "Leave it", "Start the match"] { tab.click(button) }
+
+  finish(tab, 2)
+  expect saved_match(tab).actions == [:finish_after(2)]
+}
+
 test "whenever it's pressed among computers, they wait, and the match ends with the round it named" {
   set_time_limit(120s)
   tab = resume([], people: [])
