@@ -49,7 +49,7 @@ It can be done once a match, and can't be undone. The button isn't offered when 
 
 ## The rules that it keeps
 
-rulebook.stet states the rules apart from the code that applies them. `Game.play`, which makes every change to a match, is proved to do just what that says, for every offer, pass, answer and move. These are proved, for every call that returns.
+rulebook.stet states the rules apart from the code that applies them. `Game.play`, which makes every change to a match, is proved to do just what that says, for every offer, pass, answer, move and early finish. These are proved, for every call that returns.
 
 - **A corner never holds two children.**
 - **A swap scores only when both arrive.** It's completed just when each runner stands in the corner that the other held when they agreed. It pays both alike, and only once. Until then the pair gains nothing between them, apart from what any corner pays at the bell.
@@ -59,6 +59,9 @@ rulebook.stet states the rules apart from the code that applies them. `Game.play
 - **A truce only moves points.** Each runner pays the price that both accepted, once, and just when their swap is completed with the truce standing. The sellers get their chances, and a truce ends, just as it says above.
 - **Nobody is forced to break a promise or a truce.** Until the bell there's always a legal move that breaks neither (forecast.stet).
 - **A swap that's given as 100% is always completed,** before the bell, if both run at full speed, nobody breaks a promise or a truce, and no other swap begins. That holds whatever is thrown and whatever the others do, and every swap that's as sure as that is given as 100% (chance.stet, advice.stet). That goes for the odds with a truce too, at any price, and buying one never makes a sure swap unsure. The odds are worked out from the board alone, which holds no throw to come.
+- **Finishing early changes only the match's length,** and no place, point, mark, promise, truce, throw or waiting offer. It never makes a match longer, is done at most once, and never makes the round under way the last. The page never does it by itself.
+- **The round that's worked out for an early finish is the soonest that takes no 100% away,** from a swap that's under way or an offer that's waiting, and the match counts as one that can be shortened just when there's such a round (ending.stet). That the page names that round, uses it once it's confirmed, and shows the button just then is only tested.
+- **When the bell rings, every child has had the same number of turns,** which is one for each round (game.stet).
 - **Blame and losses fall where they should.** A broken promise gets one mark, against the child who broke it, and a completed swap counts once for each runner. A truce that's broken or paid counts once with each runner, and never as a swap. Nothing else changes the tally. You lose points only while you're out on the chalk, to a partner who breaks a promise to you from a corner, and never more than a trick's worth or than you have.
 - **Computer children answer offers by the board and the public tally alone.** With the same board and tally, a child gives the same answer, whatever else has happened (contest.stet). It offers and answers truces in the same way, given the seller and the price. The board is where everyone stands, the open promises, any truce, the points, the turn, the match's length and the die that's showing.
 - **They treat people and computers by the same standard.** With the same board, tally, open offer or chance to sell, and refusals this turn, a computer child asks, sells, answers and moves the same, whoever is a person and whatever the story says (contest.stet). It never offers or accepts a swap or a truce with someone it doesn't trust, never buys a truce for a swap that's sure without one, and never refuses without a reason (mind.stet).
@@ -69,9 +72,9 @@ rulebook.stet states the rules apart from the code that applies them. `Game.play
 The proofs stop at the files that have vars or views, and take the constants as they find them. So these are only tested.
 
 - The amounts of points, the formula for trust, which paths there are, and who starts in which corner.
-- That the computer children's choices are sensible, that each chooses for its own advantage, and that each has the character that the first screen gives it. The claims would let them refuse every offer and sell no truce.
+- That the computer children's choices are sensible, that each chooses for its own advantage, and that each has the character that the first screen gives it. With truces and without, Bo breaks the fewest promises in 400 matches, Dev breaks more than anyone but Effie, and ten matches end with the scores on record. The claims would let them refuse every offer and sell no truce.
 - Odds below 100%, which are compared with a plain model for every way in which the children can stand, with a truce and without, and which reason is given for a refusal, apart from distrust of an asker.
-- All that the page draws and says, including the odds on each button and beside each truce, the markers, the awards and every place but the first. A route is proved to pass through no corner, but that a runner is drawn along it is only tested.
+- All that the page draws and says, including the odds on each button and beside each truce, the warning to a seller, the markers, the awards and every place but the first. A route is proved to pass through no corner, but that a runner is drawn along it is only tested.
 - That the page gives the proved rules the right seats and actions, makes a computer child's pass at once, and replays a saved match in order, even one from before truces, through pausing, reloading, leaving in mid-run and double clicks. Whole matches, for each number of people, are played on the page beside the rules.
 
 A saved match is checked as it's loaded. One that can't be read is dropped, and one with an action that the rules don't allow goes on from just before that action. If a save fails, the page says so, and play goes on.
@@ -86,18 +89,21 @@ A saved match is checked as it's loaded. One that can't be read is dropped, and 
 - A computer seller asks the highest price that's good for itself and that it expects both runners to pay, judging a person as it would the computer child in that seat. If there's none, it passes. A seller is expected to break a truce as often as the warier runner's trust suggests. The children allow for a truce that's standing, and don't count on one that hasn't been offered.
 - A computer runner who trusts the seller refuses because the swap needs no truce if it's 100%, because it costs too much if it would have paid 1, and otherwise because there's nothing to gain.
 - A person's pass isn't announced either. A swap that the very last move completes pays for its truce. If an old match was saved just as a swap was agreed, its sellers get their chances.
+- The next round can be too soon for a swap that was given as 100%, and that promise comes first, so an early finish may be two or three rounds off. The question then says why. It goes by the odds as they stand, so a swap that has become sure since it was agreed gets its time too. An offer that nobody has made yet gets none, and shows its new odds. Naming the round took Chromium up to 0.5 s in the hardest position.
+- Pressing Finish early during a run ends the run at once, since that move already counts and may begin a new round.
 - A second betrayal is final for the match. Swaps and truces never rub out a mark.
 - The middle's head start is 10 points. Starting there is still meant as a handicap, which a rematch gives to the winner.
 
 ## The code
 
-It's all in site/src, with each file's tests and styles beside it. truces.tests plays truces on the page.
+It's all in site/src, with each file's tests and styles beside it. truces.tests plays truces on the page, and finishing.tests finishes matches early there.
 
 | | |
 |-|-|
 | The rules | yard, children, board, tally, game, standings |
 | What the rules are proved against | rulebook |
 | The odds on an offer | chance |
+| The last round of a match that's finished early | ending |
 | The computer children | forecast, search, mind |
 | Seats, dice and the page's state | contest, session |
 | Words and positions | advice, narration, layout |
