@@ -49,33 +49,47 @@ It can be done once a match, and can't be undone. The button isn't offered when 
 
 ## The rules that it keeps
 
-rulebook.stet states the rules apart from the code that applies them. `Game.play`, which makes every change to a match, is proved to do just what that says, for every offer, pass, answer, move and early finish. These are proved, for every call that returns.
+These rules are proved. rulebook.stet states the game's rules apart from the code, and every offer, pass, answer, move and early finish is proved to follow it. The proofs cover the code that decides, whenever it gives an answer, and not the page that uses it. What's only tested is listed after them.
+
+### Playing
 
 - **A corner never holds two children.**
-- **A swap scores only when both arrive.** It's completed just when each runner stands in the corner that the other held when they agreed. It pays both alike, and only once. Until then the pair gains nothing between them, apart from what any corner pays at the bell.
-- **Scores change only as the rules say:** by a swap, a trick, a truce's price, the bell, or ending a turn in the very middle with no swap to run. An offer, a pass or an answer changes no score and no tally. These are the scores that decide the match, and **the winners are just those with the highest.**
-- **The legal moves and offers are just those in the rules.** A throw limits a run by the fewest steps along the paths, and each turn gets its own throw, however many offers it has.
-- **A promise binds only the two who agreed to it,** until it's completed, broken or spoiled. It's broken just when a runner ends a turn neither in the partner's corner nor nearer to it. It's spoiled just when another child takes one of its corners.
-- **A truce only moves points.** Each runner pays the price that both accepted, once, and just when their swap is completed with the truce standing. The sellers get their chances, and a truce ends, just as it says above.
+- **A swap scores only when both arrive,** each in the corner that the other held when they agreed. It pays both alike, and only once. Until then their combined score can't rise, except by what a corner pays at the bell.
+- **Scores change only as the rules say:** by a swap, a trick, a truce's price, the bell, or waiting in the very middle with no swap to run. An offer, a pass or an answer changes no score and no tally.
+- **The winners are just those with the highest score.**
+- **The legal moves and offers are just those in the rules.** Nobody goes more steps than they threw, and each turn has one throw, however many offers it has.
+- **A promise binds only the two who agreed to it,** until it's completed, broken or spoiled. A runner breaks it by ending a turn neither in the partner's corner nor nearer to it. Another child spoils it by taking one of its corners.
+- **A truce only moves points.** Each runner pays the agreed price once, and only for a swap that's completed while the truce stands. Who may sell one, and how it ends, are as "Truces" says.
 - **Nobody is forced to break a promise or a truce.** Until the bell there's always a legal move that breaks neither (forecast.stet).
-- **A swap that's given as 100% is always completed,** before the bell, if both run at full speed, nobody breaks a promise or a truce, and no other swap begins. That holds whatever is thrown and whatever the others do, and every swap that's as sure as that is given as 100% (chance.stet, advice.stet). That goes for the odds with a truce too, at any price, and buying one never makes a sure swap unsure. The odds are worked out from the board alone, which holds no throw to come.
-- **Finishing early changes only the match's length,** and no place, point, mark, promise, truce, throw or waiting offer. It never makes a match longer, is done at most once, and never makes the round under way the last. The page never does it by itself.
-- **The round that's worked out for an early finish is the soonest that takes no 100% away,** from a swap that's under way or an offer that's waiting, and the match counts as one that can be shortened just when there's such a round (ending.stet). That the page names that round, uses it once it's confirmed, and shows the button just then is only tested.
-- **When the bell rings, every child has had the same number of turns,** which is one for each round (game.stet).
-- **Blame and losses fall where they should.** A broken promise gets one mark, against the child who broke it, and a completed swap counts once for each runner. A truce that's broken or paid counts once with each runner, and never as a swap. Nothing else changes the tally. You lose points only while you're out on the chalk, to a partner who breaks a promise to you from a corner, and never more than a trick's worth or than you have.
-- **Computer children answer offers by the board and the public tally alone.** With the same board and tally, a child gives the same answer, whatever else has happened (contest.stet). It offers and answers truces in the same way, given the seller and the price. The board is where everyone stands, the open promises, any truce, the points, the turn, the match's length and the die that's showing.
-- **They treat people and computers by the same standard.** With the same board, tally, open offer or chance to sell, and refusals this turn, a computer child asks, sells, answers and moves the same, whoever is a person and whatever the story says (contest.stet). It never offers or accepts a swap or a truce with someone it doesn't trust, never buys a truce for a swap that's sure without one, and never refuses without a reason (mind.stet).
+- **Only the child who breaks a promise gets a mark,** one for each child who was let down. A completed swap counts once for each runner. A paid truce counts once with each runner, and never as a swap. Nothing else changes the tally.
+- **Your score falls only by a trick:** you're out on the chalk, and your partner breaks the promise from a corner. You never lose more than a trick's worth, or than you have. A truce's price comes out of what its swap pays.
+- **When the bell rings, every child has had the same number of turns,** one for each round (game.stet).
+
+### Odds and finishing early
+
+- **100% means that no throw and no other child's move can stop a swap before the bell,** so long as both run at full speed, nobody breaks a promise or a truce, and no other swap begins. Every swap that's as sure as that is given as 100%, with a truce or without (chance.stet, advice.stet). Buying a truce never takes a 100% away, but another pair's swap can.
+- **Finishing early changes only the match's length,** and no place, point, mark, promise, truce, throw or waiting offer. It never makes a match longer, is done at most once, and never makes the round under way the last.
+- **An early finish is given the soonest last round that takes no 100% away** from a swap that's under way or an offer that's waiting. If no round will do, the match can't be shortened (ending.stet). An offer that hasn't been made yet can lose its 100%, and lower odds can fall a long way.
+
+### The computer children
+
+- **They answer offers by the board and the public tally alone,** whatever else has happened. They sell and buy truces by the same facts, along with the seller and the price (contest.stet). The board is where everyone stands, the open promises, any truce, the points, the turn, the match's length and the die that's showing. It holds no throw to come.
+- **They treat people and computers by the same standard.** With the same board and tally, and the same offers and refusals this turn, a computer child asks, sells, answers and moves the same, whoever is a person (contest.stet).
+- **They never choose to deal with a child whom they don't trust,** to buy a truce for a swap that's sure without one, or to refuse without a reason (mind.stet).
 - **Trust follows the record.** The same record earns the same trust, and a better one never earns less. A child who has broken no promise is always trusted, and one who has broken two to you is never trusted by you (tally.stet).
-- **The page never answers, promises or runs for a person.** The most that it chooses is to leave them in their corner, when they have no other choice.
-- **A computer child's search ends, and its choice is legal.** It can't panic either, short of running out of stack or memory, or of an overflow in the tally's sums.
+- **A computer child always comes to a choice, and it's legal,** unless the page runs out of stack or memory, or the tally's sums overflow.
+- **The page never chooses for a person, or finishes early by itself.** At most it leaves them in their corner, when they have no other choice. That's proved of the code that picks the page's next action. Two shortcuts add passes without it, and are only tested: one makes a computer seller's pass at once, and one fills in the passes of a match that was saved before truces.
 
-The proofs stop at the files that have vars or views, and take the constants as they find them. So these are only tested.
+### Only tested
 
-- The amounts of points, the formula for trust, which paths there are, and who starts in which corner.
-- That the computer children's choices are sensible, that each chooses for its own advantage, and that each has the character that the first screen gives it. With truces and without, Bo breaks the fewest promises in 400 matches, Dev breaks more than anyone but Effie, and ten matches end with the scores on record. The claims would let them refuse every offer and sell no truce.
-- Odds below 100%, which are compared with a plain model for every way in which the children can stand, with a truce and without, and which reason is given for a refusal, apart from distrust of an asker.
-- All that the page draws and says, including the odds on each button and beside each truce, the warning to a seller, the markers, the awards and every place but the first. A route is proved to pass through no corner, but that a runner is drawn along it is only tested.
-- That the page gives the proved rules the right seats and actions, makes a computer child's pass at once, and replays a saved match in order, even one from before truces, through pausing, reloading, leaving in mid-run and double clicks. Whole matches, for each number of people, are played on the page beside the rules.
+- The amounts of points, the formula for trust and how much of it is enough, which paths there are, and who starts in which corner.
+- That the computer children's choices are sensible, and for their own advantage. The proofs would let them refuse every offer and sell no truce. With truces and without, ten matches end with the scores on record.
+- That Bo is loyal and Dev is sly. In 400 matches with truces and 400 without, Bo breaks the fewest promises, and Dev more than anyone but Effie. No test checks that Ada is steady, Cleo daring or Effie wary.
+- Odds below 100%, which are compared with a plain model for every way in which the children can stand, with a truce and without.
+- Which reason is given for a refusal, apart from distrust of an asker.
+- All that the page draws and says, including the odds on each button and beside each truce, the warning to a seller, the markers, the awards and every place but the first.
+- That the page uses the proved code rightly. It has to give it the right seats and actions, and play what a computer child chose. It has to show Finish early just when it's possible, and name and use the round that was worked out.
+- That a saved match is replayed in order, even one from before truces, and that play survives pausing, reloading, leaving in mid-run and double clicks. Whole matches, for each number of people, are played on the page beside the rules.
 
 A saved match is checked as it's loaded. One that can't be read is dropped, and one with an action that the rules don't allow goes on from just before that action. If a save fails, the page says so, and play goes on.
 
