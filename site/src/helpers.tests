@@ -1,6 +1,6 @@
 import json
 import random
-import test_tabs { BrowserTab, css, open_tab, wait }
+import test_tabs { BrowserTab, css, open_blank_tab, open_tab, wait }
 import ./contest { Contest, Setup }
 import ./game { Action, Game }
 import ./board { Price, Roll, prices }
@@ -137,6 +137,20 @@ pub fn go(tab: BrowserTab, spots: [Spot]) {
       wait(10s)
     }
   }
+}
+
+// The buttons' labels, from a screen that writes them as [Send], [Bold, on] or [Label: its text].
+pub fn buttons(tab: BrowserTab) -> List<Text> {
+  screen = tab.screen()
+  screen.split('[').list()[1..].map(rest => rest.cut(']').0.cut(':').0.replace(", on", ""))
+}
+
+// A second tab that starts from what the first has stored, as the first would if it were reloaded.
+pub fn reloaded_copy(tab: BrowserTab) -> BrowserTab {
+  twin = open_blank_tab()
+  for key in tab.stored_keys(:tab) { twin.store(:tab, key, tab.stored(:tab, key)) }
+  twin.visit("/")
+  twin
 }
 
 // The selector for a lit spot.

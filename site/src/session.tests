@@ -1,8 +1,8 @@
 import random
-import test_tabs { BrowserTab, css, open_blank_tab, open_tab, role, wait }
+import test_tabs { BrowserTab, css, open_tab, role, wait }
 import ./helpers {
-  allowed_actions, choose, deal, five_people, heading, moves, one_swap, open_match, options,
-  random_match, resume, saved_match, scores,
+  allowed_actions, buttons, choose, deal, five_people, heading, moves, one_swap, open_match,
+  options, random_match, reloaded_copy, resume, saved_match, scores,
 }
 
 with test_tabs
@@ -216,20 +216,6 @@ fn open_screen(screen: Int) -> BrowserTab {
     7 => resume([:ask(:bo), :accept, :offer_truce(3), :accept])
     else => resume(one_swap(), rounds: 2)
   }
-}
-
-// The buttons' labels, from a screen that writes them as [Send], [Bold, on] or [Label: its text].
-fn buttons(tab: BrowserTab) -> List<Text> {
-  screen = tab.screen()
-  screen.split('[').list()[1..].map(rest => rest.cut(']').0.cut(':').0.replace(", on", ""))
-}
-
-// A second tab that starts from what the first has stored, as the first would if it were reloaded.
-fn reloaded_copy(tab: BrowserTab) -> BrowserTab {
-  twin = open_blank_tab()
-  for key in tab.stored_keys(:tab) { twin.store(:tab, key, tab.stored(:tab, key)) }
-  twin.visit("/")
-  twin
 }
 
 test "whichever button is pressed, a reload straight afterward changes nothing that follows" {
