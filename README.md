@@ -6,6 +6,8 @@ Four children hold corners, and the fifth waits in the middle. Offer someone a s
 
 Choose who is a person, and start the match. On your turn, press a button beside the playground, or a lit spot on it. Each says what it would do. A move that keeps your promise, takes points or ends in a corner stands out, and one that only breaks the promise is a quiet cross. Markers lie under the children, and a badge steps aside from anyone it would hide. **Rules** has the scoring. A match lasts as long as its tab. A reload keeps it, with the seats, the pause and the speed, and closing the tab ends it.
 
+Back and Forward show what a reload would: the tab's latest match, or the first screen if there's none. No run or question carries over from an earlier visit. There's one limit. If the tab went to another site between two visits, the browser may give the earlier page an old copy of what the tab saved, as Chromium does. The page can't tell, so it shows that older match and plays on from it, even after a reload. In Chromium, Forward to the later visit brings the newer one back.
+
 It's written in Stet, whose pages are experimental, and has only been tried in Chromium. These need Node 22.15 or later, and some tests need Chromium and Python.
 
     stet run --watch                  # serves the page
@@ -89,9 +91,9 @@ These rules are proved. rulebook.stet states the game's rules apart from the cod
 - Which reason is given for a refusal, apart from distrust of an asker.
 - All that the page draws and says, including the odds on each button and beside each truce, the warning to a seller, the markers, the awards and every place but the first.
 - That the page uses the proved code rightly. It has to give it the right seats and actions, and play what a computer child chose. It has to show Finish early just when it's possible, and name and use the round that was worked out.
-- That a saved match is replayed in order, even one from before truces, and that play survives pausing, reloading, leaving in mid-run and double clicks. Whole matches, for each number of people, are played on the page beside the rules.
+- That a saved match is replayed in order, even one from before truces, and that play survives pausing, reloading, Back and Forward, leaving in mid-run and double clicks. Whole matches, for each number of people, are played on the page beside the rules.
 
-A saved match is checked as it's loaded. One that can't be read is dropped, and one with an action that the rules don't allow goes on from just before that action. If a save fails, the page says so, and play goes on.
+A saved match is checked as it's loaded. One that can't be read is dropped, and one with an action that the rules don't allow goes on from just before that action. If a save fails, the page says so, and play goes on. A reload then loses the turns that weren't saved, but a page that the browser has kept for Back still has them, unless another visit has saved something since.
 
 ## Choices that the brief left open
 
@@ -110,7 +112,7 @@ A saved match is checked as it's loaded. One that can't be read is dropped, and 
 
 ## The code
 
-It's all in site/src, with each file's tests and styles beside it. truces.tests plays truces on the page, and finishing.tests finishes matches early there.
+It's all in site/src, with each file's tests and styles beside it. truces.tests plays truces on the page, finishing.tests finishes matches early there, and visits.tests goes Back and Forward.
 
 | | |
 |-|-|

@@ -25,10 +25,13 @@ data Choices is Json { setup: Setup = Setup {}, is_paused: Bool = false, is_fast
 live saved = storage.slot<Contest?>("match", none, area: :tab)
 live saved_choices = storage.slot("choices", Choices {}, area: :tab)
 
-var contest: Contest? = @saved.value?.before_damage().with_computer_passes()
+fn saved_contest() -> Contest? { @saved.value?.before_damage().with_computer_passes() }
+fn saved_setup() -> Setup { @saved.value?.setup else @saved_choices.value.setup }
+
+var contest = saved_contest()
 
 // The choices for this match, or for the next if none has begun.
-pub var setup = @saved.value?.setup else @saved_choices.value.setup
+pub var setup = saved_setup()
 
 // The spot that the mover is running to, while a move is being shown. The game waits until it ends.
 pub var stride: Spot? = none
@@ -39,6 +42,9 @@ var upcoming: Contest? = none
 pub var is_paused = @saved_choices.value.is_paused
 pub var is_fast = @saved_choices.value.is_fast
 pub var is_help_open = false
+
+// Whether the tab has gone to another page, and the browser is keeping this one for Back.
+var is_away = false
 
 pub live has_begun = @contest is not none
 pub live game = @contest?.game() else Game(@setup.in_middle, @setup.rounds, 1)
@@ -163,9 +169,34 @@ task save_choices {
   @saved_choices.set(Choices { setup: @setup, is_paused: @is_paused, is_fast: @is_fast })
 }
 
+// Another visit may play on while this page is kept. So the page does nothing once it's been left,
+// and when it comes back, it starts again from what's saved, as a reload would.
+task leave_and_come_back {
+  loop {
+    await Window.wait_for(["pagehide"])
+    @is_away = true
+    perform.stop()
+    settle.stop()
+    ask_to_leave.stop()
+    ask_to_finish.stop()
+
+    await Window.wait_for(["pageshow"])
+    @saved.read_again()
+    @saved_choices.read_again()
+    @contest = saved_contest()
+    @setup = saved_setup()
+    @stride = none
+    @upcoming = none
+    @is_paused = @saved_choices.value.is_paused
+    @is_fast = @saved_choices.value.is_fast
+    @is_help_open = false
+    @is_away = false
+  }
+}
+
 task play_computer_children {
   run while @has_begun
-    and not (perform.running or @is_paused or @is_help_open)
+    and not (perform.running or @is_paused or @is_help_open or @is_away)
     and not (ask_to_leave.running or ask_to_finish.running)
   restart on @contest
 
