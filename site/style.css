@@ -26,6 +26,9 @@
 html { font-size: clamp(100%, min(2vh, 1.15vw), 160%); }
 html, body { background: var(--paper); color: var(--ink); }
 
+/* Otherwise the browser scrolls the page by itself, to follow a line that moves in the turn's panel. */
+body { overflow-anchor: none; }
+
 /* The playground is as large as the window's height allows, and the panels take the rest. */
 .page {
   --yard: clamp(26rem, 100dvh - 5.5rem, 58rem);

@@ -66,6 +66,7 @@ pub fn begin() {
   @is_paused = false
   throws: List<Roll> = List.filled_by(@setup.rounds * child_count, _ => 1 + Random.below(3))
   @contest = Contest { setup: @setup, throws }
+  Window.scroll("html", 0, 0)
   settle()
 }
 
