@@ -2,7 +2,7 @@
 import test_tabs { BrowserTab, css, role, wait }
 import ./game { Action }
 import ./helpers {
-  agree, choose, deal_with_truce, effects, go, heading, moves, options, quiet_round, resume,
+  agree, choose, deal, deal_with_truce, effects, go, heading, moves, options, quiet_round, resume,
   saved_match, scores, sell, story,
 }
 import ./ending
@@ -188,4 +188,34 @@ test "it works by keyboard on a phone, and the focus isn't lost when the button 
   tab.press("enter")
   wait(1s)
   expect round_counter(tab) == "Round 1 of 2" and tab.is_focused(css(".toolbar"))
+}
+
+// The question's sentences about odds that would fall.
+fn warnings(tab: BrowserTab) -> List<Text> {
+  sentences = tab.texts(css("dialog p")).join(" ").split_text(". ").list()
+  sentences.filter(sentence => sentence.contains("fall")).map(sentence => Text(sentence))
+}
+
+test "the question gives both odds of a swap that's offered or agreed, until a truce makes it sure" {
+  tab = resume(moves([:tree, :swings]))
+  for title in ["Ask Ada to swap", "Accept"] {
+    choose(tab, title)
+    ask_to_finish(tab, 2)
+    expect warnings(tab) == ["Ada and Cleo’s swap would fall from 52% to 33%"]
+    tab.click("Keep playing")
+    expect tab.has_text(css(".turn"), "52% likely")
+  }
+
+  sell(tab, 3)
+  ask_to_finish(tab, 4)
+  expect warnings(tab).is_empty()
+}
+
+test "the question names each of two swaps whose odds would fall" {
+  tab = resume(moves([:tree]) + deal(:dev) + moves([:west]) + deal(:ada))
+  ask_to_finish(tab, 2)
+  expect warnings(tab) == [
+    "Ada and Cleo’s swap would fall from 52% to 33%",
+    "Bo and Dev’s swap would fall from 93% to 89%",
+  ]
 }
