@@ -1,9 +1,13 @@
 // Finishing early, as people do it on the page. Every throw is a three.
 import test_tabs { BrowserTab, css, role, wait }
-import ./game { Action }
+import ./advice
+import ./chance { Chance, agreed_chance, swap_chance }
+import ./children { Child, names }
+import ./contest { Contest }
+import ./game { Action, Game }
 import ./helpers {
-  agree, choose, deal, deal_with_truce, effects, go, heading, moves, options, quiet_round, resume,
-  saved_match, scores, sell, story,
+  agree, choose, deal, deal_with_truce, effects, go, heading, moves, open_match, options,
+  quiet_round, random_match, resume, saved_match, scores, sell, story,
 }
 import ./ending
 
@@ -218,4 +222,47 @@ test "the question names each of two swaps whose odds would fall" {
     "Ada and Cleo’s swap would fall from 52% to 33%",
     "Bo and Dev’s swap would fall from 93% to 89%",
   ]
+}
+
+fn figure(chance: Chance) -> Text { advice.odds(chance).cut(' ').0 }
+
+// The odds of each swap that's under way or offered, by its two children's names.
+fn figures(game: Game) -> Map<Text, Text> {
+  var found = Map<Text, Text>()
+  for child in Child.all {
+    promise = game.board.promise(child) else continue
+    pair = Child.all.filter(other => other == child or other == promise.partner)
+    found[names(pair)] = figure(agreed_chance(game.board, child))
+  }
+
+  if game.asked is some(asked) {
+    pair = Child.all.filter(other => other == asked or other == game.board.mover())
+    found[names(pair)] = figure(swap_chance(game.board, asked))
+  }
+
+  found
+}
+
+test "all through random matches, the question gives just the odds that confirming goes on to change" {
+  set_time_limit(120s)
+  whole = random_match(each(0..12), 5)
+  for done in 0..whole.actions.size {
+    moment = Contest { ..whole, actions: whole.actions[..done] }
+    before = figures(moment.game())
+    if before.is_empty() or not ending.is_possible(moment.game()) { continue }
+
+    tab = open_match(moment)
+    tab.click("Finish early")
+    said = warnings(tab)
+    tab.click(css("dialog button", showing: "Finish after"))
+    var changes = List<Text>()
+    for pair, after in figures(saved_match(tab).game()) {
+      if after != before[pair] {
+        changes.push("{pair}’s swap would fall from {before[pair]} to {after}")
+      }
+    }
+
+    expect said.sorted() == changes.sorted()
+    tab.close()
+  }
 }
