@@ -45,6 +45,8 @@ A standing truce has a placard on the playground with its price, and a ring roun
 
 That round is the next one, unless a swap needs longer to stay 100%. Then it's the soonest that leaves the swap 100%. That goes for each swap that's under way, and for an offer of a swap or a truce that's waiting for its answer. Lower odds get no more time, and may fall.
 
+The question names each swap whose odds would fall, with both figures, as in "Ada and Cleo's swap would fall from 52% to 33%." That goes for each swap that's under way, and for an offer of a swap that's waiting for its answer. The figures are the usual worst-case odds, in whole percent, so they count a truce that's made and not one that's only offered. A swap whose two figures are the same isn't named.
+
 Once it's confirmed, the match goes on as one of that length, for the round counter, the odds, the computer children, the last round's ban on offers, the bell and the results. No place, point, mark, promise or throw changes, and an offer that's waiting stays open. The story says once which round will be the last, and a reload keeps that.
 
 It can be done once a match, and can't be undone. The button isn't offered when it couldn't shorten the match. The next match has the length that was chosen on the first screen.
@@ -72,6 +74,7 @@ These rules are proved. rulebook.stet states the game's rules apart from the cod
 - **100% means that no throw and no other child's move can stop a swap before the bell,** so long as both run at full speed, nobody breaks a promise or a truce, and no other swap begins. Every swap that's as sure as that is given as 100%, with a truce or without (chance.stet, advice.stet). Buying a truce never takes a 100% away, but another pair's swap can.
 - **Finishing early changes only the match's length,** and no place, point, mark, promise, truce, throw or waiting offer. It never makes a match longer, is done at most once, and never makes the round under way the last.
 - **An early finish is given the soonest last round that takes no 100% away** from a swap that's under way or an offer that's waiting. If no round will do, the match can't be shortened (ending.stet). An offer that hasn't been made yet can lose its 100%, and lower odds can fall a long way.
+- **Every swap whose odds would fall is found, with both figures,** if it's under way or waiting for its answer (ending.stet). That the question then gives them, and names no other swap, is only tested, as are the figures below 100%.
 
 ### The computer children
 
@@ -105,7 +108,7 @@ A saved match is checked as it's loaded. One that can't be read is dropped, and 
 - A computer seller asks the highest price that's good for itself and that it expects both runners to pay, judging a person as it would the computer child in that seat. If there's none, it passes. A seller is expected to break a truce as often as the warier runner's trust suggests. The children allow for a truce that's standing, and don't count on one that hasn't been offered.
 - A computer runner who trusts the seller refuses because the swap needs no truce if it's 100%, because it costs too much if it would have paid 1, and otherwise because there's nothing to gain.
 - A person's pass isn't announced either. A swap that the very last move completes pays for its truce. If an old match was saved just as a swap was agreed, its sellers get their chances.
-- The next round can be too soon for a swap that was given as 100%, and that promise comes first, so an early finish may be two or three rounds off. The question then says why. It goes by the odds as they stand, so a swap that has become sure since it was agreed gets its time too. An offer that nobody has made yet gets none, and shows its new odds. Naming the round took Chromium up to 0.5 s in the hardest position.
+- The next round can be too soon for a swap that was given as 100%, and that promise comes first, so an early finish may be two or three rounds off. The question then says why. It goes by the odds as they stand, so a swap that has become sure since it was agreed gets its time too. An offer that nobody has made yet gets none, and shows its new odds. Naming the round took Chromium up to 0.5 s in the hardest position, and finding the odds that would fall adds about 0.1 s.
 - Pressing Finish early during a run ends the run at once, since that move already counts and may begin a new round.
 - A second betrayal is final for the match. Swaps and truces never rub out a mark.
 - The middle's head start is 10 points. Starting there is still meant as a handicap, which a rematch gives to the winner.
@@ -119,7 +122,7 @@ It's all in site/src, with each file's tests and styles beside it. truces.tests 
 | The rules | yard, children, board, tally, game, standings |
 | What the rules are proved against | rulebook |
 | The odds on an offer | chance |
-| The last round of a match that's finished early | ending |
+| The last round of a match that's finished early, and whose odds would fall | ending |
 | The computer children | forecast, search, mind |
 | Seats, dice and the page's state | contest, session |
 | Words and positions | advice, narration, layout |

@@ -87,7 +87,7 @@ pub fn truce_odds(board: Board, seller: Child) -> TruceOdds {
   }
 }
 
-fn percent(chance: Chance) -> Int {
+pub fn percent(chance: Chance) -> Int {
   // A chance is never rounded up to a certainty, or down to none.
   claim (result == 100) == (chance == certain) and (result == 0) == (chance == 0)
 

@@ -1,6 +1,7 @@
-// Which round would be the last, if a match were finished early.
-import ./board { Board, Rounds }
-import ./chance { agreed_chance, certain }
+// Which round would be the last if a match were finished early, and whose odds would fall.
+import ./advice { percent }
+import ./board { Board, Promise, Rounds }
+import ./chance { agreed_chance, certain, swap_chance }
 import ./children { Child }
 import ./game { Game }
 import ./rulebook { is_sure }
@@ -109,4 +110,43 @@ fn keeps_certainty(board: Board, runner: Child, last: Rounds) -> Bool {
   }
 
   agreed_chance(shorter, runner) == certain or agreed_chance(board, runner) < certain
+}
+
+// A swap's odds in whole percent, as they are and as they'd be in the shorter match.
+pub data Fall { runner: Child, partner: Child, from: Int, to: Int }
+
+// The swaps that are under way or offered, and whose odds would fall. The odds are those that the
+// panel shows, so they count no truce or other swap that has only been offered.
+pub fn falls(game: Game, last: Rounds) -> List<Fall> {
+  require game.board.can_end_after(last)
+  claim every fall in result { fall.to < fall.from }
+
+  // No swap's odds fall without being given. Its earlier runner in the order of turns stands for it.
+  spec after = game.board.ending_after(last)
+  claim every runner: Child {
+    if game.board.promise(runner) is some(Promise { partner, .. }) and Int(runner) < Int(partner) {
+      (from, to) = (percent(agreed_chance(game.board, runner)), percent(agreed_chance(after, runner)))
+      to >= from or result.has(Fall { runner, partner, from, to })
+    }
+  }
+
+  claim if game.asked is some(partner) {
+    (from, to) = (percent(swap_chance(game.board, partner)), percent(swap_chance(after, partner)))
+    to >= from or result.has(Fall { runner: game.board.mover(), partner, from, to })
+  }
+
+  (board, shorter) = (game.board, game.board.ending_after(last))
+  var swaps = Child.all.filter_map(runner => {
+    partner = try board.promise(runner)?.partner
+    if Int(runner) > Int(partner) { return none }
+    (from, to) = (agreed_chance(board, runner), agreed_chance(shorter, runner))
+    Fall { runner, partner, from: percent(from), to: percent(to) }
+  })
+
+  if game.asked is some(partner) {
+    (from, to) = (swap_chance(board, partner), swap_chance(shorter, partner))
+    swaps.push(Fall { runner: board.mover(), partner, from: percent(from), to: percent(to) })
+  }
+
+  swaps.filter(swap => swap.to < swap.from)
 }

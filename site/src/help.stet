@@ -51,7 +51,7 @@ pub view Help(on.close) {
         "or throw changes. It can be done once a match, on anyone’s turn, and can’t be undone."
       </Topic>
       <Topic title="A sure swap gets its time">
-        "If a swap that’s under way, or waiting for its answer, needs longer to stay 100%, finishing early waits just that long. Lower odds may fall. "
+        "If a swap that’s under way, or waiting for its answer, needs longer to stay 100%, finishing early waits just that long. Lower odds may fall, and you’re told how far before you confirm. "
         "The button is there only while it could shorten the match, and the next match has its full length."
       </Topic>
     </div>

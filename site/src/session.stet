@@ -3,7 +3,7 @@ import json { Json }
 import storage
 import widgets/dialog
 import ./board { Roll }
-import ./children { Child, child_count }
+import ./children { Child, child_count, names }
 import ./contest { Contest, Setup, automatic_action, needs_person }
 import ./ending
 import ./game { Action, Game }
@@ -109,9 +109,14 @@ pub action ask_to_finish() {
     ""
   }
 
+  warnings = ending.falls(@game, last).map(fall => {
+    pair = names([fall.runner, fall.partner].sorted_by(child => Int(child)))
+    "{pair}’s swap would fall from {fall.from}% to {fall.to}%. "
+  })
+
   if await dialog.confirm(
     "Make round {last} the last?",
-    detail: "{why}The bell will ring at the end of that round, and the most points will win. This can’t be undone.",
+    detail: "{why}{warnings.join("")}The bell will ring at the end of that round, and the most points will win. This can’t be undone.",
     accept: "Finish after round {last}",
     decline: "Keep playing",
     is_destructive: true,
