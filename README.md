@@ -4,7 +4,7 @@ A playground game of promises, for up to five people at one screen. The page pla
 
 Four children hold corners, and the fifth waits in the middle. Offer someone a swap, and you both score once you've both arrived. But whoever runs first leaves a corner open, and a partner who stays home takes some of the runner's points. Every broken promise is chalked up, and the others remember. Whoever is left out can sell the runners a truce.
 
-Choose who is a person, and start the match. Every match begins with the page at its top, and after that it stays where you scroll it. On your turn, press a button beside the playground, or a lit spot on it. Each says what it would do. A move that keeps your promise, takes points or ends in a corner stands out, and one that only breaks the promise is a quiet cross. Markers lie under the children, and a badge steps aside from anyone it would hide. **Rules** has the scoring. A match lasts as long as its tab. A reload keeps it, with the seats, the pause and the speed, and closing the tab ends it.
+Choose who is a person, and start the match. Every match begins with the page at its top, and after that it stays where you scroll it. On your turn, press a button beside the playground, or a lit spot on it. Each says what it would do. A move that keeps your promise, takes points or ends in a corner stands out, and one that only breaks the promise is a quiet cross. Markers lie under the children, and a badge steps aside from anyone it would hide. From 320 pixels wide, every screen and dialog fits, and only the tally scrolls sideways, inside its own frame. **Rules** has the scoring. A match lasts as long as its tab. A reload keeps it, with the seats, the pause and the speed, and closing the tab ends it.
 
 Back and Forward show what a reload would: the tab's latest match, or the first screen if there's none. No run or question carries over from an earlier visit. There's one limit. If the tab went to another site between two visits, the browser may give the earlier page an old copy of what the tab saved, as Chromium does. The page can't tell, so it shows that older match and plays on from it, even after a reload. In Chromium, Forward to the later visit brings the newer one back.
 
@@ -93,6 +93,7 @@ These rules are proved. rulebook.stet states the game's rules apart from the cod
 - Odds below 100%, which are compared with a plain model for every way in which the children can stand, with a truce and without.
 - Which reason is given for a refusal, apart from distrust of an asker.
 - All that the page draws and says, including the odds on each button and beside each truce, the warning to a seller, the markers, the awards and every place but the first.
+- That the page fits a window from 320 pixels wide, and where it's scrolled to.
 - That the page uses the proved code rightly. It has to give it the right seats and actions, and play what a computer child chose. It has to show Finish early just when it's possible, and name and use the round that was worked out.
 - That a saved match is replayed in order, even one from before truces, and that play survives pausing, reloading, Back and Forward, leaving in mid-run and double clicks. Whole matches, for each number of people, are played on the page beside the rules.
 

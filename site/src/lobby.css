@@ -18,3 +18,5 @@ li { --portrait: 3.2rem; display: flex; align-items: center; gap: 0.7rem; }
 .segmented { flex: none; }
 [aria-pressed="true"] { background: var(--slate); color: #fff; }
 .begin { min-height: 3rem; font-size: 1.1rem; font-weight: 700; }
+
+@media (width < 22.5rem) { li { --portrait: 2.4rem; gap: 0.45rem; } }

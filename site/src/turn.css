@@ -6,7 +6,7 @@ hgroup { flex: 1; gap: 0; }
 h2 { font-size: 1.25rem; }
 .round, .hint, .key, .promises { color: #675f52; font-size: 0.9rem; }
 .round { display: flex; align-items: center; gap: 0.6rem; white-space: nowrap; }
-.round progress { width: 6rem; height: 0.4rem; }
+.round progress { flex: 1; width: 0; max-width: 6rem; height: 0.4rem; }
 .warning { color: var(--bad); font-size: 0.9rem; font-weight: 700; }
 .promises { text-align: center; }
 .key .good { color: var(--good); }
@@ -53,5 +53,6 @@ h2 { font-size: 1.25rem; }
 
 @media (width >= 30rem) { .prices { grid-template-columns: repeat(4, 1fr); } }
 @media (width < 30rem) { .option :global(svg) { display: none; } }
+@media (width < 22.5rem) { .lineup small { font-size: 0.7rem; } }
 @media (prefers-reduced-motion: no-preference) { .die { animation: tumble 0.35s ease-out; } }
 @keyframes tumble { from { transform: rotate(-180deg) scale(0.5); } }
