@@ -2,8 +2,8 @@ import test_tabs { BrowserTab, css, role, wait }
 import ./contest { Contest, Setup }
 import ./game { Action }
 import ./helpers {
-  choose, cleo_left_out, deal, effects, five_people, heading, moves, one_swap, one_swap_and_a_trick,
-  open_match, options, resume,
+  agree, choose, cleo_left_out, deal, deal_with_truce, effects, five_people, go, heading, moves,
+  one_swap, one_swap_and_a_trick, open_match, options, resume, story,
 }
 import ./yard
 import ./forecast
@@ -175,4 +175,43 @@ test "a lit spot lies over the spot that it names" {
 
   upper = tab.attribute("Run to the top side. Keeps your promise to Bo.", "style") else ""
   expect upper.contains("left: 50%") and upper.contains("top: 16.4%")
+}
+
+// How many times the panel says that odds can fall.
+fn cautions(tab: BrowserTab) -> Int {
+  tab.texts(css(".turn")).join("").split_text("Odds can fall if another swap begins.").list().size
+    - 1
+}
+
+test "whoever asks, answers, sells or buys is told once that odds can fall, and a runner isn't" {
+  tab = resume([])
+  for title in ["Ask Bo to swap", "Accept", "Offer a truce for 3", "Refuse"] {
+    expect cautions(tab) == 1
+    choose(tab, title)
+  }
+
+  expect options(tab).has("Run to the top side") and cautions(tab) == 0
+}
+
+test "a swap that's 100% likely comes with that caution, and another swap does spoil it" {
+  throws: List<Roll> = [3, 3, 3, 1, 1, 1, 2, 1, 1, 3, 1, 3, 2]
+  tab = open_match(Contest {
+    setup: Setup { people: Child.all },
+    throws: throws + List.filled(75 - throws.size, 3),
+    actions: deal_with_truce(:bo, price: 1)
+      + moves([:north, :tree, :sandpit, :bench, :ring_east, :swings]),
+  })
+
+  expect tab.attribute("Ask Dev to swap", "aria-description")
+    == "10 points each, 100% likely if you both run."
+  expect cautions(tab) == 1
+
+  agree(tab, :dev)
+  choose(tab, "Pass")
+  go(tab, [:west])
+  agree(tab, :ada)
+  choose(tab, "Pass")
+  go(tab, [:east, :west, :sandpit, :swings, :bench, :tree])
+  expect story(tab)[0] == "Cleo reached the tree. That spoiled Dev and Bo’s swap!"
+  expect tab.count(css(".marks")) == 0
 }
