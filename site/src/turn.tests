@@ -3,7 +3,7 @@ import ./contest { Contest, Setup }
 import ./game { Action }
 import ./helpers {
   agree, choose, cleo_left_out, deal, deal_with_truce, effects, five_people, go, heading, moves,
-  one_swap, one_swap_and_a_trick, open_match, options, resume, story,
+  one_swap, one_swap_and_a_trick, open_match, options, random_match, resume, story,
 }
 import ./yard
 import ./forecast
@@ -214,4 +214,16 @@ test "a swap that's 100% likely comes with that caution, and another swap does s
   go(tab, [:east, :west, :sandpit, :swings, :bench, :tree])
   expect story(tab)[0] == "Cleo reached the tree. That spoiled Dev and Bo’s swap!"
   expect tab.count(css(".marks")) == 0
+}
+
+test "all through random matches, the panel has the caution once if it gives odds, and otherwise not" {
+  set_time_limit(120s)
+  (seed, people) = each((0, 5), (1, 5), (2, 3))
+  var whole = random_match(seed, 3)
+  whole.setup.people = Child.all[..people]
+  for done in 0..whole.actions.size {
+    tab = open_match(Contest { ..whole, actions: whole.actions[..done] })
+    expect cautions(tab) == if tab.has_text(css(".turn"), "%") { 1 } else { 0 }
+    tab.close()
+  }
 }
