@@ -92,7 +92,7 @@ These rules are proved. rulebook.stet states the game's rules apart from the cod
 - That Bo is loyal and Dev is sly. In 400 matches with truces and 400 without, Bo breaks the fewest promises, and Dev more than anyone but Effie. No test checks that Ada is steady, Cleo daring or Effie wary.
 - Odds below 100%, which are compared with a plain model for every way in which the children can stand, with a truce and without.
 - Which reason is given for a refusal, apart from distrust of an asker.
-- All that the page draws and says, including the odds on each button and beside each truce, the warning to a seller, the markers, the awards and every place but the first.
+- All that the page draws and says, including the odds on each button and beside each truce, the caution that they can fall, the warning to a seller, the markers, the awards and every place but the first.
 - That the page fits a window from 320 pixels wide, and where it's scrolled to.
 - That the page uses the proved code rightly. It has to give it the right seats and actions, and play what a computer child chose. It has to show Finish early just when it's possible, and name and use the round that was worked out.
 - That a saved match is replayed in order, even one from before truces, and that play survives pausing, reloading, Back and Forward, leaving in mid-run and double clicks. Whole matches, for each number of people, are played on the page beside the rules.
@@ -104,7 +104,7 @@ A saved match is checked as it's loaded. One that can't be read is dropped, and 
 - The five sides are the five children, so the yard is a square.
 - A die sets how far a child can go. Without one, everyone would know which swaps must fail, and the middle child would never get out.
 - A child needs a promise to leave a corner, and may then enter only that swap's two corners. Without those rules, the neighbors raided each other's swaps.
-- An offer's odds are the worst case. They're the chance that the swap is completed before the bell, if the pair get as near to their goals as each throw allows, and every other child makes whichever move hurts it most, knowing no throw to come. Nobody breaks a promise or a truce, and no other swap begins. Working them out took Chromium about 0.07 s with another swap under way, and 0.15 s in the hardest position, where a truce's two figures take 0.25 s. A computer child who trusts the asker but refuses calls it too risky just when they're under a half.
+- An offer's odds are the worst case. They're the chance that the swap is completed before the bell, if the pair get as near to their goals as each throw allows, and every other child makes whichever move hurts it most, knowing no throw to come. Nobody breaks a promise or a truce, and no other swap begins, so a panel that gives odds says once, "Odds can fall if another swap begins." Working them out took Chromium about 0.07 s with another swap under way, and 0.15 s in the hardest position, where a truce's two figures take 0.25 s. A computer child who trusts the asker but refuses calls it too risky just when they're under a half.
 - Each computer child has a fixed character, which the first screen gives. It sets how much the child cares for its name, its corner and its rivals' points, and is the same toward everyone. The child searches about two rounds ahead, and expects a partner to cheat as often as the tally suggests.
 - A computer seller asks the highest price that's good for itself and that it expects both runners to pay, judging a person as it would the computer child in that seat. If there's none, it passes. A seller is expected to break a truce as often as the warier runner's trust suggests. The children allow for a truce that's standing, and don't count on one that hasn't been offered.
 - A computer runner who trusts the seller refuses because the swap needs no truce if it's 100%, because it costs too much if it would have paid 1, and otherwise because there's nothing to gain.
@@ -116,7 +116,7 @@ A saved match is checked as it's loaded. One that can't be read is dropped, and 
 
 ## The code
 
-It's all in site/src, with each file's tests and styles beside it. truces.tests plays truces on the page, finishing.tests finishes matches early there, and visits.tests goes Back and Forward.
+It's all in site/src, with each file's tests and styles beside it. truces.tests plays truces on the page, finishing.tests finishes matches early there, visits.tests goes Back and Forward, and scrolling.tests and widths.tests measure the page in small windows.
 
 | | |
 |-|-|

@@ -1,10 +1,10 @@
 /* The panel keeps its height from turn to turn, so that the tally below it stays still. */
-.turn { min-height: 14.4rem; outline: none; }
+.turn { min-height: 15.9rem; outline: none; }
 .turn.yours { box-shadow: 0 0 0 3px var(--shirt); }
 header { --portrait: 3rem; display: flex; align-items: center; gap: 0.7rem; }
 hgroup { flex: 1; gap: 0; }
 h2 { font-size: 1.25rem; }
-.round, .hint, .key, .promises { color: #675f52; font-size: 0.9rem; }
+.round, .hint, .caution, .key, .promises { color: #675f52; font-size: 0.9rem; }
 .round { display: flex; align-items: center; gap: 0.6rem; white-space: nowrap; }
 .round progress { flex: 1; width: 0; max-width: 6rem; height: 0.4rem; }
 .warning { color: var(--bad); font-size: 0.9rem; font-weight: 700; }

@@ -115,6 +115,7 @@ view Offers(game: Game) {
   live me = game.board.mover()
   live here = game.board.spot(@me)
 
+  <Caution/>
   <div class="options">
     for partner in Child.all {
       if not game.allows(:ask(partner)) { continue }
@@ -145,6 +146,7 @@ view Answers(game: Game, asked: Child) {
   <p class="hint">
     "{@asker.label} moves first, and so far has finished {@swaps} and broken {@breaks}."
   </p>
+  <Caution/>
   <div class="options">
     <Option
       class="good"
@@ -164,6 +166,7 @@ view Prices(board: Board, seller: Child) {
     "If {board.mover().label} and {partner.label} both run, their swap is {odds.text}. "
     "You’d promise to keep out of {home.label} and {goal.label}."
   </p>
+  <Caution/>
   if odds.is_needless
       and not [board.mover(), partner].all(runner => session.setup.is_person(runner)) {
     <p class="warning">"No computer child will buy a truce for this swap, since it needs none."</p>
@@ -190,6 +193,7 @@ view TruceAnswers(game: Game, truce: Truce) {
     "If you both run, your swap is {advice.truce_odds(game.board, truce.seller).text}. "
     "So far {truce.seller.label} has been paid for {@kept} and broken {@breaks}."
   </p>
+  <Caution/>
   <div class="options">
     <Option
       class="good"
@@ -199,6 +203,11 @@ view TruceAnswers(game: Game, truce: Truce) {
     />
     <Refuse/>
   </div>
+}
+
+// This goes once in each panel that gives odds.
+view Caution() {
+  <p class="caution">"Odds can fall if another swap begins."</p>
 }
 
 view Refuse() {

@@ -227,3 +227,13 @@ test "all through random matches, the panel has the caution once if it gives odd
     tab.close()
   }
 }
+
+test "on a wide screen, the tally stays still as the caution comes and goes" {
+  set_time_limit(120s)
+  tab = resume([])
+  top = tab.bounding_box(css(".chalkboard")).y
+  for title in ["Ask Bo to swap", "Accept", "Offer a truce for 3", "Refuse"] {
+    choose(tab, title)
+    expect tab.bounding_box(css(".chalkboard")).y == top
+  }
+}
