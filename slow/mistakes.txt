@@ -485,3 +485,53 @@ Finish: a seller is warned of a computer child who isn't running
 turn.stet: stet test site/src/truces.tests
 - [board.mover(), partner].all(
 + [board.mover(), partner, Child.dev].all(
+
+Back: a run from the earlier visit goes on
+session.stet: stet test site/src/visits.tests
+- @is_away = true\n    perform.stop()
++ @is_away = true
+
+Back: a question from the earlier visit stays open
+session.stet: stet test site/src/visits.tests
+- ask_to_finish.stop()
++
+
+Back: Finish early brings back an earlier visit's run
+session.stet: stet test site/src/visits.tests
+- @upcoming = none\n    @is_paused
++ @is_paused
+
+Back: the earlier visit's seats are kept
+session.stet: stet test site/src/visits.tests
+- @setup = saved_setup()
++
+
+Back: the earlier visit's speed is kept
+session.stet: stet test site/src/visits.tests
+- \n    @is_fast = @saved_choices.value.is_fast
++
+
+Back: the computer children never play again
+session.stet: stet test site/src/visits.tests
+- @is_away = false
++
+
+Falls: an offer that's waiting isn't named
+ending.stet: stet prove
+- swaps.filter(swap => swap.to < swap.from)
++ swaps.filter(swap => swap.to < swap.from and game.asked != swap.partner)
+
+Falls: a swap is named twice
+ending.stet: stet test site/src/finishing.tests
+- if Int(runner) > Int(partner) { return none }
++
+
+Falls: the figures count an offer that hasn't been accepted
+ending.stet: stet test site/src/finishing.tests
+- (agreed_chance(board, runner), agreed_chance(shorter, runner))
++ (agreed_chance(if_accepted(game) else board, runner), agreed_chance(shorter, runner))
+
+Widths: the progress bar holds the panel open
+turn.css: stet test site/src/widths.tests
+- flex: 1; width: 0; max-width: 6rem;
++ width: 6rem;
