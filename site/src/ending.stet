@@ -121,11 +121,12 @@ pub fn falls(game: Game, last: Rounds) -> List<Fall> {
   require game.board.can_end_after(last)
   claim every fall in result { fall.to < fall.from }
 
-  // No swap's odds fall without being given. Its earlier runner in the order of turns stands for it.
+  // No swap whose odds fall is left out. The runner who is first in the order stands for each.
   spec after = game.board.ending_after(last)
   claim every runner: Child {
     if game.board.promise(runner) is some(Promise { partner, .. }) and Int(runner) < Int(partner) {
-      (from, to) = (percent(agreed_chance(game.board, runner)), percent(agreed_chance(after, runner)))
+      (from, to) =
+        (percent(agreed_chance(game.board, runner)), percent(agreed_chance(after, runner)))
       to >= from or result.has(Fall { runner, partner, from, to })
     }
   }
