@@ -224,6 +224,34 @@ test "the question names each of two swaps whose odds would fall" {
   ]
 }
 
+test "the question counts a truce once it's made, and not while it's only offered" {
+  tab = resume(moves([:tree]) + deal(:dev) + moves([:west]))
+  agree(tab, :ada)
+  choose(tab, "Offer a truce for 3")
+  ask_to_finish(tab, 2)
+  expect warnings(tab) == [
+    "Ada and Cleo’s swap would fall from 52% to 33%",
+    "Bo and Dev’s swap would fall from 93% to 89%",
+  ]
+  tab.click("Keep playing")
+
+  for _ in 0..2 { choose(tab, "Accept") }
+  ask_to_finish(tab, 2)
+  expect warnings(tab) == [
+    "Ada and Cleo’s swap would fall from 93% to 33%",
+    "Bo and Dev’s swap would fall from 93% to 89%",
+  ]
+}
+
+test "the question names a swap that's only offered after one that's under way" {
+  tab = resume(moves([:tree]) + deal(:dev) + moves([:west]) + [:ask(:ada)])
+  ask_to_finish(tab, 2)
+  expect warnings(tab) == [
+    "Bo and Dev’s swap would fall from 93% to 89%",
+    "Ada and Cleo’s swap would fall from 52% to 33%",
+  ]
+}
+
 fn figure(chance: Chance) -> Text { advice.odds(chance).cut(' ').0 }
 
 // The odds of each swap that's under way or offered, by its two children's names.

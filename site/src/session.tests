@@ -32,6 +32,19 @@ test "a reload keeps the seats that were chosen for the next match" {
   expect tab.attribute("Person plays Bo", "aria-pressed") == "true"
 }
 
+test "the seats and the speed outlast leaving a match and a reload, and the pause doesn't" {
+  tab = five_people()
+  for button in ["Pause", "Faster", "New match"] { tab.click(button) }
+  expect tab.has_text(css("dialog"), "Leave this match?")
+  expect tab.has_text(css("dialog"), "Its points and its tally will be rubbed out.")
+  tab.click("Leave it")
+  tab.reload()
+  tab.click("Start the match")
+  expect tab.texts(css(".lineup small")) == List.filled(5, "person")
+  expect tab.attribute("Faster", "aria-pressed") == "true"
+  expect tab.attribute("Pause", "aria-pressed") == "false"
+}
+
 test "a paused match stays paused after a reload" {
   tab = resume([], people: [])
   tab.click("Pause")

@@ -1,5 +1,5 @@
 import test_tabs { css, wait }
-import ./helpers { deal, moves, one_swap, one_swap_and_a_trick, resume }
+import ./helpers { choose, deal, deal_with_truce, moves, one_swap, one_swap_and_a_trick, resume, scores }
 
 with test_tabs
 
@@ -19,6 +19,21 @@ test "the story tells of a swap and a trick, and both children have their say" {
   ]
   expect tab.texts(css(".bubble.child-bo")) == ["Fooled you! +5"]
   expect tab.texts(css(".bubble.child-ada")) == ["You promised! −5"]
+}
+
+test "a trick takes no more than its victim has, and its button and its shout say how much" {
+  others_stay = moves([:sandpit, :bench, :middle])
+  ada_runs = moves([:north, :tree]) + others_stay + moves([:swings, :tree]) + others_stay
+
+  // Ada's swap pays her 7 after its truce. The next time that she runs, Bo stays at the tree.
+  tricked_once = deal_with_truce(:bo) + ada_runs + deal(:bo) + ada_runs
+  tab = resume(tricked_once + deal(:bo) + moves([:north]))
+  expect scores(tab) == ["2", "12", "0", "0", "24"]
+  expect tab.attribute("Stay at the tree", "aria-description")
+    == "Breaks your promise, and takes 2 of Ada’s points."
+  choose(tab, "Stay at the tree")
+  expect tab.texts(css(".bubble.child-bo")) == ["Fooled you! +2"]
+  expect scores(tab) == ["0", "14", "0", "0", "24"]
 }
 
 test "the children shout an offer, a deal and a swap" {

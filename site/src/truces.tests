@@ -251,3 +251,26 @@ test "a truce can be offered and bought by keyboard, on a phone" {
   (words, placard) = (tab.bounding_box(css(".truce text")), tab.bounding_box(css(".truce rect")))
   expect placard.x < words.x and words.x + words.width < placard.x + placard.width
 }
+
+test "the children shout a truce's offer and each yes, and a buyer is shown the seller's record" {
+  tab = resume(quiet_round())
+  agree(tab, :cleo)
+  choose(tab, "Offer a truce for 3")
+  expect tab.texts(css(".bubble.child-effie")) == ["Truce, for 3 each?"]
+  expect heading(tab) == "Ada, will you buy Effie’s truce for 3?"
+  expect hint(tab).ends_with(" So far Effie has been paid for 0 truces and broken 0 promises.")
+  choose(tab, "Accept")
+  expect tab.texts(css(".bubble.child-ada")) == ["I’ll pay. Cleo?"]
+  choose(tab, "Accept")
+  expect tab.texts(css(".bubble.child-cleo")) == ["Done, Effie. Keep out!"]
+}
+
+test "a paid truce goes on the seller's record, and draws no friendship" {
+  tab = resume(quiet_round() + deal_with_truce(:cleo))
+  go(tab, [:east, :swings, :tree, :bench, :middle, :sandpit])
+  expect tab.count(css(".bond")) == 1 and tab.is_visible(role(:img, "Ada and Cleo: allies"))
+  agree(tab, :dev)
+  choose(tab, "Offer a truce for 1")
+  expect heading(tab) == "Bo, will you buy Effie’s truce for 1?"
+  expect hint(tab).ends_with(" So far Effie has been paid for 1 truce and broken 0 promises.")
+}

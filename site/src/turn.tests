@@ -3,7 +3,7 @@ import ./contest { Contest, Setup }
 import ./game { Action }
 import ./helpers {
   agree, choose, cleo_left_out, deal, deal_with_truce, effects, five_people, go, heading, moves,
-  one_swap, one_swap_and_a_trick, open_match, options, random_match, resume, story,
+  one_swap, one_swap_and_a_trick, open_match, options, quiet_round, random_match, resume, story, target,
 }
 import ./yard
 import ./forecast
@@ -135,6 +135,33 @@ test "while a computer child thinks, the panel shows the order of turns and the 
     == ["Ada and Cleo have promised to swap, for 15 points each."]
   expect tab.texts(css(".player .name")) == ["Ada 0", "Bo 0", "Cleo 0", "Dev 0", "Effie 10"]
   expect options(tab).is_empty() and tab.count(css(".target")) == 0
+}
+
+test "while a run is shown, the panel gives each swap that's under way once" {
+  tab = resume(moves([:tree]) + deal(:dev) + moves([:west]) + deal(:ada))
+  tab.click(css(target(:east)))
+  expect tab.count(css(".running.child-cleo")) == 1
+  expect tab.texts(css(".promises p")) == [
+    "Ada and Cleo have promised to swap, for 15 points each.",
+    "Bo and Dev have promised to swap, for 15 points each.",
+  ]
+}
+
+test "while a run is shown in a quiet round, the panel says that there's no swap" {
+  tab = resume(quiet_round()[..4])
+  tab.click(css(target(:ring_north)))
+  expect tab.count(css(".running.child-effie")) == 1
+  expect tab.texts(css(".promises p")) == ["No swap is under way."]
+}
+
+test "a runner whose corner is taken is sent to the ring" {
+  tab = resume(quiet_round() + deal(:bo))
+  go(tab, [:north, :tree, :sandpit, :bench, :swings])
+  expect tab.texts(css(".bubble.child-effie")) == ["My corner!"] and heading(tab) == "Ada’s turn"
+  expect tab.texts(css(".hint")) == [
+    "Every corner is taken, so head for the yellow ring and wait. "
+      + "Go up to 3 steps, to any spot that’s lit.",
+  ]
 }
 
 test "a runner's spots are lit only if that child is a person" {
