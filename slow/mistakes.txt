@@ -23,8 +23,8 @@ game.stet: stet prove
 
 Rules: an offer brings a new throw
 game.stet: stet prove
-- @asked = partner
-+ @board.roll = next_roll; @asked = partner
+- @awaited = :swap_answer(partner)
++ @board.roll = next_roll; @awaited = :swap_answer(partner)
 
 Rules: standing still keeps a promise
 board.stet: stet prove
@@ -378,13 +378,13 @@ board.stet: stet prove
 
 Truce: the asker's yes is enough
 game.stet: stet prove
-- offer: Offer { truce, runner: mover }
-+ offer: Offer { truce, runner: truce.partner }
+- :truce_answer(truce, mover)
++ :truce_answer(truce, truce.partner)
 
 Truce: a seller who is refused gets another chance
 game.stet: stet prove
-- next_bargain(@board, truce.seller)
-+ next_bargain(@board, mover)
+- next_seller_or_mover(@board, truce.seller)
++ next_seller_or_mover(@board, @board.mover())
 
 Truce: the odds don't suppose that it's kept
 chance.stet: stet test site/src/truces.tests
@@ -398,7 +398,7 @@ tally.stet: stet test site/src/tally.tests
 
 Truce: the asker's spots are lit while others bargain
 playground.stet: stet test site/src/truces.tests
--  and game.bargain is none
+-  and game.awaited == :mover
 +
 
 Truce: the two odds change places
@@ -454,12 +454,12 @@ game.stet: stet prove
 Finish: it withdraws the offer that's waiting
 game.stet: stet prove
 - @events.push(:shortened(last))
-+ @asked = none; @events.push(:shortened(last))
++ if @awaited is :swap_answer(_) { @awaited = :mover }; @events.push(:shortened(last))
 
 Finish: a sure offer gets no time
 ending.stet: stet prove
 - keeps_certainty(offered, game.board.mover(), last)
-+ keeps_certainty(offered, game.board.mover(), last) or game.asked is not none
++ keeps_certainty(offered, game.board.mover(), last) or game.awaited is :swap_answer(_)
 
 Finish: a runner who has already moved is given a turn too many
 chance.stet: stet prove
@@ -519,7 +519,7 @@ session.stet: stet test site/src/visits.tests
 Falls: an offer that's waiting isn't named
 ending.stet: stet prove
 - swaps.filter(swap => swap.to < swap.from)
-+ swaps.filter(swap => swap.to < swap.from and game.asked != swap.partner)
++ swaps.filter(swap => swap.to < swap.from and game.awaited != :swap_answer(swap.partner))
 
 Falls: a swap is named twice
 ending.stet: stet test site/src/finishing.tests

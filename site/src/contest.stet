@@ -72,11 +72,11 @@ pub fn Contest.before_damage(self) -> Contest {
   sound
 }
 
-// A computer child's pass takes no time, so it's made along with whatever gave it the chance.
+// A computer child's pass takes no time, so it's made along with the action before it.
 pub fn Contest.with_computer_passes(take self) -> Contest {
   loop {
     game = @game()
-    if game.bargain is none or automatic_action(@setup, game) != :pass { return self }
+    if game.awaited is not :seller(_) or automatic_action(@setup, game) != :pass { return self }
     @actions.push(:pass)
   }
 }
@@ -91,7 +91,7 @@ pub fn needs_person(setup: Setup, game: Game) -> Bool {
 
   if game.board.is_over() or not setup.is_person(game.actor()) { return false }
   can_ask = Child.all.any(child => game.can_ask(child))
-  game.asked is not none or can_ask or not game.board.is_sitting(game.board.mover())
+  game.awaited != :mover or can_ask or not game.board.is_sitting(game.board.mover())
 }
 
 // What the page does by itself, or none if it has to wait.
@@ -139,22 +139,20 @@ pub proof fn people_and_computers_are_treated_alike(
 ) {
   require not setup.people.has(game.actor()) and not other_setup.people.has(other.actor())
   require identical(game.board, other.board) and identical(game.tally, other.tally)
-  require game.asked == other.asked
-    and game.refusers == other.refusers
-    and game.bargain == other.bargain
+  require game.awaited == other.awaited and game.refusers == other.refusers
   claim automatic_action(setup, game) == automatic_action(other_setup, other)
 }
 
 // Two games with the same board and tally get the same answer, however else they differ.
 pub proof fn answers_go_by_board_and_tally(setup: Setup, one: Game, other: Game, asked: Child) {
-  require one.asked == asked and other.asked == asked
+  require one.awaited == :swap_answer(asked) and other.awaited == :swap_answer(asked)
   require identical(one.board, other.board) and identical(one.tally, other.tally)
   claim automatic_action(setup, one) == automatic_action(setup, other)
 }
 
 // The same goes for offering a truce, and for answering one at the same price from the same seller.
 pub proof fn truces_go_by_board_price_and_tally(setup: Setup, one: Game, other: Game) {
-  require one.bargain is not none and one.bargain == other.bargain
+  require (one.awaited is :seller(_) | :truce_answer(_, _)) and one.awaited == other.awaited
   require identical(one.board, other.board) and identical(one.tally, other.tally)
   claim automatic_action(setup, one) == automatic_action(setup, other)
 }

@@ -81,22 +81,24 @@ fn leaves_time(game: Game, last: Rounds) -> Bool {
 // The board that the offer in the air would lead to. It counts because whoever made the offer went
 // by its odds, and can't take it back.
 fn if_accepted(game: Game) -> Board? {
-  claim (result is none) == (game.asked is none and game.truce_offer() is none)
-  claim if result is some(agreed) and game.asked is some(partner) {
+  claim (result is none) == (game.awaited is :mover | :seller(_))
+  claim if result is some(agreed) and game.awaited is :swap_answer(partner) {
     rulebook.follows_agreement(game.board, partner, agreed)
   }
 
-  claim if result is some(sold) and game.truce_offer() is some(offer) {
-    rulebook.follows_sale(game.board, offer.truce.seller, offer.truce.price, sold)
+  claim if result is some(sold) and game.awaited is :truce_answer(truce, _) {
+    rulebook.follows_sale(game.board, truce.seller, truce.price, sold)
   }
 
-  if game.truce_offer() is some(offer) {
-    return game.board.with_truce(offer.truce.seller, offer.truce.price)
+  match game.awaited {
+    :swap_answer(partner) => {
+      var board = copy game.board
+      board.agree(partner)
+      board
+    }
+    :truce_answer(truce, _) => game.board.with_truce(truce.seller, truce.price)
+    :mover | :seller(_) => none
   }
-
-  var board = copy game.board
-  board.agree(try game.asked)
-  board
 }
 
 fn keeps_certainty(board: Board, runner: Child, last: Rounds) -> Bool {
@@ -131,7 +133,7 @@ pub fn falls(game: Game, last: Rounds) -> List<Fall> {
     }
   }
 
-  claim if game.asked is some(partner) {
+  claim if game.awaited is :swap_answer(partner) {
     (from, to) = (percent(swap_chance(game.board, partner)), percent(swap_chance(after, partner)))
     to >= from or result.has(Fall { runner: game.board.mover(), partner, from, to })
   }
@@ -144,7 +146,7 @@ pub fn falls(game: Game, last: Rounds) -> List<Fall> {
     Fall { runner, partner, from: percent(from), to: percent(to) }
   })
 
-  if game.asked is some(partner) {
+  if game.awaited is :swap_answer(partner) {
     (from, to) = (swap_chance(board, partner), swap_chance(shorter, partner))
     swaps.push(Fall { runner: board.mover(), partner, from: percent(from), to: percent(to) })
   }

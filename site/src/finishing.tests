@@ -263,7 +263,7 @@ fn figures(game: Game) -> Map<Text, Text> {
     found[names(pair)] = figure(agreed_chance(game.board, child))
   }
 
-  if game.asked is some(asked) {
+  if game.awaited is :swap_answer(asked) {
     pair = Child.all.filter(other => other == asked or other == game.board.mover())
     found[names(pair)] = figure(swap_chance(game.board, asked))
   }

@@ -1,4 +1,4 @@
-// A game is a board and a tally, the offer that's in the air, and the story so far. It isn't told
+// A game is a board and a tally, what everyone is waiting for, and the story so far. It isn't told
 // which children are people, though the reasons in its story can show that.
 import json { Json }
 import ./board { Board, Outcome, Price, Roll, Rounds, Truce }
@@ -34,27 +34,32 @@ pub type Event =
   | moved(child: Child, from: Spot, to: Spot, outcome: Outcome)
   | shortened(last: Rounds)
 
-// A left-out child's one chance to sell a truce to the swap that has just been agreed.
-pub data Bargain { seller: Child, offer: Offer? = none }
-
-// `runner` is to answer. That's the asker, and then the partner if the asker accepts.
-pub data Offer { truce: Truce, runner: Child }
+// What the game is waiting for. A turn goes through these in order, as far as its offers take it,
+// and always comes back to the mover.
+pub type Awaited =
+  // The mover is to ask for a swap, or to move.
+  | mover
+  // The mover has asked `partner`.
+  | swap_answer(partner: Child)
+  // A swap has just been agreed, and this left-out child is to offer it a truce, or to pass.
+  | seller(Child)
+  // `runner` is the asker, and then the partner if the asker accepts.
+  | truce_answer(truce: Truce, runner: Child)
 
 pub type Game {
   pub readonly board: Board,
   pub readonly tally: Tally = Tally(),
-  // The child whom the mover has asked, and who hasn't answered yet.
-  pub readonly asked: Child? = none,
+  pub readonly awaited: Awaited = :mover,
   // Those who have said no during this turn, and can't be asked again until the next.
   pub readonly refusers: List<Child> = [],
-  pub readonly bargain: Bargain? = none,
   pub readonly is_shortened: Bool = false,
   pub readonly events: List<Event> = [],
 }
-  claim if @asked is some(partner) { @board.can_agree(partner) }
-  claim if @bargain is some(bargain) { @board.can_sell(bargain.seller) }
-  claim if @bargain is some(bargain) and bargain.offer is some(Offer { truce, runner }) {
-    (truce.seller, truce.asker) == (bargain.seller, @board.mover())
+  claim if @awaited is :swap_answer(partner) { @board.can_agree(partner) }
+  claim if @awaited is :seller(seller) { @board.can_sell(seller) }
+  claim if @awaited is :truce_answer(truce, runner) {
+    @board.can_sell(truce.seller)
+      and truce.asker == @board.mover()
       and @board.promise(truce.asker)?.partner == truce.partner
       and (runner == truce.asker or runner == truce.partner)
   }
@@ -75,26 +80,27 @@ pub proof fn everyone_has_had_as_many_turns_at_the_bell(game: Game, child: Child
 
 pub fn Game.new(in_middle: Child, rounds: Rounds, roll: Roll) -> Game {
   claim identical(result.board, Board(in_middle, rounds, roll)) and identical(result.tally, Tally())
-  claim result.asked is none and result.refusers.is_empty() and result.events.is_empty()
-  claim result.bargain is none and not result.is_shortened
+  claim result.awaited == :mover and result.refusers.is_empty() and result.events.is_empty()
+  claim not result.is_shortened
 
   Game { board: Board(in_middle, rounds, roll) }
 }
 
 // The child whom everyone is waiting for.
 pub fn Game.actor(self) -> Child {
-  claim if @asked is none and @bargain is none { result == @board.mover() }
-  claim if @asked is not none { result == @asked }
-  claim if @bargain is some(bargain) { result == (bargain.offer?.runner else bargain.seller) }
+  claim if @awaited == :mover { result == @board.mover() }
+  claim if @awaited is :swap_answer(partner) { result == partner }
+  claim if @awaited is :seller(seller) { result == seller }
+  claim if @awaited is :truce_answer(_, runner) { result == runner }
 
-  if @bargain is some(bargain) { return bargain.offer?.runner else bargain.seller }
-  @asked else @board.mover()
+  match @awaited {
+    :mover => @board.mover()
+    :swap_answer(child) | :seller(child) | :truce_answer(_, child) => child
+  }
 }
 
-pub fn Game.truce_offer(self) -> Offer? { (try @bargain).offer }
-
 pub fn Game.can_ask(self, partner: Child) -> Bool {
-  @asked is none and @bargain is none and @board.can_agree(partner) and not @refusers.has(partner)
+  @awaited == :mover and @board.can_agree(partner) and not @refusers.has(partner)
 }
 
 pub fn Game.allows(self, action: Action) -> Bool {
@@ -105,15 +111,12 @@ pub fn Game.allows(self, action: Action) -> Bool {
 
   // An offer has to be answered before any child does anything else.
   spec is_childs = action is not :finish_after(_)
-  claim if is_childs and (@asked is not none or @truce_offer() is not none) {
+  claim if is_childs and @awaited is :swap_answer(_) | :truce_answer(_, _) {
     result == (action is :accept | :refuse(_))
   }
 
-  claim if is_childs and @bargain is not none and @truce_offer() is none {
-    result == (action is :offer_truce(_) | :pass)
-  }
-
-  claim if is_childs and @asked is none and @bargain is none {
+  claim if is_childs and @awaited is :seller(_) { result == (action is :offer_truce(_) | :pass) }
+  claim if is_childs and @awaited == :mover {
     result
       == ((action is :move(to) and rulebook.is_legal(@board, to))
         or (action is :ask(partner)
@@ -123,9 +126,9 @@ pub fn Game.allows(self, action: Action) -> Bool {
 
   match action {
     :ask(partner) => @can_ask(partner)
-    :accept | :refuse(_) => @asked is not none or @truce_offer() is not none
-    :move(to) => @asked is none and @bargain is none and @board.can_move(to)
-    :offer_truce(_) | :pass => @bargain is not none and @truce_offer() is none
+    :accept | :refuse(_) => @awaited is :swap_answer(_) | :truce_answer(_, _)
+    :move(to) => @awaited == :mover and @board.can_move(to)
+    :offer_truce(_) | :pass => @awaited is :seller(_)
     :finish_after(last) => not @is_shortened and @board.can_end_after(last)
   }
 }
@@ -140,58 +143,48 @@ pub fn Game.play(edit self, action: Action, next_roll: Roll) -> Bool {
 
   // These say all that each action does. An offer or a refusal binds nobody and costs nothing.
   claim if result and action is :ask(partner) {
-    identical(self, Game { ..old self, asked: partner, events: @events })
+    identical(self, Game { ..old self, awaited: :swap_answer(partner), events: @events })
       and @events == old @events + [Event.asked(earlier.mover(), partner)]
   }
 
-  claim if result and action is :refuse(reason) and old @asked is some(partner) {
-    identical(self, Game { ..old self, asked: none, refusers: @refusers, events: @events })
+  claim if result and action is :refuse(reason) and old @awaited is :swap_answer(partner) {
+    identical(self, Game { ..old self, awaited: :mover, refusers: @refusers, events: @events })
       and @refusers == old @refusers + [partner]
       and @events == old @events + [Event.refused(earlier.mover(), partner, reason)]
   }
 
-  claim if result and action == :accept and old @asked is some(partner) {
-    identical(self, Game {
-      ..old self,
-      asked: none,
-      board: @board,
-      bargain: @bargain,
-      events: @events,
-    })
+  claim if result and action == :accept and old @awaited is :swap_answer(partner) {
+    identical(self, Game { ..old self, board: @board, awaited: @awaited, events: @events })
       and rulebook.follows_agreement(earlier, partner, @board)
-      and @has_next_chance(earlier.mover())
+      and @awaits_next_after(earlier.mover())
       and @events == old @events + [Event.accepted(earlier.mover(), partner)]
   }
 
   // A pass isn't part of the story.
-  claim if result and action == :pass and old @bargain is some(bargain) {
-    identical(self, Game { ..old self, bargain: @bargain }) and @has_next_chance(bargain.seller)
+  claim if result and action == :pass and old @awaited is :seller(seller) {
+    identical(self, Game { ..old self, awaited: @awaited }) and @awaits_next_after(seller)
   }
 
-  claim if result
-      and action is :offer_truce(price)
-      and old @bargain is some(Bargain { seller, .. }) {
-    identical(self, Game { ..old self, bargain: @bargain, events: @events })
-      and @truce_offer() is some(Offer { truce, runner })
+  claim if result and action is :offer_truce(price) and old @awaited is :seller(seller) {
+    identical(self, Game { ..old self, awaited: @awaited, events: @events })
+      and @awaited is :truce_answer(truce, runner)
       and (truce.seller, truce.price, runner) == (seller, price, earlier.mover())
       and @events == old @events + [Event.offered_truce(truce)]
   }
 
-  claim if result
-      and action is :refuse(reason)
-      and old @truce_offer() is some(Offer { truce, runner }) {
-    identical(self, Game { ..old self, bargain: @bargain, events: @events })
-      and @has_next_chance(truce.seller)
+  claim if result and action is :refuse(reason) and old @awaited is :truce_answer(truce, runner) {
+    identical(self, Game { ..old self, awaited: @awaited, events: @events })
+      and @awaits_next_after(truce.seller)
       and @events == old @events + [Event.refused_truce(truce, runner, reason)]
   }
 
-  claim if result and action == :accept and old @truce_offer() is some(Offer { truce, runner }) {
-    identical(self, Game { ..old self, board: @board, bargain: @bargain, events: @events })
+  claim if result and action == :accept and old @awaited is :truce_answer(truce, runner) {
+    identical(self, Game { ..old self, board: @board, awaited: @awaited, events: @events })
       and @events == old @events + [Event.accepted_truce(truce, runner)]
       and if runner == truce.asker {
-        identical(@board, earlier) and @truce_offer() == Offer { truce, runner: truce.partner }
+        identical(@board, earlier) and @awaited == :truce_answer(truce, truce.partner)
       } else {
-        rulebook.follows_sale(earlier, truce.seller, truce.price, @board) and @bargain is none
+        rulebook.follows_sale(earlier, truce.seller, truce.price, @board) and @awaited == :mover
       }
   }
 
@@ -199,8 +192,7 @@ pub fn Game.play(edit self, action: Action, next_roll: Roll) -> Bool {
     rulebook.follows_move(earlier, to, @board)
       and rulebook.chalks_up_move(earlier, to, old @tally, @tally)
       and @board.roll == next_roll
-      and @asked is none
-      and @bargain is none
+      and @awaited == :mover
       and @refusers.is_empty()
       and @is_shortened == old @is_shortened
       and @events
@@ -226,13 +218,13 @@ pub fn Game.play(edit self, action: Action, next_roll: Roll) -> Bool {
   // Nobody is bound by a promise that they didn't offer or accept.
   claim every child: Child {
     if @board.promise(child) is not none and @board.promise(child) != earlier.promise(child) {
-      action == :accept and (child == earlier.mover() or child == old @asked)
+      action == :accept and (child == earlier.mover() or old @awaited == :swap_answer(child))
     }
   }
 
   // A truce only ever comes from the second runner's accepting those very terms.
   claim if @board.truce is some(truce) and earlier.truce != truce {
-    action == :accept and old @truce_offer() == Offer { truce, runner: truce.partner }
+    action == :accept and old @awaited == :truce_answer(truce, truce.partner)
   }
 
   // Every broken promise is chalked up.
@@ -255,40 +247,17 @@ pub fn Game.play(edit self, action: Action, next_roll: Roll) -> Bool {
   mover = @board.mover()
   match action {
     :ask(partner) => {
-      @asked = partner
+      @awaited = :swap_answer(partner)
       @events.push(:asked(mover, partner))
     }
-    :accept if @truce_offer() is some(Offer { truce, runner }) => {
-      if runner == truce.asker {
-        @bargain = Bargain { seller: truce.seller, offer: Offer { truce, runner: truce.partner } }
-      } else {
-        @bargain = none
-        @board = @board.with_truce(truce.seller, truce.price)
-      }
-
-      @events.push(:accepted_truce(truce, runner))
-    }
-    :refuse(reason) if @truce_offer() is some(Offer { truce, runner }) => {
-      @bargain = next_bargain(@board, truce.seller)
-      @events.push(:refused_truce(truce, runner, reason))
-    }
-    :accept => {
-      partner = @asked.take() else panic("an answer follows an offer")
-      @board.agree(partner)
-      @bargain = next_bargain(@board, mover)
-      @events.push(:accepted(mover, partner))
-    }
-    :refuse(reason) => {
-      partner = @asked.take() else panic("an answer follows an offer")
-      @refusers.push(partner)
-      @events.push(:refused(mover, partner, reason))
-    }
+    :accept => @accept()
+    :refuse(reason) => @refuse(reason)
     :offer_truce(price) => {
       truce = @board.truce_from(@actor(), price)
-      @bargain = Bargain { seller: truce.seller, offer: Offer { truce, runner: mover } }
+      @awaited = :truce_answer(truce, mover)
       @events.push(:offered_truce(truce))
     }
-    :pass => @bargain = next_bargain(@board, @actor())
+    :pass => @awaited = next_seller_or_mover(@board, @actor())
     :move(to) => {
       from = @board.spot(mover)
       outcome = @board.move(to)
@@ -308,17 +277,59 @@ pub fn Game.play(edit self, action: Action, next_roll: Roll) -> Bool {
   true
 }
 
-spec fn Game.has_next_chance(self, last: Child) -> Bool {
-  rulebook.is_next_seller(@board, last, @bargain?.seller) and @truce_offer() is none
+fn Game.accept(edit self) {
+  mover = @board.mover()
+  match @awaited {
+    :swap_answer(partner) => {
+      @board.agree(partner)
+      @awaited = next_seller_or_mover(@board, mover)
+      @events.push(:accepted(mover, partner))
+    }
+    :truce_answer(truce, runner) => {
+      if runner == truce.asker {
+        @awaited = :truce_answer(truce, truce.partner)
+      } else {
+        @board = @board.with_truce(truce.seller, truce.price)
+        @awaited = :mover
+      }
+
+      @events.push(:accepted_truce(truce, runner))
+    }
+    :mover | :seller(_) => panic("an answer follows an offer")
+  }
 }
 
-// The chance that follows `last`'s, in turn order, until it comes round to the asker again.
-fn next_bargain(board: Board, last: Child) -> Bargain? {
+fn Game.refuse(edit self, reason: Reason) {
+  match @awaited {
+    :swap_answer(partner) => {
+      @refusers.push(partner)
+      @awaited = :mover
+      @events.push(:refused(@board.mover(), partner, reason))
+    }
+    :truce_answer(truce, runner) => {
+      @awaited = next_seller_or_mover(@board, truce.seller)
+      @events.push(:refused_truce(truce, runner, reason))
+    }
+    :mover | :seller(_) => panic("an answer follows an offer")
+  }
+}
+
+// The seller who follows `last`, in turn order, until it comes round to the mover again.
+fn next_seller_or_mover(board: Board, last: Child) -> Awaited {
   for step in 1..child_count {
     seller = Child.all[(Int(last) + step) % child_count]
     if seller == board.mover() { break }
-    if board.can_sell(seller) { return Bargain { seller } }
+    if board.can_sell(seller) { return :seller(seller) }
   }
 
-  none
+  :mover
+}
+
+// The game waits for the seller who follows `last`, or for the mover if there's none.
+spec fn Game.awaits_next_after(self, last: Child) -> Bool {
+  match @awaited {
+    :seller(seller) => rulebook.is_next_seller(@board, last, seller)
+    :mover => rulebook.is_next_seller(@board, last, none)
+    :swap_answer(_) | :truce_answer(_, _) => false
+  }
 }

@@ -87,7 +87,7 @@ fn pick_action(game: Game, choice: u8) -> Action {
     return if choice % 4 == 3 { :refuse(:unsaid) } else { :accept }
   }
 
-  if game.bargain is not none {
+  if game.awaited is :seller(_) {
     return if choice % 4 == 3 { :pass } else { :offer_truce(board.prices[choice % 4]) }
   }
 

@@ -3,7 +3,7 @@ import ./board { Board, Price, prices }
 import ./chance { agreed_chance, certain, swap_chance }
 import ./children { Child }
 import ./forecast
-import ./game { Action, Game, Offer, Reason }
+import ./game { Action, Game, Reason }
 import ./rulebook
 import ./search
 import ./tally { Tally }
@@ -27,7 +27,7 @@ pub fn decide(game: Game) -> Action {
 
   // No swap is offered or accepted without trust.
   claim if result is :ask(partner) { game.tally.trusts(game.actor(), partner) }
-  claim if result == :accept and game.asked is not none {
+  claim if result == :accept and game.awaited is :swap_answer(_) {
     game.tally.trusts(game.actor(), game.board.mover())
   }
 
@@ -40,29 +40,27 @@ pub fn decide(game: Game) -> Action {
     }
   }
 
-  claim if result == :accept and game.bargain is some(bargain) {
-    game.tally.trusts(game.actor(), bargain.seller)
+  claim if result == :accept and game.awaited is :truce_answer(truce, _) {
+    game.tally.trusts(game.actor(), truce.seller)
       and not rulebook.is_sure(game.board, game.board.mover())
   }
 
   // A computer child always says why it refuses.
   claim result != :refuse(:unsaid)
 
-  if game.truce_offer() is some(Offer { truce, runner }) {
-    return answer(truce_objection(game.board, game.tally, runner, truce.seller, truce.price))
-  }
-
-  if game.bargain is some(bargain) {
-    price = best_price(game.board, game.tally, bargain.seller) else return :pass
-    return :offer_truce(price)
-  }
-
-  if game.asked is some(me) { return answer(objection(game.board, game.tally, me)) }
-
-  if best_offer(game) is some(partner) {
-    :ask(partner)
-  } else {
-    :move(best_move(game.board, game.tally).0)
+  match game.awaited {
+    :mover => if best_offer(game) is some(partner) {
+      :ask(partner)
+    } else {
+      :move(best_move(game.board, game.tally).0)
+    }
+    :swap_answer(me) => answer(objection(game.board, game.tally, me))
+    :seller(me) => {
+      price = best_price(game.board, game.tally, me) else return :pass
+      :offer_truce(price)
+    }
+    :truce_answer(truce, me) =>
+      answer(truce_objection(game.board, game.tally, me, truce.seller, truce.price))
   }
 }
 

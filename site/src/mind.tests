@@ -137,7 +137,7 @@ test "a child answers for its own advantage, whether or not that's the asker's" 
   set_time_limit(120s)
   var seen = Set<(Bool, Bool)>()
   for game in moments(150) {
-    me = game.asked else continue
+    :swap_answer(me) = game.awaited else continue
     (board, tally, asker) = (game.board, game.tally, game.board.mover())
     if not tally.trusts(me, asker) { continue }
     [is_good_for_me, is_good_for_asker] = [me, asker].map(
@@ -160,7 +160,7 @@ fn most_for_mover(board: Board, tally: Tally) -> F64 {
 test "a child passes over no offer or move that would be clearly better for itself" {
   set_time_limit(120s)
   for game in moments(20) {
-    if game.asked is not none or game.bargain is not none or game.board.must_retreat() { continue }
+    if game.awaited != :mover or game.board.must_retreat() { continue }
     (board, tally, me) = (game.board, game.tally, game.board.mover())
     value = match decide(game) {
       :ask(partner) => most_for_mover(agreed(board, partner), tally)
@@ -183,8 +183,9 @@ fn play_out(seed: Int, has_truces: Bool = true) -> Game {
   var game = Game(Child.all[seed % 5], 15, 1 + dice.below(3))
   while not game.board.is_over() {
     // Bargaining draws no throws, so that the dice fall as they did before there were truces.
-    roll: Roll = if game.bargain is none { 1 + dice.below(3) } else { 1 }
-    action: Action = if game.bargain is none or has_truces { decide(game) } else { :pass }
+    is_bargaining = game.awaited is :seller(_) | :truce_answer(_, _)
+    roll: Roll = if is_bargaining { 1 } else { 1 + dice.below(3) }
+    action: Action = if is_bargaining and not has_truces { :pass } else { decide(game) }
     expect game.play(action, roll)
   }
 
@@ -295,7 +296,7 @@ test "a runner buys a truce for its own advantage, whether or not that's the sel
   set_time_limit(120s)
   var seen = Set<(Bool, Bool)>()
   for game in moments(60) {
-    Offer { truce, runner } = game.truce_offer() else continue
+    :truce_answer(truce, runner) = game.awaited else continue
     answer = decide(game)
     if answer is :refuse(:distrust | :needless) { continue }
     gain = gain_from_truce(game, runner, truce.seller, truce.price)

@@ -35,7 +35,7 @@ pub view Playground(game: Game) {
       }
     </svg>
     <Bubbles key={game.events.size} remarks={session.remarks} spots={@spots}/>
-    if session.awaits_person and game.bargain is none and not @board.is_sitting(@board.mover()) {
+    if session.awaits_person and game.awaited == :mover and not @board.is_sitting(@board.mover()) {
       badges = layout.badge_points(@spots)
       for to in @board.moves() {
         <Target move={advise(@board, to)} badge={badges[Int(to)]}/>

@@ -166,7 +166,7 @@ fn moments_with_markers(seed: Int) -> List<Contest> {
   whole = random_match(seed, 3)
   List
     .filled_by(whole.actions.size, done => Contest { ..whole, actions: whole.actions[..done] })
-    .filter(moment => moment.game().bargain is none)
+    .filter(moment => moment.game().awaited == :mover)
     .filter(moment => not moment.game().board.is_sitting(moment.game().board.mover()))
 }
 

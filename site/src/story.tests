@@ -1,5 +1,7 @@
 import test_tabs { css, wait }
-import ./helpers { choose, deal, deal_with_truce, moves, one_swap, one_swap_and_a_trick, resume, scores }
+import ./helpers {
+  choose, deal, deal_with_truce, moves, one_swap, one_swap_and_a_trick, resume, scores,
+}
 
 with test_tabs
 

@@ -4,7 +4,7 @@ import ./board { Board, Promise, Roll, Truce, prices, swap_points }
 import ./chance { swap_chance }
 import ./children { Child, child_count }
 import ./figure { Portrait }
-import ./game { Game, Offer }
+import ./game { Game }
 import ./session
 
 pub view Turn(game: Game) {
@@ -20,14 +20,13 @@ pub view Turn(game: Game) {
       <Portrait child={game.actor()}/>
       <hgroup>
         <h2>
-          if game.asked is some(asked) {
-            "{asked.label}, will you swap with {@mover.label}?"
-          } else if game.truce_offer() is some(Offer { truce, runner }) {
-            "{runner.label}, will you buy {truce.seller.label}’s truce for {truce.price}?"
-          } else if game.bargain is some(bargain) {
-            "{bargain.seller.label}, will you offer a truce?"
-          } else {
-            "{@mover.label}’s turn"
+          match game.awaited {
+            :mover => "{@mover.label}’s turn"
+            :swap_answer(asked) => "{asked.label}, will you swap with {@mover.label}?"
+            :seller(seller) => "{seller.label}, will you offer a truce?"
+            :truce_answer(
+              truce, runner,
+            ) => "{runner.label}, will you buy {truce.seller.label}’s truce for {truce.price}?"
           }
         </h2>
         <p class="round">
@@ -51,16 +50,17 @@ pub view Turn(game: Game) {
         <Lineup mover={@mover}/>
       }
       <Promises board={game.board}/>
-    } else if game.asked is some(asked) {
-      <Answers game={game} asked={asked}/>
-    } else if game.truce_offer() is some(offer) {
-      <TruceAnswers game={game} truce={offer.truce}/>
-    } else if game.bargain is some(bargain) {
-      <Prices board={game.board} seller={bargain.seller}/>
-    } else if game.board.is_sitting(@mover) {
-      <Offers game={game}/>
     } else {
-      <Moves board={game.board}/>
+      match game.awaited {
+        :mover => if game.board.is_sitting(@mover) {
+          <Offers game={game}/>
+        } else {
+          <Moves board={game.board}/>
+        }
+        :swap_answer(asked) => <Answers game={game} asked={asked}/>
+        :seller(seller) => <Prices board={game.board} seller={seller}/>
+        :truce_answer(truce, _) => <TruceAnswers game={game} truce={truce}/>
+      }
     }
   </section>
 }

@@ -3,7 +3,8 @@ import ./contest { Contest, Setup }
 import ./game { Action }
 import ./helpers {
   agree, choose, cleo_left_out, deal, deal_with_truce, effects, five_people, go, heading, moves,
-  one_swap, one_swap_and_a_trick, open_match, options, quiet_round, random_match, resume, story, target,
+  one_swap, one_swap_and_a_trick, open_match, options, quiet_round, random_match, resume, story,
+  target,
 }
 import ./yard
 import ./forecast
