@@ -140,72 +140,7 @@ pub fn Game.play(edit self, action: Action, next_roll: Roll) -> Bool {
   spec earlier = old @board
   claim result == old @allows(action)
   claim result or identical(self, old self)
-
-  // These say all that each action does. An offer or a refusal binds nobody and costs nothing.
-  claim if result and action is :ask(partner) {
-    identical(self, Game { ..old self, awaited: :swap_answer(partner), events: @events })
-      and @events == old @events + [Event.asked(earlier.mover(), partner)]
-  }
-
-  claim if result and action is :refuse(reason) and old @awaited is :swap_answer(partner) {
-    identical(self, Game { ..old self, awaited: :mover, refusers: @refusers, events: @events })
-      and @refusers == old @refusers + [partner]
-      and @events == old @events + [Event.refused(earlier.mover(), partner, reason)]
-  }
-
-  claim if result and action == :accept and old @awaited is :swap_answer(partner) {
-    identical(self, Game { ..old self, board: @board, awaited: @awaited, events: @events })
-      and rulebook.follows_agreement(earlier, partner, @board)
-      and @awaits_next_after(earlier.mover())
-      and @events == old @events + [Event.accepted(earlier.mover(), partner)]
-  }
-
-  // A pass isn't part of the story.
-  claim if result and action == :pass and old @awaited is :seller(seller) {
-    identical(self, Game { ..old self, awaited: @awaited }) and @awaits_next_after(seller)
-  }
-
-  claim if result and action is :offer_truce(price) and old @awaited is :seller(seller) {
-    identical(self, Game { ..old self, awaited: @awaited, events: @events })
-      and @awaited is :truce_answer(truce, runner)
-      and (truce.seller, truce.price, runner) == (seller, price, earlier.mover())
-      and @events == old @events + [Event.offered_truce(truce)]
-  }
-
-  claim if result and action is :refuse(reason) and old @awaited is :truce_answer(truce, runner) {
-    identical(self, Game { ..old self, awaited: @awaited, events: @events })
-      and @awaits_next_after(truce.seller)
-      and @events == old @events + [Event.refused_truce(truce, runner, reason)]
-  }
-
-  claim if result and action == :accept and old @awaited is :truce_answer(truce, runner) {
-    identical(self, Game { ..old self, board: @board, awaited: @awaited, events: @events })
-      and @events == old @events + [Event.accepted_truce(truce, runner)]
-      and if runner == truce.asker {
-        identical(@board, earlier) and @awaited == :truce_answer(truce, truce.partner)
-      } else {
-        rulebook.follows_sale(earlier, truce.seller, truce.price, @board) and @awaited == :mover
-      }
-  }
-
-  claim if result and action is :move(to) {
-    rulebook.follows_move(earlier, to, @board)
-      and rulebook.chalks_up_move(earlier, to, old @tally, @tally)
-      and @board.roll == next_roll
-      and @awaited == :mover
-      and @refusers.is_empty()
-      and @is_shortened == old @is_shortened
-      and @events
-        == old @events
-          + [Event.moved(earlier.mover(), earlier.spot(earlier.mover()), to, earlier.outcome(to))]
-  }
-
-  // Finishing early leaves the tally alone, and any offer that's in the air.
-  claim if result and action is :finish_after(last) {
-    identical(self, Game { ..old self, board: @board, is_shortened: true, events: @events })
-      and rulebook.follows_shortening(earlier, last, @board)
-      and @events == old @events + [Event.shortened(last)]
-  }
+  claim if result { follows_action(old self, action, next_roll, self) }
 
   // A match never gets longer. It gets shorter only once, and with a whole round still to come.
   claim @board.rounds == earlier.rounds
@@ -227,18 +162,12 @@ pub fn Game.play(edit self, action: Action, next_roll: Roll) -> Bool {
     action == :accept and old @awaited == :truce_answer(truce, truce.partner)
   }
 
-  // Every broken promise is chalked up.
-  claim if result and action is :move(to) and (old @board).outcome(to).deed is :broke(victim, _) {
-    @tally.broken((old @board).mover(), victim)
-      == (old @tally).broken((old @board).mover(), victim) + 1
-  }
-
   // Nobody gets a mark except by their own move, and against a child whom they'd promised.
   claim every a: Child {
     every b: Child {
       @tally.broken(a, b) == (old @tally).broken(a, b)
         or (action is :move(_)
-          and a == (old @board).mover()
+          and a == earlier.mover()
           and (earlier.promise(a)?.partner == b or rulebook.has_sold_to(earlier, a, b)))
     }
   }
@@ -323,6 +252,91 @@ fn next_seller_or_mover(board: Board, last: Child) -> Awaited {
   }
 
   :mover
+}
+
+// All that each action does. A pass isn't part of the story, and finishing early leaves the tally
+// alone, and any offer that's in the air.
+spec fn follows_action(before: Game, action: Action, next_roll: Roll, after: Game) -> Bool {
+  (board, mover) = (before.board, before.board.mover())
+  match action {
+    :ask(partner) => after.awaited == :swap_answer(partner)
+      and is_only_talk(before, after)
+      and tells(before, :asked(mover, partner), after)
+    :accept => follows_acceptance(before, after)
+    :refuse(reason) => follows_refusal(before, reason, after)
+    :offer_truce(price) => before.awaited is :seller(seller)
+      and after.awaited is :truce_answer(truce, runner)
+      and (truce.seller, truce.price, runner) == (seller, price, mover)
+      and is_only_talk(before, after)
+      and tells(before, :offered_truce(truce), after)
+    :pass => before.awaited is :seller(seller)
+      and after.awaits_next_after(seller)
+      and identical(after, Game { ..before, awaited: after.awaited })
+    :move(to) => rulebook.follows_move(board, to, after.board)
+      and rulebook.chalks_up_move(board, to, before.tally, after.tally)
+      and after.board.roll == next_roll
+      and after.awaited == :mover
+      and after.refusers.is_empty()
+      and after.is_shortened == before.is_shortened
+      and tells(before, :moved(mover, board.spot(mover), to, board.outcome(to)), after)
+    :finish_after(last) => rulebook.follows_shortening(board, last, after.board)
+      and identical(after, Game {
+        ..before,
+        board: after.board,
+        is_shortened: true,
+        events: after.events,
+      })
+      and tells(before, :shortened(last), after)
+  }
+}
+
+spec fn follows_acceptance(before: Game, after: Game) -> Bool {
+  identical(after, Game {
+    ..before,
+    board: after.board,
+    awaited: after.awaited,
+    events: after.events,
+  })
+    and match before.awaited {
+      :swap_answer(partner) => rulebook.follows_agreement(before.board, partner, after.board)
+        and after.awaits_next_after(before.board.mover())
+        and tells(before, :accepted(before.board.mover(), partner), after)
+      :truce_answer(truce, runner) => tells(before, :accepted_truce(truce, runner), after)
+        and if runner == truce.asker {
+          identical(after.board, before.board)
+            and after.awaited == :truce_answer(truce, truce.partner)
+        } else {
+          rulebook.follows_sale(before.board, truce.seller, truce.price, after.board)
+            and after.awaited == :mover
+        }
+      :mover | :seller(_) => false
+    }
+}
+
+spec fn follows_refusal(before: Game, reason: Reason, after: Game) -> Bool {
+  match before.awaited {
+    :swap_answer(partner) => after.refusers == before.refusers + [partner]
+      and identical(after, Game {
+        ..before,
+        awaited: :mover,
+        refusers: after.refusers,
+        events: after.events,
+      })
+      and tells(before, :refused(before.board.mover(), partner, reason), after)
+    :truce_answer(truce, runner) => after.awaits_next_after(truce.seller)
+      and is_only_talk(before, after)
+      and tells(before, :refused_truce(truce, runner, reason), after)
+    :mover | :seller(_) => false
+  }
+}
+
+// It binds nobody and costs nothing.
+spec fn is_only_talk(before: Game, after: Game) -> Bool {
+  identical(after, Game { ..before, awaited: after.awaited, events: after.events })
+}
+
+spec fn tells(before: Game, event: Event, after: Game) -> Bool {
+  after.events == before.events + [event]
 }
 
 // The game waits for the seller who follows `last`, or for the mover if there's none.
