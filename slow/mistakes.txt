@@ -58,13 +58,13 @@ session.stet: stet test site/src/session.tests
 
 Page: an abandoned run is still drawn
 session.stet: stet test site/src/toolbar.tests
-- perform.stop()\n  @stride = none
-+ perform.stop()
+- stop_run()\n  @state.contest = none
++ perform.stop()\n  @state.contest = none
 
 Page: an abandoned run goes on
 session.stet: stet test site/src/toolbar.tests
-- perform.stop()\n  @stride = none
-+ @stride = none
+- perform.stop()\n  @state.run = none
++ @state.run = none
 
 Page: a three has two pips
 turn.stet: stet test site/src/turn.tests
@@ -93,8 +93,8 @@ playground.stet: stet test site/src/turn.tests
 
 Drawing: a runner jumps to the end of the run
 session.stet: stet test site/src/playground.tests
-- @stride = spot
-+ @stride = if spot == to { spot } else { to }
+- stride: spot
++ stride: if spot == to { spot } else { to }
 
 Drawing: the others run along with the mover
 layout.stet: stet test site/src/playground.tests
@@ -123,7 +123,7 @@ scenery.stet: stet test site/src/playground.tests
 
 Seats: a reload forgets who is a person
 session.stet: stet test site/src/session.tests
-- @saved.value?.setup else @saved_choices.value.setup
+- @saved.value?.setup else choices.setup
 + Setup {}
 
 Seats: a person gets the controls in mid-run
@@ -473,13 +473,13 @@ session.stet: stet test site/src/finishing.tests
 
 Finish: the round is named before the run has ended
 session.stet: stet test site/src/finishing.tests
-- perform.stop()\n  catch_up()
-+
+- catch_up()\n\n  last =
++ last =
 
 Finish: a match that was left comes back
 session.stet: stet test site/src/finishing.tests
-- @upcoming = none\n  @contest = none
-+ @contest = none
+- stop_run()\n  @state.contest = none
++ perform.stop()\n  @state.run = @state.run.map(run => Run { upcoming: run.upcoming })\n  @state.contest = none
 
 Finish: a seller is warned of a computer child who isn't running
 turn.stet: stet test site/src/truces.tests
@@ -488,8 +488,8 @@ turn.stet: stet test site/src/truces.tests
 
 Back: a run from the earlier visit goes on
 session.stet: stet test site/src/visits.tests
-- @is_away = true\n    perform.stop()
-+ @is_away = true
+- @state.is_away = true\n    stop_run()
++ @state.is_away = true
 
 Back: a question from the earlier visit stays open
 session.stet: stet test site/src/visits.tests
@@ -498,23 +498,23 @@ session.stet: stet test site/src/visits.tests
 
 Back: Finish early brings back an earlier visit's run
 session.stet: stet test site/src/visits.tests
-- @upcoming = none\n    @is_paused
-+ @is_paused
+- @state = saved_state()
++ @state = State { ..saved_state(), run: @contest.map(upcoming => Run { upcoming }) }
 
 Back: the earlier visit's seats are kept
 session.stet: stet test site/src/visits.tests
-- @setup = saved_setup()
-+
+- @state = saved_state()
++ seats = @setup; @state = saved_state(); @state.choices.setup = seats
 
 Back: the earlier visit's speed is kept
 session.stet: stet test site/src/visits.tests
-- \n    @is_fast = @saved_choices.value.is_fast
-+
+- @state = saved_state()
++ was_fast = @is_fast; @state = saved_state(); @state.choices.is_fast = was_fast
 
 Back: the computer children never play again
 session.stet: stet test site/src/visits.tests
-- @is_away = false
-+
+- @state = saved_state()
++ @state = State { ..saved_state(), is_away: true }
 
 Falls: an offer that's waiting isn't named
 ending.stet: stet prove

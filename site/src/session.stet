@@ -25,26 +25,39 @@ data Choices is Json { setup: Setup = Setup {}, is_paused: Bool = false, is_fast
 live saved = storage.slot<Contest?>("match", none, area: :tab)
 live saved_choices = storage.slot("choices", Choices {}, area: :tab)
 
-fn saved_contest() -> Contest? { @saved.value?.before_damage().with_computer_passes() }
-fn saved_setup() -> Setup { @saved.value?.setup else @saved_choices.value.setup }
+// An action that's being shown. The game waits until it ends, and then becomes `upcoming`. `stride`
+// is the spot that the mover is running to.
+data Run { upcoming: Contest, stride: Spot? = none }
 
-var contest = saved_contest()
+// All that the page knows. It's one value, so that Back starts all of it again.
+data State {
+  contest: Contest?,
+  choices: Choices,
+  run: Run? = none,
+  is_help_open: Bool = false,
+  // Whether the tab has gone to another page, and the browser is keeping this one for Back.
+  is_away: Bool = false,
+}
+
+var state = saved_state()
+
+fn saved_state() -> State {
+  choices = @saved_choices.value
+  State {
+    contest: @saved.value?.before_damage().with_computer_passes(),
+    choices: Choices { ..choices, setup: @saved.value?.setup else choices.setup },
+  }
+}
+
+live contest = @state.contest
 
 // The choices for this match, or for the next if none has begun.
-pub var setup = saved_setup()
+pub live setup = @state.choices.setup
 
-// The spot that the mover is running to, while a move is being shown. The game waits until it ends.
-pub var stride: Spot? = none
-
-// The match as it will be once that run has ended.
-var upcoming: Contest? = none
-
-pub var is_paused = @saved_choices.value.is_paused
-pub var is_fast = @saved_choices.value.is_fast
-pub var is_help_open = false
-
-// Whether the tab has gone to another page, and the browser is keeping this one for Back.
-var is_away = false
+pub live is_paused = @state.choices.is_paused
+pub live is_fast = @state.choices.is_fast
+pub live is_help_open = @state.is_help_open
+pub live stride = @state.run?.stride
 
 pub live has_begun = @contest is not none
 pub live game = @contest?.game() else Game(@setup.in_middle, @setup.rounds, 1)
@@ -53,33 +66,31 @@ pub live remarks = @game.events.last().map(narration.remarks) else []
 pub live awaits_person =
   @has_begun and not (perform.running or settle.running) and needs_person(@setup, @game)
 
-live latest = @upcoming else @contest
+live latest = @state.run?.upcoming else @contest
 pub live can_finish_early = @latest is some(latest) and ending.is_possible(latest.game())
 
-pub fn change_setup(setup: Setup) { @setup = setup }
+pub fn change_setup(setup: Setup) { @state.choices.setup = setup }
 
-pub fn toggle_pause() { @is_paused = not @is_paused }
-pub fn toggle_speed() { @is_fast = not @is_fast }
-pub fn show_help(is_open: Bool) { @is_help_open = is_open }
+pub fn toggle_pause() { @state.choices.is_paused = not @is_paused }
+pub fn toggle_speed() { @state.choices.is_fast = not @is_fast }
+pub fn show_help(is_open: Bool) { @state.is_help_open = is_open }
 
 pub fn begin() {
-  @is_paused = false
+  @state.choices.is_paused = false
   throws: List<Roll> = List.filled_by(@setup.rounds * child_count, _ => 1 + Random.below(3))
-  @contest = Contest { setup: @setup, throws }
+  @state.contest = Contest { setup: @setup, throws }
   Window.scroll("html", 0, 0)
   settle()
 }
 
 pub fn begin_again(in_middle: Child) {
-  @setup.in_middle = in_middle
+  @state.choices.setup.in_middle = in_middle
   begin()
 }
 
 pub fn leave() {
-  perform.stop()
-  @stride = none
-  @upcoming = none
-  @contest = none
+  stop_run()
+  @state.contest = none
 }
 
 pub action ask_to_leave() {
@@ -99,7 +110,6 @@ pub action ask_to_finish() {
   skip if running
 
   // A run that's being shown may begin a new round, so it's ended before one is named.
-  perform.stop()
   catch_up()
 
   last = ending.last_round(@game) else return
@@ -137,11 +147,11 @@ action perform(action: Action) {
   next.actions.push(action)
   next = next.with_computer_passes()
   @saved.set(next)
-  @upcoming = next
+  @state.run = Run { upcoming: next }
 
   if action is :move(to) {
     for spot in yard.route(@game.board.spot(@game.board.mover()), to) {
-      @stride = spot
+      @state.run = Run { upcoming: next, stride: spot }
       await sleep(step_time)
     }
   }
@@ -151,10 +161,15 @@ action perform(action: Action) {
 
 // Brings the page up to the action that was being shown, if there was one.
 fn catch_up() {
-  next = @upcoming.take() else return
-  @stride = none
-  @contest = next
+  next = @state.run?.upcoming else return
+  stop_run()
+  @state.contest = next
   settle()
+}
+
+fn stop_run() {
+  perform.stop()
+  @state.run = none
 }
 
 action settle() {
@@ -170,9 +185,9 @@ task save {
 }
 
 task save_choices {
-  restart on @setup, @is_paused, @is_fast
+  restart on @state.choices
 
-  @saved_choices.set(Choices { setup: @setup, is_paused: @is_paused, is_fast: @is_fast })
+  @saved_choices.set(@state.choices)
 }
 
 // Another visit may play on while this page is kept. So the page does nothing once it's been left,
@@ -180,8 +195,8 @@ task save_choices {
 task leave_and_come_back {
   loop {
     await Window.wait_for(["pagehide"])
-    @is_away = true
-    perform.stop()
+    @state.is_away = true
+    stop_run()
     settle.stop()
     ask_to_leave.stop()
     ask_to_finish.stop()
@@ -189,20 +204,13 @@ task leave_and_come_back {
     await Window.wait_for(["pageshow"])
     @saved.read_again()
     @saved_choices.read_again()
-    @contest = saved_contest()
-    @setup = saved_setup()
-    @stride = none
-    @upcoming = none
-    @is_paused = @saved_choices.value.is_paused
-    @is_fast = @saved_choices.value.is_fast
-    @is_help_open = false
-    @is_away = false
+    @state = saved_state()
   }
 }
 
 task play_computer_children {
   run while @has_begun
-    and not (perform.running or @is_paused or @is_help_open or @is_away)
+    and not (perform.running or @is_paused or @is_help_open or @state.is_away)
     and not (ask_to_leave.running or ask_to_finish.running)
   restart on @contest
 
