@@ -1,9 +1,10 @@
-// Each event in words: what the story records, and what the children shout.
+// The game in words: what the story records, what the children shout, and what Finish early asks.
 import ./advice { Tone }
-import ./board { Outcome, Truce, TruceEnd, waiting_points }
-import ./children { Child }
+import ./board { Outcome, Rounds, Truce, TruceEnd, waiting_points }
+import ./children { Child, names }
+import ./ending
 import ./figure { Mood }
-import ./game { Event, Reason }
+import ./game { Event, Game, Reason }
 import ./yard { Spot }
 
 pub data Line { text: Text, tone: Tone = :neutral }
@@ -150,5 +151,27 @@ fn move_remarks(child: Child, has_taken_corner: Bool, outcome: Outcome) -> List<
     ]
     :unbound if has_taken_corner => [Remark { child, mood: :glad, words: "My corner!" }]
     :unbound | :running(_) => []
+  }
+}
+
+// `accept` goes on the button that says yes.
+pub data Question { title: Text, detail: Text, accept: Text }
+
+pub fn finish_question(game: Game, last: Rounds) -> Question {
+  why = if last > game.board.round() + 1 {
+    "A swap that’s 100% likely may need until then. "
+  } else {
+    ""
+  }
+
+  warnings = ending.falls(game, last).map(fall => {
+    pair = names([fall.runner, fall.partner].sorted_by(child => Int(child)))
+    "{pair}’s swap would fall from {fall.from}% to {fall.to}%. "
+  })
+
+  Question {
+    title: "Make round {last} the last?",
+    detail: "{why}{warnings.join("")}The bell will ring at the end of that round, and the most points will win. This can’t be undone.",
+    accept: "Finish after round {last}",
   }
 }

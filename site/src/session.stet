@@ -3,7 +3,7 @@ import json { Json }
 import storage
 import widgets/dialog
 import ./board { Roll }
-import ./children { Child, child_count, names }
+import ./children { Child, child_count }
 import ./contest { Contest, Setup, automatic_action, needs_person }
 import ./ending
 import ./game { Action, Game }
@@ -113,21 +113,11 @@ pub action ask_to_finish() {
   catch_up()
 
   last = ending.last_round(@game) else return
-  why = if last > @game.board.round() + 1 {
-    "A swap that’s 100% likely may need until then. "
-  } else {
-    ""
-  }
-
-  warnings = ending.falls(@game, last).map(fall => {
-    pair = names([fall.runner, fall.partner].sorted_by(child => Int(child)))
-    "{pair}’s swap would fall from {fall.from}% to {fall.to}%. "
-  })
-
+  question = narration.finish_question(@game, last)
   if await dialog.confirm(
-    "Make round {last} the last?",
-    detail: "{why}{warnings.join("")}The bell will ring at the end of that round, and the most points will win. This can’t be undone.",
-    accept: "Finish after round {last}",
+    question.title,
+    detail: question.detail,
+    accept: question.accept,
     decline: "Keep playing",
     is_destructive: true,
   ) {
