@@ -408,8 +408,8 @@ advice.stet: stet test site/src/truces.tests
 
 Truce: an old match is cut short at its first swap
 contest.stet: stet test site/src/session.tests --only before
-- while @lacks_passes and
-+ while not @lacks_passes and
+- if not @lacks_passes {
++ if @lacks_passes {
 
 Truce: a computer child's pass takes a turn's time
 session.stet: stet test site/src/session.tests --only announced

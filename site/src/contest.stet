@@ -54,17 +54,29 @@ pub fn Contest.game(self) -> Game {
   game
 }
 
-// The match as far as its first illegal action. An action doesn't name its child, so those that
-// follow would be played for the wrong children. If it lacks passes, every seller is taken to have
-// passed wherever the asker went on to move.
-pub fn Contest.before_damage(self) -> Contest {
-  var sound = Contest { ..self, actions: [], lacks_passes: false }
+// In a match from before truces, every seller is taken to have passed wherever the asker went on to
+// move. Any damage is left for `before_damage`.
+pub fn Contest.with_missing_passes(take self) -> Contest {
+  if not @lacks_passes { return self }
+
+  var filled = Contest { ..self, actions: [], lacks_passes: false }
   var game = Game(@setup.in_middle, @setup.rounds, @throws[0])
   for action in @actions {
-    while @lacks_passes and action is :move(_) and game.play(:pass, @next_throw(game)) {
-      sound.actions.push(:pass)
-    }
+    while action is :move(_) and game.play(:pass, @next_throw(game)) { filled.actions.push(:pass) }
 
+    _ = game.play(action, @next_throw(game))
+    filled.actions.push(action)
+  }
+
+  filled
+}
+
+// The match as far as its first illegal action. An action doesn't name its child, so those that
+// follow would be played for the wrong children.
+pub fn Contest.before_damage(self) -> Contest {
+  var sound = Contest { ..self, actions: [] }
+  var game = Game(@setup.in_middle, @setup.rounds, @throws[0])
+  for action in @actions {
     if not game.play(action, @next_throw(game)) { break }
     sound.actions.push(action)
   }

@@ -1,5 +1,5 @@
 import ./forecast
-import ./helpers { allowed_actions }
+import ./helpers { allowed_actions, deal, moves }
 
 test "however erratically people play, the page acts legally and no promise has to be broken" (
   people: [Bool; 5],
@@ -38,4 +38,18 @@ test "finishing early changes no throw" {
   expect contest.game().board.roll == 2
   contest.actions.push(:move(:swings))
   expect contest.game().board.roll == 3
+}
+
+test "a damaged match from before truces gets its passes, and is then cut off at the damage" {
+  // The sandpit is Cleo's, so Bo can't have gone there.
+  saved = Contest {
+    setup: Setup { rounds: 2 },
+    throws: List.filled(10, 3),
+    actions: deal(:bo, sellers: 0) + moves([:north, :sandpit, :tree]),
+    lacks_passes: true,
+  }
+
+  filled = saved.with_missing_passes()
+  expect filled.actions == deal(:bo) + moves([:north, :sandpit, :tree]) and not filled.lacks_passes
+  expect filled.before_damage().actions == deal(:bo) + moves([:north])
 }

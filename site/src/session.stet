@@ -44,7 +44,7 @@ var state = saved_state()
 fn saved_state() -> State {
   choices = @saved_choices.value
   State {
-    contest: @saved.value?.before_damage().with_computer_passes(),
+    contest: @saved.value?.with_missing_passes().before_damage().with_computer_passes(),
     choices: Choices { ..choices, setup: @saved.value?.setup else choices.setup },
   }
 }
