@@ -519,17 +519,17 @@ session.stet: stet test site/src/visits.tests
 Falls: an offer that's waiting isn't named
 ending.stet: stet prove
 - swaps.filter(swap => swap.to < swap.from)
-+ swaps.filter(swap => swap.to < swap.from and game.awaited != :swap_answer(swap.partner))
++ swaps.filter(swap => swap.to < swap.from and board.swaps().has(swap.pair))
 
 Falls: a swap is named twice
 ending.stet: stet test site/src/finishing.tests
-- if Int(runner) > Int(partner) { return none }
-+
+- board.swaps().map(
++ (board.swaps() + board.swaps()).map(
 
 Falls: the figures count an offer that hasn't been accepted
 ending.stet: stet test site/src/finishing.tests
-- (agreed_chance(board, runner), agreed_chance(shorter, runner))
-+ (agreed_chance(if_accepted(game) else board, runner), agreed_chance(shorter, runner))
+- (agreed_chance(board, pair.first),
++ (agreed_chance(if_accepted(game) else board, pair.first),
 
 Widths: the progress bar holds the panel open
 turn.css: stet test site/src/widths.tests

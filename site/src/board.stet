@@ -1,6 +1,6 @@
 // Where everyone stands, what they've promised and what they've scored. Only this file can change a
 // Board, so the claims here hold for every board in the program.
-import ./children { Child, child_count }
+import ./children { Child, Pair, child_count }
 import ./rulebook
 import ./yard { Spot, distance }
 
@@ -168,6 +168,18 @@ pub fn Board.is_free_corner(self, spot: Spot) -> Bool { spot.is_corner() and not
 
 pub fn swap_points(from: Spot, to: Spot) -> Int {
   if from.x == to.x or from.y == to.y { near_swap_points } else { far_swap_points }
+}
+
+// The runners of each swap that's under way, once.
+pub fn Board.swaps(self) -> List<Pair> {
+  claim every pair: Pair {
+    result.has(pair) == (@promise(pair.first)?.partner == pair.second)
+  }
+
+  Child.all.filter_map(first => {
+    second = try @promise(first)?.partner
+    if Int(first) < Int(second) { Pair { first, second } } else { none }
+  })
 }
 
 pub fn Board.is_sitting(self, child: Child) -> Bool {

@@ -17,6 +17,21 @@ pub const child_count = 5
 
 pub fn Child.others(self) -> List<Child> { Child.all.filter(child => child != self) }
 
+// Two children, in the order of their turns.
+pub data Pair { first: Child, second: Child } where Int(first) < Int(second)
+
+pub fn Child.paired_with(self, other: Child) -> Pair {
+  proved require other != self
+  claim (result.first, result.second) == (self, other)
+    or (result.first, result.second) == (other, self)
+
+  if Int(self) < Int(other) {
+    Pair { first: self, second: other }
+  } else {
+    Pair { first: other, second: self }
+  }
+}
+
 // Lists children as a sentence would, as in "Ada, Bo and Cleo".
 pub fn names(children: [Child]) -> Text {
   last = children.last() else return "nobody"

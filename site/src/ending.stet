@@ -1,8 +1,8 @@
 // Which round would be the last if a match were finished early, and whose odds would fall.
 import ./advice { percent }
-import ./board { Board, Promise, Rounds }
+import ./board { Board, Rounds }
 import ./chance { agreed_chance, certain, swap_chance }
-import ./children { Child }
+import ./children { Child, Pair }
 import ./game { Game }
 import ./rulebook { is_sure }
 
@@ -70,10 +70,10 @@ fn leaves_time(game: Game, last: Rounds) -> Bool {
     }
   }
 
-  runners = Child.all.filter(
-    child => game.board.promise(child) is some(promise) and Int(child) < Int(promise.partner)
-  )
-  if not runners.all(runner => keeps_certainty(game.board, runner, last)) { return false }
+  if not game.board.swaps().all(pair => keeps_certainty(game.board, pair.first, last)) {
+    return false
+  }
+
   offered = if_accepted(game) else return true
   keeps_certainty(offered, game.board.mover(), last)
 }
@@ -115,7 +115,7 @@ fn keeps_certainty(board: Board, runner: Child, last: Rounds) -> Bool {
 }
 
 // A swap's odds in whole percent, as they are and as they'd be in the shorter match.
-pub data Fall { runner: Child, partner: Child, from: Int, to: Int }
+pub data Fall { pair: Pair, from: Int, to: Int }
 
 // The swaps that are under way or offered, and whose odds would fall. The odds are those that the
 // panel shows, so they count no truce or other swap that has only been offered.
@@ -123,32 +123,31 @@ pub fn falls(game: Game, last: Rounds) -> List<Fall> {
   require game.board.can_end_after(last)
   claim every fall in result { fall.to < fall.from }
 
-  // No swap whose odds fall is left out. The runner who is first in the order stands for each.
+  // No swap whose odds fall is left out.
   spec after = game.board.ending_after(last)
-  claim every runner: Child {
-    if game.board.promise(runner) is some(Promise { partner, .. }) and Int(runner) < Int(partner) {
+  claim every pair: Pair {
+    if game.board.promise(pair.first)?.partner == pair.second {
       (from, to) =
-        (percent(agreed_chance(game.board, runner)), percent(agreed_chance(after, runner)))
-      to >= from or result.has(Fall { runner, partner, from, to })
+        (percent(agreed_chance(game.board, pair.first)), percent(agreed_chance(after, pair.first)))
+      to >= from or result.has(Fall { pair, from, to })
     }
   }
 
   claim if game.awaited is :swap_answer(partner) {
     (from, to) = (percent(swap_chance(game.board, partner)), percent(swap_chance(after, partner)))
-    to >= from or result.has(Fall { runner: game.board.mover(), partner, from, to })
+    to >= from or result.has(Fall { pair: game.board.mover().paired_with(partner), from, to })
   }
 
   (board, shorter) = (game.board, game.board.ending_after(last))
-  var swaps = Child.all.filter_map(runner => {
-    partner = try board.promise(runner)?.partner
-    if Int(runner) > Int(partner) { return none }
-    (from, to) = (agreed_chance(board, runner), agreed_chance(shorter, runner))
-    Fall { runner, partner, from: percent(from), to: percent(to) }
+  var swaps = board.swaps().map(pair => {
+    (from, to) = (agreed_chance(board, pair.first), agreed_chance(shorter, pair.first))
+    Fall { pair, from: percent(from), to: percent(to) }
   })
 
   if game.awaited is :swap_answer(partner) {
     (from, to) = (swap_chance(board, partner), swap_chance(shorter, partner))
-    swaps.push(Fall { runner: board.mover(), partner, from: percent(from), to: percent(to) })
+    pair = board.mover().paired_with(partner)
+    swaps.push(Fall { pair, from: percent(from), to: percent(to) })
   }
 
   swaps.filter(swap => swap.to < swap.from)

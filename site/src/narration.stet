@@ -165,7 +165,7 @@ pub fn finish_question(game: Game, last: Rounds) -> Question {
   }
 
   warnings = ending.falls(game, last).map(fall => {
-    pair = names([fall.runner, fall.partner].sorted_by(child => Int(child)))
+    pair = names([fall.pair.first, fall.pair.second])
     "{pair}’s swap would fall from {fall.from}% to {fall.to}%. "
   })
 

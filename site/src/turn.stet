@@ -94,14 +94,12 @@ view Lineup(mover: Child) {
 
 view Promises(board: Board) {
   <div class="promises">
-    if Child.all.all(child => board.promise(child) is none) { <p>"No swap is under way."</p> }
-    for child in Child.all {
-      promise = board.promise(child) else continue
-      if Int(child) < Int(promise.partner) {
-        <p>
-          "{child.label} and {promise.partner.label} have promised to swap, for {swap_points(promise.home, promise.goal)} points each."
-        </p>
-      }
+    if board.swaps().is_empty() { <p>"No swap is under way."</p> }
+    for pair in board.swaps() key pair.first {
+      Promise { home, goal, .. } = board.promise(pair.first) else continue
+      <p>
+        "{pair.first.label} and {pair.second.label} have promised to swap, for {swap_points(home, goal)} points each."
+      </p>
     }
   </div>
 }
