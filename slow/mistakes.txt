@@ -263,7 +263,7 @@ playground.stet: stet test site/src/playground.tests
 
 Advantage: a child answers for the asker
 mind.stet: stet test site/src/mind.tests --only advantage
-- tally, me) - search.value_of_turn(board, tally, me)
+- tally, me)\n    - search.value_of_turn(board, tally, me)
 + tally, board.mover()) - search.value_of_turn(board, tally, board.mover())
 
 Advantage: a child weighs a swap against what the asker has now
@@ -274,12 +274,12 @@ mind.stet: stet test site/src/mind.tests --only advantage
 Advantage: a child accepts whatever is good for either of them
 mind.stet: stet test site/src/mind.tests --only advantage
 - if gain >= least_gain {
-+ if gain >= least_gain or best_move(agreed(board, me), tally).1 > best_move(board, tally).1 + least_gain {
++ if gain >= least_gain or best_move(board.with_agreement(me), tally).1 > best_move(board, tally).1 + least_gain {
 
 Advantage: a child asks for the partner's sake
 mind.stet: stet test site/src/mind.tests --only clearly
-- best_move(agreed(board, partner), tally).1
-+ search.value_of_turn(agreed(board, partner), tally, partner)
+- best_move(board.with_agreement(partner), tally).1
++ search.value_of_turn(board.with_agreement(partner), tally, partner)
 
 Advantage: a runner moves for the partner's sake
 mind.stet: stet test site/src/mind.tests --only clearly

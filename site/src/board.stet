@@ -206,6 +206,14 @@ pub fn Board.agree(edit self, partner: Child) {
   @promises[Int(partner)] = Promise { partner: mover, home: there, goal: here }
 }
 
+// The board as it would be if `partner` accepted the mover's offer.
+pub fn Board.with_agreement(take self, partner: Child) -> Board {
+  proved require @can_agree(partner)
+
+  @agree(partner)
+  self
+}
+
 // Whether this child could sell a truce to the mover's swap. The game says when one may be offered.
 pub fn Board.can_sell(self, seller: Child) -> Bool {
   not @is_over()

@@ -21,9 +21,7 @@ pub fn swap_chance(board: Board, partner: Child) -> Chance {
     }
   }
 
-  var agreed = copy board
-  agreed.agree(partner)
-  agreed_chance(agreed, partner)
+  agreed_chance(board.with_agreement(partner), partner)
 }
 
 // The same for a swap that `runner` has already agreed.

@@ -64,8 +64,8 @@ fn is_about(chance: Chance, plain: F64) -> Bool {
 }
 
 fn expect_plain_odds(board: Board, partner: Child) {
-  var agreed = copy board, model = Model(board, partner)
-  agreed.agree(partner)
+  agreed = board.with_agreement(partner)
+  var model = Model(board, partner)
   expect is_about(swap_chance(board, partner), model.chance(agreed))
   expect agreed_chance(agreed, board.mover()) == swap_chance(board, partner)
   for seller in Child.all.filter(child => agreed.can_sell(child)) {
@@ -109,8 +109,7 @@ fn expect_plain_odds_on_every_board(
   var swap = Swap { runner: partner }, model = Model(boards[0], partner)
   for board in boards {
     for roll in rolls {
-      var agreed = board.with_roll(roll)
-      agreed.agree(partner)
+      agreed = board.with_roll(roll).with_agreement(partner)
       expect is_about(swap.chance_after_throw(agreed), model.chance(agreed))
       for seller in Child.all.filter(child => agreed.can_sell(child)) {
         sold = agreed.with_truce(seller, 1)

@@ -91,11 +91,7 @@ fn if_accepted(game: Game) -> Board? {
   }
 
   match game.awaited {
-    :swap_answer(partner) => {
-      var board = copy game.board
-      board.agree(partner)
-      board
-    }
+    :swap_answer(partner) => game.board.with_agreement(partner)
     :truce_answer(truce, _) => game.board.with_truce(truce.seller, truce.price)
     :mover | :seller(_) => none
   }

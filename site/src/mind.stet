@@ -74,16 +74,10 @@ pub fn objection(board: Board, tally: Tally, me: Child) -> Reason? {
   claim (result == :distrust) == not tally.trusts(me, board.mover())
 
   if not tally.trusts(me, board.mover()) { return :distrust }
-  gain = search.value_of_turn(agreed(board, me), tally, me) - search.value_of_turn(board, tally, me)
+  gain = search.value_of_turn(board.with_agreement(me), tally, me)
+    - search.value_of_turn(board, tally, me)
   if gain >= least_gain { return none }
   if swap_chance(board, me) * 2 < certain { :danger } else { :no_gain }
-}
-
-fn agreed(take board: Board, partner: Child) -> Board {
-  proved require board.can_agree(partner)
-
-  board.agree(partner)
-  board
 }
 
 // Why the runner `me` would turn down this truce, or none if it would accept.
@@ -139,7 +133,7 @@ fn prospects(board: Board, tally: Tally, me: Child) -> F64 {
 fn best_offer(game: Game) -> Child? {
   (board, tally, me) = (game.board, game.tally, game.board.mover())
   partners = me.others().filter(other => game.can_ask(other) and tally.trusts(me, other))
-  offers = partners.map(partner => (partner, best_move(agreed(board, partner), tally).1))
+  offers = partners.map(partner => (partner, best_move(board.with_agreement(partner), tally).1))
   (partner, value) = try offers.max_by(offer => offer.1)
   if value >= best_move(board, tally).1 + least_gain { partner } else { none }
 }

@@ -141,7 +141,7 @@ test "a child answers for its own advantage, whether or not that's the asker's" 
     (board, tally, asker) = (game.board, game.tally, game.board.mover())
     if not tally.trusts(me, asker) { continue }
     [is_good_for_me, is_good_for_asker] = [me, asker].map(
-      child => search.value_of_turn(agreed(board, me), tally, child)
+      child => search.value_of_turn(board.with_agreement(me), tally, child)
         >= search.value_of_turn(board, tally, child) + least_gain
     ) else panic("there are two")
     expect (decide(game) == :accept) == is_good_for_me
@@ -163,7 +163,7 @@ test "a child passes over no offer or move that would be clearly better for itse
     if game.awaited != :mover or game.board.must_retreat() { continue }
     (board, tally, me) = (game.board, game.tally, game.board.mover())
     value = match decide(game) {
-      :ask(partner) => most_for_mover(agreed(board, partner), tally)
+      :ask(partner) => most_for_mover(board.with_agreement(partner), tally)
       :move(to) => search.value_of_move(board, tally, me, to)
       else => panic("nobody has asked")
     }
@@ -173,7 +173,7 @@ test "a child passes over no offer or move that would be clearly better for itse
     enough = value + 2.0 * least_gain
     expect most_for_mover(board, tally) <= enough
     for other in me.others().filter(other => game.allows(:ask(other)) and tally.trusts(me, other)) {
-      expect most_for_mover(agreed(board, other), tally) <= enough
+      expect most_for_mover(board.with_agreement(other), tally) <= enough
     }
   }
 }
