@@ -433,8 +433,8 @@ mind.stet: stet test site/src/mind.tests --only buys
 
 Truce: the search forgets what breaking one costs
 search.stet: stet test site/src/search.tests
-- if outcome.truce_end is some(end) { tally.record_truce(end) }
-+
+- tally.record(mover, outcome)
++ var bare = outcome; bare.truce_end = none; tally.record(mover, bare)
 
 Finish: the round that's under way can be the last
 board.stet: stet prove

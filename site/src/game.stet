@@ -191,8 +191,7 @@ pub fn Game.play(edit self, action: Action, next_roll: Roll) -> Bool {
       from = @board.spot(mover)
       outcome = @board.move(to)
       @board.roll = next_roll
-      @tally.record(mover, outcome.deed)
-      if outcome.truce_end is some(end) { @tally.record_truce(end) }
+      @tally.record(mover, outcome)
       @refusers.clear()
       @events.push(:moved(mover, from, to, outcome))
     }

@@ -3,9 +3,10 @@ import random
 import test_tabs { BrowserTab, css, open_blank_tab, open_tab, wait }
 import ./contest { Contest, Setup }
 import ./game { Action, Game }
-import ./board { Price, Roll, prices }
+import ./board { Outcome, Price, Roll, prices }
 import ./yard { Spot }
 import ./children { Child }
+import ./tally { Tally }
 
 // Opens a match in which every child is a person, so that a test decides all that happens.
 pub fn five_people() -> BrowserTab {
@@ -110,6 +111,10 @@ pub fn cleo_left_out() -> List<Action> {
 // Ada is to run, from a crowd of four on the top side, and Dev is on the left side.
 pub fn crowded_run() -> List<Action> {
   deal(:cleo) + moves([:north]) + deal(:dev) + moves([:north, :north, :west, :north])
+}
+
+pub fn break_promise(edit tally: Tally, breaker: Child, victim: Child) {
+  tally.record(breaker, Outcome { deed: :broke(victim, 0), foiled: none, has_waited: false })
 }
 
 // Presses one of the turn's buttons, and waits until it has played out.

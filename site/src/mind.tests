@@ -1,7 +1,9 @@
 import random
 import ./board { Fate, Roll, Truce }
 import ./contest { Contest }
-import ./helpers { deal, deal_with_truce, game_after, moves, quiet_round, random_match }
+import ./helpers {
+  break_promise, deal, deal_with_truce, game_after, moves, quiet_round, random_match,
+}
 
 // Ada is to move, at the tree. Bo is at the swings, Cleo at the sandpit and Dev at the bench.
 fn start(rounds: Int = 15) -> Board { Board(:effie, rounds, 3) }
@@ -22,7 +24,7 @@ test "the chance of a swap counts the throws by which the middle child gets ther
 test "the same offer is accepted from a clean record, and refused after a broken promise" {
   var tally = Tally()
   expect objection(start(), tally, :bo) is none
-  tally.record(:ada, :broke(:bo, 0))
+  break_promise(edit tally, :ada, :bo)
   expect objection(start(), tally, :bo) == :distrust
   expect objection(start(), tally, :dev) is none
 }
@@ -256,7 +258,7 @@ fn risky_swap() -> Board { game_after(quiet_round() + deal(:cleo)).board }
 
 fn cheated(breaker: Child, victim: Child) -> Tally {
   var tally = Tally()
-  tally.record(breaker, :broke(victim, 0))
+  break_promise(edit tally, breaker, victim)
   tally
 }
 

@@ -44,8 +44,7 @@ fn follow(
   mover = board.mover()
   var tally = earlier
   outcome = board.move(to)
-  tally.record(mover, outcome.deed)
-  if outcome.truce_end is some(end) { tally.record_truce(end) }
+  tally.record(mover, outcome)
   if depth == 0 or likelihood < least_likelihood or board.is_over() or is_quiet(board) {
     return worth(board, tally, me)
   }

@@ -1,13 +1,13 @@
 import test_tabs { css, open_tab }
-import ./helpers { deal, deal_with_truce, game_after, moves, one_swap, quiet_round }
+import ./helpers { break_promise, deal, deal_with_truce, game_after, moves, one_swap, quiet_round }
 
 test "a partner is expected to stay home as often as its own record suggests" {
   // Ada has set out, and Bo could stay at the swings.
   board = game_after(deal(:bo) + moves([:north])).board
   var tally = Tally()
-  tally.record(:ada, :broke(:bo, 0))
+  break_promise(edit tally, :ada, :bo)
   expect likely_moves(board, tally) == [(Spot.tree, 0.75), (:swings, 0.25)]
-  tally.record(:bo, :broke(:ada, 0))
+  break_promise(edit tally, :bo, :ada)
   expect likely_moves(board, tally) == [(Spot.tree, 0.4), (:swings, 0.6)]
 }
 
@@ -19,7 +19,7 @@ test "a seller is expected to keep out as often as the warier runner trusts her 
   board = game_after(quiet_round() + deal_with_truce(:bo) + set_out).board
   var tally = Tally()
   expect likely_moves(board, tally) == [(Spot.middle, 0.75), (:swings, 0.25)]
-  tally.record(:effie, :broke(each(Child.ada, Child.bo), 0))
+  break_promise(edit tally, :effie, each(Child.ada, Child.bo))
   expect likely_moves(board, tally) == [(Spot.middle, 0.4), (:swings, 0.6)]
 }
 
@@ -46,7 +46,7 @@ test "a child is better off for its own points and its good name, and worse off 
   expect worth(swapped, Tally(), :dev) < worth(idle, Tally(), :dev)
 
   var marked = Tally()
-  marked.record(:ada, :broke(:bo, 0))
+  break_promise(edit marked, :ada, :bo)
   expect worth(idle, marked, :ada) < worth(idle, Tally(), :ada)
 }
 
@@ -79,7 +79,7 @@ test "however a swap may turn out, the search counts a child's points for it, an
 fn care_for_name(child: Child) -> F64 {
   board = Board(child.others()[0], 15, 3)
   var marked = Tally()
-  marked.record(child, :broke(child.others()[0], 0))
+  break_promise(edit marked, child, child.others()[0])
   worth(board, Tally(), child) - worth(board, marked, child)
 }
 

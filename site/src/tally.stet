@@ -1,5 +1,5 @@
 // The public record of who has kept and broken promises, and the trust that follows from it.
-import ./board { Deed, TruceEnd }
+import ./board { Deed, Outcome, TruceEnd }
 import ./children { Child, child_count }
 
 pub const first_trust = 75
@@ -64,7 +64,15 @@ pub fn Tally.truces_by(self, seller: Child) -> Int {
   @truces[Int(seller)].sum() / 2
 }
 
-pub fn Tally.record(edit self, mover: Child, deed: Deed) {
+// Chalks up all that a move did, to the mover's promise and to any truce.
+pub fn Tally.record(edit self, mover: Child, outcome: Outcome) {
+  proved require if outcome.deed is :swapped(partner, _) { partner != mover }
+
+  @record_deed(mover, outcome.deed)
+  if outcome.truce_end is some(end) { @record_truce(end) }
+}
+
+fn Tally.record_deed(edit self, mover: Child, deed: Deed) {
   proved require if deed is :swapped(partner, _) { partner != mover }
   claim identical(@truces, old @truces)
 
@@ -95,7 +103,7 @@ pub fn Tally.record(edit self, mover: Child, deed: Deed) {
   }
 }
 
-pub fn Tally.record_truce(edit self, end: TruceEnd) {
+fn Tally.record_truce(edit self, end: TruceEnd) {
   // A truce counts once with each runner, if it's paid or broken, and never as a swap.
   claim identical(@swaps, old @swaps)
   claim every a: Child {
