@@ -51,6 +51,8 @@ body { overflow-anchor: none; }
 main { display: grid; grid-template-columns: minmax(0, var(--yard)) minmax(25rem, 1fr); gap: 1rem; }
 
 .panels {
+  /* Every turn's panel and the results share this height, so that the tally below them stays still. */
+  --top-panel-height: 15.9rem;
   display: grid;
   grid-template-rows: auto auto 1fr;
   grid-template-columns: minmax(0, 1fr);

@@ -1,4 +1,4 @@
-.results { min-height: 15.9rem; align-content: space-between; }
+.results { min-height: var(--top-panel-height); align-content: space-between; }
 h2 { font-size: 1.6rem; }
 dl { display: grid; grid-auto-columns: 1fr; grid-auto-flow: column; gap: 0.45rem; margin: 0; }
 dl div {

@@ -1,5 +1,5 @@
 import test_tabs { becomes_true, css, role, wait }
-import ./helpers { deal, heading, moves, one_swap, one_swap_and_a_trick, resume, scores }
+import ./helpers { choose, deal, heading, moves, one_swap, one_swap_and_a_trick, resume, scores }
 
 with test_tabs
 
@@ -45,6 +45,14 @@ test "half a swap wins nothing at the bell, and the winner stands highest" {
   for (child, place) in [("effie", "0 -8"), ("cleo", "180 54"), ("ada", "360 240")] {
     expect tab.attribute(css(".step.child-{child}"), "transform") == "translate({place})"
   }
+}
+
+test "on a wide screen, the tally stays still when the results take the turn's place" {
+  set_time_limit(120s)
+  tab = resume(one_swap()[..one_swap().size - 1], rounds: 2)
+  top = tab.bounding_box(css(".chalkboard")).y
+  choose(tab, "Stay at the middle")
+  expect tab.is_visible("Change players") and tab.bounding_box(css(".chalkboard")).y == top
 }
 
 test "five computer children play on to the bell" {

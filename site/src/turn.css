@@ -1,5 +1,4 @@
-/* The panel keeps its height from turn to turn, so that the tally below it stays still. */
-.turn { min-height: 15.9rem; outline: none; }
+.turn { min-height: var(--top-panel-height); outline: none; }
 .turn.yours { box-shadow: 0 0 0 3px var(--shirt); }
 header { --portrait: 3rem; display: flex; align-items: center; gap: 0.7rem; }
 hgroup { flex: 1; gap: 0; }
