@@ -1,10 +1,4 @@
-// Ada is at the tree, Bo at the swings, Cleo at the sandpit and Dev at the bench. Effie is in the
-// middle, with ten points.
-fn start(rounds: Rounds = 12) -> Board { Board(:effie, rounds, 3) }
-
-fn Board.play(edit self, moves: [Spot]) {
-  for to in moves { _ = @move(to) }
-}
+import ./helpers { play, start }
 
 fn Board.scores(self) -> List<Int> { Child.all.map(child => @score(child)) }
 
@@ -12,8 +6,8 @@ fn Board.scores(self) -> List<Int> { Child.all.map(child => @score(child)) }
 fn after_a_swap() -> Board {
   var board = start()
   board.agree(:bo)
-  board.play([:north, :tree, :sandpit, :bench, :ring_south])
-  board.play([:swings, :tree, :sandpit, :bench, :ring_south])
+  play(edit board, [:north, :tree, :sandpit, :bench, :ring_south])
+  play(edit board, [:swings, :tree, :sandpit, :bench, :ring_south])
   board
 }
 
@@ -22,7 +16,7 @@ test "a swap pays nothing until the second runner arrives" {
   board.agree(:bo)
   expect board.move(:north).deed == :running(:bo)
   expect board.move(:tree).deed == :running(:ada)
-  board.play([:sandpit, :bench, :ring_south])
+  play(edit board, [:sandpit, :bench, :ring_south])
   expect board.scores() == [0, 0, 0, 0, 10]
   expect board.move(:swings).deed == :swapped(:bo, 10)
   expect board.scores() == [10, 10, 0, 0, 10]
@@ -31,10 +25,10 @@ test "a swap pays nothing until the second runner arrives" {
 test "a swap across the yard pays more, and the first to arrive may wait there" {
   var board = start()
   board.agree(:cleo)
-  board.play([:east, :swings, :south, :bench, :ring_south])
-  board.play([:sandpit, :swings, :west, :bench, :ring_south])
+  play(edit board, [:east, :swings, :south, :bench, :ring_south])
+  play(edit board, [:sandpit, :swings, :west, :bench, :ring_south])
   expect board.move(:sandpit).deed == :running(:cleo)
-  board.play([:swings, :tree])
+  play(edit board, [:swings, :tree])
   expect board.scores() == [15, 0, 15, 0, 10]
 }
 
@@ -54,7 +48,7 @@ test "only a promise lets a child leave a corner, and the die limits how far" {
 test "staying home while your partner runs takes five of their points" {
   var board = after_a_swap()
   board.agree(:bo)
-  board.play([:north])
+  play(edit board, [:north])
   expect board.move(:tree).deed == :broke(:ada, 5)
   expect board.scores() == [5, 15, 0, 0, 10]
   expect board.promise(:ada) is none
@@ -63,7 +57,7 @@ test "staying home while your partner runs takes five of their points" {
 test "so does doubling back" {
   var board = after_a_swap()
   board.agree(:bo)
-  board.play([:north, :north, :sandpit, :bench, :ring_south])
+  play(edit board, [:north, :north, :sandpit, :bench, :ring_south])
   expect board.move(:swings).deed == :broke(:bo, 5)
 }
 
@@ -74,14 +68,14 @@ test "a broken promise takes nothing from a partner who is safe, or who has noth
 
   var poor = start()
   poor.agree(:bo)
-  poor.play([:north])
+  play(edit poor, [:north])
   expect poor.move(:swings).deed == :broke(:ada, 0)
 }
 
 test "a promise is no excuse to raid another swap's corner" {
   var board = start()
   board.agree(:dev)
-  board.play([:west])
+  play(edit board, [:west])
   board.agree(:cleo)
   expect board.is_free_corner(:tree) and not board.can_move(:tree)
 }
@@ -94,12 +88,12 @@ test "running the wrong way breaks a promise" {
 
 test "leaving first exposes your corner, and losing it ends the swap" {
   var board = Board(:bo, 12, 3)
-  board.play([:tree, :ring_north, :swings, :sandpit, :bench])
+  play(edit board, [:tree, :ring_north, :swings, :sandpit, :bench])
   board.agree(:cleo)
-  board.play([:north])
+  play(edit board, [:north])
   expect board.move(:tree) == Outcome { deed: :unbound, foiled: (:cleo, :ada), has_waited: false }
   expect board.move(:swings).deed == :unbound
-  board.play([:sandpit, :bench])
+  play(edit board, [:sandpit, :bench])
 
   // Ada is left out, and may not stay to guard the corners.
   expect board.moves() == [
@@ -109,17 +103,17 @@ test "leaving first exposes your corner, and losing it ends the swap" {
 
 test "waiting in the middle pays, unless you break a promise to go there" {
   var board = start()
-  board.play([:tree, :swings, :sandpit, :bench, :middle])
+  play(edit board, [:tree, :swings, :sandpit, :bench, :middle])
   expect board.scores() == [0, 0, 0, 0, 12]
   board.agree(:bo)
-  board.play([:north, :tree, :sandpit, :bench, :middle, :middle])
+  play(edit board, [:north, :tree, :sandpit, :bench, :middle, :middle])
   expect board.scores() == [0, 0, 0, 0, 14]
 }
 
 test "the last round has no offers, and the bell pays for each corner" {
   var board = start(rounds: 1)
   expect not board.can_agree(:bo)
-  board.play([:tree, :swings, :sandpit, :bench, :ring_north])
+  play(edit board, [:tree, :swings, :sandpit, :bench, :ring_north])
   expect board.is_over() and board.moves().is_empty()
   expect board.scores() == [5, 5, 5, 5, 10]
 }
@@ -127,8 +121,8 @@ test "the last round has no offers, and the bell pays for each corner" {
 test "an unfinished swap is worth nothing at the bell, even to the runner who has arrived" {
   var board = start(rounds: 2)
   board.agree(:cleo)
-  board.play([:north, :swings, :tree, :bench, :ring_south])
-  board.play([:east, :swings, :tree, :bench, :ring_south])
+  play(edit board, [:north, :swings, :tree, :bench, :ring_south])
+  play(edit board, [:east, :swings, :tree, :bench, :ring_south])
   expect board.is_over() and board.promise(:cleo)?.goal == board.spot(:cleo)
   expect board.scores() == [0, 5, 5, 5, 10]
 }
@@ -136,7 +130,7 @@ test "an unfinished swap is worth nothing at the bell, even to the runner who ha
 // Effie is on the top of the ring, and has sold a truce to Ada's swap. It's round 2.
 fn with_a_truce(partner: Child, price: Price = 3, rounds: Rounds = 12) -> Board {
   var board = start(rounds: rounds)
-  board.play([:tree, :swings, :sandpit, :bench, :ring_north])
+  play(edit board, [:tree, :swings, :sandpit, :bench, :ring_north])
   board.agree(partner)
   board.with_truce(:effie, price)
 }
@@ -144,16 +138,16 @@ fn with_a_truce(partner: Child, price: Price = 3, rounds: Rounds = 12) -> Board 
 test "each runner pays for a truce once, when the swap is completed, and the middle pays as well" {
   price = prices[each(0..3)]
   var board = with_a_truce(:cleo, price: price)
-  board.play([:east, :swings, :tree, :bench, :middle])
+  play(edit board, [:east, :swings, :tree, :bench, :middle])
   expect board.scores() == [0, 0, 0, 0, 12]
   expect board.move(:sandpit).truce_end?.fate == :paid and board.truce is none
-  board.play([:swings, :tree, :bench, :ring_north, :sandpit])
+  play(edit board, [:swings, :tree, :bench, :ring_north, :sandpit])
   expect board.scores() == [15 - price, 0, 15 - price, 0, 12 + 2 * price]
 }
 
 test "a seller who takes either corner breaks the truce and spoils the swap, for no points" {
   var board = with_a_truce(:bo)
-  board.play([:north, :north, :sandpit, :bench])
+  play(edit board, [:north, :north, :sandpit, :bench])
   outcome = board.move(each(Spot.tree, Spot.swings))
   expect outcome.truce_end?.fate == :broken and outcome.foiled is not none
   expect board.truce is none and board.promise(:ada) is none and board.scores() == [0, 0, 0, 0, 10]
@@ -161,17 +155,17 @@ test "a seller who takes either corner breaks the truce and spoils the swap, for
 
 test "another swap's trick or completion leaves a truce standing, and pays its seller nothing" {
   var board = with_a_truce(:cleo)
-  board.play([:north])
+  play(edit board, [:north])
   board.agree(:dev)
-  board.play([:west, :east, each(Spot.swings, Spot.bench), :ring_north, :east, :south])
+  play(edit board, [:west, :east, each(Spot.swings, Spot.bench), :ring_north, :east, :south])
   expect board.truce is not none and board.score(:effie) == 10
 }
 
 test "a seller who enters another corner leaves the truce, and the runners pay nothing" {
   var board = with_a_truce(:cleo)
-  board.play([:east])
+  play(edit board, [:east])
   board.agree(:dev)
-  board.play([:west, :tree, :south])
+  play(edit board, [:west, :tree, :south])
   expect board.move(:swings).truce_end?.fate == :left
   expect board.move(:sandpit).truce_end is none and board.scores() == [15, 0, 15, 0, 10]
 }
@@ -181,36 +175,36 @@ test "a truce lapses when either runner breaks the swap" {
   expect asker_stays.move(:tree).truce_end?.fate == :lapsed and asker_stays.truce is none
 
   var partner_stays = with_a_truce(:bo)
-  partner_stays.play([:north])
+  play(edit partner_stays, [:north])
   expect partner_stays.move(:swings).truce_end?.fate == :lapsed
-  partner_stays.play([:sandpit, :bench])
+  play(edit partner_stays, [:sandpit, :bench])
   expect partner_stays.move(:tree).truce_end is none and partner_stays.scores() == [0, 0, 0, 0, 10]
 }
 
 test "a truce lapses when another child spoils the swap" {
   var board = start()
-  board.play([:tree, :swings])
+  play(edit board, [:tree, :swings])
   board.agree(:dev)
-  board.play([:ring_east, :bench, :middle])
+  play(edit board, [:ring_east, :bench, :middle])
   board.agree(:bo)
   board = board.with_truce(:effie, 5)
-  board.play([:north, :north])
+  play(edit board, [:north, :north])
   expect board.move(:swings).truce_end?.fate == :lapsed and board.scores() == [0, 0, 0, 0, 12]
 }
 
 test "a truce lapses at the bell" {
   var board = with_a_truce(:cleo, rounds: 3)
-  board.play([:north, :swings, :tree, :bench, :ring_north, :east, :swings, :tree, :bench])
+  play(edit board, [:north, :swings, :tree, :bench, :ring_north, :east, :swings, :tree, :bench])
   expect board.move(:ring_north).truce_end?.fate == :lapsed and board.truce is none
   expect board.scores() == [0, 5, 5, 5, 10]
 }
 
 test "a swap that the very last move completes still pays for its truce" {
   var board = Board(:ada, 2, 3)
-  board.play([:middle, :tree, :swings, :sandpit])
+  play(edit board, [:middle, :tree, :swings, :sandpit])
   board.agree(:dev)
   board = board.with_truce(:ada, 5)
-  board.play([:south, :middle, :tree, :swings, :bench])
+  play(edit board, [:south, :middle, :tree, :swings, :bench])
   expect board.move(:sandpit).truce_end?.fate == :paid and board.scores() == [24, 5, 5, 10, 10]
 }
 

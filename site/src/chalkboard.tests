@@ -1,5 +1,5 @@
 import test_tabs { css, role, wait }
-import ./helpers { choose, deal, moves, one_swap, one_swap_and_a_trick, resume, scores }
+import ./helpers { choose, deal, moves, one_swap, one_swap_and_a_trick, repeated, resume, scores }
 
 with test_tabs
 
@@ -76,7 +76,7 @@ test "Ada can shake or end a friendship with Bo, just as he can" {
 
 test "the fifth mark crosses the four before it" {
   broken_promise = deal(:bo) + moves([:tree, :swings, :sandpit, :bench, :middle])
-  tab = resume(List.filled(6, broken_promise).flat_map(round => round))
+  tab = resume(repeated(6, broken_promise))
   expect tab.count(css(".marks path")) == 6 and tab.count(css(".marks path[d$=' 16']")) == 5
   expect tab.attribute(css(".marks path:nth-child(5)"), "d") == "M26 5l-25 10"
   expect tab.texts(css("tbody tr:nth-child(1) .trust")) == ["5%", "15%", "15%", "15%"]

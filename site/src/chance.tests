@@ -1,7 +1,6 @@
 import ./board { Rounds, Truce, boards_for_offer }
-import ./contest { Contest }
 import ./forecast { rolls }
-import ./helpers { deal, game_after, moves, random_match }
+import ./helpers { deal, game_after, moments, moves, random_match }
 
 // A plain model of the odds, from the Rules' words. It tries every move on every throw, and judges
 // by where the pair stands. `seen` has the chance from each position, before its throw.
@@ -86,9 +85,9 @@ test "an offer's odds agree with a plain model, wherever Effie waits and however
 test "every offer's odds agree with a plain model, in matches that are played at random" {
   set_time_limit(120s)
   whole = random_match(each(0..16), 5)
-  for done, action in whole.actions {
-    :ask(partner) = action else continue
-    expect_plain_odds(Contest { ..whole, actions: whole.actions[..done] }.game().board, partner)
+  for i, moment in moments(whole) {
+    :ask(partner) = whole.actions[i] else continue
+    expect_plain_odds(moment.game().board, partner)
   }
 }
 

@@ -1,7 +1,6 @@
 import ./chance { swap_chance }
-import ./contest { Contest }
 import ./game { Action }
-import ./helpers { deal, deal_with_truce, game_after, moves, quiet_round, random_match }
+import ./helpers { deal, deal_with_truce, game_after, moments, moves, quiet_round, random_match }
 import ./yard
 
 fn named(actions: [Action], rounds: Int = 15) -> Int? {
@@ -60,8 +59,8 @@ test "all through random matches, finishing early is possible just when there's 
   var notices = Set<Int>()
   for seed in 0..60 {
     whole = random_match(seed, 6)
-    for done in 0..=whole.actions.size {
-      game = Contest { ..whole, actions: whole.actions[..done] }.game()
+    for moment in moments(whole) + [whole] {
+      game = moment.game()
       last = last_round(game)
       expect is_possible(game) == (last is not none)
       if last is some(round) { notices.add(round - game.board.round()) }

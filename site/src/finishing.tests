@@ -3,11 +3,10 @@ import test_tabs { BrowserTab, css, role, wait }
 import ./advice
 import ./chance { Chance, agreed_chance, swap_chance }
 import ./children { Child, names }
-import ./contest { Contest }
 import ./game { Action, Game }
 import ./helpers {
-  agree, choose, deal, deal_with_truce, effects, go, heading, moves, open_match, options,
-  quiet_round, random_match, resume, saved_match, scores, sell, story,
+  agree, choose, deal, deal_with_truce, effects, go, heading, moments, moves, open_match, options,
+  quiet_round, random_match, repeated, resume, saved_match, scores, sell, story,
 }
 import ./ending
 
@@ -89,12 +88,8 @@ test "case 4: a swap and its truce carry on, and are paid before the bell" {
   expect tab.is_visible("Effie wins!") and scores(tab) == ["17", "5", "17", "5", "20"]
 }
 
-fn quiet_rounds(count: Int) -> List<Action> {
-  List.filled(count, quiet_round()).flat_map(round => round)
-}
-
 test "case 5: it's offered until it couldn't shorten the match" {
-  tab = resume(quiet_rounds(7) + quiet_round()[..4], rounds: 10)
+  tab = resume(repeated(7, quiet_round()) + quiet_round()[..4], rounds: 10)
   expect heading(tab) == "Effie’s turn" and round_counter(tab) == "Round 8 of 10"
   ask_to_finish(tab, 9)
   tab.click("Keep playing")
@@ -273,9 +268,7 @@ fn figures(game: Game) -> Map<Text, Text> {
 
 test "all through random matches, the question gives just the odds that confirming goes on to change" {
   set_time_limit(120s)
-  whole = random_match(each(0..12), 5)
-  for done in 0..whole.actions.size {
-    moment = Contest { ..whole, actions: whole.actions[..done] }
+  for moment in moments(random_match(each(0..12), 5)) {
     before = figures(moment.game())
     if before.is_empty() or not ending.is_possible(moment.game()) { continue }
 

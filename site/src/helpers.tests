@@ -3,7 +3,7 @@ import random
 import test_tabs { BrowserTab, css, open_blank_tab, open_tab, wait }
 import ./contest { Contest, Setup }
 import ./game { Action, Game }
-import ./board { Outcome, Price, Roll, prices }
+import ./board { Board, Outcome, Price, Roll, Rounds, prices }
 import ./yard { Spot }
 import ./children { Child }
 import ./tally { Tally }
@@ -50,6 +50,14 @@ pub fn game_after(actions: [Action], rounds: Int = 15) -> Game {
   game
 }
 
+// Ada is to move, at the tree. Bo is at the swings, Cleo at the sandpit and Dev at the bench. Effie
+// is in the middle, with ten points.
+pub fn start(rounds: Rounds = 15) -> Board { Board(:effie, rounds, 3) }
+
+pub fn play(edit board: Board, spots: [Spot]) {
+  for to in spots { _ = board.move(to) }
+}
+
 // Accepting is listed twice, so that a person who picks at random says yes more often than no.
 pub fn allowed_actions(game: Game) -> List<Action> {
   answers: List<Action> = [:accept, :accept, :refuse(:unsaid), :pass]
@@ -71,6 +79,15 @@ pub fn random_match(seed: Int, rounds: Int) -> Contest {
     if choices.is_empty() { return contest }
     contest.actions.push(choices[dice.below(choices.size)])
   }
+}
+
+// The match as it stood before each of its actions.
+pub fn moments(whole: Contest) -> List<Contest> {
+  List.filled_by(whole.actions.size, done => Contest { ..whole, actions: whole.actions[..done] })
+}
+
+pub fn repeated(count: Int, round: List<Action>) -> List<Action> {
+  List.filled(count, round).flat_map(actions => actions)
 }
 
 // The mover and `partner` agree a swap, and nobody offers them a truce.

@@ -1,15 +1,8 @@
 import random
 import ./board { Fate, Roll, Truce }
-import ./contest { Contest }
 import ./helpers {
-  break_promise, deal, deal_with_truce, game_after, moves, quiet_round, random_match,
-}
-
-// Ada is to move, at the tree. Bo is at the swings, Cleo at the sandpit and Dev at the bench.
-fn start(rounds: Int = 15) -> Board { Board(:effie, rounds, 3) }
-
-fn play(edit board: Board, moves: [Spot]) {
-  for to in moves { _ = board.move(to) }
+  break_promise, deal, deal_with_truce, game_after, moments, moves, play, quiet_round, random_match,
+  start,
 }
 
 test "the chance of a swap counts the throws by which the middle child gets there first" {
@@ -124,21 +117,17 @@ test "Dev refuses an offer that would be good only for the asker" {
 }
 
 // Each point in some random matches at which a child has something to decide.
-fn moments(matches: Int) -> List<Game> {
+fn decisions(matches: Int) -> List<Game> {
   List
     .filled_by(matches, seed => random_match(seed, 5))
-    .flat_map(
-      whole => List.filled_by(
-        whole.actions.size,
-        done => Contest { ..whole, actions: whole.actions[..done] }.game(),
-      )
-    )
+    .flat_map(moments)
+    .map(moment => moment.game())
 }
 
 test "a child answers for its own advantage, whether or not that's the asker's" {
   set_time_limit(120s)
   var seen = Set<(Bool, Bool)>()
-  for game in moments(150) {
+  for game in decisions(150) {
     :swap_answer(me) = game.awaited else continue
     (board, tally, asker) = (game.board, game.tally, game.board.mover())
     if not tally.trusts(me, asker) { continue }
@@ -161,7 +150,7 @@ fn most_for_mover(board: Board, tally: Tally) -> F64 {
 
 test "a child passes over no offer or move that would be clearly better for itself" {
   set_time_limit(120s)
-  for game in moments(20) {
+  for game in decisions(20) {
     if game.awaited != :mover or game.board.must_retreat() { continue }
     (board, tally, me) = (game.board, game.tally, game.board.mover())
     value = match decide(game) {
@@ -297,7 +286,7 @@ fn gain_from_truce(game: Game, child: Child, seller: Child, price: Price) -> F64
 test "a runner buys a truce for its own advantage, whether or not that's the seller's" {
   set_time_limit(120s)
   var seen = Set<(Bool, Bool)>()
-  for game in moments(60) {
+  for game in decisions(60) {
     :truce_answer(truce, runner) = game.awaited else continue
     answer = decide(game)
     if answer is :refuse(:distrust | :needless) { continue }
@@ -314,7 +303,7 @@ test "a runner buys a truce for its own advantage, whether or not that's the sel
 test "a seller asks the most that both runners would pay, and only if that's good for itself" {
   set_time_limit(120s)
   var seen = Set<Action>()
-  for game in moments(40).filter(game => game.allows(:pass)) {
+  for game in decisions(40).filter(game => game.allows(:pass)) {
     (me, asker) = (game.actor(), game.board.mover())
     runners = [asker, game.board.promise(asker)?.partner else panic("a swap has been agreed")]
     if not runners.all(runner => game.tally.trusts(me, runner)) { continue }

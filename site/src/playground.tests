@@ -1,7 +1,7 @@
 import test_tabs { BoundingBox, BrowserTab, css, open_tab, wait }
 import ./contest { Contest, Setup }
 import ./helpers {
-  crowded_run, deal, deal_with_truce, quiet_round, game_after, moves, one_swap, open_match,
+  crowded_run, deal, deal_with_truce, game_after, moments, moves, one_swap, open_match, quiet_round,
   random_match, resume, saved_match, target,
 }
 
@@ -74,9 +74,7 @@ test "a shout from the edge of a crowd fits a phone" {
 fn outermost_shouts(side: F64) -> List<Contest> {
   var found = Map<Text, (F64, Contest)>()
   for seed in 0..20 {
-    whole = random_match(seed, 4)
-    for done in 1..whole.actions.size {
-      moment = Contest { ..whole, actions: whole.actions[..done] }
+    for moment in moments(random_match(seed, 4)) {
       seen = moment.game()
       for remark in narration.remarks(seen.events.last() else continue) {
         if remark.words.is_empty() { continue }
@@ -108,9 +106,9 @@ fn is_inside(box: BoundingBox, frame: BoundingBox) -> Bool {
 
 test "every kind of shout stays on the playground, over its speaker and clear of any other" {
   set_time_limit(120s)
-  moments = outermost_shouts(each(-1.0, 1.0))
-  expect moments.size >= 10
-  for moment in moments + truce_shouts() {
+  shouts = outermost_shouts(each(-1.0, 1.0))
+  expect shouts.size >= 10
+  for moment in shouts + truce_shouts() {
     tab = open_match(moment)
     tab.resize(360, 740)
     wait(500ms)
@@ -163,9 +161,7 @@ test "each of a crowded runner's 14 moves can be pressed, on its spot or on its 
 
 // The moments of a random match at which the mover has spots to press.
 fn moments_with_markers(seed: Int) -> List<Contest> {
-  whole = random_match(seed, 3)
-  List
-    .filled_by(whole.actions.size, done => Contest { ..whole, actions: whole.actions[..done] })
+  moments(random_match(seed, 3))
     .filter(moment => moment.game().awaited == :mover)
     .filter(moment => not moment.game().board.is_sitting(moment.game().board.mover()))
 }

@@ -2,7 +2,7 @@ import random
 import test_tabs { BrowserTab, css, open_tab, role, wait }
 import ./helpers {
   allowed_actions, buttons, choose, deal, five_people, heading, moves, one_swap, open_match,
-  options, random_match, reloaded_copy, resume, saved_match, scores,
+  options, random_match, reloaded_copy, resume, saved_match, scores, story, target,
 }
 
 with test_tabs
@@ -59,7 +59,7 @@ test "a saved match opens with each refusal's reason as it was given, whatever t
   actions = `"actions":[{"ask":"bo"},{"refuse":"danger"}]`
   tab.store(:tab, "match", "\{{seats},\"throws\":[3,3,3,3,3,3,3,3,3,3],{actions}}")
   tab.reload()
-  expect tab.texts(css(".story p")) == ["Bo refused Ada: it’s too risky.", "Playtime began."]
+  expect story(tab) == ["Bo refused Ada: it’s too risky.", "Playtime began."]
 }
 
 // The page wrote this before there were truces, but for who is a person. Two children were left out
@@ -175,10 +175,7 @@ fn control(game: Game, action: Action) -> Text {
     :pass => "Pass"
     :finish_after(_) => "Finish early"
     :move(to) if game.board.is_sitting(game.actor()) => "Stay at {to.label}"
-    :move(to) => {
-      verb = if to == game.board.spot(game.actor()) { "Stay at" } else { "Run to" }
-      css(".target[aria-label^='{verb} {to.label}.']")
-    }
+    :move(to) => css(target(to))
   }
 }
 
@@ -290,7 +287,7 @@ test "a computer child's pass takes no time and isn't announced, even in a pause
   tab.click("Pause")
   tab.click("Accept")
   expect heading(tab) == "Ada’s turn" and saved_match(tab).actions == deal(:bo)
-  expect tab.texts(css(".story p")) == ["Bo accepted Ada’s offer.", "Playtime began."]
+  expect story(tab) == ["Bo accepted Ada’s offer.", "Playtime began."]
   expect tab.texts(css(".bubble")) == ["Deal, Ada. Promise!"]
 }
 

@@ -1,13 +1,13 @@
 import test_tabs { css, wait }
 import ./helpers {
-  choose, deal, deal_with_truce, moves, one_swap, one_swap_and_a_trick, resume, scores,
+  choose, deal, deal_with_truce, moves, one_swap, one_swap_and_a_trick, resume, scores, story,
 }
 
 with test_tabs
 
 test "the story tells of a swap and a trick, and both children have their say" {
   tab = resume(one_swap_and_a_trick())
-  expect tab.texts(css(".story p")).reversed() == [
+  expect story(tab).reversed() == [
     "Playtime began.",
     "Bo accepted Ada’s offer.",
     "Ada ran to the top side, as promised.",
@@ -53,8 +53,7 @@ test "a spoiled swap is nobody's fault" {
   tab = resume(
     one_swap() + moves([:swings, :tree]) + deal(:dev) + moves([:south, :sandpit, :bench])
   )
-  expect tab.texts(css(".story p"))[0]
-    == "Effie reached the bench. That spoiled Cleo and Dev’s swap!"
+  expect story(tab)[0] == "Effie reached the bench. That spoiled Cleo and Dev’s swap!"
   expect tab.count(css(".marks")) == 0 and tab.count(css(".promise")) == 0
 }
 
@@ -62,9 +61,9 @@ test "a computer child remembers a person's broken promise, and says so" {
   tab = resume(deal(:bo) + moves([:tree, :swings, :sandpit, :bench, :middle]), people: [:ada])
   tab.click("Ask Bo to swap")
   wait(10s)
-  expect tab.texts(css(".story p"))[0] == "Bo refused Ada: too many broken promises."
+  expect story(tab)[0] == "Bo refused Ada: too many broken promises."
   expect tab.texts(css(".bubble")) == ["No way. I remember!"]
   tab.click("Ask Dev to swap")
   wait(10s)
-  expect tab.texts(css(".story p"))[0] == "Dev accepted Ada’s offer."
+  expect story(tab)[0] == "Dev accepted Ada’s offer."
 }

@@ -1,5 +1,5 @@
 import test_tabs { css, open_tab, role, wait }
-import ./helpers { deal, heading, resume, saved_match }
+import ./helpers { deal, heading, resume, saved_match, story }
 
 with test_tabs
 
@@ -13,9 +13,9 @@ test "the computer children wait during a pause, the rules or a question" {
     tab.click(stop)
     wait(1m)
     tab.click(go)
-    expect tab.texts(css(".story p")) == ["Playtime began."]
+    expect story(tab) == ["Playtime began."]
     wait(10s)
-    expect tab.count(css(".story p")) > 1
+    expect story(tab).size > 1
     tab.close()
   }
 }
@@ -65,7 +65,7 @@ test "Faster gets further in the same time" {
   (slow, fast) = (resume([], people: []), resume([], people: []))
   fast.click("Faster")
   wait(20s)
-  expect fast.count(css(".story p")) > slow.count(css(".story p"))
+  expect story(fast).size > story(slow).size
 }
 
 test "a run that's abandoned leaves nothing behind in the next match" {

@@ -2,9 +2,9 @@ import test_tabs { BrowserTab, css, role, wait }
 import ./contest { Contest, Setup }
 import ./game { Action }
 import ./helpers {
-  agree, choose, cleo_left_out, deal, deal_with_truce, effects, five_people, go, heading, moves,
-  one_swap, one_swap_and_a_trick, open_match, options, quiet_round, random_match, resume, story,
-  target,
+  agree, choose, cleo_left_out, deal, deal_with_truce, effects, five_people, go, heading, moments,
+  moves, one_swap, one_swap_and_a_trick, open_match, options, quiet_round, random_match, repeated,
+  resume, story, target,
 }
 import ./yard
 import ./forecast
@@ -102,7 +102,7 @@ test "the odds allow for another swap that's under way" {
 }
 
 test "the odds allow for the bell" {
-  idle = List.filled(8, moves(yard.corners) + moves([:middle])).flat_map(round => round)
+  idle = repeated(8, moves(yard.corners) + moves([:middle]))
   tab = after_throw(idle + moves([:tree, :swings, :sandpit]), 1, rounds: 10)
   expect shown_odds(tab) == ["67%", "22%", "67%"]
 }
@@ -249,8 +249,8 @@ test "all through random matches, the panel has the caution once if it gives odd
   (seed, people) = each((0, 5), (1, 5), (2, 3))
   var whole = random_match(seed, 3)
   whole.setup.people = Child.all[..people]
-  for done in 0..whole.actions.size {
-    tab = open_match(Contest { ..whole, actions: whole.actions[..done] })
+  for moment in moments(whole) {
+    tab = open_match(moment)
     expect cautions(tab) == if tab.has_text(css(".turn"), "%") { 1 } else { 0 }
     tab.close()
   }

@@ -1,8 +1,8 @@
 // Every screen and dialog fits the window's width, from 320 pixels up.
 import test_tabs { BrowserTab, css, open_tab, wait }
-import ./contest { Contest }
 import ./helpers {
-  choose, crowded_run, deal, moves, one_swap_and_a_trick, open_match, random_match, resume, target,
+  choose, crowded_run, deal, moments, moves, one_swap_and_a_trick, open_match, random_match,
+  repeated, resume, target,
 }
 
 with test_tabs
@@ -46,7 +46,7 @@ type Screen =
 // Each is as wide as it gets, with the longest names, two digits in the round, and many marks.
 fn open_screen(screen: Screen) -> BrowserTab {
   broken_promise = deal(:bo) + moves([:tree, :swings, :sandpit, :bench, :middle])
-  late = List.filled(12, broken_promise).flat_map(round => round)
+  late = repeated(12, broken_promise)
   tab = match screen {
     :lobby => open_tab("/")
     :offers | :rules | :leaving => resume(late, rounds: 20)
@@ -89,8 +89,8 @@ test "every screen and dialog fits, on narrow phones and on each side of a chang
 test "every moment of a random match fits a narrow phone" {
   set_time_limit(120s)
   whole = random_match(each(0..2), 3)
-  for done in 0..=whole.actions.size {
-    tab = open_match(Contest { ..whole, actions: whole.actions[..done] })
+  for moment in moments(whole) + [whole] {
+    tab = open_match(moment)
     tab.resize(320, 740)
     wait(400ms)
     expect_fit(tab, 320)
