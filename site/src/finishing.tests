@@ -5,8 +5,9 @@ import ./chance { Chance, agreed_chance, swap_chance }
 import ./children { Child, names }
 import ./game { Action, Game }
 import ./helpers {
-  agree, choose, deal, deal_with_truce, effects, go, heading, moments, moves, open_match, options,
-  quiet_round, random_match, repeated, resume, saved_match, scores, sell, story,
+  agree, choose, deal, deal_with_truce, effects, go, heading, moments, moves, moves_made,
+  open_match, options, quiet_round, random_match, repeated, resume, saved_match, scores, sell,
+  story,
 }
 import ./ending
 
@@ -23,10 +24,6 @@ fn finish(tab: BrowserTab, last: Int) {
   ask_to_finish(tab, last)
   tab.click("Finish after round {last}")
   wait(1s)
-}
-
-fn turns_taken(tab: BrowserTab) -> Int {
-  saved_match(tab).actions.count(action => action is :move(_))
 }
 
 test "case 1: declining changes nothing, and confirming shortens the match and its odds" {
@@ -107,7 +104,7 @@ test "case 6: a paused match among computers stays paused, and then ends after t
   expect saved_match(tab).actions == [:finish_after(2)]
   tab.click("Carry on")
   wait(2m)
-  expect tab.is_visible("Change players") and turns_taken(tab) == 10
+  expect tab.is_visible("Change players") and moves_made(tab).size == 10
 }
 
 // Cleo has a truce for her swap with Ada, who could need until round 4.
@@ -168,7 +165,7 @@ test "whenever it's pressed among computers, they wait, and the match ends with 
   wait(2m)
   expect saved_match(tab).actions[..before.actions.size + 1]
     == before.actions + [:finish_after(last)]
-  expect tab.is_visible("Change players") and turns_taken(tab) == last * 5
+  expect tab.is_visible("Change players") and moves_made(tab).size == last * 5
 }
 
 test "it works by keyboard on a phone, and the focus isn't lost when the button goes" {

@@ -149,15 +149,27 @@ pub fn sell(tab: BrowserTab, price: Int) {
   for title in ["Offer a truce for {price}", "Accept", "Accept"] { choose(tab, title) }
 }
 
-// Each mover in turn ends on one of these spots. One who can only stay there needs no press.
+// Where each turn so far has ended.
+pub fn moves_made(tab: BrowserTab) -> List<Spot> {
+  saved_match(tab).actions.filter_map(action => if action is :move(to) { some(to) } else { none })
+}
+
+// Each mover in turn ends on one of these spots. One who can only stay put is left there by the
+// page, and needs no press, but still has to be on the spot that's given.
 pub fn go(tab: BrowserTab, spots: [Spot]) {
-  for to in spots {
-    if options(tab).has("Stay at {to.label}") {
-      choose(tab, "Stay at {to.label}")
-    } else if tab.count(css(target(to))) == 1 {
-      tab.click(css(target(to)))
-      wait(10s)
-    }
+  first_turn = moves_made(tab).size
+  for i, to in spots {
+    if moves_made(tab).size == first_turn + i { press_move(tab, to) }
+    expect moves_made(tab)[first_turn + i] == to
+  }
+}
+
+fn press_move(tab: BrowserTab, to: Spot) {
+  if options(tab).has("Stay at {to.label}") {
+    choose(tab, "Stay at {to.label}")
+  } else {
+    tab.click(css(target(to)))
+    wait(10s)
   }
 }
 
