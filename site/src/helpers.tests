@@ -130,6 +130,36 @@ pub fn crowded_run() -> List<Action> {
   deal(:cleo) + moves([:north]) + deal(:dev) + moves([:north, :north, :west, :north])
 }
 
+pub type Screen =
+  | lobby
+  | offers
+  | swap_answer
+  | prices
+  | prices_with_warning
+  | askers_truce_answer
+  | partners_truce_answer
+  | short_run
+  | computers_turn
+  | results
+
+// The `earlier` rounds, which leave everyone where they began, come before any turn that's shown.
+pub fn open_screen(screen: Screen, earlier: List<Action> = []) -> BrowserTab {
+  match screen {
+    :lobby => open_tab("/")
+    :offers => resume(earlier, rounds: 20)
+    :swap_answer => resume(earlier + [:ask(:cleo)], rounds: 20)
+    :prices => resume(earlier + [:ask(:bo), :accept])
+    :prices_with_warning =>
+      resume(earlier + [:ask(:dev), :accept], people: [:ada, :effie], rounds: 20)
+    :askers_truce_answer => resume(earlier + [:ask(:bo), :accept, :offer_truce(3)])
+    :partners_truce_answer =>
+      resume(earlier + [:ask(:cleo), :accept, :offer_truce(5), :accept], rounds: 20)
+    :short_run => resume(earlier + deal(:bo), roll: 1)
+    :computers_turn => resume(earlier, people: [:bo, :dev])
+    :results => resume(one_swap(), rounds: 2)
+  }
+}
+
 pub fn break_promise(edit tally: Tally, breaker: Child, victim: Child) {
   tally.record(breaker, Outcome { deed: :broke(victim, 0), foiled: none, has_waited: false })
 }

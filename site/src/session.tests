@@ -1,8 +1,8 @@
 import random
 import test_tabs { BrowserTab, css, open_tab, role, wait }
 import ./helpers {
-  allowed_actions, buttons, choose, deal, five_people, heading, moves, one_swap, open_match,
-  options, random_match, reloaded_copy, resume, saved_match, scores, story, target,
+  Screen, allowed_actions, buttons, choose, deal, five_people, heading, moves, open_match,
+  open_screen, options, random_match, reloaded_copy, resume, saved_match, scores, story, target,
 }
 
 with test_tabs
@@ -212,25 +212,9 @@ test "wherever a saved match is damaged, it goes on from the last action before 
   expect_shown(tab, sound.game())
 }
 
-// The lobby, an offer, an answer, a run, a computer child's turn, a seller's chance, each runner's
-// answer to a truce, and the results.
-fn open_screen(screen: Int) -> BrowserTab {
-  match screen {
-    0 => open_tab("/")
-    1 => resume([])
-    2 => resume([:ask(:bo)])
-    3 => resume(deal(:bo), roll: 1)
-    4 => resume([], people: [:bo, :dev])
-    5 => resume([:ask(:bo), :accept])
-    6 => resume([:ask(:bo), :accept, :offer_truce(3)])
-    7 => resume([:ask(:bo), :accept, :offer_truce(3), :accept])
-    else => resume(one_swap(), rounds: 2)
-  }
-}
-
 test "whichever button is pressed, a reload straight afterward changes nothing that follows" {
   set_time_limit(120s)
-  screen = each(0..9)
+  screen = Screen.all[each(0..Screen.all.size)]
   var tab = open_screen(screen)
   for button in buttons(tab) {
     tab.click(button)

@@ -1,8 +1,9 @@
 // Every screen and dialog fits the window's width, from 320 pixels up.
 import test_tabs { BrowserTab, css, open_tab, wait }
+import ./game { Action }
 import ./helpers {
-  choose, crowded_run, deal, moments, moves, one_swap_and_a_trick, open_match, random_match,
-  repeated, resume, target,
+  Screen, choose, crowded_run, deal, moments, moves, one_swap_and_a_trick, open_match, open_screen,
+  random_match, repeated, resume, target,
 }
 
 with test_tabs
@@ -30,60 +31,50 @@ test "a narrow phone shows the whole die and every button, all through a deal" {
   }
 }
 
-type Screen =
-  | lobby
-  | offers
-  | answer
-  | prices
-  | truce
-  | run
-  | lineup
-  | rules
-  | leaving
-  | finishing
-  | results
-
-// Each is as wide as it gets, with the longest names, two digits in the round, and many marks.
-fn open_screen(screen: Screen) -> BrowserTab {
-  broken_promise = deal(:bo) + moves([:tree, :swings, :sandpit, :bench, :middle])
-  late = repeated(12, broken_promise)
-  tab = match screen {
-    :lobby => open_tab("/")
-    :offers | :rules | :leaving => resume(late, rounds: 20)
-    :answer => resume(late + [:ask(:cleo)], rounds: 20)
-    :prices => resume(late + [:ask(:dev), :accept], people: [:ada, :effie], rounds: 20)
-    :truce => resume(late + [:ask(:cleo), :accept, :offer_truce(5), :accept], rounds: 20)
-    :run => resume(crowded_run())
-    :lineup => resume(late + deal(:cleo), people: [], rounds: 20)
-    :finishing => resume(moves([:tree]) + deal(:dev) + moves([:west]) + deal(:ada))
-    :results => resume(
-      one_swap_and_a_trick()
-        + moves([:sandpit, :bench, :middle])
-        + moves([:north, :tree, :sandpit, :bench, :middle]),
-      rounds: 4,
-    )
-  }
-
-  match screen {
-    :run => tab.focus(css(target(:east)))
-    :rules => tab.click("Rules")
-    :leaving => tab.click("New match")
-    :finishing => tab.click("Finish early")
-    :results => { expect tab.count(css(".results dt")) == 3 }
-    else => {}
-  }
-
-  tab
-}
-
-test "every screen and dialog fits, on narrow phones and on each side of a change of layout" {
-  set_time_limit(120s)
-  tab = open_screen(Screen.all[each(0..Screen.all.size)])
+// These are narrow phones, and each side of a change of layout.
+fn expect_fit_at_every_width(tab: BrowserTab) {
   for width in [320, 340, 360, 479, 480, 863, 864, 1280] {
     tab.resize(width, 740)
     wait(400ms)
     expect_fit(tab, width)
   }
+}
+
+fn twelve_broken_promises() -> List<Action> {
+  repeated(12, deal(:bo) + moves([:tree, :swings, :sandpit, :bench, :middle]))
+}
+
+test "every screen fits, even with two digits in the round and many marks" {
+  set_time_limit(120s)
+  screen = Screen.all[each(0..Screen.all.size)]
+  expect_fit_at_every_width(open_screen(screen, earlier: twelve_broken_promises()))
+}
+
+test "the order of turns fits, with five computer children and a swap under way" {
+  set_time_limit(120s)
+  expect_fit_at_every_width(resume(twelve_broken_promises() + deal(:cleo), people: [], rounds: 20))
+}
+
+test "every dialog fits, even with two swaps whose odds would fall" {
+  set_time_limit(120s)
+  tab = resume(moves([:tree]) + deal(:dev) + moves([:west]) + deal(:ada))
+  tab.click(each("Rules", "New match", "Finish early"))
+  expect_fit_at_every_width(tab)
+}
+
+test "a crowded run fits, with a tip showing at its edge" {
+  set_time_limit(120s)
+  tab = resume(crowded_run())
+  tab.focus(css(target(:east)))
+  expect_fit_at_every_width(tab)
+}
+
+test "the results fit, with all three awards" {
+  set_time_limit(120s)
+  ending = moves([:sandpit, :bench, :middle, :north, :tree, :sandpit, :bench, :middle])
+  tab = resume(one_swap_and_a_trick() + ending, rounds: 4)
+  expect tab.count(css(".results dt")) == 3
+  expect_fit_at_every_width(tab)
 }
 
 test "every moment of a random match fits a narrow phone" {
