@@ -1,6 +1,15 @@
 import ./board { Rounds, Truce, boards_for_offer }
 import ./forecast { rolls }
-import ./helpers { deal, game_after, moments, moves, random_match }
+import ./helpers { deal, game_after, moments, moves, play, random_match, start }
+
+test "the chance of a swap counts the throws by which the middle child gets there first" {
+  var board = start()
+  play(edit board, [:tree, :swings, :sandpit, :bench, :ring_north])
+
+  // Effie has one throw and needs a three. Ada and Bo are both home before she has another.
+  expect swap_chance(board, :bo) == certain * 2 / 3
+  expect swap_chance(start(), :bo) == certain
+}
 
 // A plain model of the odds, from the Rules' words. It tries every move on every throw, and judges
 // by where the pair stands. `seen` has the chance from each position, before its throw.

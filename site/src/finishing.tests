@@ -26,7 +26,7 @@ fn finish(tab: BrowserTab, last: Int) {
   wait(1s)
 }
 
-test "case 1: declining changes nothing, and confirming shortens the match and its odds" {
+test "declining changes nothing, and confirming shortens the match and its odds" {
   tab = resume([])
   expect effects(tab)[1] == "15 points each, 93% likely if you both run."
   (screen, saved) = (tab.screen(), saved_match(tab))
@@ -43,7 +43,7 @@ test "case 1: declining changes nothing, and confirming shortens the match and i
   expect tab.is_visible(role(:img, "Ada threw 3"))
 }
 
-test "case 2: the last round has no offers, the bell names a winner, and the next match is whole" {
+test "the last round has no offers, the bell names a winner, and the next match is whole" {
   tab = resume([])
   finish(tab, 2)
   go(tab, [:tree, :swings, :sandpit, :bench, :middle])
@@ -57,7 +57,7 @@ test "case 2: the last round has no offers, the bell names a winner, and the nex
   expect round_counter(tab) == "Round 1 of 15" and tab.is_visible("Finish early")
 }
 
-test "case 3: an offer stays open, and a reload keeps it, the length and the story" {
+test "an offer stays open, and a reload keeps it, the length and the story" {
   tab = resume(quiet_round())
   choose(tab, "Ask Cleo to swap")
   expect effects(tab)[0] == "15 points each, 72% likely if you both run."
@@ -74,7 +74,7 @@ test "case 3: an offer stays open, and a reload keeps it, the length and the sto
   }
 }
 
-test "case 4: a swap and its truce carry on, and are paid before the bell" {
+test "a swap and its truce carry on, and are paid before the bell" {
   tab = resume(quiet_round())
   agree(tab, :cleo)
   sell(tab, 3)
@@ -85,7 +85,7 @@ test "case 4: a swap and its truce carry on, and are paid before the bell" {
   expect tab.is_visible("Effie wins!") and scores(tab) == ["17", "5", "17", "5", "20"]
 }
 
-test "case 5: it's offered until it couldn't shorten the match" {
+test "it's offered until it couldn't shorten the match" {
   tab = resume(repeated(7, quiet_round()) + quiet_round()[..4], rounds: 10)
   expect heading(tab) == "Effie’s turn" and round_counter(tab) == "Round 8 of 10"
   ask_to_finish(tab, 9)
@@ -96,7 +96,7 @@ test "case 5: it's offered until it couldn't shorten the match" {
   expect round_counter(tab) == "Round 10 of 10" and not tab.is_visible("Finish early")
 }
 
-test "case 6: a paused match among computers stays paused, and then ends after ten turns" {
+test "a paused match among computers stays paused, and then ends after ten turns" {
   tab = resume([], people: [])
   tab.click("Pause")
   finish(tab, 2)

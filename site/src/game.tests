@@ -24,7 +24,7 @@ test "the child in the middle can't be asked" {
   expect not Game(:effie, 12, 2).allows(:ask(:effie))
 }
 
-test "the asker can't move until each seller has had one chance, in turn order from the asker" {
+test "the asker can't move until each seller has been asked once, in turn order from the asker" {
   // Ada has run off to the ring, so she and Effie are both left out when Bo asks Cleo.
   var game = game_after(deal(:bo) + moves([:ring_north]) + [Action.ask(:cleo), :accept])
   (board, events) = (copy game.board, copy game.events)
@@ -37,12 +37,12 @@ test "the asker can't move until each seller has had one chance, in turn order f
   expect game.board == board and game.events == events and game.tally.broken_by(:effie) == 0
 }
 
-test "a runner who is out on the chalk gets no chance to sell a truce" {
+test "a runner who is out on the chalk isn't asked to sell a truce" {
   var game = game_after(deal(:cleo) + moves([:east]) + [Action.ask(:dev), :accept])
   expect game.actor() == :effie and game.play(:pass, 1) and game.actor() == :bo
 }
 
-test "either runner's refusal ends a truce's offer, changes nothing, and gives the next seller a chance" {
+test "either runner's refusal ends a truce's offer, changes nothing, and goes on to the next seller" {
   var game = game_after(deal(:bo) + moves([:ring_north]) + [Action.ask(:cleo), :accept])
   (before, tally) = (copy game.board, copy game.tally)
   expect game.play(:offer_truce(5), 1) and game.actor() == :bo

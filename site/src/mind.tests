@@ -5,15 +5,6 @@ import ./helpers {
   start,
 }
 
-test "the chance of a swap counts the throws by which the middle child gets there first" {
-  var board = start()
-  play(edit board, [:tree, :swings, :sandpit, :bench, :ring_north])
-
-  // Effie has one throw and needs a three. Ada and Bo are both home before she has another.
-  expect swap_chance(board, :bo) == certain * 2 / 3
-  expect swap_chance(start(), :bo) == certain
-}
-
 test "the same offer is accepted from a clean record, and refused after a broken promise" {
   var tally = Tally()
   expect objection(start(), tally, :bo) is none

@@ -39,7 +39,7 @@ pub spec fn follows_agreement(before: Board, partner: Child, after: Board) -> Bo
     }
 }
 
-// A child who has no corner, no promise and no truce gets a chance to sell one.
+// A child who has no corner, no promise and no truce may offer one.
 pub spec fn may_sell(board: Board, child: Child) -> Bool {
   board.spot(child).zone != :corner
     and board.promise(child) is none
@@ -50,7 +50,7 @@ spec fn seats_after_asker(board: Board, child: Child) -> Int {
   (Int(child) - Int(board.mover())).floor_mod(child_count)
 }
 
-// The chances go in turn order from the asker, once round. `next` is none if they've all been had.
+// The sellers go in turn order from the asker, once round. `next` is none if there are no more.
 pub spec fn is_next_seller(board: Board, last: Child, next: Child?) -> Bool {
   (if next is some(seller) {
     may_sell(board, seller) and seats_after_asker(board, seller) > seats_after_asker(board, last)
@@ -264,11 +264,12 @@ pub spec fn chalks_up_move(board: Board, to: Spot, before: Tally, after: Tally) 
       a_sold_to_b = has_sold_to(board, a, b)
       is_mark =
         (breaks_promise(board, to) and a_runs_for_b) or (breaks_truce(board, to) and a_sold_to_b)
-      is_kept = truce_fate(board, to) == :paid and a_sold_to_b
+      is_paid_truce = truce_fate(board, to) == :paid and a_sold_to_b
       is_swap = completes_swap(board, to) and (a_runs_for_b or b_runs_for_a)
       after.broken(a, b) == before.broken(a, b) + (if is_mark { 1 } else { 0 })
         and after.swapped(a, b) == before.swapped(a, b) + (if is_swap { 1 } else { 0 })
-        and after.kept(a, b) == before.kept(a, b) + (if is_kept { 1 } else { 0 })
+        and after.paid_truces(a, b)
+          == before.paid_truces(a, b) + (if is_paid_truce { 1 } else { 0 })
     }
   }
 }

@@ -275,7 +275,7 @@ test "a computer child's pass takes no time and isn't announced, even in a pause
   expect tab.texts(css(".bubble")) == ["Deal, Ada. Promise!"]
 }
 
-test "a match that was saved before truces, just as a swap was agreed, gives the seller her chance" {
+test "a match that was saved before truces, just as a swap was agreed, waits for the seller" {
   (people, next) =
     each((`["ada","effie"]`, "Effie, will you offer a truce?"), (`["ada"]`, "Ada’s turn"))
   tab = open_tab("/")

@@ -30,7 +30,7 @@ pub type Tally {
 pub fn Tally.new() -> Tally {
   claim every a: Child {
     every b: Child {
-      result.broken(a, b) == 0 and result.swapped(a, b) == 0 and result.kept(a, b) == 0
+      result.broken(a, b) == 0 and result.swapped(a, b) == 0 and result.paid_truces(a, b) == 0
     }
   }
 
@@ -43,7 +43,9 @@ pub fn Tally.broken(self, breaker: Child, victim: Child) -> Int {
 
 pub fn Tally.swapped(self, a: Child, b: Child) -> Int { @swaps[Int(a)][Int(b)] }
 
-pub fn Tally.kept(self, seller: Child, runner: Child) -> Int { @truces[Int(seller)][Int(runner)] }
+pub fn Tally.paid_truces(self, seller: Child, runner: Child) -> Int {
+  @truces[Int(seller)][Int(runner)]
+}
 
 pub fn Tally.broken_by(self, child: Child) -> Int {
   claim result == Child.all.sum(victim => @broken(child, victim))
@@ -57,9 +59,9 @@ pub fn Tally.swaps_by(self, child: Child) -> Int {
   @swaps[Int(child)].sum()
 }
 
-// Each truce was kept for two runners.
+// Each truce was paid for by two runners.
 pub fn Tally.truces_by(self, seller: Child) -> Int {
-  claim result == Child.all.sum(runner => @kept(seller, runner)) / 2
+  claim result == Child.all.sum(runner => @paid_truces(seller, runner)) / 2
 
   @truces[Int(seller)].sum() / 2
 }
@@ -111,8 +113,8 @@ fn Tally.record_truce(edit self, end: TruceEnd) {
       is_theirs = a == end.truce.seller and (b == end.truce.asker or b == end.truce.partner)
       @broken(a, b)
           == (old self).broken(a, b) + (if is_theirs and end.fate == :broken { 1 } else { 0 })
-        and @kept(a, b)
-          == (old self).kept(a, b) + (if is_theirs and end.fate == :paid { 1 } else { 0 })
+        and @paid_truces(a, b)
+          == (old self).paid_truces(a, b) + (if is_theirs and end.fate == :paid { 1 } else { 0 })
     }
   }
 
@@ -129,7 +131,7 @@ fn Tally.record_truce(edit self, end: TruceEnd) {
 // judged by this one formula. Goodwill is capped before the marks are taken off, so that a long
 // friendship can't be saved up to pay for tricks. A paid truce earns as much of it as a swap.
 pub fn Tally.trust(self, judge: Child, other: Child) -> Trust {
-  (deals, breaks) = (@swapped(other, judge) + @kept(other, judge), @broken(other, judge))
+  (deals, breaks) = (@swapped(other, judge) + @paid_truces(other, judge), @broken(other, judge))
   other_deals = @swaps_by(other) + @truces_by(other) - deals
   goodwill = deals * gain_from_swapping_with_me + other_deals * gain_from_swapping_with_others
   grudge =
@@ -153,7 +155,7 @@ pub proof fn trust_goes_by_the_record(
   require tally.broken(a, judge) == tally.broken(b, other_judge)
   require tally.swapped(a, judge) == tally.swapped(b, other_judge)
   require tally.truces_by(a) == tally.truces_by(b)
-    and tally.kept(a, judge) == tally.kept(b, other_judge)
+    and tally.paid_truces(a, judge) == tally.paid_truces(b, other_judge)
   claim tally.trust(judge, a) == tally.trust(other_judge, b)
 }
 
@@ -166,7 +168,7 @@ pub proof fn a_better_record_is_trusted_no_less(
 ) {
   require every other: Child {
     better.swapped(child, other) >= worse.swapped(child, other)
-      and better.kept(child, other) >= worse.kept(child, other)
+      and better.paid_truces(child, other) >= worse.paid_truces(child, other)
       and better.broken(child, other) <= worse.broken(child, other)
   }
 

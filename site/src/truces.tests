@@ -21,7 +21,7 @@ fn trust_in_effie(tab: BrowserTab) -> Text {
 
 const first_trust = "75% 75% 75% 75%"
 
-test "case 1: a truce is offered, accepted and paid" {
+test "a truce is offered, accepted and paid" {
   tab = resume(quiet_round())
   expect effects(tab)[1] == "15 points each, 72% likely if you both run."
   agree(tab, :cleo)
@@ -51,7 +51,7 @@ test "case 1: a truce is offered, accepted and paid" {
   expect tab.texts(css(".bubble")) == ["Made it! +12", "Hooray! +12", "Thanks! +6"]
 }
 
-test "case 2: a reload keeps a half-answered offer, and one refusal ends it" {
+test "a reload keeps a half-answered offer, and one refusal ends it" {
   tab = resume(quiet_round())
   agree(tab, :cleo)
   choose(tab, "Offer a truce for 5")
@@ -65,7 +65,7 @@ test "case 2: a reload keeps a half-answered offer, and one refusal ends it" {
   expect scores(tab) == ["15", "0", "15", "0", "12"] and trust_in_effie(tab) == first_trust
 }
 
-test "case 3: a seller is warned, breaks her truce, and gets a mark with each runner" {
+test "a seller is warned, breaks her truce, and gets a mark with each runner" {
   tab = resume(quiet_round())
   agree(tab, :bo)
   sell(tab, 3)
@@ -89,7 +89,7 @@ test "case 3: a seller is warned, breaks her truce, and gets a mark with each ru
   expect tab.texts(css(".bubble")) == ["What truce?", "You promised!"]
 }
 
-test "case 4: a truce lapses when a runner breaks the swap, and the seller is free at once" {
+test "a truce lapses when a runner breaks the swap, and the seller is free at once" {
   tab = resume(quiet_round())
   agree(tab, :cleo)
   sell(tab, 3)
@@ -104,7 +104,7 @@ test "case 4: a truce lapses when a runner breaks the swap, and the seller is fr
   expect tab.is_visible(role(:img, "Cleo has broken 1 promise to Ada"))
 }
 
-test "case 5: a seller can't sell a second truce, and leaves the first by taking another corner" {
+test "a seller can't sell a second truce, and leaves the first by taking another corner" {
   tab = resume(quiet_round())
   agree(tab, :cleo)
   sell(tab, 3)
@@ -133,7 +133,7 @@ test "the story tells of a truce that lapses at the bell, even if the last child
   expect scores(tab) == ["0", "5", "5", "5", "10"] and trust_in_effie(tab) == first_trust
 }
 
-test "case 6: the sellers take turns, and each is shown what their own truce would do" {
+test "the sellers take turns, and each is shown what their own truce would do" {
   tab = resume([])
   agree(tab, :cleo)
   choose(tab, "Pass")
@@ -162,7 +162,7 @@ test "case 6: the sellers take turns, and each is shown what their own truce wou
   }
 }
 
-test "case 7: a computer child won't buy a truce for a swap that's sure without one" {
+test "a computer child won't buy a truce for a swap that's sure without one" {
   tab = resume([:ask(:bo), :accept], people: [:ada, :cleo, :dev, :effie])
   expect shows_odds(tab, 100, 100)
   choose(tab, "Offer a truce for 1")
@@ -196,7 +196,7 @@ test "nor is she told so when it's her truce that would make the swap sure" {
   expect shows_odds(tab, 72, 100) and not tab.is_visible(no_buyer)
 }
 
-test "case 8: a computer child won't buy a truce from a cheat, and its partner isn't asked" {
+test "a computer child won't buy a truce from a cheat, and its partner isn't asked" {
   first_round = deal(:bo) + moves([:ring_north, :swings, :sandpit, :bench, :north])
   tab = resume(first_round + [:move(:ring_north), :ask(:cleo), :accept], people: [
     :ada, :cleo, :dev, :effie,

@@ -182,14 +182,14 @@ view Prices(board: Board, seller: Child) {
 }
 
 view TruceAnswers(game: Game, truce: Truce) {
-  live kept = game.tally.truces_by(truce.seller).with_noun("truce", "truces")
+  live truces = game.tally.truces_by(truce.seller).with_noun("truce", "truces")
   live breaks = game.tally.broken_by(truce.seller).with_noun("promise", "promises")
 
   Promise { home, goal, .. } = game.board.promise(truce.asker) else return
 
   <p class="hint">
     "If you both run, your swap is {advice.truce_odds(game.board, truce.seller).text}. "
-    "So far {truce.seller.label} has been paid for {@kept} and broken {@breaks}."
+    "So far {truce.seller.label} has been paid for {@truces} and broken {@breaks}."
   </p>
   <Caution/>
   <div class="options">
