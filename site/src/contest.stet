@@ -110,7 +110,7 @@ pub fn needs_person(setup: Setup, game: Game) -> Bool {
 pub fn automatic_action(setup: Setup, game: Game) -> Action? {
   // The lemmas below assume that this returns. It does, unless the stack or the tally overflows.
   claim terminates
-  claim never panics except ["deep recursion", Tally.record, Tally.trust]
+  claim never panics except ["deep recursion", Tally.record_deed, Tally.record_truce, Tally.trust]
 
   claim if not game.board.is_over() and not setup.is_person(game.actor()) { result is not none }
 

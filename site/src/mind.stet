@@ -23,7 +23,7 @@ pub fn decide(game: Game) -> Action {
   // A panic here would stop a match for good, since a reload comes back to the same position. The
   // tally is let off because nothing here says that its counts are too small to overflow.
   claim terminates
-  claim never panics except ["deep recursion", Tally.record, Tally.trust]
+  claim never panics except ["deep recursion", Tally.record_deed, Tally.record_truce, Tally.trust]
 
   // No swap is offered or accepted without trust.
   claim if result is :ask(partner) { game.tally.trusts(game.actor(), partner) }
