@@ -1,6 +1,7 @@
 import test_tabs { BrowserTab, becomes_true, css, open_tab, role, wait }
 import ./children { Child }
-import ./helpers { one_swap, one_swap_and_a_trick, resume }
+import ./forecast
+import ./helpers { choose, five_people, go, one_swap, one_swap_and_a_trick, resume, scores }
 
 with test_tabs
 
@@ -39,6 +40,24 @@ test "the page waits for a person for as long as it takes" {
   before = tab.screen()
   wait(10m)
   expect tab.screen() == before and tab.is_visible(role(:img, "Ada is at the tree"))
+}
+
+test "README.md's first swap goes as it says, whatever the die shows" {
+  tab = if each(false, true) { five_people() } else { resume([], roll: forecast.rolls[each(0..3)]) }
+  for title in ["Ask Bo to swap", "Accept", "Pass", "Run to the top side"] { choose(tab, title) }
+
+  go(tab, [:north])
+  for title in [
+    "Stay at the sandpit",
+    "Stay at the bench",
+    "Stay at the middle",
+    "Run to the swings",
+    "Run to the tree",
+  ] {
+    choose(tab, title)
+  }
+
+  expect scores(tab) == ["10", "10", "0", "0", "12"] and tab.is_visible("Finish early")
 }
 
 fn corners_are_unshared(tab: BrowserTab) -> Bool {
