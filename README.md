@@ -20,7 +20,7 @@ Choose who is a person, and start the match. On your turn, press a button beside
 4. For the other three, press **Stay at the sandpit**, **Stay at the bench** and **Stay at the middle**.
 5. As Ada, press **Run to the swings**. As Bo, press **Run to the tree**.
 
-Ada and Bo now have 10 points each. Effie has 12, from her head start and her turn of waiting. Play on until the bell, or press **Finish early**.
+Ada and Bo now have 10 points each. Effie has 12, from her head start and her turn of waiting. Play on until the bell.
 
 ## What is proved, and what is only tested
 
@@ -37,32 +37,32 @@ rulebook.stet states the game's rules apart from the code, and every offer, pass
 ### Playing
 
 - **A corner never holds two children.**
-- **A swap scores only when both arrive,** each in the corner that the other held when they agreed. It pays both alike, and only once. Until then their combined score can't rise, except by what a corner pays at the bell.
+- **A swap scores only when both arrive.** It pays both alike, and only once. Until then their combined score can't rise, except by what a corner pays at the bell.
 - **Scores change only as the rules say:** by a swap, a trick, a truce's price, the bell, or waiting in the very middle with no swap to run. An offer, a pass or an answer changes no score and no tally.
 - **The winners are just those with the highest score.**
 - **The legal moves and offers are just those in the rules.** Nobody goes more steps than they threw, and each turn has one throw, however many offers it has.
 - **A promise binds only the two who agreed to it,** until it's completed, broken or spoiled.
 - **A truce only moves points.** Each runner pays the agreed price once, and only for a swap that's completed while the truce stands. Who may sell one, and how it ends, are as "Truces" says.
-- **Nobody is forced to break a promise or a truce.** Until the bell there's always a legal move that breaks neither (forecast.stet).
+- **Nobody is forced to break a promise or a truce.** Until the bell there's always a legal move that breaks neither.
 - **Only the child who breaks a promise gets a mark,** one for each child who was let down. A completed swap counts once for each runner. A paid truce counts once with each runner, and never as a swap. Nothing else changes the tally.
 - **Your score falls only by a trick:** you're out on the chalk, and your partner breaks the promise from a corner. You never lose more than a trick's worth, or than you have. A truce's price comes out of what its swap pays.
-- **When the bell rings, every child has had the same number of turns,** one for each round (game.stet).
+- **When the bell rings, every child has had the same number of turns,** one for each round.
 
 ### Odds and finishing early
 
-- **100% means that no throw and no other child's move can stop a swap before the bell,** so long as what the odds suppose is true (see "Odds"). Every swap that's as sure as that is given as 100%, with a truce or without (chance.stet, advice.stet). Buying a truce never takes a 100% away, but another pair's swap can.
-- **Finishing early changes only the match's length,** and no place, point, mark, promise, truce, throw or waiting offer. It never makes a match longer, is done at most once, and never makes the round under way the last.
-- **An early finish is given the soonest last round that takes no 100% away** from a swap that's under way or an offer that's waiting. If no round will do, the match can't be shortened (ending.stet).
-- **Every swap whose odds would fall is found, with both figures,** if it's under way or waiting for its answer (ending.stet). That the question then gives them, and names no other swap, is only tested, as are the figures below 100%.
+- **100% means that no throw and no other child's move can stop a swap before the bell,** so long as what the odds suppose is true (see "Odds"). Every swap that's as sure as that is given as 100%, with a truce or without. Buying a truce never takes a 100% away, but another pair's swap can.
+- **Finishing early changes only the match's length.** It never makes a match longer, is done at most once, and never makes the round under way the last.
+- **An early finish is given the soonest last round that takes no 100% away** from a swap that's under way or an offer that's waiting. If no round will do, the match can't be shortened.
+- **Every swap whose odds would fall is found, with both figures,** if it's under way or waiting for its answer. That the question then gives them, and names no other swap, is only tested, as are the figures below 100%.
 
 ### The computer children
 
-- **They answer offers by the board and the public tally alone,** whatever else has happened. They sell and buy truces by the same facts, along with the seller and the price (contest.stet). The board is where everyone stands, the open promises, any truce, the points, the turn, the match's length and the die that's showing. It holds no throw to come.
-- **They treat people and computers by the same standard.** With the same board and tally, and the same offers and refusals this turn, a computer child asks, sells, answers and moves the same, whoever is a person (contest.stet).
-- **They never choose to deal with a child whom they don't trust,** to buy a truce for a swap that's sure without one, or to refuse without a reason (mind.stet).
-- **Trust follows the record.** The same record earns the same trust, and a better one never earns less. A child who has broken no promise is always trusted, and one who has broken two to you is never trusted by you (tally.stet).
+- **They answer offers by the board and the public tally alone,** whatever else has happened. They sell and buy truces by the same facts, along with the seller and the price. The board is where everyone stands, the open promises, any truce, the points, the turn, the match's length and the die that's showing. It holds no throw to come.
+- **They treat people and computers by the same standard.** With the same board and tally, and the same offers and refusals this turn, a computer child asks, sells, answers and moves the same, whoever is a person.
+- **They never choose to deal with a child whom they don't trust,** to buy a truce for a swap that's sure without one, or to refuse without a reason.
+- **Trust follows the record.** The same record earns the same trust, and a better one never earns less. A child who has broken no promise is always trusted, and one who has broken two to you is never trusted by you.
 - **A computer child always comes to a choice, and it's legal,** unless the page runs out of stack or memory, or the tally's sums overflow.
-- **The page never chooses for a person, or finishes early by itself.** At most it leaves them in their corner, when they have no other choice. That's proved of the code that picks the page's next action. Two shortcuts add passes without it, and are only tested: one makes a computer seller's pass at once, and one fills in the passes of a match that was saved before truces.
+- **The code that picks the page's next action never chooses for a person, or finishes early.** At most it leaves a person in their corner, when they have no other choice. Making a computer's pass at once, and filling in an old match's passes, are only tested.
 
 ### Only tested
 
@@ -72,10 +72,9 @@ rulebook.stet states the game's rules apart from the code, and every offer, pass
 - That each child's search cares for what the first screen says. Bo cares most for his name and least about a leader, and Dev is the reverse. Cleo cares least for a corner, Effie cares most, and Ada is in between on all three. No test checks that Ada's, Cleo's or Effie's character shows over whole matches.
 - Odds below 100%, which are compared with a plain model for every way in which the children can stand, with a truce and without.
 - Which reason is given for a refusal, apart from distrust of an asker.
-- All that the page draws and says, including the odds on each button and beside each truce, the caution that they can fall, the warning to a seller, the markers, the awards and every place but the first.
-- That the page fits a window from 320 pixels wide, and where it's scrolled to.
-- That the page uses the proved code rightly. It has to give it the right seats and actions, and play what a computer child chose. It has to show Finish early just when it's possible, and name and use the round that was worked out.
-- That a saved match is replayed in order, even one from before truces, and that play survives pausing, reloading, Back and Forward, leaving in mid-run and double clicks. Whole matches, for each number of people, are played on the page beside the rules.
+- All that the page draws and says, including the odds that it shows, the awards and every place but the first, and how it fits and scrolls.
+- That the page gives the proved code the right seats and actions, and acts on its answers.
+- That saved matches are replayed rightly, and that play survives pausing, reloading, Back and Forward, leaving in mid-run and double clicks.
 
 ## The rest of the rules
 
@@ -116,11 +115,11 @@ An offer to swap is shown without a truce of its own. The seller and each runner
 
 **Finish early** works on anyone's turn, paused or not, and is offered only when it could shorten the match. It names the round that would be the last, and play waits until that's confirmed or declined. Declining changes nothing. Pressing it during a run ends the run at once, since that move already counts and may begin a new round.
 
-It names the next round, unless a swap needs longer to stay 100%. Then the last may be two or three rounds off, and the question says why. It goes by the odds as they stand, so a swap that has become sure since it was agreed gets its time, and so does an offer of a swap or a truce that's waiting for its answer. Lower odds get no more time, and can fall a long way. An offer that nobody has made yet gets none either, and can lose its 100%.
+It names the next round, unless a swap needs two or three to stay 100%, and then it says why. It goes by the odds as they stand, including those of a swap or a truce that's waiting for its answer. Lower odds can fall a long way, and an offer that nobody has made yet can lose its 100%.
 
 The question warns of each fall, as in "Ada and Cleo's swap would fall from 52% to 33%." The figures are the usual odds in whole percent, so they count a truce that's made and not one that's only offered. A swap whose two figures are the same isn't named.
 
-Confirming can't be undone. The match goes on as one of that length, for the round counter, the odds, the computer children, the last round's ban on offers, the bell and the results. The story says once which round will be the last, and a reload keeps that. The next match has the length that was chosen on the first screen.
+Confirming can't be undone. The match goes on in every way as one of that length. The story says once which round will be the last, and a reload keeps that. The next match has the length that was chosen on the first screen.
 
 ### How the computer children choose
 
@@ -154,7 +153,7 @@ Back and Forward show what a reload would: the tab's latest match, or the first 
 
 ## The code
 
-It's all in site/src, with each file's tests and styles beside it. truces.tests plays truces on the page, finishing.tests finishes matches early there, visits.tests goes Back and Forward, and scrolling.tests and widths.tests measure the page in small windows. The helpers that tests share are in helpers.tests. `stet release` writes the site to site/dist.
+It's all in site/src, with each file's tests and styles beside it. The helpers that tests share are in helpers.tests. `stet release` writes the site to site/dist.
 
 | | |
 |-|-|

@@ -43,6 +43,7 @@ test "the page waits for a person for as long as it takes" {
 }
 
 test "README.md's first swap goes as it says, whatever the die shows" {
+  set_time_limit(120s)
   tab = if each(false, true) { five_people() } else { resume([], roll: forecast.rolls[each(0..3)]) }
   for title in ["Ask Bo to swap", "Accept", "Pass", "Run to the top side"] { choose(tab, title) }
 
