@@ -434,7 +434,7 @@ mind.stet: stet test site/src/mind.tests --only buys
 Truce: the search forgets what breaking one costs
 search.stet: stet test site/src/search.tests
 - tally.record(mover, outcome)
-+ var bare = outcome; bare.truce_end = none; tally.record(mover, bare)
++ var bare = copy outcome; bare.truce_end = none; tally.record(mover, bare)
 
 Finish: the round that's under way can be the last
 board.stet: stet prove
