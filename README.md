@@ -2,7 +2,9 @@
 
 This is a playground game about whether to keep a promise. Up to five people share one screen, and the page plays the other children.
 
-Four children hold corners, and the fifth waits in the middle. Two who agree to swap corners get 10 points each once both have arrived, or 15 for opposite corners. But whoever runs first leaves a corner open, and a partner who stays home takes up to 5 of the runner's points. Every broken promise is chalked up, and the others remember. The child with the most points at the bell wins.
+Four children hold corners, and the fifth waits in the middle. Two who agree to swap corners get 10 points each once both have arrived, or 15 for opposite corners. But whoever runs first can be tricked: a partner who stays home takes up to 5 of the runner's points. A child who is left out can take the empty corner, or sell the runners a truce, which is a promise to keep out.
+
+Every broken promise gets a mark on the tally, and the others remember. A bell ends the last round, and the child with the most points wins.
 
 ## Run it
 
@@ -12,7 +14,7 @@ The game is written in Stet, whose pages are experimental, and has only been tri
 
 ## Play a match
 
-Choose who is a person, and start the match. On your turn, press a button beside the playground, or a lit spot on it. Each says what it would do, and **Rules** explains the scoring. This first swap works whatever the die shows.
+Choose who is a person, and start the match. On your turn, press a button beside the playground, or a lit spot on it. Each says what it would do, and an offer gives the swap's odds. **Rules** explains the scoring. This first swap works whatever the die shows.
 
 1. Press **Person** beside all five children, leave Effie in the middle, and press **Start the match**.
 2. As Ada, press **Ask Bo to swap**. As Bo, press **Accept**. Effie could now sell them a truce, but press **Pass**.
@@ -30,14 +32,14 @@ These commands check the game. Some of the tests need Chromium and Python.
     stet test --thorough --scripts    # runs the tests
     slow/plant_mistakes.py            # sees that they catch slow/mistakes.txt
     slow/check_every_offer.sh         # compares every offer's odds with a plain model
-    slow/count_truces.sh              # counts the truces in matches among computers
+    slow/count_truces.sh              # counts the computer children's truces
 
 rulebook.stet states the game's rules apart from the code, and every offer, pass, answer, move and early finish is proved to follow it. The first three lists below are proved. The proofs cover the code that decides, whenever it gives an answer, and not the page that uses it.
 
 ### Playing
 
 - **A corner never holds two children.**
-- **A swap scores only when both arrive.** It pays both alike, and only once. Until then their combined score can't rise, except by what a corner pays at the bell.
+- **A swap scores only when both arrive,** each in the other's old corner. It pays both alike, and only once. Until then their combined score can't rise, except by what a corner pays at the bell.
 - **Scores change only as the rules say:** by a swap, a trick, a truce's price, the bell, or waiting in the very middle with no swap to run. An offer, a pass or an answer changes no score and no tally.
 - **The winners are just those with the highest score.**
 - **The legal moves and offers are just those in the rules.** Nobody goes more steps than they threw, and each turn has one throw, however many offers it has.
@@ -46,19 +48,19 @@ rulebook.stet states the game's rules apart from the code, and every offer, pass
 - **Nobody is forced to break a promise or a truce.** Until the bell there's always a legal move that breaks neither.
 - **Only the child who breaks a promise gets a mark,** one for each child who was let down. A completed swap counts once for each runner. A paid truce counts once with each runner, and never as a swap. Nothing else changes the tally.
 - **Your score falls only by a trick:** you're out on the chalk, and your partner breaks the promise from a corner. You never lose more than a trick's worth, or than you have. A truce's price comes out of what its swap pays.
-- **When the bell rings, every child has had the same number of turns,** one for each round.
+- **When the bell rings, every child has had one turn for each round.**
 
 ### Odds and finishing early
 
 - **100% means that no throw and no other child's move can stop a swap before the bell,** so long as what the odds suppose is true (see "Odds"). Every swap that's as sure as that is given as 100%, with a truce or without. Buying a truce never takes a 100% away, but another pair's swap can.
-- **Finishing early changes only the match's length.** It never makes a match longer, is done at most once, and never makes the round under way the last.
+- **Finishing early shortens the match, and changes nothing else.** It's done at most once, and never makes the round under way the last.
 - **An early finish is given the soonest last round that takes no 100% away** from a swap that's under way or an offer that's waiting. If no round will do, the match can't be shortened.
-- **Every swap whose odds would fall is found, with both figures,** if it's under way or waiting for its answer. That the question then gives them, and names no other swap, is only tested, as are the figures below 100%.
+- **Every swap whose odds would fall is found, with both figures,** if it's under way or waiting for its answer. That no other swap is named is only tested.
 
 ### The computer children
 
-- **They answer offers by the board and the public tally alone,** whatever else has happened. They sell and buy truces by the same facts, along with the seller and the price. The board is where everyone stands, the open promises, any truce, the points, the turn, the match's length and the die that's showing. It holds no throw to come.
-- **They treat people and computers by the same standard.** With the same board and tally, and the same offers and refusals this turn, a computer child asks, sells, answers and moves the same, whoever is a person.
+- **They answer offers by the board and the public tally alone,** and sell and buy truces by those, the seller and the price. The board is where everyone stands, the open promises, any truce, the points, the turn, the match's length and the die that's showing, but no throw to come.
+- **They treat people and computers by the same standard.** With the same board and tally, and the same offers and refusals this turn, they choose the same, whoever is a person.
 - **They never choose to deal with a child whom they don't trust,** to buy a truce for a swap that's sure without one, or to refuse without a reason.
 - **Trust follows the record.** The same record earns the same trust, and a better one never earns less. A child who has broken no promise is always trusted, and one who has broken two to you is never trusted by you.
 - **A computer child always comes to a choice, and it's legal,** unless the page runs out of stack or memory, or the tally's sums overflow.
@@ -72,7 +74,7 @@ rulebook.stet states the game's rules apart from the code, and every offer, pass
 - That each child's search cares for what the first screen says. Bo cares most for his name and least about a leader, and Dev is the reverse. Cleo cares least for a corner, Effie cares most, and Ada is in between on all three. No test checks that Ada's, Cleo's or Effie's character shows over whole matches.
 - Odds below 100%, which are compared with a plain model for every way in which the children can stand, with a truce and without.
 - Which reason is given for a refusal, apart from distrust of an asker.
-- All that the page draws and says, including the odds that it shows, the awards and every place but the first, and how it fits and scrolls.
+- All that the page draws and says, including the odds, the awards and every place but the first, and how it fits and scrolls.
 - That the page gives the proved code the right seats and actions, and acts on its answers.
 - That saved matches are replayed rightly, and that play survives pausing, reloading, Back and Forward, leaving in mid-run and double clicks.
 
@@ -80,7 +82,7 @@ rulebook.stet states the game's rules apart from the code, and every offer, pass
 
 ### Turns and points
 
-The five sides are the five children, so the yard is a square. A match has 10, 15 or 20 rounds. On each turn a die shows 1, 2 or 3 steps. Without it, everyone would know which swaps must fail, and the middle child would never get out.
+The five sides are the five children, so the yard is a square. A match has 10, 15 or 20 rounds. On each turn a die shows 1, 2 or 3 steps, so that nobody knows which swaps must fail.
 
 Until the last round, a child with a corner and no promise may ask each other such child once a turn. A child needs a promise to leave a corner, and may then enter only that swap's two corners, or else the neighbors would raid each other's swaps. A runner breaks the promise by ending a turn neither in the partner's corner nor nearer to it. Another child spoils the swap by taking one of its corners. While no corner is empty, whoever is left out has to head for the ring.
 
@@ -92,7 +94,7 @@ Trust starts at 75%. A swap adds 10 with the partner and 5 with the rest, up to 
 
 ### Truces
 
-Once a swap is agreed, before the asker moves, each child who has no corner, no promise and no truce may offer one, once, in turn order from the asker. That child, the seller, passes, or offers a truce for 1, 3 or 5 points from each runner. The asker answers first, and then the partner. One refusal ends that offer, and the next seller is asked. If both accept, nobody else may offer, and the asker moves with the same throw.
+Once a swap is agreed, before the asker moves, each child with no corner, promise or truce is the seller once, in turn order from the asker. The seller passes, or offers a truce for 1, 3 or 5 points from each runner. The asker answers first, and then the partner. One refusal ends that offer, and the next seller is asked. If both accept, nobody else may offer.
 
 The seller has promised both runners to keep out of their swap's two corners, and otherwise moves and earns as any left-out child does. A truce ends in one of four ways.
 
@@ -113,13 +115,13 @@ An offer to swap is shown without a truce of its own. The seller and each runner
 
 ### Finishing early
 
-**Finish early** works on anyone's turn, paused or not, and is offered only when it could shorten the match. It names the round that would be the last, and play waits until that's confirmed or declined. Declining changes nothing. Pressing it during a run ends the run at once, since that move already counts and may begin a new round.
+**Finish early** works on anyone's turn, paused or not, and is offered only when it could shorten the match. It ends any run at once, since that move already counts, and asks whether to make the next round the last. Play waits for the answer, and declining changes nothing.
 
-It names the next round, unless a swap needs two or three to stay 100%, and then it says why. It goes by the odds as they stand, including those of a swap or a truce that's waiting for its answer. Lower odds can fall a long way, and an offer that nobody has made yet can lose its 100%.
+Keeping a 100% can take two or three rounds instead, and then the question says why. It goes by the odds as they stand, and counts a truce that's waiting for its answer. Lower odds can fall a long way, and an offer that nobody has made yet can lose its 100%.
 
 The question warns of each fall, as in "Ada and Cleo's swap would fall from 52% to 33%." The figures are the usual odds in whole percent, so they count a truce that's made and not one that's only offered. A swap whose two figures are the same isn't named.
 
-Confirming can't be undone. The match goes on in every way as one of that length. The story says once which round will be the last, and a reload keeps that. The next match has the length that was chosen on the first screen.
+Confirming can't be undone. The match goes on as one of that length. The story says once which round will be the last, and a reload keeps that. The next match has the length that was chosen on the first screen.
 
 ### How the computer children choose
 
@@ -131,7 +133,7 @@ They price, accept, keep and break truces for their own advantage. A computer se
 
 A computer runner who trusts the seller refuses because the swap needs no truce if it's 100%, because it costs too much if it would have paid 1, and otherwise because there's nothing to gain.
 
-In 2,000 matches of 15 rounds among computers, the average match had 3.07 truces paid and 0.26 broken, with 0.23 left and 0.73 lapsed. Whoever started in the middle won 7% of them, counting shared wins, against 8% before truces.
+In 2,000 matches of 15 rounds among computers, the average match had 3.07 truces paid, 0.26 broken, 0.23 left and 0.73 lapsed. Whoever started in the middle won 7% of them, counting shared wins, against 8% before truces.
 
 ### The page
 
@@ -139,28 +141,28 @@ Every match begins with the page at its top, and after that it stays where you s
 
 A move that keeps your promise, takes points or ends in a corner stands out, and one that only breaks the promise is a quiet cross. Markers lie under the children, and a badge steps aside from anyone it would hide. A standing truce has a placard on the playground with its price, and a ring round each of its corners. A move that would break it has a cross, and one that would leave it has a star.
 
-Working out the odds took Chromium about 0.07 s with another swap under way. In the hardest position it took 0.15 s, a truce's two figures took 0.25 s, and naming an early finish's round took up to 0.5 s. Finding the odds that would fall adds about 0.1 s.
+In the hardest position, Chromium took about 0.15 s to work out the odds, 0.25 s for a truce's two figures, and 0.6 s for Finish early's question.
 
 ### Saved matches, Back and Forward
 
 A match lasts as long as its tab. A reload keeps it, with the seats, the pause and the speed, and closing the tab ends it.
 
-A saved match is checked as it's loaded. One that can't be read is dropped, and one with an action that the rules don't allow goes on from just before that action. If a save fails, the page says so, and play goes on. A reload then loses the turns that weren't saved, but a page that the browser has kept for Back still has them, unless another visit has saved something since.
+A saved match that can't be read is dropped, and one with an illegal action goes on from just before it. If a save fails, the page says so, and play goes on. A reload then loses the turns that weren't saved, but a page that the browser has kept for Back still has them, unless another visit has saved something since.
 
 A match that was saved before there were truces opens with the same places, points and tally. If it was saved just as a swap was agreed, its sellers are asked.
 
-Back and Forward show what a reload would: the tab's latest match, or the first screen if there's none. No run or question carries over from an earlier visit. There's one limit. If the tab went to another site between two visits, the browser may give the earlier page an old copy of what the tab saved, as Chromium does. The page can't tell, so it shows that older match and plays on from it, even after a reload. In Chromium, Forward to the later visit brings the newer one back.
+Back and Forward show what a reload would: the tab's latest match, or the first screen if there's none. No run or question carries over from an earlier visit. But if the tab went to another site between two visits, the browser may give the earlier page an old copy of the match, as Chromium does. The page can't tell, so it plays on from that copy, even after a reload. In Chromium, Forward to the later visit brings the newer one back.
 
 ## The code
 
-It's all in site/src, with each file's tests and styles beside it. The helpers that tests share are in helpers.tests. `stet release` writes the site to site/dist.
+It's all in site/src, with each file's tests and styles beside it. The tests share helpers.tests. `stet release` writes the site to site/dist.
 
 | | |
 |-|-|
 | The rules | yard, children, board, tally, game, standings |
 | What the rules are proved against | rulebook |
 | The odds on an offer | chance |
-| The last round of a match that's finished early, and whose odds would fall | ending |
+| Finishing early | ending |
 | The computer children | forecast, search, mind |
 | Seats, dice and the page's state | contest, session |
 | Words and positions | advice, narration, layout |
